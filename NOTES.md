@@ -1,0 +1,20 @@
+# Notes
+
+## Open questions
+The spec leaves these open. Each has the answer that the program gives today.
+
+- **What do group results look like?** A CSV table of standings. Teams are seeded by place in their group, then by points, then by rating, and then in the file's order.
+- **What kind of ratings?** Elo: a lead of 400 wins a match ten times in eleven. Matches are independent, and one loss puts a team out.
+- **How early is an early rematch?** In the first half of the rounds, rounded down, until the organizer changes that. The final is never early.
+- **Who are the top seeds, and when are they crowded?** The top four, until she changes that. Seeds 1 and 2 belong in different halves, 1 to 4 in different quarters, and so on.
+- **What is one departure from standard seeding?** One swap in a short list that leads from the standard bracket to hers. The list comes from the finished bracket, so swaps that she tried and took back aren't in it.
+- **Who gained?** A team whose chances of reaching each round, and of the title, add up to more than before.
+
+## Rules that must always hold
+1. Every team appears exactly once.
+2. Two byes never face each other.
+3. Byes go to the highest seeds unless I override them.
+4. A locked team doesn't move.
+5. A suggested swap removes the flagged early meeting, and doesn't create another.
+6. The round in which two teams can meet, and their chances, are those of the bracket that I see.
+7. The export accounts for every departure from standard seeding, and says who gained from it.
