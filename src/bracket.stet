@@ -15,6 +15,9 @@ pub type Bracket {
   pub readonly slots: List<Seed?>,
   // The place of each team.
   pub readonly places: List<Place>,
+  pub readonly locked: List<Seed> = [],
+  // The lower seeds that hold a bye because the organizer gave them one.
+  pub readonly granted_byes: List<Seed> = [],
 }
   // The bracket is the smallest that holds the teams.
   claim 2 <= @places.size <= @slots.size < 2 * @places.size and @slots.size % 2 == 0
@@ -26,10 +29,17 @@ pub type Bracket {
   }
   // Two byes never face each other.
   claim every place, slot in @slots { slot is not none or @slots[opposite(place)] is not none }
-  // Byes go to the highest seeds.
+  // Byes go to the highest seeds, unless the organizer overrides them.
   claim every team, place in @places {
-    if @slots[opposite(place)] is none { team < @slots.size - @places.size }
+    if @slots[opposite(place)] is none {
+      team < @slots.size - @places.size or @granted_byes.has(team)
+    }
   }
+
+// Exchanges the `width` places that start at `first` with those that start at `second`.
+pub data Swap { first: Place, second: Place, width: Size = 1 }
+
+pub type Refusal = moves_locked_team(Seed) | bye_faces_bye | needs_bye_override(Seed)
 
 fn is_power_of_two(size: Int) -> Bool {
   size == 1 or (size > 1 and size % 2 == 0 and is_power_of_two(size / 2))
@@ -50,6 +60,7 @@ pub fn joining_round(first: Place, second: Place) -> Round {
 pub fn Bracket.standard(team_count: Size) -> Bracket {
   require team_count >= 2
   claim result.places.size == team_count
+  claim result.granted_byes.is_empty() and result.locked.is_empty()
 
   // Each pass doubles the bracket, by giving every seed a new opponent.
   var seeds: List<Seed> = [0, 1], places: List<Place> = [0, 1]
@@ -86,4 +97,72 @@ pub fn Bracket.has_bye(self, team: Seed) -> Bool { @slots[opposite(@places[team]
 // Returns the earliest round in which two teams can meet.
 pub fn Bracket.meeting_round(self, first: Seed, second: Seed) -> Round {
   joining_round(@places[first], @places[second])
+}
+
+// Returns where the swap takes whatever is in `place`.
+pub fn Swap.destination(self, place: Place) -> Place {
+  if @first <= place < @first + @width { return place - @first + @second }
+  if @second <= place < @second + @width { return place - @second + @first }
+  place
+}
+
+// Returns true if both sides are inside a bracket of this size, and don't overlap.
+pub fn Swap.fits(self, size: Size) -> Bool {
+  min(@first, @second) + @width <= max(@first, @second) <= size - @width
+}
+
+pub fn Swap.applied_to(self, slots: [Seed?]) -> List<Seed?> {
+  require @fits(slots.size)
+
+  List.filled_by(slots.size, place => slots[@destination(place)])
+}
+
+pub fn pairs_two_byes(slots: [Seed?]) -> Bool {
+  slots.size.any_below(place => slots[place] is none and slots[opposite(place)] is none)
+}
+
+// Returns the bracket after a swap, or fails with a Refusal.
+pub fn Bracket.after(self, swap: Swap, overrides_byes: Bool = false) -> Bracket {
+  require swap.fits(@slots.size)
+  claim if succeeds {
+    result.places == @places.map(place => swap.destination(place))
+  }
+
+  // A locked team stays where it is, and stays locked.
+  claim if succeeds {
+    result.locked == @locked and every team, place in @places {
+      if @locked.has(team) { result.places[team] == place }
+    }
+  }
+
+  // Without an override, only one of the highest seeds can get a bye that it didn't have.
+  claim if succeeds and not overrides_byes {
+    every team in @bye_count()..@places.size {
+      if result.has_bye(team) { @has_bye(team) }
+    }
+  }
+
+  places = @places.map(place => swap.destination(place))
+  for team, place in @places {
+    if places[team] != place and @locked.has(team) { fail Refusal.moves_locked_team(team) }
+  }
+
+  slots = swap.applied_to(@slots)
+  if pairs_two_byes(slots) { fail Refusal.bye_faces_bye }
+
+  var granted_byes = List<Seed>()
+  for team in @bye_count()..places.size {
+    if slots[opposite(places[team])] is not none { continue }
+    if not overrides_byes and not @has_bye(team) { fail Refusal.needs_bye_override(team) }
+    granted_byes.push(team)
+  }
+
+  Bracket { slots, places, locked: @locked, granted_byes }
+}
+
+pub fn Bracket.toggle_lock(edit self, team: Seed) {
+  claim @slots == old @slots
+  claim @locked.has(team) != (old @locked).has(team)
+
+  if @locked.has(team) { @locked.retain(other => other != team) } else { @locked.push(team) }
 }

@@ -20,3 +20,37 @@ test "the top seed's meetings in a bracket of eight" {
   expect bracket.round_count() == 3
   expect List.filled_by(8, team => bracket.meeting_round(0, team)) == [0, 3, 3, 2, 2, 3, 3, 1]
 }
+
+test "teams and whole branches can be swapped" {
+  bracket = Bracket.standard(8)
+  expect layout(bracket.after(Swap { first: 1, second: 5 })) == "1 7 4 5 2 8 3 6"
+  expect layout(bracket.after(Swap { first: 6, second: 2, width: 2 })) == "1 8 3 6 2 7 4 5"
+}
+
+test "not even an override lets two byes face each other" {
+  swap = Swap { first: 0, second: 5 }
+  expect Bracket.standard(6).after(swap, each(false, true)) fails :bye_faces_bye
+}
+
+test "giving a lower seed a bye takes an override, whether the team or the bye moves" {
+  swap = each(Swap { first: 0, second: 2 }, Swap { first: 1, second: 3 })
+  expect Bracket.standard(6).after(swap) fails :needs_bye_override(3)
+  expect Bracket.standard(6).after(swap, overrides_byes: true).granted_byes == [3]
+}
+
+test "an override lasts as long as the team keeps its bye" {
+  swap = Swap { first: 0, second: 2 }
+  overridden = Bracket.standard(6).after(swap, overrides_byes: true)
+  expect layout(overridden.after(Swap { first: 0, second: 4 })) == "2 - 1 5 4 - 3 6"
+  expect overridden.after(swap) == Bracket.standard(6)
+}
+
+test "a locked team holds its branch in place until it's unlocked" {
+  var bracket = Bracket.standard(8)
+  swap = Swap { first: 2, second: 6, width: 2 }
+  bracket.toggle_lock(4)
+  expect bracket.after(swap, each(false, true)) fails :moves_locked_team(4)
+  expect layout(bracket.after(Swap { first: 2, second: 6 })) == "1 8 3 5 2 7 4 6"
+  bracket.toggle_lock(4)
+  expect layout(bracket.after(swap)) == "1 8 3 6 2 7 4 5"
+}
