@@ -1,0 +1,136 @@
+// The group results that the organizer supplies, and the seeding that follows from them.
+import csv
+import unicode
+import ./bracket { Seed }
+
+pub data Team {
+  name: Text,
+  // Teams in one group have all played each other. It's empty for a team that had no group.
+  group: Text = "",
+  rating: F64,
+  // Earlier opponents that the group doesn't imply, as in a Swiss stage.
+  played: List<Seed> = [],
+}
+
+pub data InvalidStandings { message: Text }
+
+data Row {
+  line: Size,
+  name: Text,
+  group: Text,
+  place: Int,
+  points: F64,
+  rating: F64,
+  played: List<Text>,
+}
+
+const required_columns = ["team", "group", "place", "rating"]
+
+pub fn have_played(teams: [Team], first: Seed, second: Seed) -> Bool {
+  (not teams[first].group.is_empty() and teams[first].group == teams[second].group)
+    or teams[first].played.has(second)
+    or teams[second].played.has(first)
+}
+
+// Reads a table of standings, and returns the teams that go through, best seed first. With
+// `last_place`, a team that finished lower than that in its group is left out.
+pub fn seeded_teams(text: Str, last_place: Int? = none) -> List<Team> {
+  claim if succeeds { result.size >= 2 }
+
+  var rows = read_rows(text) catch csv.ParseError(e) { fail InvalidStandings { message: "{e}" } }
+  check_names(rows)
+
+  if last_place is some(last) { rows.retain(row => row.place <= last) }
+  if rows.size < 2 {
+    fail InvalidStandings { message: "a bracket needs at least two teams" }
+  }
+
+  rows.sort_by(row => (row.place, -row.points, -row.rating))
+
+  var seeds = Map<Text, Seed>(), group_names = Map<Text, Text>()
+  for seed, row in rows {
+    seeds[unicode.name_key(row.name)] = seed
+    _ = group_names.get_or_insert(unicode.name_key(row.group), row.group)
+  }
+
+  rows.map(row => Team {
+    name: row.name,
+    group: group_names[unicode.name_key(row.group)],
+    rating: row.rating,
+    played: row.played.filter_map(name => seeds.get(unicode.name_key(name))),
+  })
+}
+
+fn invalid_line(line: Size, problem: Str) -> InvalidStandings {
+  InvalidStandings { message: "line {line}: {problem}" }
+}
+
+fn read_rows(text: Str) -> List<Row> {
+  var reader = csv.named_reader(text, csv.guess_separator(text))
+  reader.rename_columns(name => name.trim().lower_ascii())
+  for column in required_columns {
+    if not reader.names.has(column) {
+      fail InvalidStandings { message: "there's no {column} column" }
+    }
+  }
+
+  var rows = List<Row>()
+  while reader.next() {
+    if not reader.row.all(text_in_cell => text_in_cell.is_blank()) { rows.push(read_row(reader)) }
+  }
+
+  rows
+}
+
+fn read_row(reader: csv.Reader) -> Row {
+  name = cell(reader, "team")
+  if name.is_empty() { fail invalid_line(reader.line, "the team has no name") }
+
+  Row {
+    line: reader.line,
+    name,
+    group: cell(reader, "group"),
+    place: place(reader),
+    points: if reader.names.has("points") { number(reader, "points") } else { 0.0 },
+    rating: number(reader, "rating"),
+    played: cell(reader, "played")
+      .split(';')
+      .map(opponent => Text(unicode.trim(opponent)))
+      .filter(opponent => not opponent.is_empty()),
+  }
+}
+
+// A column that the file leaves out reads as empty.
+fn cell(reader: csv.Reader, column: Str) -> Text {
+  text = unicode.trim(reader.get(column) else "")
+  if text.chars.any(char => char.is_unsafe_to_print()) {
+    fail invalid_line(reader.line, "{column} has a control character")
+  }
+
+  text
+}
+
+fn place(reader: csv.Reader) -> Int {
+  if cell(reader, "place").to_int() is some(found) and found >= 1 { return found }
+  fail invalid_line(reader.line, "place must be a whole number, from 1 up")
+}
+
+fn number(reader: csv.Reader, column: Str) -> F64 {
+  cell(reader, column).to_float() else fail invalid_line(reader.line, "{column} must be a number")
+}
+
+// A misspelled opponent is refused, because it would hide a rematch.
+fn check_names(rows: [Row]) {
+  var names = Set<Text>()
+  for row in rows {
+    if not names.add(unicode.name_key(row.name)) {
+      fail invalid_line(row.line, "{row.name} is listed twice")
+    }
+  }
+
+  for row in rows {
+    if row.played.first_where(name => not names.has(unicode.name_key(name))) is some(unknown) {
+      fail invalid_line(row.line, "{row.name} played {unknown}, who isn't listed")
+    }
+  }
+}
