@@ -1,0 +1,26 @@
+// Teams and brackets for the other tests.
+import ./bracket { Bracket, Swap }
+import ./standings { Team }
+
+pub type TeamCount = Size where 2 <= it <= 16
+
+// Teams named T1, T2 and so on, each 50 points weaker than the last, and dealt into groups in turn.
+pub fn teams_in_groups(team_count: Size, group_count: Size) -> List<Team> {
+  List.filled_by(team_count, seed => Team {
+    name: "T{seed + 1}",
+    group: "G{seed % group_count + 1}",
+    rating: F64(2000 - 50 * seed),
+  })
+}
+
+// Starts from standard seeding, and swaps each pair of places unless two byes would meet.
+pub fn shuffled_bracket(team_count: Size, pairs: [(u8, u8)]) -> Bracket {
+  var shuffled = Bracket.standard(team_count)
+  for (first, second) in pairs {
+    swap = Swap { first: Int(first) % shuffled.size(), second: Int(second) % shuffled.size() }
+    if swap.first == swap.second { continue }
+    shuffled = shuffled.after(swap, overrides_byes: true) catch :bye_faces_bye { continue }
+  }
+
+  shuffled
+}
