@@ -1,0 +1,45 @@
+import ./bracket { Swap }
+import ./samples { TeamCount, shuffled_bracket, teams_in_groups }
+
+// Seeds are counted from 1 here.
+fn summary(flags: [Flag]) -> Text {
+  flags.map(flag => "{flag.first + 1}v{flag.second + 1} in {flag.round}").join(", ")
+}
+
+fn crowding(drawn: Bracket, top_seeds: Size) -> List<Flag> {
+  all_flags(teams_in_groups(drawn.team_count(), 1), Policy { early_rounds: 0, top_seeds }, drawn)
+}
+
+fn rematches(early_rounds: Round) -> Text {
+  summary(
+    all_flags(teams_in_groups(8, 3), Policy { early_rounds, top_seeds: 4 }, Bracket.standard(8))
+  )
+}
+
+expect rematches(0) == ""
+expect rematches(1) == "3v6 in 1"
+expect rematches(2) == "3v6 in 1, 1v4 in 2, 5v8 in 2"
+
+test "standard seeding never crowds the top seeds" {
+  expect crowding(Bracket.standard(each(2..40)), 64).is_empty()
+}
+
+test "the top two are flagged in one half, and the top four in one quarter" {
+  standard = Bracket.standard(8)
+  expect summary(crowding(standard.after(Swap { first: 2, second: 4 }), 4)) == "1v2 in 2"
+  expect summary(crowding(standard.after(Swap { first: 3, second: 6 }), 4)) == "3v4 in 1"
+  expect crowding(standard.after(Swap { first: 3, second: 6 }), 2).is_empty()
+  expect crowding(standard.after(Swap { first: 2, second: 6 }), 4).is_empty()
+}
+
+test "a half with more than its share of the top seeds is always flagged" (
+  team_count: TeamCount,
+  swaps: List<(u8, u8)>,
+) {
+  drawn = shuffled_bracket(team_count, swaps)
+  for top_seeds in [2, 4, 8] {
+    if top_seeds > team_count { return }
+    in_upper_half = drawn.places[..top_seeds].count(place => place < drawn.size() / 2)
+    if in_upper_half != top_seeds / 2 { expect not crowding(drawn, top_seeds).is_empty() }
+  }
+}
