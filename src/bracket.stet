@@ -52,7 +52,8 @@ pub fn opposite(place: Int) -> Int {
 
 // Returns the round in which the paths from two places join, or 0 if they're the same place.
 pub fn joining_round(first: Place, second: Place) -> Round {
-  if first == second { 0 } else { 1 + joining_round(first / 2, second / 2) }
+  // Each round halves the places' numbers, so they join once their last differing bit is gone.
+  (first ^ second).bit_width()
 }
 
 // Standard seeding, in which the best seed plays the worst that's left in every round, as long as
@@ -127,6 +128,8 @@ pub fn Bracket.after(self, swap: Swap, overrides_byes: Bool = false) -> Bracket 
   claim if succeeds {
     result.places == @places.map(place => swap.destination(place))
   }
+
+  claim if succeeds { result.slots.size == @slots.size }
 
   // A locked team stays where it is, and stays locked.
   claim if succeeds {

@@ -21,7 +21,31 @@ pub fn Policy.usual(bracket: Bracket) -> Policy {
 // second seed, the semifinals for the third and fourth, and so on.
 fn earned_round(seed: Seed, round_count: Round) -> Int { round_count + 1 - seed.bit_width() }
 
+pub spec fn is_too_early(
+  teams: [Team],
+  policy: Policy,
+  round_count: Round,
+  team: Seed,
+  other: Seed,
+  round: Int,
+) -> Bool {
+  (first, second) = (min(team, other), max(team, other))
+  first != second
+    and ((round <= policy.early_rounds and have_played(teams, first, second))
+      or (second < policy.top_seeds and round < earned_round(second, round_count)))
+}
+
 pub fn flag_for(teams: [Team], policy: Policy, bracket: Bracket, team: Seed, other: Seed) -> Flag? {
+  require team < teams.size and other < teams.size and teams.size == bracket.team_count()
+  claim (result is not none) == is_too_early(
+    teams,
+    policy,
+    bracket.round_count(),
+    team,
+    other,
+    bracket.meeting_round(team, other),
+  )
+
   (first, second) = (min(team, other), max(team, other))
   round = bracket.meeting_round(first, second)
   is_rematch = round <= policy.early_rounds and have_played(teams, first, second)

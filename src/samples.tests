@@ -24,3 +24,18 @@ pub fn shuffled_bracket(team_count: Size, pairs: [(u8, u8)]) -> Bracket {
 
   shuffled
 }
+
+// Returns every swap of two places, or of two branches of one size.
+pub fn every_swap(drawn: Bracket) -> List<Swap> {
+  var swaps = List<Swap>()
+  for level in 0..drawn.round_count() {
+    width = 1 << level
+    for first in 0..drawn.size() / width {
+      for second in first + 1..drawn.size() / width {
+        swaps.push(Swap { first: first * width, second: second * width, width })
+      }
+    }
+  }
+
+  swaps
+}

@@ -1,0 +1,87 @@
+// Finds the swaps that remove a flag and do no harm.
+import ./bracket { Bracket, Place, Seed, Swap }
+import ./flags { Flag, Policy, flag_for }
+import ./standings { Team }
+
+// Returns every swap of two teams or branches that can be suggested for a flag. Those that move the
+// fewest places come first, and among them those that exchange the closest seeds.
+pub fn suggestions(teams: [Team], policy: Policy, bracket: Bracket, flag: Flag) -> List<Swap> {
+  require teams.size == bracket.team_count()
+  claim every swap in result { can_suggest(teams, policy, bracket, flag, swap) }
+
+  candidates(bracket, flag)
+    .filter(swap => can_suggest(teams, policy, bracket, flag, swap))
+    .sorted_by(swap => disturbance(bracket, swap))
+}
+
+fn can_suggest(teams: [Team], policy: Policy, before: Bracket, flag: Flag, swap: Swap) -> Bool {
+  require teams.size == before.team_count()
+
+  // The bracket takes the swap with no override, so it moves no locked team and gives no bye away.
+  claim if result { before.after(swap) succeeds }
+  claim if result {
+    flag_for(teams, policy, before.after(swap), flag.first, flag.second) is none
+  }
+
+  claim if result { is_harmless(teams, policy, before, before.after(swap)) }
+
+  after = before.after(swap) catch _ { return false }
+  flag_for(teams, policy, after, flag.first, flag.second) is none
+    and is_harmless(teams, policy, before, after)
+}
+
+fn is_harmless(teams: [Team], policy: Policy, before: Bracket, after: Bracket) -> Bool {
+  require teams.size == before.team_count() and teams.size == after.team_count()
+  require before.size() == after.size()
+
+  // Any pair that's flagged afterward was already flagged, and hasn't moved to an earlier round.
+  claim if result {
+    every team in 0..teams.size {
+      every other in 0..teams.size {
+        if flag_for(teams, policy, after, team, other) is not none {
+          flag_for(teams, policy, before, team, other) is not none
+            and before.meeting_round(team, other) <= after.meeting_round(team, other)
+        }
+      }
+    }
+  }
+
+  // Two teams that both stay where they are still meet in the same round.
+  teams.size.all_below(
+    team => after.places[team] == before.places[team] or teams.size.all_below(other => {
+      before.meeting_round(team, other) <= after.meeting_round(team, other)
+        or flag_for(teams, policy, after, team, other) is none
+    })
+  )
+}
+
+// To part two teams, a branch with just one of them has to leave the branch that has both.
+fn candidates(bracket: Bracket, flag: Flag) -> List<Swap> {
+  shared_width = 1 << flag.round
+  var swaps = List<Swap>()
+  for team in [flag.first, flag.second] {
+    place = bracket.places[team]
+    for level in 0..flag.round {
+      width = 1 << level
+      for branch in 0..bracket.size() / width {
+        second = branch * width
+        if second / shared_width == place / shared_width { continue }
+        swaps.push(Swap { first: place.round_down(width), second, width })
+      }
+    }
+  }
+
+  swaps
+}
+
+// Of two swaps that are otherwise alike, the one between lower seeds matters less.
+fn disturbance(bracket: Bracket, swap: Swap) -> (Int, Int, Int) {
+  first = best_seed(bracket, swap.first, swap.width)
+  second = best_seed(bracket, swap.second, swap.width)
+  (swap.width, (first - second).abs(), -min(first, second))
+}
+
+// A bye ranks below every team.
+fn best_seed(bracket: Bracket, start: Place, width: Size) -> Seed {
+  bracket.slots[start..start + width].filter_map(slot => slot).min() else bracket.team_count()
+}
