@@ -112,6 +112,9 @@ pub fn Swap.fits(self, size: Size) -> Bool {
   min(@first, @second) + @width <= max(@first, @second) <= size - @width
 }
 
+// Returns true if the two sides play each other, so that only the drawing changes.
+pub fn Swap.is_flip(self) -> Bool { (@first ^ @second) == @width }
+
 pub fn Swap.applied_to(self, slots: [Seed?]) -> List<Seed?> {
   require @fits(slots.size)
 

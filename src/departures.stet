@@ -1,0 +1,103 @@
+// Explains a bracket as a short list of swaps from standard seeding. It looks only at the finished
+// bracket, so the organizer's trials and errors leave no trace.
+import ./bracket { Bracket, Place, Seed, Swap, opposite, pairs_two_byes }
+
+// `before` has the places as the earlier departures left them.
+pub data Departure { before: List<Seed?>, swap: Swap }
+
+pub fn Departure.after(self) -> List<Seed?> { @swap.applied_to(@before) }
+
+pub fn departures(bracket: Bracket) -> List<Departure> {
+  var slots = Bracket.standard(bracket.team_count()).slots, found = List<Departure>()
+  target = aligned(bracket.slots, slots)
+  var target_places = List.filled(bracket.team_count(), Place(0))
+  for place, slot in target {
+    if slot is some(team) { target_places[team] = place }
+  }
+
+  while slots != target {
+    swap = best_swap(slots, target, target_places)
+    if not swap.is_flip() { found.push(Departure { before: slots, swap }) }
+    slots = swap.applied_to(slots)
+  }
+
+  found
+}
+
+// Flips the matches of a branch, which changes nobody's opponents, so that as many teams as
+// possible are in their standard places.
+fn aligned(branch: [Seed?], standard: [Seed?]) -> List<Seed?> {
+  if branch.size == 1 { return copy branch }
+
+  half = branch.size / 2
+  (upper, lower) = (branch[..half], branch[half..])
+  as_drawn = kept_in_halves(upper, lower, standard)
+  flipped = kept_in_halves(lower, upper, standard)
+
+  // A branch that came from elsewhere gets its best seed on top, as in standard seeding, so that
+  // one swap can account for all of it.
+  should_flip = if as_drawn == 0 and flipped == 0 {
+    has_better_seed(lower, upper)
+  } else {
+    flipped > as_drawn
+  }
+
+  (top, bottom) = if should_flip { (lower, upper) } else { (upper, lower) }
+  aligned(top, standard[..half]) + aligned(bottom, standard[half..])
+}
+
+// Returns the most teams that flips can bring to their standard places.
+fn kept(branch: [Seed?], standard: [Seed?]) -> Int {
+  if branch is [slot] {
+    return if slot is not none and slot == standard[0] { 1 } else { 0 }
+  }
+
+  (upper, lower) = (branch[..branch.size / 2], branch[branch.size / 2..])
+  max(kept_in_halves(upper, lower, standard), kept_in_halves(lower, upper, standard))
+}
+
+fn kept_in_halves(top: [Seed?], bottom: [Seed?], standard: [Seed?]) -> Int {
+  kept(top, standard[..top.size]) + kept(bottom, standard[top.size..])
+}
+
+fn has_better_seed(branch: [Seed?], other: [Seed?]) -> Bool {
+  best = branch.filter_map(slot => slot).min() else return false
+  other.all(slot => slot is none or (slot is some(team) and best < team))
+}
+
+// Returns the swap that puts the most places right without pairing two byes. There always is one.
+// If a team can't go straight to its place, that's because it has a bye and would displace another.
+// If that's true of every misplaced team, flipping one's match puts its bye right.
+fn best_swap(slots: [Seed?], target: [Seed?], target_places: [Place]) -> Swap {
+  var swaps = List<Swap>()
+  for place, slot in slots {
+    goal = target_places[slot else continue]
+    if goal == place { continue }
+
+    swaps.push(Swap { first: place, second: opposite(place) })
+    var width = 1
+    while place % width == goal % width {
+      swaps.push(Swap { first: place.round_down(width), second: goal.round_down(width), width })
+      width *= 2
+    }
+  }
+
+  swaps
+      .map(swap => (swap, progress(slots, target, swap)))
+      .sorted_by(((swap, gain)) => (-gain, swap.width))
+      .first_where(((swap, gain)) => gain > 0 and not pairs_two_byes(swap.applied_to(slots)))?.0
+    else panic("some swap always makes progress")
+}
+
+// Returns how many more places agree with the target after the swap.
+fn progress(slots: [Seed?], target: [Seed?], swap: Swap) -> Int {
+  var gain = 0
+  for start in [swap.first, swap.second] {
+    for place in start..start + swap.width {
+      if slots[place] == target[place] { gain -= 1 }
+      if slots[place] == target[swap.destination(place)] { gain += 1 }
+    }
+  }
+
+  gain
+}

@@ -1,0 +1,49 @@
+import ./bracket { joining_round }
+import ./samples { every_swap, shuffled_bracket }
+
+// Returns the round in which each pair of teams meets, which is all that a bracket decides.
+fn meetings(slots: [Seed?]) -> List<Int> {
+  team_count = slots.count(slot => slot is not none)
+  places =
+    List.filled_by(team_count, team => slots.find(Seed(team)) else panic("a team is missing"))
+  places.flat_map(first => places.map(second => Int(joining_round(first, second))))
+}
+
+expect departures(Bracket.standard(each(2..20))).is_empty()
+
+test "one swap is one departure, unless it changes nobody's opponents" {
+  standard = Bracket.standard(each(2..=17))
+  for swap in every_swap(standard) {
+    swapped = standard.after(swap, overrides_byes: true) catch :bye_faces_bye { continue }
+    is_changed = meetings(swapped.slots) != meetings(standard.slots)
+    expect departures(swapped).size == if is_changed { 1 } else { 0 }
+  }
+}
+
+test "a swap that was taken back isn't a departure" {
+  drawn = shuffled_bracket(16, [(1, 9), (3, 7), (1, 9)])
+  expect departures(drawn).map(departure => departure.swap) == [Swap { first: 3, second: 7 }]
+}
+
+test "a match that was moved a team at a time, and upside down, is one departure" {
+  drawn = shuffled_bracket(16, [(2, 11), (3, 10)])
+  expect departures(drawn).map(departure => departure.swap)
+    == [Swap { first: 2, second: 10, width: 2 }]
+}
+
+type TeamCount = Size where 2 <= it <= 40
+
+test "the departures lead from standard seeding to the bracket, by legal steps" (
+  team_count: TeamCount,
+  swaps: List<(u8, u8)>,
+) {
+  drawn = shuffled_bracket(team_count, swaps)
+  var reached = meetings(Bracket.standard(team_count).slots)
+  for departure in departures(drawn) {
+    expect meetings(departure.before) == reached
+    expect meetings(departure.after()) != reached and not pairs_two_byes(departure.after())
+    reached = meetings(departure.after())
+  }
+
+  expect reached == meetings(drawn.slots)
+}
