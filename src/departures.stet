@@ -24,32 +24,30 @@ pub fn departures(bracket: Bracket) -> List<Departure> {
   found
 }
 
-// Flips the matches of a branch, which changes nobody's opponents, so that as many teams as
-// possible are in their standard places.
+// Flips the matches of a branch, which changes nobody's opponents, so that as many teams and byes
+// as possible are in their standard places.
 fn aligned(branch: [Seed?], standard: [Seed?]) -> List<Seed?> {
   if branch.size == 1 { return copy branch }
 
   half = branch.size / 2
   (upper, lower) = (branch[..half], branch[half..])
-  as_drawn = kept_in_halves(upper, lower, standard)
-  flipped = kept_in_halves(lower, upper, standard)
 
   // A branch that came from elsewhere gets its best seed on top, as in standard seeding, so that
   // one swap can account for all of it.
-  should_flip = if as_drawn == 0 and flipped == 0 {
-    has_better_seed(lower, upper)
+  should_flip = if branch.any(slot => slot is not none and standard.has(slot)) {
+    kept_in_halves(lower, upper, standard) > kept_in_halves(upper, lower, standard)
   } else {
-    flipped > as_drawn
+    has_better_seed(lower, upper)
   }
 
   (top, bottom) = if should_flip { (lower, upper) } else { (upper, lower) }
   aligned(top, standard[..half]) + aligned(bottom, standard[half..])
 }
 
-// Returns the most teams that flips can bring to their standard places.
+// Returns the most teams and byes that flips can bring to their standard places.
 fn kept(branch: [Seed?], standard: [Seed?]) -> Int {
   if branch is [slot] {
-    return if slot is not none and slot == standard[0] { 1 } else { 0 }
+    return if slot == standard[0] { 1 } else { 0 }
   }
 
   (upper, lower) = (branch[..branch.size / 2], branch[branch.size / 2..])
