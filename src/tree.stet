@@ -1,0 +1,44 @@
+// Where a bracket's lines go when it's drawn in text, on the screen or in the export.
+import ./bracket { Place, Round }
+
+// A roomy tree has a blank row between places, so that each winner's line starts midway.
+pub data Tree { size: Size, is_roomy: Bool }
+
+fn Tree.spacing(self) -> Size {
+  if @is_roomy { 2 } else { 1 }
+}
+
+pub fn Tree.row_count(self) -> Size { (@size - 1) * @spacing() + 1 }
+
+pub fn Tree.place_at(self, row: Size) -> Place? {
+  if row % @spacing() == 0 { row / @spacing() } else { none }
+}
+
+// Returns the row that the team in `place` is on after it has won this many rounds.
+pub fn Tree.row_after(self, place: Place, rounds: Size) -> Size {
+  width = 1 << rounds
+  start = place.round_down(width)
+  if @is_roomy { 2 * start + width - 1 } else { start }
+}
+
+// Returns true if a line runs along this row into the round.
+pub fn Tree.has_line(self, row: Size, round: Round) -> Bool {
+  row == @row_after(row / @spacing(), round - 1)
+}
+
+// Returns this row's part of the upright that joins the two sides of a match.
+pub fn Tree.joint(self, row: Size, round: Round) -> Str {
+  width = 1 << round
+  start = (row / @spacing()).round_down(width)
+  upper = @row_after(start, round - 1)
+  lower = @row_after(start + width / 2, round - 1)
+  winner = @row_after(start, round)
+
+  if row == upper {
+    return if row == winner { "┬" } else { "┐" }
+  }
+
+  if row == lower { return "┘" }
+  if row == winner { return "├" }
+  if upper < row < lower { "│" } else { " " }
+}
