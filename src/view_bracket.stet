@@ -1,0 +1,118 @@
+// The page on which the bracket is drawn and edited.
+part of view
+
+// These are in columns.
+const round_width = 4
+const chance_width = 7
+const min_name_width = 8
+const max_group_width = 7
+
+fn bracket_page(edit app: App) {
+  ui.panel("Bracket", () => ui.canvas((edit frame) => draw_bracket(edit frame, app)))
+  ui.column(height: :fixed(2), () => ui.text(cursor_summary(app)))
+
+  if vertical_steps(app.bracket().size()) is some(steps) { app.move_cursor(steps) }
+  if ui.is_pressed(:right, help: "branch") { app.widen() }
+  if ui.is_pressed(:left) { app.narrow() }
+}
+
+fn cursor_summary(app: App) -> Text {
+  selection = wording.branch_name(
+    app.teams(),
+    app.bracket().slots,
+    app.cursor.round_down(app.width),
+    app.width,
+  )
+  team = app.team_at_cursor() else return "Selected: {selection}"
+  if app.width > 1 { return "Selected: {selection}" }
+
+  round_count = app.bracket().round_count()
+  outlook = List.filled_by(round_count, index => {
+    round = index + 2
+    "{round_heading(round, round_count)} {percent(app.editor.chances.of_reaching(team, round))}"
+  })
+
+  "{seeded_name(app.teams(), team)}, rated {app.teams()[team].rating}: {outlook.join(", ")}"
+}
+
+// The widths of the columns to the left of the tree.
+data LabelWidths { seed: Size, name: Size, group: Size }
+
+// Besides the columns, a label has a marker, a lock and three spaces.
+fn LabelWidths.total(self) -> Size { @seed + @name + @group + chance_width + 5 }
+
+fn label_widths(app: App, room: Int) -> LabelWidths {
+  others = LabelWidths {
+    seed: "{app.teams().size}".size,
+    name: 0,
+    group: min(widest(app.teams().map(team => team.group)), max_group_width),
+  }
+
+  name = min(widest(app.teams().map(team => team.name)), room - others.total())
+  LabelWidths { ..others, name: max(name, min_name_width) }
+}
+
+fn draw_bracket(edit frame: Frame, app: App) {
+  size = app.bracket().size()
+  round_count = app.bracket().round_count()
+  widths = label_widths(app, frame.columns - round_count * round_width - 1)
+  left = widths.total()
+
+  put_right(edit frame, left - 1, 0, "Title", muted)
+  for round in 1..=round_count {
+    put_right(edit frame, left + round * round_width, 0, round_heading(round, round_count), muted)
+  }
+
+  room = frame.rows - 1
+  shape = Tree { size, is_roomy: 2 * size - 1 <= room }
+  first = scroll_start(shape.row_after(app.cursor, 0), shape.row_count(), room)
+  end = min(first + room, shape.row_count())
+  if first > 0 { frame.put(0, 0, "↑", accent) }
+  if end < shape.row_count() { frame.put(1, 0, "↓", accent) }
+
+  for row in first..end {
+    line = row - first + 1
+    if shape.place_at(row) is some(place) { draw_label(edit frame, line, app, place, widths) }
+    for round in 1..=round_count {
+      draw_stroke(edit frame, left + (round - 1) * round_width, line, app, shape, row, round)
+    }
+
+    if shape.has_line(row, round_count + 1) {
+      frame.put(left + round_count * round_width, line, "─", muted)
+    }
+  }
+}
+
+fn draw_label(edit frame: Frame, line: Int, app: App, place: Place, widths: LabelWidths) {
+  style = Style { reverse: app.is_selected(place) }
+  frame.put(0, line, if app.is_selected(place) { ">" } else { " " }, accent)
+  seed = app.bracket().slots[place] else {
+    label = fitted(" ".repeat(widths.seed + 1) + "bye", widths.total() - 2)
+    return frame.append(label, Style { ..style, dim: true })
+  }
+
+  team = app.teams()[seed]
+  frame.append("{"{seed + 1}".pad_start(widths.seed)} {fitted(team.name, widths.name)} ", style)
+  frame.append(" {fitted(team.group, widths.group)}", style)
+  frame.append(percent(app.editor.chances.of_title(seed)).pad_start(chance_width), style)
+}
+
+// Draws one round's part of one row of the tree. The selection's path is lit.
+fn draw_stroke(
+  edit frame: Frame,
+  column: Int,
+  line: Int,
+  app: App,
+  shape: Tree,
+  row: Size,
+  round: Round,
+) {
+  var line_style = muted, joint_style = muted
+  (from, to) = (shape.row_after(app.cursor, round - 1), shape.row_after(app.cursor, round))
+  if row == from { line_style = accent }
+  if min(from, to) <= row <= max(from, to) { joint_style = accent }
+
+  lead = if shape.has_line(row, round) { "─" } else { " " }
+  frame.put(column, line, lead.repeat(round_width - 1), line_style)
+  frame.append(shape.joint(row, round), joint_style)
+}
