@@ -1,16 +1,33 @@
-// The bracket that's being edited, and what follows from it.
-import ./bracket { Bracket }
-import ./chances { Chances }
-import ./flags { Policy }
+// The bracket that's being edited, what follows from it, and its history.
+import ./bracket { Bracket, Seed, Swap }
+import ./chances { Chances, Comparison }
+import ./flags { Flag, Policy, all_flags, flag_for }
 import ./standings { Team }
+import ./wording
 
 // All that the organizer has decided.
 pub data Draft { bracket: Bracket, policy: Policy }
+
+// What one edit does.
+pub data Change {
+  title: Text,
+  effect: Comparison,
+  removed_flags: List<Flag>,
+  // These are new, or have moved to an earlier round.
+  added_flags: List<Flag>,
+}
+
+// A draft to go back or forward to, and the edit that lies between.
+data Step { draft: Frozen<Draft>, title: Text }
 
 pub type Editor {
   pub readonly teams: List<Team>,
   pub readonly draft: Draft,
   pub readonly chances: Chances,
+  pub readonly flags: List<Flag>,
+  pub readonly last_change: Change? = none,
+  past: List<Step> = [],
+  future: List<Step> = [],
 }
 
 pub fn Draft.standard(team_count: Size) -> Draft {
@@ -21,5 +38,93 @@ pub fn Draft.standard(team_count: Size) -> Draft {
 pub fn Editor.new(take teams: List<Team>, take draft: Draft) -> Editor {
   require teams.size == draft.bracket.team_count()
 
-  Editor { chances: Chances(teams, draft.bracket.slots), teams, draft }
+  Editor {
+    chances: Chances(teams, draft.bracket.slots),
+    flags: all_flags(teams, draft.policy, draft.bracket),
+    teams,
+    draft,
+  }
+}
+
+// Returns what a swap would do, or fails with the bracket's Refusal.
+pub fn Editor.preview(self, swap: Swap, overrides_byes: Bool) -> Change {
+  @change_to(@draft_after(swap, overrides_byes), @swap_title(swap))
+}
+
+pub fn Editor.swap(edit self, swap: Swap, overrides_byes: Bool = false) {
+  @commit(@draft_after(swap, overrides_byes), @swap_title(swap))
+}
+
+// A lock is a step of the history, so that undo takes it off before it can move that team.
+pub fn Editor.toggle_lock(edit self, team: Seed) {
+  var next = copy @draft
+  next.bracket.toggle_lock(team)
+  verb = if next.bracket.locked.has(team) { "Locked" } else { "Unlocked" }
+  @commit(next, "{verb} {wording.seeded_name(@teams, team)}")
+}
+
+pub fn Editor.set_policy(edit self, policy: Policy) {
+  summary = wording.policy_summary(policy, @draft.bracket.round_count())
+  @commit(Draft { ..@draft, policy }, "Flagging {summary}")
+}
+
+pub fn Editor.reset(edit self) {
+  next = Draft { ..@draft, bracket: Bracket.standard(@teams.size) }
+  @commit(next, "Back to standard seeding, with no locks")
+}
+
+// Returns false if there's nothing to undo.
+pub fn Editor.undo(edit self) -> Bool {
+  step = @past.pop() else return false
+  @future.push(Step { draft: Frozen.of(@draft), title: step.title })
+  @adopt(step.draft.value, "Undone: {step.title}")
+  true
+}
+
+// Returns false if there's nothing to redo.
+pub fn Editor.redo(edit self) -> Bool {
+  step = @future.pop() else return false
+  @past.push(Step { draft: Frozen.of(@draft), title: step.title })
+  @adopt(step.draft.value, step.title)
+  true
+}
+
+fn Editor.draft_after(self, swap: Swap, overrides_byes: Bool) -> Draft {
+  Draft { ..@draft, bracket: @draft.bracket.after(swap, overrides_byes) }
+}
+
+fn Editor.swap_title(self, swap: Swap) -> Text {
+  wording.swap_name(@teams, @draft.bracket.slots, swap)
+}
+
+fn Editor.commit(edit self, take next: Draft, title: Str) {
+  if next == @draft { return }
+
+  @past.push(Step { draft: Frozen.of(@draft), title })
+  @future.clear()
+  @adopt(next, title)
+}
+
+fn Editor.adopt(edit self, take next: Draft, title: Str) {
+  change = @change_to(next, title)
+  @chances = change.effect.after
+  @flags = all_flags(@teams, next.policy, next.bracket)
+  @last_change = change
+  @draft = next
+}
+
+fn Editor.change_to(self, next: Draft, title: Str) -> Change {
+  Change {
+    title,
+    effect: Comparison { before: @chances, after: Chances(@teams, next.bracket.slots) },
+    removed_flags: @flags.filter(flag => next.flag_like(flag, @teams) is none),
+    added_flags: all_flags(@teams, next.policy, next.bracket).filter(flag => {
+      not (@draft.flag_like(flag, @teams) is some(existing) and existing.round <= flag.round)
+    }),
+  }
+}
+
+// Returns this draft's flag for the same two teams.
+fn Draft.flag_like(self, flag: Flag, teams: [Team]) -> Flag? {
+  flag_for(teams, @policy, @bracket, flag.first, flag.second)
 }

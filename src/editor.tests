@@ -1,0 +1,39 @@
+import ./samples { teams_in_groups }
+
+// The bracket is 1 8 4 5 2 7 3 6, and 3 has played 6.
+fn eight_teams() -> Editor { Editor(teams_in_groups(8, 3), Draft.standard(8)) }
+
+test "a swap does what its preview said" {
+  var editing = eight_teams()
+  swap = Swap { first: 4, second: 2 }
+  preview = editing.preview(swap, false)
+  expect preview.title == "T2 (2) ↔ T4 (4)" and preview.removed_flags.is_empty()
+  expect preview.added_flags.size == 3  // 2 v 5 and 4 v 7 are rematches, and 1 v 2 is crowded.
+
+  editing.swap(swap)
+  expect editing.last_change == preview and editing.chances == preview.effect.after
+}
+
+test "undo takes a lock off before it moves that team" {
+  var editing = eight_teams()
+  editing.swap(Swap { first: 7, second: 5 })
+  swapped = editing.draft
+  editing.toggle_lock(5)
+
+  expect editing.undo() and editing.draft == swapped and editing.flags.is_empty()
+  expect editing.undo() and editing.draft == Draft.standard(8) and editing.flags.size == 1
+  expect not editing.undo()
+  expect editing.redo() and editing.draft == swapped
+}
+
+test "a new edit leaves nothing to redo, and a reset can be undone" {
+  var editing = eight_teams()
+  editing.swap(Swap { first: 7, second: 5 })
+  _ = editing.undo()
+  editing.toggle_lock(5)
+  expect not editing.redo()
+
+  editing.reset()
+  expect editing.draft == Draft.standard(8)
+  expect editing.undo() and editing.draft.bracket.locked == [5]
+}
