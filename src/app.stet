@@ -1,13 +1,25 @@
 // The state of the interface, and what the organizer can do to it. It knows nothing of the screen.
-import ./bracket { Bracket, Place, Seed }
-import ./editor { Editor }
+import ./bracket { Bracket, Place, Refusal, Seed, Swap }
+import ./editor { Change, Editor }
 import ./standings { Team }
+import ./wording { seeded_name }
+
+pub type Mode =
+  | browsing
+  | holding(Place)  // The branch around this place has been picked up.
+  | confirming_bye(Swap)
+
+pub type Notice = done(Text) | warning(Text)
 
 pub data App {
   editor: Editor,
   cursor: Place = 0,
   // The selection is the branch of this many places around the cursor.
   width: Size = 1,
+  mode: Mode = :browsing,
+  // What the proposed swap would do. It's kept because the view runs several times for each key.
+  preview: Change? = none,
+  notice: Notice? = none,
 }
 
 pub fn App.bracket(self) -> read Bracket { @editor.draft.bracket }
@@ -15,11 +27,104 @@ pub fn App.teams(self) -> [Team] { @editor.teams }
 pub fn App.team_at_cursor(self) -> Seed? { @bracket().slots[@cursor] }
 pub fn App.is_selected(self, place: Place) -> Bool { place / @width == @cursor / @width }
 
+// Returns a place on the side of the proposed swap that the cursor isn't on.
+pub fn App.held_place(self) -> Place? {
+  if @mode is :holding(place) { place } else { @proposed_swap()?.first }
+}
+
+pub fn App.is_held(self, place: Place) -> Bool {
+  @held_place() is some(held) and place / @width == held / @width
+}
+
+pub fn App.proposed_swap(self) -> Swap? {
+  match @mode {
+    :browsing => none
+    :holding(place) if @is_selected(place) => none
+    :holding(place) => Swap {
+      first: place.round_down(@width),
+      second: @cursor.round_down(@width),
+      width: @width,
+    }
+    :confirming_bye(swap) => swap
+  }
+}
+
 // Moves by whole branches, and stops at either end.
 pub fn App.move_cursor(edit self, branches: Int) {
   branch = (@cursor / @width + branches).clamp(0, @bracket().size() / @width - 1)
   @cursor = branch * @width + @cursor % @width
+  @update_preview()
 }
 
-pub fn App.widen(edit self) { @width = min(2 * @width, @bracket().size() / 2) }
-pub fn App.narrow(edit self) { @width = max(@width / 2, 1) }
+pub fn App.widen(edit self) {
+  @width = min(2 * @width, @bracket().size() / 2)
+  @update_preview()
+}
+
+pub fn App.narrow(edit self) {
+  @width = max(@width / 2, 1)
+  @update_preview()
+}
+
+pub fn App.cancel(edit self) {
+  @mode = :browsing
+  @preview = none
+}
+
+// Picks up the selection, or makes the swap that's proposed.
+pub fn App.pick_or_swap(edit self) {
+  if @mode is :browsing { @mode = :holding(@cursor) } else { @make_swap(overrides_byes: false) }
+}
+
+pub fn App.confirm_bye(edit self) { @make_swap(overrides_byes: true) }
+
+pub fn App.toggle_lock(edit self) {
+  if @width > 1 { return @warn("Narrow the selection to one team to lock it.") }
+  team = @team_at_cursor() else return @warn("A bye can't be locked.")
+  @cancel()
+  @editor.toggle_lock(team)
+}
+
+pub fn App.undo(edit self) {
+  @cancel()
+  if not @editor.undo() { @warn("There's nothing to undo.") }
+}
+
+pub fn App.redo(edit self) {
+  @cancel()
+  if not @editor.redo() { @warn("There's nothing to redo.") }
+}
+
+pub fn App.reset(edit self) {
+  @cancel()
+  @editor.reset()
+}
+
+pub fn App.warn(edit self, message: Str) { @notice = :warning(message) }
+
+fn App.make_swap(edit self, overrides_byes: Bool) {
+  swap = @proposed_swap() else return @cancel()
+  @editor.swap(swap, overrides_byes) catch refusal {
+    if refusal is :needs_bye_override(_) { @mode = :confirming_bye(swap) }
+    return @explain(refusal)
+  }
+
+  @cancel()
+}
+
+// A swap that only needs an override has both a preview and a warning.
+fn App.update_preview(edit self) {
+  @preview = none
+  swap = @proposed_swap() else return
+  _ = @bracket().after(swap) catch refusal { @explain(refusal) }
+  @preview = @editor.preview(swap, overrides_byes: true) catch _ { return }
+}
+
+fn App.explain(edit self, refusal: Refusal) {
+  @warn(match refusal {
+    :moves_locked_team(team) => "{seeded_name(@teams(), team)} is locked."
+    :bye_faces_bye => "Two byes can't face each other."
+    :needs_bye_override(team) =>
+      "{seeded_name(@teams(), team)} isn't seeded high enough for a bye, so this takes an override."
+  })
+}

@@ -5,6 +5,7 @@ import ./samples { teams_in_groups }
 const up = "\x1b[A"
 const down = "\x1b[B"
 const right = "\x1b[C"
+const escape = "\x1b"
 const end_key = "\x1b[F"
 
 // The teams are in three groups. With eight, the bracket is 1 8 4 5 2 7 3 6, and 3 has played 6.
@@ -39,4 +40,43 @@ test "a larger bracket scrolls to the cursor, which stops at the ends" {
 test "the selection widens to a branch, and moves by branches" {
   expect screen_after(8, right + down).contains("Selected: [T4 (4), T5 (5)]")
   expect screen_after(6, down).contains("Selected: the bye of T1 (1)")
+}
+
+// Lists the seeds from the top, with a dash for a bye.
+fn layout_after(team_count: Size, keys: Str) -> Text {
+  (state, _) = after_keys(team_count, keys)
+  state.bracket().slots.map(slot => slot.map(team => "{team + 1}") else "-").join(" ")
+}
+
+test "holding a team shows where it meets another, and what a swap would do" {
+  keys = down + " " + down.repeat(6)
+  screen = screen_after(8, keys)
+  expect screen.contains("T8 (8) and T6 (6) can first meet in the final.")
+  expect screen.contains("If you swap") and screen.contains("Removes T3 v T6")
+
+  // T1's lead in its first match would fall from 350 to 250.
+  expect screen.contains("SF  80.8%   -7.4")
+
+  expect layout_after(8, keys + escape + " ") == "1 8 4 5 2 7 3 6"
+  expect layout_after(8, keys + " ") == "1 6 4 5 2 7 3 8"
+  expect screen_after(8, keys + " ").contains("SF  80.8%   -7.4")
+}
+
+test "branches are swapped whole, and that can be undone and redone" {
+  keys = right + down + " " + end_key + "\r"
+  expect layout_after(8, keys) == "1 8 3 6 2 7 4 5"
+  expect layout_after(8, keys + each("u", "R")) == "1 8 4 5 2 7 3 6"
+  expect layout_after(8, keys + "ur") == "1 8 3 6 2 7 4 5"
+}
+
+test "a refused swap says why" {
+  expect screen_after(8, "l " + down + down + " ").contains("T1 (1) is locked.")
+  expect screen_after(6, " " + down.repeat(5) + " ").contains("Two byes can't face each other.")
+}
+
+test "only y gives a bye to a lower seed" {
+  keys = " " + down + down + " "
+  expect screen_after(6, keys).contains("T4 (4) isn't seeded high enough for a bye")
+  expect layout_after(6, keys + each(" ", "\r", "ny", escape + "y")) == "1 - 4 5 2 - 3 6"
+  expect layout_after(6, keys + "y") == "4 - 1 5 2 - 3 6"
 }

@@ -8,15 +8,53 @@ const min_name_width = 8
 const max_group_width = 7
 
 fn bracket_page(edit app: App) {
-  ui.panel("Bracket", () => ui.canvas((edit frame) => draw_bracket(edit frame, app)))
-  ui.column(height: :fixed(2), () => ui.text(cursor_summary(app)))
+  ui.row(() => {
+    ui.panel("Bracket", () => ui.canvas((edit frame) => draw_bracket(edit frame, app)))
+    ui.column(width: :percent(42), () => change_panel(app))
+  })
+
+  footer(app, cursor_summary(app), bracket_keys(app.mode))
+
+  if app.mode is :confirming_bye(_) {
+    if ui.is_pressed(:char('y')) { app.confirm_bye() }
+    if ui.is_pressed(:char('n')) { app.cancel() }
+    return
+  }
 
   if vertical_steps(app.bracket().size()) is some(steps) { app.move_cursor(steps) }
-  if ui.is_pressed(:right, help: "branch") { app.widen() }
+  if ui.is_pressed(:right) { app.widen() }
   if ui.is_pressed(:left) { app.narrow() }
+  if ui.is_pressed(:char(' ')) or ui.is_pressed(:enter) { app.pick_or_swap() }
+  if ui.is_pressed(:char('l')) { app.toggle_lock() }
+}
+
+fn bracket_keys(mode: Mode) -> List<(Str, Str)> {
+  match mode {
+    :browsing => [
+      ("Space", "pick up"),
+      ("←→", "branch"),
+      ("l", "lock"),
+      ("u", "undo"),
+      ("q", "quit"),
+    ]
+    :holding(_) => [
+      ("↑↓", "choose the other side"),
+      ("←→", "branch"),
+      ("Space", "swap"),
+      ("Esc", "put back"),
+    ]
+    :confirming_bye(_) => [("y", "override the byes and swap"), ("n", "keep them")]
+  }
 }
 
 fn cursor_summary(app: App) -> Text {
+  if app.held_place() is some(place)
+      and app.bracket().slots[place] is some(first)
+      and app.team_at_cursor() is some(second)
+      and first != second {
+    return meeting_summary(app, first, second)
+  }
+
   selection = wording.branch_name(
     app.teams(),
     app.bracket().slots,
@@ -84,20 +122,32 @@ fn draw_bracket(edit frame: Frame, app: App) {
 }
 
 fn draw_label(edit frame: Frame, line: Int, app: App, place: Place, widths: LabelWidths) {
-  style = Style { reverse: app.is_selected(place) }
-  frame.put(0, line, if app.is_selected(place) { ">" } else { " " }, accent)
+  style = Style {
+    ..(if app.is_held(place) { held } else { plain }),
+    reverse: app.is_selected(place),
+  }
+
+  if app.is_held(place) {
+    frame.put(0, line, "*", held)
+  } else {
+    frame.put(0, line, if app.is_selected(place) { ">" } else { " " }, accent)
+  }
+
   seed = app.bracket().slots[place] else {
     label = fitted(" ".repeat(widths.seed + 1) + "bye", widths.total() - 2)
     return frame.append(label, Style { ..style, dim: true })
   }
 
   team = app.teams()[seed]
-  frame.append("{"{seed + 1}".pad_start(widths.seed)} {fitted(team.name, widths.name)} ", style)
-  frame.append(" {fitted(team.group, widths.group)}", style)
+  lock = if app.bracket().locked.has(seed) { "#" } else { " " }
+  frame.append("{seed + 1}".pad_start(widths.seed), style)
+  frame.append(" {fitted(team.name, widths.name)}{lock} ", style)
+  frame.append(fitted(team.group, widths.group), style)
   frame.append(percent(app.editor.chances.of_title(seed)).pad_start(chance_width), style)
 }
 
-// Draws one round's part of one row of the tree. The selection's path is lit.
+// Draws one round's part of one row of the tree. The paths of the selection and of what's held are
+// lit, so they join where those would meet.
 fn draw_stroke(
   edit frame: Frame,
   column: Int,
@@ -108,9 +158,12 @@ fn draw_stroke(
   round: Round,
 ) {
   var line_style = muted, joint_style = muted
-  (from, to) = (shape.row_after(app.cursor, round - 1), shape.row_after(app.cursor, round))
-  if row == from { line_style = accent }
-  if min(from, to) <= row <= max(from, to) { joint_style = accent }
+  for (start, style) in [(app.held_place(), held), (some(app.cursor), accent)] {
+    place = start else continue
+    (from, to) = (shape.row_after(place, round - 1), shape.row_after(place, round))
+    if row == from { line_style = style }
+    if min(from, to) <= row <= max(from, to) { joint_style = style }
+  }
 
   lead = if shape.has_line(row, round) { "─" } else { " " }
   frame.put(column, line, lead.repeat(round_width - 1), line_style)
