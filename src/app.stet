@@ -1,13 +1,16 @@
 // The state of the interface, and what the organizer can do to it. It knows nothing of the screen.
 import ./bracket { Bracket, Place, Refusal, Seed, Swap }
 import ./editor { Change, Editor }
+import ./flags { Flag, Policy }
 import ./standings { Team }
+import ./suggestions { suggestions }
 import ./wording { seeded_name }
 
 pub type Mode =
   | browsing
   | holding(Place)  // The branch around this place has been picked up.
   | confirming_bye(Swap)
+  | suggesting(swaps: List<Swap>, shown: Size)
 
 pub type Notice = done(Text) | warning(Text)
 
@@ -17,6 +20,7 @@ pub data App {
   // The selection is the branch of this many places around the cursor.
   width: Size = 1,
   mode: Mode = :browsing,
+  chosen_flag: Size = 0,
   // What the proposed swap would do. It's kept because the view runs several times for each key.
   preview: Change? = none,
   notice: Notice? = none,
@@ -46,8 +50,16 @@ pub fn App.proposed_swap(self) -> Swap? {
       width: @width,
     }
     :confirming_bye(swap) => swap
+    :suggesting(swaps, shown) => swaps[shown]
   }
 }
+
+// The choice goes back to the top if edits have made the list too short for it.
+pub fn App.flag_index(self) -> Size {
+  if @chosen_flag < @editor.flags.size { @chosen_flag } else { 0 }
+}
+
+pub fn App.current_flag(self) -> Flag? { @editor.flags.get(@flag_index()) }
 
 // Moves by whole branches, and stops at either end.
 pub fn App.move_cursor(edit self, branches: Int) {
@@ -83,6 +95,54 @@ pub fn App.toggle_lock(edit self) {
   team = @team_at_cursor() else return @warn("A bye can't be locked.")
   @cancel()
   @editor.toggle_lock(team)
+}
+
+pub fn App.step_flag(edit self, steps: Int) {
+  @cancel()
+  if @editor.flags.is_empty() { return @warn("Nothing is flagged.") }
+
+  @chosen_flag = (@flag_index() + steps).floor_mod(@editor.flags.size)
+  flag = @editor.flags[@chosen_flag]
+  (@cursor, @width) = (@bracket().places[flag.second], 1)
+  @warn(wording.flag_note(@teams(), flag, @bracket().round_count()))
+}
+
+// Proposes the best swap for the current flag, or the next best if one is already proposed.
+pub fn App.suggest(edit self) {
+  flag = @current_flag() else return @warn("Nothing is flagged.")
+  if @mode is :suggesting(swaps, shown) {
+    @mode = :suggesting(swaps, (shown + 1) % swaps.size)
+  } else {
+    @cancel()
+    found = suggestions(@teams(), @editor.draft.policy, @bracket(), flag)
+    if found.is_empty() {
+      pair = wording.pair_name(@teams(), flag)
+      return @warn(
+        "No one swap removes {pair} without another early meeting, a locked team moving or a bye changing hands."
+      )
+    }
+
+    @mode = :suggesting(found, 0)
+  }
+
+  if @proposed_swap() is some(swap) { (@cursor, @width) = (swap.second, swap.width) }
+  @update_preview()
+}
+
+// The final is never early, since no swap could put a meeting later.
+pub fn App.change_early_rounds(edit self, change: Int) {
+  policy = @editor.draft.policy
+  early_rounds = (policy.early_rounds + change).clamp(0, @bracket().round_count() - 1)
+  @cancel()
+  @editor.set_policy(Policy { ..policy, early_rounds })
+}
+
+// Doubles the number of top seeds, and goes back to two after half of the bracket.
+pub fn App.cycle_top_seeds(edit self) {
+  policy = @editor.draft.policy
+  top_seeds = if policy.top_seeds < @bracket().size() / 2 { 2 * policy.top_seeds } else { 2 }
+  @cancel()
+  @editor.set_policy(Policy { ..policy, top_seeds })
 }
 
 pub fn App.undo(edit self) {

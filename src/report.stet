@@ -4,10 +4,10 @@ import extra/tui
 import ./bracket { Bracket, Round, Seed }
 import ./chances { Chances, Comparison }
 import ./departures { departures }
-import ./flags { Flag, Policy, all_flags, flag_for }
+import ./flags { Policy, all_flags, flag_for }
 import ./standings { Team }
 import ./tree { Tree }
-import ./wording { name_list, percent, points, round_heading, round_name, seeded_name }
+import ./wording { flag_note, name_list, percent, points, round_heading, round_name, seeded_name }
 
 pub fn export_text(teams: [Team], policy: Policy, bracket: Bracket) -> Text {
   [
@@ -115,11 +115,6 @@ fn meeting_notes(teams: [Team], policy: Policy, bracket: Bracket) -> Text {
 
   if remaining.is_empty() { text.add("This bracket has none.\n") }
   text
-}
-
-fn flag_note(teams: [Team], flag: Flag, round_count: Round) -> Text {
-  round = round_name(flag.round, round_count)
-  "{wording.pair_name(teams, flag)} in {round} ({wording.flag_kind(flag)})"
 }
 
 fn bye_notes(teams: [Team], bracket: Bracket) -> Text {

@@ -1,5 +1,5 @@
 // What the screen shows, and what each key does. Each page has a part of its own.
-part view_bracket, view_change
+part view_bracket, view_change, view_flags
 
 import extra/term_ui as ui
 import extra/tui { Frame, Run, Style }

@@ -80,3 +80,27 @@ test "only y gives a bye to a lower seed" {
   expect layout_after(6, keys + each(" ", "\r", "ny", escape + "y")) == "1 - 4 5 2 - 3 6"
   expect layout_after(6, keys + "y") == "4 - 1 5 2 - 3 6"
 }
+
+test "a suggestion is only proposed, until Enter makes it" {
+  expect screen_after(8, "").contains("QF T3 v T6, rematch")
+  expect screen_after(8, "s").contains("T6 (6) ↔ T7 (7)")
+  expect screen_after(8, "ss").contains("T6 (6) ↔ T5 (5)")
+  expect layout_after(8, "s") == "1 8 4 5 2 7 3 6"
+  expect layout_after(8, "s\r") == "1 8 4 5 2 6 3 7"
+  expect screen_after(8, "s\r").contains("No early meetings")
+}
+
+test "a lock or a new policy withdraws the suggestion that's showing" {
+  expect layout_after(8, "s{each("l", "+", "t")}\r") == "1 8 4 5 2 7 3 6"
+  expect layout_after(8, "sls\r") == "1 8 4 6 2 7 3 5"
+}
+
+test "it says so if no swap will do" {
+  expect screen_after(8, end_key + "l" + up + "ls").contains("No one swap removes T3 v T6")
+}
+
+test "the organizer chooses how early is early, and which flag to work on" {
+  expect screen_after(8, "--").contains("No early meetings")
+  expect screen_after(8, "+++f").contains("Early meeting 2 of 3")
+  expect screen_after(8, "+F").contains("T5 v T8 in the semifinals (rematch)")
+}

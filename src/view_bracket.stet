@@ -10,7 +10,10 @@ const max_group_width = 7
 fn bracket_page(edit app: App) {
   ui.row(() => {
     ui.panel("Bracket", () => ui.canvas((edit frame) => draw_bracket(edit frame, app)))
-    ui.column(width: :percent(42), () => change_panel(app))
+    ui.column(width: :percent(42), () => {
+      flags_panel(app)
+      change_panel(app)
+    })
   })
 
   footer(app, cursor_summary(app), bracket_keys(app.mode))
@@ -21,11 +24,21 @@ fn bracket_page(edit app: App) {
     return
   }
 
-  if vertical_steps(app.bracket().size()) is some(steps) { app.move_cursor(steps) }
-  if ui.is_pressed(:right) { app.widen() }
-  if ui.is_pressed(:left) { app.narrow() }
+  // While a suggestion is showing, the selection marks one side of it.
+  if app.mode is not :suggesting(_, _) {
+    if vertical_steps(app.bracket().size()) is some(steps) { app.move_cursor(steps) }
+    if ui.is_pressed(:right) { app.widen() }
+    if ui.is_pressed(:left) { app.narrow() }
+  }
+
   if ui.is_pressed(:char(' ')) or ui.is_pressed(:enter) { app.pick_or_swap() }
   if ui.is_pressed(:char('l')) { app.toggle_lock() }
+  if ui.is_pressed(:char('f')) { app.step_flag(1) }
+  if ui.is_pressed(:char('F')) { app.step_flag(-1) }
+  if ui.is_pressed(:char('s')) { app.suggest() }
+  if ui.is_pressed(:char('+')) { app.change_early_rounds(1) }
+  if ui.is_pressed(:char('-')) { app.change_early_rounds(-1) }
+  if ui.is_pressed(:char('t')) { app.cycle_top_seeds() }
 }
 
 fn bracket_keys(mode: Mode) -> List<(Str, Str)> {
@@ -33,6 +46,8 @@ fn bracket_keys(mode: Mode) -> List<(Str, Str)> {
     :browsing => [
       ("Space", "pick up"),
       ("←→", "branch"),
+      ("f", "flag"),
+      ("s", "suggest"),
       ("l", "lock"),
       ("u", "undo"),
       ("q", "quit"),
@@ -43,11 +58,21 @@ fn bracket_keys(mode: Mode) -> List<(Str, Str)> {
       ("Space", "swap"),
       ("Esc", "put back"),
     ]
+    :suggesting(_, _) => [
+      ("Enter", "make this swap"),
+      ("s", "next suggestion"),
+      ("Esc", "leave it"),
+    ]
     :confirming_bye(_) => [("y", "override the byes and swap"), ("n", "keep them")]
   }
 }
 
 fn cursor_summary(app: App) -> Text {
+  if app.mode is :suggesting(_, _) and app.current_flag() is some(flag) {
+    meeting = wording.flag_note(app.teams(), flag, app.bracket().round_count())
+    return "This swap removes {meeting}, and creates no other early meeting."
+  }
+
   if app.held_place() is some(place)
       and app.bracket().slots[place] is some(first)
       and app.team_at_cursor() is some(second)
@@ -76,8 +101,8 @@ fn cursor_summary(app: App) -> Text {
 // The widths of the columns to the left of the tree.
 data LabelWidths { seed: Size, name: Size, group: Size }
 
-// Besides the columns, a label has a marker, a lock and three spaces.
-fn LabelWidths.total(self) -> Size { @seed + @name + @group + chance_width + 5 }
+// Besides the columns, a label has a marker, a flag, a lock and three spaces.
+fn LabelWidths.total(self) -> Size { @seed + @name + @group + chance_width + 6 }
 
 fn label_widths(app: App, room: Int) -> LabelWidths {
   others = LabelWidths {
@@ -141,13 +166,19 @@ fn draw_label(edit frame: Frame, line: Int, app: App, place: Place, widths: Labe
   team = app.teams()[seed]
   lock = if app.bracket().locked.has(seed) { "#" } else { " " }
   frame.append("{seed + 1}".pad_start(widths.seed), style)
-  frame.append(" {fitted(team.name, widths.name)}{lock} ", style)
+  frame.append(" {fitted(team.name, widths.name)}", style)
+  is_flagged = app.current_flag() is some(flag) and (flag.first == seed or flag.second == seed)
+  frame.append(
+    if is_flagged { "!" } else { " " },
+    if is_flagged { Style { ..style, color: :red, bold: true } } else { style },
+  )
+  frame.append("{lock} ", style)
   frame.append(fitted(team.group, widths.group), style)
   frame.append(percent(app.editor.chances.of_title(seed)).pad_start(chance_width), style)
 }
 
 // Draws one round's part of one row of the tree. The paths of the selection and of what's held are
-// lit, so they join where those would meet.
+// lit, so they join where those would meet. A match that may be an early meeting is red.
 fn draw_stroke(
   edit frame: Frame,
   column: Int,
@@ -163,6 +194,12 @@ fn draw_stroke(
     (from, to) = (shape.row_after(place, round - 1), shape.row_after(place, round))
     if row == from { line_style = style }
     if min(from, to) <= row <= max(from, to) { joint_style = style }
+  }
+
+  if app.editor.flags.any(
+    flag => flag.round == round and shape.row_after(app.bracket().places[flag.first], round) == row
+  ) {
+    joint_style = Style { ..bad, reverse: true }
   }
 
   lead = if shape.has_line(row, round) { "─" } else { " " }

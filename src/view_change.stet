@@ -5,7 +5,13 @@ const round_heading_width = 6
 
 fn change_panel(app: App) {
   if app.preview is some(change) {
-    ui.panel("If you swap", height: :fill, border_style: held, () => change_summary(app, change))
+    title = if app.mode is :suggesting(swaps, shown) {
+      "Suggestion {shown + 1} of {swaps.size}"
+    } else {
+      "If you swap"
+    }
+
+    ui.panel(title, height: :fill, border_style: held, () => change_summary(app, change))
   } else if app.editor.last_change is some(change) {
     ui.panel("Last change", height: :fill, () => change_summary(app, change))
   } else {

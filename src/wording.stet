@@ -74,6 +74,11 @@ pub fn flag_kind(flag: Flag) -> Str {
   if flag.is_rematch { "top-seed rematch" } else { "top seeds" }
 }
 
+pub fn flag_note(teams: [Team], flag: Flag, round_count: Round) -> Text {
+  round = round_name(flag.round, round_count)
+  "{pair_name(teams, flag)} in {round} ({flag_kind(flag)})"
+}
+
 pub fn policy_summary(policy: Policy, round_count: Round) -> Text {
   crowding = "crowding of the top {policy.top_seeds}"
   if policy.early_rounds == 0 { return "{crowding}, but no rematches" }

@@ -1,0 +1,35 @@
+// The panel that lists the early meetings.
+part of view
+
+const max_flag_rows = 5
+
+fn flags_panel(app: App) {
+  count = app.editor.flags.size
+  title = if count == 0 {
+    "No early meetings"
+  } else {
+    "Early meeting {app.flag_index() + 1} of {count}"
+  }
+
+  ui.panel(title, height: :fit, border_style: if count == 0 { good } else { bad }, () => {
+    if count > 0 {
+      ui.canvas(
+        height: :fixed(min(count, max_flag_rows)),
+        (edit frame) => draw_flags(edit frame, app),
+      )
+    }
+
+    policy = wording.policy_summary(app.editor.draft.policy, app.bracket().round_count())
+    ui.text("Flagging {policy}.", style: muted)
+  })
+}
+
+fn draw_flags(edit frame: Frame, app: App) {
+  first = scroll_start(app.flag_index(), app.editor.flags.size, frame.rows)
+  for line, flag in app.editor.flags[first..].first_items(frame.rows) {
+    style = Style { reverse: first + line == app.flag_index() }
+    round = round_heading(flag.round, app.bracket().round_count())
+    text = "{round} {wording.pair_name(app.teams(), flag)}, {wording.flag_kind(flag)}"
+    frame.put(0, line, fitted(text, frame.columns), style)
+  }
+}
