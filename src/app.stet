@@ -1,10 +1,19 @@
 // The state of the interface, and what the organizer can do to it. It knows nothing of the screen.
 import ./bracket { Bracket, Place, Refusal, Seed, Swap }
+import ./chances { Comparison }
 import ./editor { Change, Editor }
 import ./flags { Flag, Policy }
+import ./report
 import ./standings { Team }
 import ./suggestions { suggestions }
 import ./wording { seeded_name }
+
+pub table Page | key: Char | title: Str {
+  bracket      | '1'       | "Bracket"
+  chances      | '2'       | "Chances"
+  meetings     | '3'       | "Meetings"
+  notes        | '4'       | "Notes"
+}
 
 pub type Mode =
   | browsing
@@ -16,6 +25,10 @@ pub type Notice = done(Text) | warning(Text)
 
 pub data App {
   editor: Editor,
+  page: Page = :bracket,
+  shows_help: Bool = false,
+  notice: Notice? = none,
+
   cursor: Place = 0,
   // The selection is the branch of this many places around the cursor.
   width: Size = 1,
@@ -23,7 +36,15 @@ pub data App {
   chosen_flag: Size = 0,
   // What the proposed swap would do. It's kept because the view runs several times for each key.
   preview: Change? = none,
-  notice: Notice? = none,
+
+  // These are for the pages of chances and meetings.
+  row_team: Seed = 0,
+  column_team: Seed = 1,
+  round_column: Size = 0,
+  compares_last_change: Bool = false,
+
+  // These are only kept up to date while their page is open, since they're slow to write.
+  note_lines: Frozen<List<Text>> = Frozen.of([]),
 }
 
 pub fn App.bracket(self) -> read Bracket { @editor.draft.bracket }
@@ -60,6 +81,35 @@ pub fn App.flag_index(self) -> Size {
 }
 
 pub fn App.current_flag(self) -> Flag? { @editor.flags.get(@flag_index()) }
+
+// Returns what the page of chances compares. A proposed swap comes before anything else.
+pub fn App.comparison(self) -> Comparison {
+  if @preview is some(change) { return change.effect }
+  before = if @compares_last_change {
+    @editor.last_change?.effect.before else @editor.chances
+  } else {
+    @editor.standard_chances
+  }
+
+  Comparison { before, after: @editor.chances }
+}
+
+pub fn App.open(edit self, page: Page) {
+  @page = page
+  @update_notes()
+}
+
+pub fn App.move_row(edit self, steps: Int) {
+  @row_team = (@row_team + steps).clamp(0, @teams().size - 1)
+}
+
+pub fn App.move_column(edit self, steps: Int) {
+  @column_team = (@column_team + steps).clamp(0, @teams().size - 1)
+}
+
+pub fn App.move_round(edit self, steps: Int) {
+  @round_column = (@round_column + steps).clamp(0, @bracket().round_count() - 1)
+}
 
 // Moves by whole branches, and stops at either end.
 pub fn App.move_cursor(edit self, branches: Int) {
@@ -148,16 +198,19 @@ pub fn App.cycle_top_seeds(edit self) {
 pub fn App.undo(edit self) {
   @cancel()
   if not @editor.undo() { @warn("There's nothing to undo.") }
+  @update_notes()
 }
 
 pub fn App.redo(edit self) {
   @cancel()
   if not @editor.redo() { @warn("There's nothing to redo.") }
+  @update_notes()
 }
 
 pub fn App.reset(edit self) {
   @cancel()
   @editor.reset()
+  @update_notes()
 }
 
 pub fn App.warn(edit self, message: Str) { @notice = :warning(message) }
@@ -178,6 +231,12 @@ fn App.update_preview(edit self) {
   swap = @proposed_swap() else return
   _ = @bracket().after(swap) catch refusal { @explain(refusal) }
   @preview = @editor.preview(swap, overrides_byes: true) catch _ { return }
+}
+
+fn App.update_notes(edit self) {
+  if @page is not :notes { return }
+  text = report.notes(@teams(), @editor.draft.policy, @bracket())
+  @note_lines = Frozen.of(text.lines().map(line => Text(line)))
 }
 
 fn App.explain(edit self, refusal: Refusal) {

@@ -24,6 +24,7 @@ pub type Editor {
   pub readonly teams: List<Team>,
   pub readonly draft: Draft,
   pub readonly chances: Chances,
+  pub readonly standard_chances: Chances,
   pub readonly flags: List<Flag>,
   pub readonly last_change: Change? = none,
   past: List<Step> = [],
@@ -40,6 +41,7 @@ pub fn Editor.new(take teams: List<Team>, take draft: Draft) -> Editor {
 
   Editor {
     chances: Chances(teams, draft.bracket.slots),
+    standard_chances: Chances(teams, Bracket.standard(teams.size).slots),
     flags: all_flags(teams, draft.policy, draft.bracket),
     teams,
     draft,

@@ -1,9 +1,9 @@
-// What the screen shows, and what each key does. Each page has a part of its own.
-part view_bracket, view_change, view_flags
+// What the screen shows, and what each key does. The parts have the pages and their panels.
+part view_bracket, view_change, view_flags, view_help, view_tables
 
 import extra/term_ui as ui
 import extra/tui { Frame, Run, Style }
-import ./app { App, Mode }
+import ./app { App, Mode, Page }
 import ./bracket { Place, Round, Seed }
 import ./chances { Comparison }
 import ./editor { Change }
@@ -28,13 +28,44 @@ pub fn show(edit app: App) {
     false
   })
 
-  bracket_page(edit app)
+  page_tabs(edit app)
+  match app.page {
+    :bracket => bracket_page(edit app)
+    :chances => chances_page(edit app)
+    :meetings => meetings_page(edit app)
+    :notes => notes_page(app)
+  }
 
   if ui.is_pressed(:char('u')) { app.undo() }
   if ui.is_pressed(:char('r')) { app.redo() }
   if ui.is_pressed(:char('R')) { app.reset() }
   if ui.is_pressed(:escape) { app.cancel() }
   if ui.is_pressed(:char('q')) { ui.quit() }
+  if ui.is_pressed(:char('?')) { app.shows_help = true }
+  if app.shows_help { help_dialog(edit app) }
+}
+
+fn page_tabs(edit app: App) {
+  ui.row(() => {
+    for page in Page.all {
+      style = if page == app.page { Style { ..accent, reverse: true } } else { plain }
+      ui.label(" {page.key} {page.title} ", style: style)
+      if ui.is_pressed(:char(page.key)) { app.open(page) }
+    }
+
+    ui.spacer()
+    key_hints([("?", "keys"), ("q", "quit")])
+  })
+
+  if ui.is_pressed(:tab) { app.open(Page.all[(Int(app.page) + 1) % Page.all.size]) }
+}
+
+fn notes_page(app: App) {
+  ui.panel("Notes for the export", padding: (1, 0), () => {
+    ui.scroll_list("notes", app.note_lines.size, line => ui.text(app.note_lines[line]))
+  })
+
+  footer(app, "", [("↑↓", "scroll")])
 }
 
 // Shows any notice, the page's own text, and then the page's keys.
@@ -49,6 +80,10 @@ fn footer(app: App, summary: Str, keys: [(Str, Str)]) {
     ui.text(summary)
   })
 
+  key_hints(keys)
+}
+
+fn key_hints(keys: [(Str, Str)]) {
   var runs = List<Run>()
   for (key, action) in keys {
     runs.push(Run { text: " {key}", style: accent })
@@ -56,6 +91,16 @@ fn footer(app: App, summary: Str, keys: [(Str, Str)]) {
   }
 
   ui.styled_text(runs, wraps: false)
+}
+
+fn team_summary(app: App, team: Seed) -> Text {
+  round_count = app.bracket().round_count()
+  outlook = List.filled_by(round_count, index => {
+    round = index + 2
+    "{round_heading(round, round_count)} {percent(app.editor.chances.of_reaching(team, round))}"
+  })
+
+  "{seeded_name(app.teams(), team)}, rated {app.teams()[team].rating}: {outlook.join(", ")}"
 }
 
 fn meeting_summary(app: App, first: Seed, second: Seed) -> Text {
@@ -74,6 +119,10 @@ fn vertical_steps(count: Size) -> Int? {
   if ui.is_pressed(:home) { return -count }
   if ui.is_pressed(:end) { return count }
   none
+}
+
+fn horizontal_steps() -> Int? {
+  if ui.is_pressed(:left) { -1 } else if ui.is_pressed(:right) { 1 } else { none }
 }
 
 // Returns the first item to draw, so that `focus` is as near the middle as it can be.

@@ -104,3 +104,54 @@ test "the organizer chooses how early is early, and which flag to work on" {
   expect screen_after(8, "+++f").contains("Early meeting 2 of 3")
   expect screen_after(8, "+F").contains("T5 v T8 in the semifinals (rematch)")
 }
+
+test "the page of chances compares with a proposed swap, standard seeding or the last edit" {
+  holding = down + " " + end_key
+  expect screen_after(8, "2").contains("1 T1   88.2% · ")
+  expect screen_after(8, holding + "2").contains("1 T1   80.8% -7.4 ")
+  expect screen_after(8, holding + " l\t").contains("1 T1   80.8% -7.4 ")
+  expect screen_after(8, holding + " u2c").contains("1 T1   88.2% +7.4 ")
+}
+
+test "the page of meetings has every pair" {
+  screen = screen_after(8, "3" + down + down + right.repeat(4))
+  expect screen.contains("3 T3   F  SF   ·   F   F  QF! SF   F")
+  expect screen.contains("T3 (3) and T6 (6) can first meet in the quarterfinals.")
+}
+
+test "the notes follow the bracket, even while they're open" {
+  expect screen_after(8, "s\r4").contains("1. T7 (7) ↔ T6 (6)")
+  expect screen_after(8, "s\r4u").contains("None. Every team")
+  expect after_keys(8, "4\t").0.page == :bracket
+}
+
+test "the list of keys takes the keys while it's open" {
+  expect screen_after(8, "?").contains("Undo and redo")
+  expect layout_after(8, "?s\r") == "1 8 4 5 2 7 3 6"
+  expect layout_after(8, "??s\r") == "1 8 4 5 2 6 3 7"
+}
+
+test "no keys, on a screen of any size, move a locked team or give away a bye unasked" (
+  team_count: samples.TeamCount,
+  columns: u8,
+  rows: u8,
+  choices: [u8; 40],
+) {
+  keys = [up, down, down, right, "\x1b[D", end_key, escape, " ", " ", "\r", "\t"].map(
+    key => Text(key)
+  ) + "11lsfFyn+-tcur?".chars.map(key => "{key}")
+  var state = new_app(team_count), session = ui.Session.new((Int(columns) / 2, Int(rows) / 6))
+  for index, choice in choices {
+    // Generated numbers lean toward 0, so the index spreads them over the keys.
+    key = keys[(Int(choice) + 7 * index) % keys.size]
+    before = copy state.bracket()
+    session.send_keys(key)
+    _ = render(edit session, edit state)
+
+    after = state.bracket()
+    expect before.locked.all(team => after.places[team] == before.places[team])
+    if key is not "y" | "u" | "r" { expect after.granted_byes.all(team => before.has_bye(team)) }
+    expect state.editor.chances == chances.Chances(state.teams(), after.slots)
+    expect state.editor.flags == flags.all_flags(state.teams(), state.editor.draft.policy, after)
+  }
+}

@@ -50,7 +50,6 @@ fn bracket_keys(mode: Mode) -> List<(Str, Str)> {
       ("s", "suggest"),
       ("l", "lock"),
       ("u", "undo"),
-      ("q", "quit"),
     ]
     :holding(_) => [
       ("↑↓", "choose the other side"),
@@ -80,22 +79,15 @@ fn cursor_summary(app: App) -> Text {
     return meeting_summary(app, first, second)
   }
 
+  if app.width == 1 and app.team_at_cursor() is some(team) { return team_summary(app, team) }
+
   selection = wording.branch_name(
     app.teams(),
     app.bracket().slots,
     app.cursor.round_down(app.width),
     app.width,
   )
-  team = app.team_at_cursor() else return "Selected: {selection}"
-  if app.width > 1 { return "Selected: {selection}" }
-
-  round_count = app.bracket().round_count()
-  outlook = List.filled_by(round_count, index => {
-    round = index + 2
-    "{round_heading(round, round_count)} {percent(app.editor.chances.of_reaching(team, round))}"
-  })
-
-  "{seeded_name(app.teams(), team)}, rated {app.teams()[team].rating}: {outlook.join(", ")}"
+  "Selected: {selection}"
 }
 
 // The widths of the columns to the left of the tree.
