@@ -62,9 +62,9 @@ fn departure_notes(teams: [Team], bracket: Bracket) -> Text {
   }
 
   var text = """
-    These swaps turn standard seeding into this bracket's pairings. Each one is
-    measured after those above it, in percentage points of the chance of reaching
-    each round. A team gained if its changes add up to more than zero.
+    These swaps turn standard seeding into this bracket's pairings. Each one
+    is measured after those above it, in percentage points of the chance of
+    reaching each round. A team gained if its changes add up to more than 0.
 
     """
   var before = Chances(teams, steps[0].before)

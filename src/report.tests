@@ -18,9 +18,9 @@ test "the export of three equal teams, where the last was given the bye" {
 
     Departures from standard seeding
     ================================
-    These swaps turn standard seeding into this bracket's pairings. Each one is
-    measured after those above it, in percentage points of the chance of reaching
-    each round. A team gained if its changes add up to more than zero.
+    These swaps turn standard seeding into this bracket's pairings. Each one
+    is measured after those above it, in percentage points of the chance of
+    reaching each round. A team gained if its changes add up to more than 0.
 
     1. T1 (1) ↔ T3 (3)
                            F  Title

@@ -10,8 +10,8 @@ const max_group_width = 7
 fn bracket_page(edit app: App) {
   ui.row(() => {
     ui.panel("Bracket", () => ui.canvas((edit frame) => draw_bracket(edit frame, app)))
-    ui.column(width: :percent(42), () => {
-      flags_panel(app)
+    ui.with_size(width: :percent(42), (_, rows) => {
+      flags_panel(app, max_rows: max(rows / 5, 1))
       change_panel(app)
     })
   })

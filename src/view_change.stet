@@ -37,8 +37,8 @@ fn change_summary(app: App, change: Change) {
 fn flag_tally(app: App, verb: Str, found: [Flag], style: Style) {
   match found {
     [] => {}
-    [flag] => ui.text("{verb} {wording.pair_name(app.teams(), flag)}", style: style)
-    else => ui.text("{verb} {found.size} early meetings", style: style)
+    [flag] => ui.label("{verb} {wording.pair_name(app.teams(), flag)}", style: style)
+    else => ui.label("{verb} {found.size} early meetings", style: style)
   }
 }
 

@@ -1,9 +1,7 @@
 // The panel that lists the early meetings.
 part of view
 
-const max_flag_rows = 5
-
-fn flags_panel(app: App) {
+fn flags_panel(app: App, max_rows: Size) {
   count = app.editor.flags.size
   title = if count == 0 {
     "No early meetings"
@@ -13,14 +11,12 @@ fn flags_panel(app: App) {
 
   ui.panel(title, height: :fit, border_style: if count == 0 { good } else { bad }, () => {
     if count > 0 {
-      ui.canvas(
-        height: :fixed(min(count, max_flag_rows)),
-        (edit frame) => draw_flags(edit frame, app),
-      )
+      ui.canvas(height: :fixed(min(count, max_rows)), (edit frame) => draw_flags(edit frame, app))
     }
 
-    policy = wording.policy_summary(app.editor.draft.policy, app.bracket().round_count())
-    ui.text("Flagging {policy}.", style: muted)
+    policy = app.editor.draft.policy
+    round = round_heading(policy.early_rounds + 1, app.bracket().round_count())
+    ui.label("Rematches before {round}; top {policy.top_seeds}", style: muted)
   })
 }
 
