@@ -209,7 +209,7 @@ pub fn App.redo(edit self) {
 
 pub fn App.reset(edit self) {
   @cancel()
-  @editor.reset()
+  @editor.reset() catch refusal { @explain(refusal) }
   @update_notes()
 }
 

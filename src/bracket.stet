@@ -134,12 +134,7 @@ pub fn Bracket.after(self, swap: Swap, overrides_byes: Bool = false) -> Bracket 
 
   claim if succeeds { result.slots.size == @slots.size }
 
-  // A locked team stays where it is, and stays locked.
-  claim if succeeds {
-    result.locked == @locked and every team, place in @places {
-      if @locked.has(team) { result.places[team] == place }
-    }
-  }
+  claim if succeeds { keeps_locks(self, result) }
 
   // Without an override, only one of the highest seeds can get a bye that it didn't have.
   claim if succeeds and not overrides_byes {
@@ -149,9 +144,7 @@ pub fn Bracket.after(self, swap: Swap, overrides_byes: Bool = false) -> Bracket 
   }
 
   places = @places.map(place => swap.destination(place))
-  for team, place in @places {
-    if places[team] != place and @locked.has(team) { fail Refusal.moves_locked_team(team) }
-  }
+  @check_locks(places)
 
   slots = swap.applied_to(@slots)
   if pairs_two_byes(slots) { fail Refusal.bye_faces_bye }
@@ -164,6 +157,32 @@ pub fn Bracket.after(self, swap: Swap, overrides_byes: Bool = false) -> Bracket 
   }
 
   Bracket { slots, places, locked: @locked, granted_byes }
+}
+
+// Returns standard seeding with the same locks, or fails if that would move a locked team.
+pub fn Bracket.after_reset(self) -> Bracket {
+  claim if succeeds {
+    result.places.size == @places.size and result.granted_byes.is_empty()
+  }
+
+  claim if succeeds { keeps_locks(self, result) }
+
+  standard = Bracket.standard(@places.size)
+  @check_locks(standard.places)
+  Bracket { ..standard, locked: @locked }
+}
+
+// A locked team stays where it is, and stays locked.
+spec fn keeps_locks(before: Bracket, after: Bracket) -> Bool {
+  after.locked == before.locked and every team, place in before.places {
+    if before.locked.has(team) { after.places.get(team) == place }
+  }
+}
+
+fn Bracket.check_locks(self, new_places: [Place]) {
+  for team, place in @places {
+    if new_places[team] != place and @locked.has(team) { fail Refusal.moves_locked_team(team) }
+  }
 }
 
 pub fn Bracket.toggle_lock(edit self, team: Seed) {

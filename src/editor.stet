@@ -71,8 +71,8 @@ pub fn Editor.set_policy(edit self, policy: Policy) {
 }
 
 pub fn Editor.reset(edit self) {
-  next = Draft { ..@draft, bracket: Bracket.standard(@teams.size) }
-  @commit(next, "Back to standard seeding, with no locks")
+  next = Draft { ..@draft, bracket: @draft.bracket.after_reset() }
+  @commit(next, "Back to standard seeding")
 }
 
 // Returns false if there's nothing to undo.

@@ -26,14 +26,23 @@ test "undo takes a lock off before it moves that team" {
   expect editing.redo() and editing.draft == swapped
 }
 
-test "a new edit leaves nothing to redo, and a reset can be undone" {
+test "a new edit leaves nothing to redo" {
   var editing = eight_teams()
   editing.swap(Swap { first: 7, second: 5 })
   _ = editing.undo()
   editing.toggle_lock(5)
   expect not editing.redo()
+}
 
+test "a reset keeps the locks, is refused if it would move a locked team, and can be undone" {
+  var editing = eight_teams()
+  editing.swap(Swap { first: 7, second: 5 })
+  editing.toggle_lock(0)
   editing.reset()
-  expect editing.draft == Draft.standard(8)
-  expect editing.undo() and editing.draft.bracket.locked == [5]
+  expect editing.draft.bracket.slots == Bracket.standard(8).slots
+  expect editing.draft.bracket.locked == [0]
+
+  expect editing.undo()
+  editing.toggle_lock(5)
+  expect editing.reset() fails :moves_locked_team(5)
 }

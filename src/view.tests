@@ -139,7 +139,7 @@ test "no keys, on a screen of any size, move a locked team or give away a bye un
 ) {
   keys = [up, down, down, right, "\x1b[D", end_key, escape, " ", " ", "\r", "\t"].map(
     key => Text(key)
-  ) + "11lsfFyn+-tcur?".chars.map(key => "{key}")
+  ) + "11lsfFyn+-tcurR?".chars.map(key => "{key}")
   var state = new_app(team_count), session = ui.Session.new((Int(columns) / 2, Int(rows) / 6))
   for index, choice in choices {
     // Generated numbers lean toward 0, so the index spreads them over the keys.
