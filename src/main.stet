@@ -8,8 +8,7 @@ import system
 import terminal
 import extra/term_ui as ui
 import ./app { App }
-import ./editor { Draft, Editor }
-import ./standings
+import ./storage { Files }
 import ./view
 
 type GroupPlace = Int where it >= 1
@@ -19,32 +18,37 @@ type GroupPlace = Int where it >= 1
 data Options {
   standings: cli.File,
   advance: GroupPlace?,  // take only the first N places of each group
+  out: cli.File?,        // export to FILE, and not to NAME.bracket.txt
 }
 
-Options is cli.Cli { standings as "STANDINGS", advance as "--advance N" }
-
-type Failure { message: Text }
+Options is cli.Cli {
+  standings as "STANDINGS", advance as "--advance N", out as "--out FILE"
+}
 
 // How long the program has to finish after a signal such as SIGTERM.
 const time_to_stop = 5s
 
-fn open_editor(options: Options) -> Editor {
-  text = io.read_text(options.standings.path()) catch e {
-    fail Failure { message: "{e.unquoted()}" }
+// The usual names follow that of the standings, so that several events can share a folder.
+fn Options.files(self) -> Files {
+  file_name = @standings.text().cut_last('/').1 else @standings.text()
+  (name, _) = file_name.cut_last('.')
+  Files {
+    standings: @standings.path(),
+    export: if @out is some(file) { file.path() } else { "./{name}.bracket.txt" },
   }
+}
 
-  teams = standings.seeded_teams(text, options.advance) catch e {
-    fail Failure { message: "{options.standings.text()}: {e.message}" }
-  }
-
-  Editor(teams, Draft.standard(teams.size))
+fn export(edit app: App, files: Files) {
+  files.write_export(app.editor) catch e { return app.warn("Not exported: {e.message}") }
+  app.notice = :done("Exported to {files.export.display()}")
 }
 
 // Takes over the terminal, runs the view until it ends, and then puts the terminal back.
-fn run_on_screen(edit app: App) -> ui.Ending {
+fn run_on_screen(edit app: App, files: Files) -> ui.Ending {
   (ending, received) = terminal.full_screen(time_to_stop, screen => with ScreenIo = screen.io() {
-    ui.run(edit app, (edit draft, edit provider) => with ui.View = edit provider {
-      view.show(edit draft)
+    ui.run(edit app, (edit current, edit provider) => with ui.View = edit provider {
+      view.show(edit current)
+      if ui.is_pressed(:char('e')) { export(edit current, files) }
     })
   })
 
@@ -55,12 +59,13 @@ fn run_on_screen(edit app: App) -> ui.Ending {
 
 fn main() -> u8 {
   options = cli.read<Options>("seeder") catch e { return cli.report(e) }
-  opened = open_editor(options) catch e {
+  files = options.files()
+  opened = files.open(options.advance) catch e {
     return io.report(1, "seeder: {system.unquoted_line(e.message)}")
   }
 
   var app = App { editor: opened }
-  ending = run_on_screen(edit app) catch e {
+  ending = run_on_screen(edit app, files) catch e {
     return io.report(1, "seeder: can't use the terminal: {e}")
   }
 

@@ -55,3 +55,29 @@ test "a mistake in the standings is reported before the screen opens" {
   Fs.files["cup.csv"] = four_teams.replace("1800", "high").into_bytes()
   expect main() == 1 and Log.lines == ["seeder: cup.csv: line 3: rating must be a number"]
 }
+
+fn file_text(name: Str) -> Text { Fs.files[name].utf8_lossy() }
+
+// Runs the program, types the keys, and quits a little later.
+fn run_with_keys(keys: Str) -> u8 {
+  run_as_written()
+  Stdin.after(1s, keys)
+  Stdin.after(2s, "q")
+  main()
+}
+
+test "e exports the bracket as it stands" {
+  expect run_with_keys("s\re") == 0 and Stdout.out.contains("Exported")
+  expect file_text("cup.bracket.txt").contains("1. Wolves (4) ↔ Bears (3)")
+}
+
+test "the export never replaces the standings" {
+  Env.arguments = ["cup.csv", "--out", "./cup.csv"]
+  expect run_with_keys("e") == 0 and Stdout.out.contains("Not exported")
+  expect file_text("cup.csv") == four_teams
+}
+
+test "an export that fails says so" {
+  Fs.free_bytes = 0
+  expect run_with_keys("e") == 0 and Stdout.out.contains("Not exported")
+}

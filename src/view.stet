@@ -54,7 +54,7 @@ fn page_tabs(edit app: App) {
     }
 
     ui.spacer()
-    key_hints([("?", "keys"), ("q", "quit")])
+    key_hints([("e", "export"), ("?", "keys"), ("q", "quit")])
   })
 
   if ui.is_pressed(:tab) { app.open(Page.all[(Int(app.page) + 1) % Page.all.size]) }

@@ -14,6 +14,7 @@ const all_keys = [
   ("t", "Keep the top 2, 4, 8… seeds apart"),
   ("u r", "Undo and redo"),
   ("R", "Go back to standard seeding"),
+  ("e", "Export the bracket and its notes"),
   ("q", "Quit"),
 ]
 
