@@ -1,4 +1,5 @@
 // A knockout bracket, and the rules that no edit may break. It knows teams only by their seeds.
+import json { Json }
 
 // A team's rank, counted from 0. People see it counted from 1.
 pub type Seed = Size
@@ -21,7 +22,7 @@ pub type Bracket {
 }
   // The bracket is the smallest that holds the teams.
   claim 2 <= @places.size <= @slots.size < 2 * @places.size and @slots.size % 2 == 0
-  claim is_power_of_two(@slots.size)
+  claim @slots.size.is_power_of_two()
   // Every team appears in its own place, and in no other.
   claim every team, place in @places { place < @slots.size and @slots[place] == team }
   claim every place, slot in @slots {
@@ -30,20 +31,23 @@ pub type Bracket {
   // Two byes never face each other.
   claim every place, slot in @slots { slot is not none or @slots[opposite(place)] is not none }
   // Byes go to the highest seeds, unless the organizer overrides them.
+  // allow(slow-guard): working out the chances takes quadratic time anyway.
   claim every team, place in @places {
     if @slots[opposite(place)] is none {
       team < @slots.size - @places.size or @granted_byes.has(team)
     }
   }
+  claim every team in @granted_byes {
+    team < @places.size and @slots[opposite(@places[team])] is none
+  }
+
+// A bracket that's read from a file is tested against the claims above.
+pub Bracket is Json
 
 // Exchanges the `width` places that start at `first` with those that start at `second`.
 pub data Swap { first: Place, second: Place, width: Size = 1 }
 
 pub type Refusal = moves_locked_team(Seed) | bye_faces_bye | needs_bye_override(Seed)
-
-fn is_power_of_two(size: Int) -> Bool {
-  size == 1 or (size > 1 and size % 2 == 0 and is_power_of_two(size / 2))
-}
 
 // Returns the place that this one plays in the first round.
 pub fn opposite(place: Int) -> Int {
@@ -67,7 +71,7 @@ pub fn Bracket.standard(team_count: Size) -> Bracket {
   var seeds: List<Seed> = [0, 1], places: List<Place> = [0, 1]
   while seeds.size < team_count {
     invariant 2 <= seeds.size < 2 * team_count and places.size == seeds.size
-    invariant seeds.size % 2 == 0 and is_power_of_two(seeds.size)
+    invariant seeds.size % 2 == 0 and seeds.size.is_power_of_two()
     invariant every seed, place in places { place < seeds.size and seeds[place] == seed }
     invariant every place, seed in seeds { seed < seeds.size and places[seed] == place }
     invariant every place, seed in seeds { seed + seeds[opposite(place)] == seeds.size - 1 }

@@ -8,6 +8,7 @@ import system
 import terminal
 import extra/term_ui as ui
 import ./app { App }
+import ./editor { Draft }
 import ./storage { Files }
 import ./view
 
@@ -19,14 +20,20 @@ data Options {
   standings: cli.File,
   advance: GroupPlace?,  // take only the first N places of each group
   out: cli.File?,        // export to FILE, and not to NAME.bracket.txt
+  draft: cli.File?,      // keep the work in FILE, and not in NAME.draft.json
 }
 
 Options is cli.Cli {
-  standings as "STANDINGS", advance as "--advance N", out as "--out FILE"
+  standings as "STANDINGS", advance as "--advance N", out as "--out FILE", draft as "--draft FILE"
 }
 
 // How long the program has to finish after a signal such as SIGTERM.
 const time_to_stop = 5s
+const save_interval = 250ms
+
+// `saved` is the draft that the next run would open. It's none after a failed save, which may or
+// may not have reached the disk.
+type State { app: App, saved: Draft? }
 
 // The usual names follow that of the standings, so that several events can share a folder.
 fn Options.files(self) -> Files {
@@ -35,6 +42,7 @@ fn Options.files(self) -> Files {
   Files {
     standings: @standings.path(),
     export: if @out is some(file) { file.path() } else { "./{name}.bracket.txt" },
+    draft: if @draft is some(file) { file.path() } else { "./{name}.draft.json" },
   }
 }
 
@@ -43,12 +51,27 @@ fn export(edit app: App, files: Files) {
   app.notice = :done("Exported to {files.export.display()}")
 }
 
+fn save_changes(edit state: State, files: Files) {
+  if state.app.editor.draft == state.saved { return }
+  state.saved = none
+  files.write_draft(state.app.editor)
+  state.saved = state.app.editor.draft
+}
+
+// After a failure the work goes on, and the save is tried again.
+fn autosave(edit state: State, files: Files) {
+  if state.app.editor.draft != state.saved and ui.every("save", save_interval) {
+    save_changes(edit state, files) catch e { state.app.warn("Not saved: {e.message}") }
+  }
+}
+
 // Takes over the terminal, runs the view until it ends, and then puts the terminal back.
-fn run_on_screen(edit app: App, files: Files) -> ui.Ending {
+fn run_on_screen(edit state: State, files: Files) -> ui.Ending {
   (ending, received) = terminal.full_screen(time_to_stop, screen => with ScreenIo = screen.io() {
-    ui.run(edit app, (edit current, edit provider) => with ui.View = edit provider {
-      view.show(edit current)
-      if ui.is_pressed(:char('e')) { export(edit current, files) }
+    ui.run(edit state, (edit current, edit provider) => with ui.View = edit provider {
+      view.show(edit current.app)
+      if ui.is_pressed(:char('e')) { export(edit current.app, files) }
+      autosave(edit current, files)
     })
   })
 
@@ -57,16 +80,23 @@ fn run_on_screen(edit app: App, files: Files) -> ui.Ending {
   ending
 }
 
-fn main() -> u8 {
+pub fn main() -> u8 {
   options = cli.read<Options>("seeder") catch e { return cli.report(e) }
   files = options.files()
   opened = files.open(options.advance) catch e {
     return io.report(1, "seeder: {system.unquoted_line(e.message)}")
   }
 
-  var app = App { editor: opened }
-  ending = run_on_screen(edit app, files) catch e {
+  var state = State { saved: opened.draft, app: App { editor: opened } }
+  ending = run_on_screen(edit state, files) catch e {
     return io.report(1, "seeder: can't use the terminal: {e}")
+  }
+
+  save_changes(edit state, files) catch e {
+    return io.report(
+      1,
+      "seeder: your last changes weren't saved: {system.unquoted_line(e.message)}",
+    )
   }
 
   match ending {

@@ -81,3 +81,45 @@ test "an export that fails says so" {
   Fs.free_bytes = 0
   expect run_with_keys("e") == 0 and Stdout.out.contains("Not exported")
 }
+
+test "swaps, locks and the policy are there in the next run" {
+  expect run_with_keys("s\rlt") == 0 and run_with_keys("Re") == 0
+  expect file_text("cup.bracket.txt").contains("1. Wolves (4) ↔ Bears (3)")
+  expect file_text("cup.bracket.txt").contains("crowding of the top 2")
+}
+
+test "a swap is saved even if a signal comes right after it" {
+  run_as_written()
+  Stdin.after(1s, "s\r")
+  Signals.after(1010ms, each(:term, :hup))
+  _ = main()
+  expect file_text("cup.draft.json").contains(`"slots":[0,2,1,3]`)
+}
+
+test "a save that fails is reported on the screen and at the end" {
+  Fs.free_bytes = 0
+  expect run_with_keys("l") == 1 and Stdout.out.contains("Not saved")
+  expect Log.lines.any(line => line.contains("weren't saved"))
+}
+
+test "a draft survives new ratings, but not new seeds" {
+  expect run_with_keys("s\r") == 0
+  Fs.files["cup.csv"] = four_teams.replace("1800", "1850").into_bytes()
+  expect run_with_keys("") == 0
+  Fs.files["cup.csv"] = four_teams.replace("1800", "1950").into_bytes()
+  expect run_with_keys("") == 1 and Log.lines[0].contains("is for other teams or seeds")
+}
+
+test "a draft that breaks a rule is refused, and left alone" {
+  expect run_with_keys("s\r") == 0
+  (sound, broken) = each(
+    (`"slots":[0,2,1,3]`, `"slots":[0,2,2,3]`),
+    (`"granted_byes":[]`, `"granted_byes":[9]`),
+    (`"early_rounds":1`, `"early_rounds":7`),
+    ("}}}", ""),
+  )
+  damaged = file_text("cup.draft.json").replace(sound, broken)
+  Fs.files["cup.draft.json"] = copy damaged.bytes
+  expect run_with_keys("l") == 1 and Log.lines[0].contains("is damaged")
+  expect file_text("cup.draft.json") == damaged
+}

@@ -1,27 +1,66 @@
 // The files that the program reads and writes.
 import io
+import json { Json }
 import ./editor { Draft, Editor }
 import ./report
-import ./standings { seeded_teams }
+import ./standings { Team, seeded_teams }
 
-pub data Files { standings: Path, export: Path }
+pub data Files { standings: Path, draft: Path, export: Path }
 pub data Failure { message: Text }
 
-fn failure(error: io.Error) -> Failure { Failure { message: "{error.unquoted()}" } }
+// A draft knows teams by their seeds, so it only makes sense with the names in this order.
+data SavedDraft { seeding: List<Text>, draft: Draft }
 
+SavedDraft is Json { is_saved = true }
+
+fn failure(error: io.Error) -> Failure { Failure { message: "{error.unquoted()}" } }
+fn names(teams: [Team]) -> List<Text> { teams.map(team => team.name) }
+
+// Reads the standings, and carries on from the draft if there is one.
 pub fn Files.open(self, last_place: Int?) -> Editor {
   text = io.read_text(@standings) catch e { fail failure(e) }
   teams = seeded_teams(text, last_place) catch e {
     fail Failure { message: "{@standings.display()}: {e.message}" }
   }
 
-  Editor(teams, Draft.standard(teams.size))
+  Editor(teams, @read_draft(teams))
+}
+
+fn Files.read_draft(self, teams: [Team]) -> Draft {
+  bytes = io.read(@draft) catch e {
+    if e.reason is :missing { return Draft.standard(teams.size) }
+    fail failure(e)
+  }
+
+  saved = json.decode<SavedDraft>(bytes) catch e { fail @unusable_draft("is damaged ({e})") }
+  if saved.seeding != names(teams) { fail @unusable_draft("is for other teams or seeds") }
+
+  draft = saved.draft
+  if draft.bracket.team_count() != teams.size
+      or draft.policy.early_rounds >= draft.bracket.round_count() {
+    fail @unusable_draft("is damaged")
+  }
+
+  draft
+}
+
+fn Files.unusable_draft(self, problem: Str) -> Failure {
+  Failure {
+    message: "{@draft.display()} {problem}. To start again, remove it or name another with --draft",
+  }
+}
+
+pub fn Files.write_draft(self, editor: Editor) {
+  saved = SavedDraft { seeding: names(editor.teams), draft: editor.draft }
+  io.save(@draft, json.encode(saved)) catch e { fail failure(e) }
 }
 
 pub fn Files.write_export(self, editor: Editor) {
-  is_input = io.is_same_file(@export, @standings) catch e { fail failure(e) }
-  if is_input {
-    fail Failure { message: "that would overwrite {@standings.display()}" }
+  for input in [@standings, @draft] {
+    is_input = io.is_same_file(@export, input) catch e { fail failure(e) }
+    if is_input {
+      fail Failure { message: "that would overwrite {input.display()}" }
+    }
   }
 
   text = report.export_text(editor.teams, editor.draft.policy, editor.draft.bracket)
