@@ -147,6 +147,17 @@ pub fn Bracket.after(self, swap: Swap, overrides_byes: Bool = false) -> Bracket 
     }
   }
 
+  // A swap is refused only if it would break one of the rules.
+  claim if fails {
+    pairs_two_byes(swap.applied_to(@slots)) or any team, place in @places {
+      (@locked.has(team) and swap.destination(place) != place)
+        or (not overrides_byes
+          and team >= @bye_count()
+          and not @has_bye(team)
+          and swap.applied_to(@slots)[opposite(swap.destination(place))] is none)
+    }
+  }
+
   places = @places.map(place => swap.destination(place))
   @check_locks(places)
 

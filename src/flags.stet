@@ -57,6 +57,13 @@ pub fn flag_for(teams: [Team], policy: Policy, bracket: Bracket, team: Seed, oth
 
 // Returns every flag, with the earliest meetings first.
 pub fn all_flags(teams: [Team], policy: Policy, bracket: Bracket) -> List<Flag> {
+  require teams.size == bracket.team_count()
+  claim every first in 0..teams.size {
+    every second in first + 1..teams.size {
+      if flag_for(teams, policy, bracket, first, second) is some(flag) { result.has(flag) }
+    }
+  }
+
   var found = List<Flag>()
   for first in 0..teams.size {
     for second in first + 1..teams.size {
