@@ -37,6 +37,10 @@ test "a larger bracket scrolls to the cursor, which stops at the ends" {
   expect screen_after(64, end_key + down).contains(">43 T43 ")
 }
 
+test "the tree narrows, so that a small screen still shows the final" {
+  expect screen_after(each(32, 64, 200), "").lines()[2].contains(" F ")
+}
+
 test "the selection widens to a branch, and moves by branches" {
   expect screen_after(8, right + down).contains("Selected: [T4 (4), T5 (5)]")
   expect screen_after(6, down).contains("Selected: the bye of T1 (1)")

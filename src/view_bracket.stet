@@ -2,9 +2,9 @@
 part of view
 
 // These are in columns.
-const round_width = 4
+const max_round_width = 4
 const chance_width = 7
-const min_name_width = 8
+const min_name_width = 10
 const max_group_width = 7
 
 fn bracket_page(edit app: App) {
@@ -90,33 +90,48 @@ fn cursor_summary(app: App) -> Text {
   "Selected: {selection}"
 }
 
-// The widths of the columns to the left of the tree.
-data LabelWidths { seed: Size, name: Size, group: Size }
+data ColumnWidths { seed: Size, name: Size, group: Size, round: Size }
 
-// Besides the columns, a label has a marker, a flag, a lock and three spaces.
-fn LabelWidths.total(self) -> Size { @seed + @name + @group + chance_width + 6 }
+// Besides its columns, a label has a marker, a flag, a lock and three spaces.
+fn ColumnWidths.label(self) -> Size { @seed + @name + @group + chance_width + 6 }
 
-fn label_widths(app: App, room: Int) -> LabelWidths {
-  others = LabelWidths {
+// When there's too little room the names give way first, and then the tree.
+fn column_widths(app: App, columns: Size) -> ColumnWidths {
+  round_count = app.bracket().round_count()
+  var widths = ColumnWidths {
     seed: "{app.teams().size}".size,
-    name: 0,
+    name: min_name_width,
     group: min(widest(app.teams().map(team => team.group)), max_group_width),
+    round: 1,
   }
 
-  name = min(widest(app.teams().map(team => team.name)), room - others.total())
-  LabelWidths { ..others, name: max(name, min_name_width) }
+  room = columns - widths.label() - 1
+  widths.round = (room / round_count).clamp(1, max_round_width)
+  spare = max(room - round_count * widths.round, 0)
+  widths.name =
+    widest(app.teams().map(team => team.name)).clamp(min_name_width, min_name_width + spare)
+  widths
+}
+
+// In a narrow tree, a heading that would run into a later round's is left out.
+fn draw_headings(edit frame: Frame, round_count: Round, widths: ColumnWidths) {
+  put_right(edit frame, widths.label() - 1, 0, "Title", muted)
+  var next_start: Int = frame.columns + 1
+  for round in reverse 1..round_count + 1 {
+    heading = round_heading(round, round_count)
+    end = widths.label() + round * widths.round
+    if end < next_start and end - heading.size >= widths.label() {
+      put_right(edit frame, end, 0, heading, muted)
+      next_start = end - heading.size
+    }
+  }
 }
 
 fn draw_bracket(edit frame: Frame, app: App) {
   size = app.bracket().size()
   round_count = app.bracket().round_count()
-  widths = label_widths(app, frame.columns - round_count * round_width - 1)
-  left = widths.total()
-
-  put_right(edit frame, left - 1, 0, "Title", muted)
-  for round in 1..=round_count {
-    put_right(edit frame, left + round * round_width, 0, round_heading(round, round_count), muted)
-  }
+  widths = column_widths(app, frame.columns)
+  draw_headings(edit frame, round_count, widths)
 
   room = frame.rows - 1
   shape = Tree { size, is_roomy: 2 * size - 1 <= room }
@@ -128,17 +143,15 @@ fn draw_bracket(edit frame: Frame, app: App) {
   for row in first..end {
     line = row - first + 1
     if shape.place_at(row) is some(place) { draw_label(edit frame, line, app, place, widths) }
-    for round in 1..=round_count {
-      draw_stroke(edit frame, left + (round - 1) * round_width, line, app, shape, row, round)
-    }
 
-    if shape.has_line(row, round_count + 1) {
-      frame.put(left + round_count * round_width, line, "─", muted)
-    }
+    var runs = List<Run>()
+    for round in 1..=round_count { runs.append(stroke(app, shape, row, round, widths.round)) }
+    if shape.has_line(row, round_count + 1) { runs.push(Run { text: "─", style: accent }) }
+    frame.put_row(widths.label(), line, runs)
   }
 }
 
-fn draw_label(edit frame: Frame, line: Int, app: App, place: Place, widths: LabelWidths) {
+fn draw_label(edit frame: Frame, line: Int, app: App, place: Place, widths: ColumnWidths) {
   style = Style {
     ..(if app.is_held(place) { held } else { plain }),
     reverse: app.is_selected(place),
@@ -151,7 +164,7 @@ fn draw_label(edit frame: Frame, line: Int, app: App, place: Place, widths: Labe
   }
 
   seed = app.bracket().slots[place] else {
-    label = fitted(" ".repeat(widths.seed + 1) + "bye", widths.total() - 2)
+    label = fitted(" ".repeat(widths.seed + 1) + "bye", widths.label() - 2)
     return frame.append(label, Style { ..style, dim: true })
   }
 
@@ -169,17 +182,9 @@ fn draw_label(edit frame: Frame, line: Int, app: App, place: Place, widths: Labe
   frame.append(percent(app.editor.chances.of_title(seed)).pad_start(chance_width), style)
 }
 
-// Draws one round's part of one row of the tree. The paths of the selection and of what's held are
-// lit, so they join where those would meet. A match that may be an early meeting is red.
-fn draw_stroke(
-  edit frame: Frame,
-  column: Int,
-  line: Int,
-  app: App,
-  shape: Tree,
-  row: Size,
-  round: Round,
-) {
+// Returns one round's part of one row of the tree. The paths of the selection and of what's held
+// are lit, so they join where those would meet. A match that may be an early meeting is red.
+fn stroke(app: App, shape: Tree, row: Size, round: Round, width: Size) -> List<Run> {
   var line_style = muted, joint_style = muted
   for (start, style) in [(app.held_place(), held), (some(app.cursor), accent)] {
     place = start else continue
@@ -195,6 +200,8 @@ fn draw_stroke(
   }
 
   lead = if shape.has_line(row, round) { "─" } else { " " }
-  frame.put(column, line, lead.repeat(round_width - 1), line_style)
-  frame.append(shape.joint(row, round), joint_style)
+  [
+    Run { text: lead.repeat(width - 1), style: line_style },
+    Run { text: shape.joint(row, round), style: joint_style },
+  ]
 }
