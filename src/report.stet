@@ -139,7 +139,7 @@ fn chance_table(teams: [Team], bracket: Bracket) -> Text {
   }
 
   var rows: List<List<Text>> = [
-    ["Team", "Group", "Rating"] + round_headings(round_count) + ["v standard"],
+    ["Team", "Group", "Rating"] + round_headings(round_count) + ["Title v standard"],
   ]
   for seed, team in teams {
     var row: List<Text> = [seeded_name(teams, seed), team.group, "{team.rating}"]

@@ -39,10 +39,10 @@ test "the export of three equal teams, where the last was given the bye" {
 
     Chance of reaching each round
     =============================
-    Team    Group  Rating      F  Title  v standard
-    T1 (1)  G1       1500  50.0%  25.0%       -25.0
-    T2 (2)  G2       1500  50.0%  25.0%           ·
-    T3 (3)  G3       1500   100%  50.0%       +25.0
+    Team    Group  Rating      F  Title  Title v standard
+    T1 (1)  G1       1500  50.0%  25.0%             -25.0
+    T2 (2)  G2       1500  50.0%  25.0%                 ·
+    T3 (3)  G3       1500   100%  50.0%             +25.0
 
     """
 }

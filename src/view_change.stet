@@ -30,7 +30,10 @@ fn change_summary(app: App, change: Change) {
   flag_tally(app, "Creates", change.added_flags, bad)
 
   affected = change.effect.affected()
-  if affected.is_empty() { return ui.text("Nobody's chances change.", style: muted) }
+  if affected.is_empty() {
+    return ui.text("No chance changes by as much as 0.1 points.", style: muted)
+  }
+
   ui.canvas((edit frame) => draw_effect(edit frame, app, change.effect, affected))
 }
 
