@@ -243,6 +243,8 @@ fn App.explain(edit self, refusal: Refusal) {
   @warn(match refusal {
     :moves_locked_team(team) => "{seeded_name(@teams(), team)} is locked."
     :bye_faces_bye => "Two byes can't face each other."
+    :needs_bye_override(team) if @bracket().has_bye(team) =>
+      "{seeded_name(@teams(), team)} would lose the bye that it earned, so this takes an override."
     :needs_bye_override(team) =>
       "{seeded_name(@teams(), team)} isn't seeded high enough for a bye, so this takes an override."
   })

@@ -147,14 +147,21 @@ pub fn Bracket.after(self, swap: Swap, overrides_byes: Bool = false) -> Bracket 
     }
   }
 
+  // Nor can one of them lose its bye, even to another that an earlier override left without.
+  claim if succeeds and not overrides_byes {
+    every team in 0..@bye_count() {
+      if @has_bye(team) { result.has_bye(team) }
+    }
+  }
+
   // A swap is refused only if it would break one of the rules.
   claim if fails {
     pairs_two_byes(swap.applied_to(@slots)) or any team, place in @places {
       (@locked.has(team) and swap.destination(place) != place)
         or (not overrides_byes
-          and team >= @bye_count()
-          and not @has_bye(team)
-          and swap.applied_to(@slots)[opposite(swap.destination(place))] is none)
+          and @has_bye(team) == (team < @bye_count())
+          and @has_bye(team)
+            != (swap.applied_to(@slots)[opposite(swap.destination(place))] is none))
     }
   }
 
@@ -169,6 +176,11 @@ pub fn Bracket.after(self, swap: Swap, overrides_byes: Bool = false) -> Bracket 
     if slots[opposite(places[team])] is not none { continue }
     if not overrides_byes and not @has_bye(team) { fail Refusal.needs_bye_override(team) }
     granted_byes.push(team)
+  }
+
+  for team in 0..@bye_count() {
+    loses_bye = @has_bye(team) and slots[opposite(places[team])] is not none
+    if loses_bye and not overrides_byes { fail Refusal.needs_bye_override(team) }
   }
 
   Bracket { slots, places, locked: @locked, granted_byes }

@@ -45,6 +45,12 @@ test "an override lasts as long as the team keeps its bye" {
   expect overridden.after(swap) == Bracket.standard(6)
 }
 
+test "one override doesn't let another top seed lose its bye unasked" {
+  overridden = Bracket.standard(6).after(Swap { first: 4, second: 6 }, overrides_byes: true)
+  expect layout(overridden) == "1 - 4 5 3 - 2 6"
+  expect overridden.after(Swap { first: 0, second: 6 }) fails :needs_bye_override(0)
+}
+
 test "a locked team holds its branch in place until it's unlocked" {
   var bracket = Bracket.standard(8)
   swap = Swap { first: 2, second: 6, width: 2 }

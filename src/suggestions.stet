@@ -25,8 +25,14 @@ fn can_suggest(teams: [Team], policy: Policy, before: Bracket, flag: Flag, swap:
 
   claim if result { is_harmless(teams, policy, before, before.after(swap)) }
 
+  // Nor does it take back a bye that the organizer gave.
+  claim if result {
+    every team in before.granted_byes { before.after(swap).has_bye(team) }
+  }
+
   after = before.after(swap) catch _ { return false }
   flag_for(teams, policy, after, flag.first, flag.second) is none
+    and before.granted_byes.all(team => after.has_bye(team))
     and is_harmless(teams, policy, before, after)
 }
 

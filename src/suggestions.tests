@@ -32,7 +32,7 @@ fn is_acceptable(teams: [Team], policy: Policy, before: Bracket, flag: Flag, swa
   others = all_flags(teams, policy, before).filter(other => other != flag)
 
   before.locked.all(team => after.places[team] == before.places[team])
-    and after.granted_byes.all(team => before.has_bye(team))
+    and teams.size.all_below(team => after.has_bye(team) == before.has_bye(team))
     and all_flags(teams, policy, after).all(left => others.any(other => {
       other.first == left.first and other.second == left.second and other.round <= left.round
     }))
