@@ -18,3 +18,16 @@ The spec leaves these open. Each has the answer that the program gives today.
 5. A suggested swap removes the flagged early meeting, and doesn't create another.
 6. The round in which two teams can meet, and their chances, are those of the bracket that I see.
 7. The export accounts for every departure from standard seeding, and says who gained from it.
+
+## Other rules
+- The bracket is the smallest power of two that holds the teams, and needs at least two.
+- Only branches of the same size can be swapped.
+- Each swap that gives a lower seed a bye, or takes one from a highest seed, needs its own override. Giving a bye back needs none.
+- A suggestion is one swap, and never changes who has a bye. Smaller swaps come first, then those between the closest seeds, then those between lower seeds. If no one swap will do, the program says so.
+- A lock stops the organizer's own swaps and a reset too. Undo takes the lock off before it can move that team.
+- Turning a match or a branch upside down changes nobody's opponents, so it isn't a departure.
+- A team is listed as gaining or losing only if one of its chances changes by 0.1 points, after rounding.
+- Names of teams and groups are compared without regard to case. A team that's listed twice, or an unknown name in `played`, is refused with its line.
+- A draft has the places, the locks, the overrides and what to flag, but not the undo history. One that's damaged, or was made for other teams or seeds, is refused and left alone.
+- If two runs share a draft, the last to save wins.
+- An export replaces the last one, and is refused if it would replace the standings or the draft.
