@@ -1,6 +1,6 @@
 // Explains a bracket as a short list of swaps from standard seeding. It looks only at the finished
 // bracket, so the organizer's trials and errors leave no trace.
-import ./bracket { Bracket, Place, Seed, Swap, opposite, pairs_two_byes }
+import ./bracket { Bracket, Place, Seed, Swap, joining_round, opposite, pairs_two_byes }
 
 // `before` has the places as the earlier departures left them.
 pub data Departure { before: List<Seed?>, swap: Swap }
@@ -17,11 +17,19 @@ pub fn departures(bracket: Bracket) -> List<Departure> {
 
   while slots != target {
     swap = best_swap(slots, target, target_places)
-    if not swap.is_flip() { found.push(Departure { before: slots, swap }) }
+    if changes_pairings(slots, swap) { found.push(Departure { before: slots, swap }) }
     slots = swap.applied_to(slots)
   }
 
   found
+}
+
+// Two teams that have byes and then play each other are as good as one match, so swapping them is
+// only a flip too.
+fn changes_pairings(slots: [Seed?], swap: Swap) -> Bool {
+  both_have_byes =
+    swap.width == 1 and slots[opposite(swap.first)] is none and slots[opposite(swap.second)] is none
+  not swap.is_flip() and not (both_have_byes and joining_round(swap.first, swap.second) == 2)
 }
 
 // Flips the matches of a branch, which changes nobody's opponents, so that as many teams and byes

@@ -31,6 +31,11 @@ test "a match that was moved a team at a time, and upside down, is one departure
     == [Swap { first: 2, second: 10, width: 2 }]
 }
 
+test "swapping two teams that meet after their byes isn't a departure" {
+  drawn = shuffled_bracket(36, [(145, 210), (250, 3), (209, 250), (131, 70), (34, 68)])
+  expect departures(drawn).all(step => meetings(step.after()) != meetings(step.before))
+}
+
 type TeamCount = Size where 2 <= it <= 40
 
 test "the departures lead from standard seeding to the bracket, by legal steps" (
