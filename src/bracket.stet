@@ -192,7 +192,13 @@ pub fn Bracket.after_reset(self) -> Bracket {
     result.places.size == @places.size and result.granted_byes.is_empty()
   }
 
+  claim if succeeds { result.slots == Bracket.standard(@places.size).slots }
   claim if succeeds { keeps_locks(self, result) }
+  claim if fails {
+    any team, place in @places {
+      @locked.has(team) and Bracket.standard(@places.size).places[team] != place
+    }
+  }
 
   standard = Bracket.standard(@places.size)
   @check_locks(standard.places)
@@ -213,8 +219,11 @@ fn Bracket.check_locks(self, new_places: [Place]) {
 }
 
 pub fn Bracket.toggle_lock(edit self, team: Seed) {
-  claim @slots == old @slots
+  claim self == Bracket { ..old self, locked: @locked }
   claim @locked.has(team) != (old @locked).has(team)
+  claim every other: Seed {
+    if other != team { @locked.has(other) == (old @locked).has(other) }
+  }
 
   if @locked.has(team) { @locked.retain(other => other != team) } else { @locked.push(team) }
 }

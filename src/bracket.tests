@@ -60,3 +60,10 @@ test "a locked team holds its branch in place until it's unlocked" {
   bracket.toggle_lock(4)
   expect layout(bracket.after(swap)) == "1 8 3 6 2 7 4 5"
 }
+
+test "unlocking one team leaves the others locked" {
+  var bracket = Bracket.standard(8)
+  for team in [0, 4, 7, 4] { bracket.toggle_lock(team) }
+  expect bracket.locked == [0, 7]
+  expect bracket.after(Swap { first: 1, second: 3 }) fails :moves_locked_team(7)
+}
