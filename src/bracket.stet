@@ -49,13 +49,25 @@ pub data Swap { first: Place, second: Place, width: Size = 1 }
 
 pub type Refusal = moves_locked_team(Seed) | bye_faces_bye | needs_bye_override(Seed)
 
+// Two places share a branch if they've fed into the same match by the end of this round.
+pub spec fn share_branch(first: Int, second: Int, round: Round) -> Bool {
+  first >> round == second >> round
+}
+
 // Returns the place that this one plays in the first round.
 pub fn opposite(place: Int) -> Int {
   if place % 2 == 0 { place + 1 } else { place - 1 }
 }
 
+// The rules on byes are written with `opposite`, so this ties them to the first round's matches.
+pub proof fn opposite_is_first_opponent(place: Place, other: Place) {
+  claim (other == opposite(place)) == (other != place and share_branch(place, other, 1))
+}
+
 // Returns the round in which the paths from two places join, or 0 if they're the same place.
 pub fn joining_round(first: Place, second: Place) -> Round {
+  claim every round in 0..64 { share_branch(first, second, round) == (result <= round) }
+
   // Each round halves the places' numbers, so they join once their last differing bit is gone.
   (first ^ second).bit_width()
 }
@@ -96,11 +108,22 @@ pub fn Bracket.standard(team_count: Size) -> Bracket {
 pub fn Bracket.size(self) -> Size { @slots.size }
 pub fn Bracket.team_count(self) -> Size { @places.size }
 pub fn Bracket.bye_count(self) -> Size { @slots.size - @places.size }
-pub fn Bracket.round_count(self) -> Round { joining_round(0, @slots.size - 1) }
 pub fn Bracket.has_bye(self, team: Seed) -> Bool { @slots[opposite(@places[team])] is none }
+
+pub fn Bracket.round_count(self) -> Round {
+  claim 1 << result == @slots.size
+
+  joining_round(0, @slots.size - 1)
+}
 
 // Returns the earliest round in which two teams can meet.
 pub fn Bracket.meeting_round(self, first: Seed, second: Seed) -> Round {
+  claim share_branch(@places[first], @places[second], result)
+  claim every round in 0..result { not share_branch(@places[first], @places[second], round) }
+
+  // Any two teams can meet, in the final at the latest.
+  claim if first != second { 1 <= result <= @round_count() }
+
   joining_round(@places[first], @places[second])
 }
 
