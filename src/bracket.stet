@@ -78,6 +78,12 @@ pub fn Bracket.standard(team_count: Size) -> Bracket {
   require team_count >= 2
   claim result.places.size == team_count
   claim result.granted_byes.is_empty() and result.locked.is_empty()
+  claim every team in 0..team_count { result.has_bye(team) == (team < result.bye_count()) }
+
+  // In the first round, the best seed plays the worst, the second the next worst, and so on.
+  claim every team, place in result.places {
+    if result.slots[opposite(place)] is some(opponent) { team + opponent == result.slots.size - 1 }
+  }
 
   // Each pass doubles the bracket, by giving every seed a new opponent.
   var seeds: List<Seed> = [0, 1], places: List<Place> = [0, 1]
@@ -149,6 +155,13 @@ pub fn Swap.applied_to(self, slots: [Seed?]) -> List<Seed?> {
 }
 
 pub fn pairs_two_byes(slots: [Seed?]) -> Bool {
+  // This decides refusals, so it mustn't see two byes where there are none.
+  claim if result {
+    any place in 0..slots.size - 1 {
+      place % 2 == 0 and slots[place] is none and slots[place + 1] is none
+    }
+  }
+
   slots.size.any_below(place => slots[place] is none and slots[opposite(place)] is none)
 }
 
@@ -207,6 +220,25 @@ pub fn Bracket.after(self, swap: Swap, overrides_byes: Bool = false) -> Bracket 
   }
 
   Bracket { slots, places, locked: @locked, granted_byes }
+}
+
+// The two sides of a swap trade places, each in its own order, and nothing else moves.
+pub proof fn swap_moves_only_its_sides(before: Bracket, swap: Swap, overrides_byes: Bool) {
+  require swap.fits(before.slots.size)
+  claim if before.after(swap, overrides_byes) returns after {
+    every offset in 0..swap.width {
+      after.slots[swap.first + offset] == before.slots[swap.second + offset]
+        and after.slots[swap.second + offset] == before.slots[swap.first + offset]
+    }
+  }
+
+  claim if before.after(swap, overrides_byes) returns after {
+    every place, slot in before.slots {
+      0 <= place - swap.first < swap.width
+        or 0 <= place - swap.second < swap.width
+        or after.slots[place] == slot
+    }
+  }
 }
 
 // Returns standard seeding with the same locks, or fails if that would move a locked team.
