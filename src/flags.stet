@@ -1,5 +1,5 @@
 // Finds the meetings that can come too early: rematches, and top seeds who are crowded together.
-import ./bracket { Bracket, Round, Seed }
+import ./bracket { Bracket, Round, Seed, share_branch }
 import ./standings { Team, have_played }
 
 // What the organizer counts as too early.
@@ -21,33 +21,47 @@ pub fn Policy.usual(bracket: Bracket) -> Policy {
 // second seed, the semifinals for the third and fourth, and so on.
 fn earned_round(seed: Seed, round_count: Round) -> Int { round_count + 1 - seed.bit_width() }
 
-pub spec fn is_too_early(
+proof fn earlier_rounds_have_room(seed: Seed, round: Round, round_count: Round) {
+  require round <= round_count <= 56
+  claim (round < earned_round(seed, round_count)) == (seed < (1 << round_count) >> round)
+
+  prove (1 << round_count) >> round == 1 << (round_count - round)
+}
+
+spec fn is_early_rematch(
   teams: [Team],
   policy: Policy,
-  round_count: Round,
+  bracket: Bracket,
   team: Seed,
   other: Seed,
-  round: Int,
 ) -> Bool {
-  (first, second) = (min(team, other), max(team, other))
-  first != second
-    and ((round <= policy.early_rounds and have_played(teams, first, second))
-      or (second < policy.top_seeds and round < earned_round(second, round_count)))
+  have_played(teams, team, other) and bracket.meeting_round(team, other) <= policy.early_rounds
+}
+
+// Two top seeds are crowded if they can meet in a round that has enough matches for both, and for
+// every seed above them, to have one each.
+spec fn are_crowded(policy: Policy, bracket: Bracket, team: Seed, other: Seed) -> Bool {
+  match_count = bracket.size() >> bracket.meeting_round(team, other)
+  max(team, other) < min(policy.top_seeds, match_count)
 }
 
 pub fn flag_for(teams: [Team], policy: Policy, bracket: Bracket, team: Seed, other: Seed) -> Flag? {
   require team < teams.size and other < teams.size and teams.size == bracket.team_count()
-  claim (result is not none) == is_too_early(
-    teams,
-    policy,
-    bracket.round_count(),
-    team,
-    other,
-    bracket.meeting_round(team, other),
-  )
+  claim (result is not none)
+    == (team != other
+      and (is_early_rematch(teams, policy, bracket, team, other)
+        or are_crowded(policy, bracket, team, other)))
+  claim if result is some(flag) {
+    flag.first == min(team, other)
+      and flag.second == max(team, other)
+      and flag.round == bracket.meeting_round(team, other)
+      and flag.is_rematch == is_early_rematch(teams, policy, bracket, team, other)
+      and flag.is_crowded == are_crowded(policy, bracket, team, other)
+  }
 
   (first, second) = (min(team, other), max(team, other))
   round = bracket.meeting_round(first, second)
+  proof earlier_rounds_have_room(second, round, bracket.round_count())
   is_rematch = round <= policy.early_rounds and have_played(teams, first, second)
   is_crowded = second < policy.top_seeds and round < earned_round(second, bracket.round_count())
   if first == second or not (is_rematch or is_crowded) { return none }
@@ -64,12 +78,46 @@ pub fn all_flags(teams: [Team], policy: Policy, bracket: Bracket) -> List<Flag> 
     }
   }
 
+  claim every flag in result {
+    flag.first < flag.second < teams.size
+      and flag_for(teams, policy, bracket, flag.first, flag.second) == flag
+  }
+
+  claim every flag in result { result.count_of(flag) == 1 }
+  claim every later in 0..result.size {
+    every earlier in 0..later { result[earlier].round <= result[later].round }
+  }
+
   var found = List<Flag>()
   for first in 0..teams.size {
+    invariant every flag in found { flag.first < first }
+
     for second in first + 1..teams.size {
+      invariant every flag in found {
+        flag.first < first or (flag.first == first and flag.second < second)
+      }
+
       if flag_for(teams, policy, bracket, first, second) is some(flag) { found.push(flag) }
     }
   }
 
   found.sorted_by(flag => flag.round)
+}
+
+// However the rule is worded, a bracket that shows no flags mustn't have the top two seeds in one
+// half, two of the top four in one quarter, and so on, nor an early rematch.
+pub proof fn unflagged_bracket_is_fair(
+  teams: [Team],
+  policy: Policy,
+  bracket: Bracket,
+  first: Seed,
+  second: Seed,
+  round: Round,
+) {
+  require first < second < teams.size and teams.size == bracket.team_count()
+  require all_flags(teams, policy, bracket).is_empty()
+  require round <= bracket.round_count()
+    and share_branch(bracket.places[first], bracket.places[second], round)
+  claim if second < policy.top_seeds { second >= bracket.size() >> round }
+  claim if have_played(teams, first, second) { round > policy.early_rounds }
 }

@@ -43,3 +43,20 @@ test "a half with more than its share of the top seeds is always flagged" (
     if in_upper_half != top_seeds / 2 { expect not crowding(drawn, top_seeds).is_empty() }
   }
 }
+
+test "a flag says whether it's a rematch, crowding or both" {
+  // The bracket is 1 2 4 3, and only 1 and 2 are top seeds.
+  drawn = shuffled_bracket(4, [(1, 2)])
+  policy = Policy { early_rounds: 1, top_seeds: 2 }
+  top_two = Flag { first: 0, second: 1, round: 1, is_rematch: false, is_crowded: true }
+  expect all_flags(teams_in_groups(4, 4), policy, drawn) == [top_two]
+  expect all_flags(teams_in_groups(4, 1), policy, drawn) == [
+    Flag { ..top_two, is_rematch: true },
+    Flag { first: 2, second: 3, round: 1, is_rematch: true, is_crowded: false },
+  ]
+}
+
+test "at first, half the rounds are early, rounded down, and there are four top seeds" {
+  (team_count, early_rounds) = each((3, 1), (8, 1), (9, 2), (32, 2), (33, 3))
+  expect Policy.usual(Bracket.standard(team_count)) == Policy { early_rounds, top_seeds: 4 }
+}
