@@ -241,6 +241,38 @@ pub proof fn swap_moves_only_its_sides(before: Bracket, swap: Swap, overrides_by
   }
 }
 
+// There are only so many byes, so a team can't get one unless another loses its own.
+pub proof fn no_bye_is_added(before: Bracket, swap: Swap, after: Bracket) {
+  require before.slots.size == after.slots.size and before.places.size == after.places.size
+  require swap.fits(before.slots.size)
+  require every place, slot in after.slots { slot == before.slots[swap.destination(place)] }
+  require every team in 0..before.places.size {
+    if before.has_bye(team) { after.has_bye(team) }
+  }
+
+  claim every team in 0..before.places.size {
+    if after.has_bye(team) { before.has_bye(team) }
+  }
+
+  // No two teams have the same former holder, so every team is one.
+  team_count = before.places.size
+  holders = range_list(0, team_count).map(team => former_holder(before, swap, after, team))
+  prove every holder in holders { 0 <= holder < team_count }
+  prove every team, holder in holders {
+    if after.has_bye(team) { before.has_bye(holder) } else { holder == team }
+  }
+
+  prove holders.all_distinct(holder => holder)
+  pigeonhole_in_range(holders, holder => holder, 0, team_count)
+}
+
+// Returns the team that had this team's bye before the swap, or the same team if it has no bye.
+spec fn former_holder(before: Bracket, swap: Swap, after: Bracket, team: Int) -> Int {
+  opposite_place = opposite(after.places[team])
+  if after.slots[opposite_place] is not none { return team }
+  before.slots[opposite(swap.destination(opposite_place))] else team
+}
+
 // Returns standard seeding with the same locks, or fails if that would move a locked team.
 pub fn Bracket.after_reset(self) -> Bracket {
   claim if succeeds {

@@ -1,5 +1,6 @@
 // Teams and brackets for the other tests.
 import ./bracket { Bracket, Swap }
+import ./flags { Policy }
 import ./standings { Team }
 
 pub type TeamCount = Size where 2 <= it <= 16
@@ -23,6 +24,14 @@ pub fn shuffled_bracket(team_count: Size, pairs: [(u8, u8)]) -> Bracket {
   }
 
   shuffled
+}
+
+// Turns any two numbers into a policy that the organizer could choose.
+pub fn some_policy(drawn: Bracket, settings: (u8, u8)) -> Policy {
+  Policy {
+    early_rounds: Int(settings.0) % drawn.round_count(),
+    top_seeds: 2 << (Int(settings.1) % drawn.round_count()),
+  }
 }
 
 // Returns every swap of two places, or of two branches of one size.

@@ -1,5 +1,5 @@
 // Finds the swaps that remove a flag and do no harm.
-import ./bracket { Bracket, Place, Seed, Swap }
+import ./bracket { Bracket, Place, Seed, Swap, no_bye_is_added }
 import ./flags { Flag, Policy, flag_for }
 import ./standings { Team }
 
@@ -12,6 +12,27 @@ pub fn suggestions(teams: [Team], policy: Policy, bracket: Bracket, flag: Flag) 
   candidates(bracket, flag)
     .filter(swap => can_suggest(teams, policy, bracket, flag, swap))
     .sorted_by(swap => disturbance(bracket, swap))
+}
+
+// What the organizer is promised of any suggestion, in terms of where the teams end up.
+pub proof fn suggestion_keeps_promises(
+  teams: [Team],
+  policy: Policy,
+  before: Bracket,
+  flag: Flag,
+  swap: Swap,
+) {
+  require teams.size == before.team_count() and flag.first < flag.second < teams.size
+  require flag_for(teams, policy, before, flag.first, flag.second) == flag
+  require suggestions(teams, policy, before, flag).has(swap)
+  claim before.after(swap).meeting_round(flag.first, flag.second) > flag.round
+  claim every team, place in before.places {
+    if before.locked.has(team) { before.after(swap).places[team] == place }
+  }
+
+  claim every team in 0..teams.size { before.after(swap).has_bye(team) == before.has_bye(team) }
+
+  no_bye_is_added(before, swap, before.after(swap))
 }
 
 fn can_suggest(teams: [Team], policy: Policy, before: Bracket, flag: Flag, swap: Swap) -> Bool {

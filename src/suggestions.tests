@@ -1,5 +1,5 @@
 import ./flags { all_flags }
-import ./samples { TeamCount, every_swap, shuffled_bracket, teams_in_groups }
+import ./samples { TeamCount, every_swap, shuffled_bracket, some_policy, teams_in_groups }
 
 // Returns the suggestions for the first flag.
 fn suggested(teams: [Team], drawn: Bracket) -> List<Swap> {
@@ -38,17 +38,30 @@ fn is_acceptable(teams: [Team], policy: Policy, before: Bracket, flag: Flag, swa
     }))
 }
 
-test "the suggestions are exactly the acceptable swaps" (
+// Smaller swaps come first, then those between the closest seeds, then those between lower seeds.
+fn rank(drawn: Bracket, swap: Swap) -> (Int, Int, Int) {
+  [better, worse] = [swap.first, swap.second]
+      .map(
+        start => drawn.places.find_where(place => start <= place < start + swap.width)
+          else drawn.team_count()
+      )
+      .sorted()
+    else panic("a swap has two sides")
+  (swap.width, worse - better, -better)
+}
+
+test "the suggestions are exactly the acceptable swaps, the least disturbing first" (
   team_count: TeamCount,
   groups: u8,
   swaps: List<(u8, u8)>,
   locks: [u8; 2],
+  settings: (u8, u8),
 ) {
   teams = teams_in_groups(team_count, 2 + Int(groups) % 6)
   var drawn = shuffled_bracket(team_count, swaps)
   for lock in locks { drawn.toggle_lock(Int(lock) % team_count) }
 
-  policy = Policy.usual(drawn)
+  policy = each(Policy.usual(drawn), some_policy(drawn, settings))
   for flag in all_flags(teams, policy, drawn) {
     found = suggestions(teams, policy, drawn, flag).map(swap => Swap {
       ..swap,
@@ -56,6 +69,7 @@ test "the suggestions are exactly the acceptable swaps" (
       second: max(swap.first, swap.second),
     })
 
+    expect found.map(swap => rank(drawn, swap)).is_sorted()
     expect found.sorted_by(swap => (swap.width, swap.first, swap.second))
       == every_swap(drawn).filter(swap => is_acceptable(teams, policy, drawn, flag, swap))
   }
