@@ -30,6 +30,13 @@ pub type Editor {
   past: List<Step> = [],
   future: List<Step> = [],
 }
+  claim @teams.size == @draft.bracket.team_count()
+  claim every step in @past { step.draft.bracket.team_count() == @teams.size }
+  claim every step in @future { step.draft.bracket.team_count() == @teams.size }
+  // The chances and the flags are never out of date.
+  claim identical(@chances, Chances(@teams, @draft.bracket.slots))
+  claim identical(@standard_chances, Chances(@teams, Bracket.standard(@teams.size).slots))
+  claim @flags == all_flags(@teams, @draft.policy, @draft.bracket)
 
 pub fn Draft.standard(team_count: Size) -> Draft {
   standard = Bracket.standard(team_count)
@@ -54,6 +61,15 @@ pub fn Editor.preview(self, swap: Swap, overrides_byes: Bool) -> Change {
 }
 
 pub fn Editor.swap(edit self, swap: Swap, overrides_byes: Bool = false) {
+  claim if succeeds {
+    @draft == Draft { ..old @draft, bracket: (old @draft.bracket).after(swap, overrides_byes) }
+  }
+
+  claim if fails { identical(self, old self) }
+  claim if succeeds and @draft != old @draft {
+    identical(@last_change, some((old self).preview(swap, overrides_byes)))
+  }
+
   @commit(@draft_after(swap, overrides_byes), @swap_title(swap))
 }
 
@@ -100,6 +116,8 @@ fn Editor.swap_title(self, swap: Swap) -> Text {
 }
 
 fn Editor.commit(edit self, take next: Draft, title: Str) {
+  require next.bracket.team_count() == @teams.size
+
   if next == @draft { return }
 
   @past.push(Step { draft: Frozen.of(@draft), title })
@@ -108,6 +126,8 @@ fn Editor.commit(edit self, take next: Draft, title: Str) {
 }
 
 fn Editor.adopt(edit self, take next: Draft, title: Str) {
+  require next.bracket.team_count() == @teams.size
+
   change = @change_to(next, title)
   @chances = change.effect.after
   @flags = all_flags(@teams, next.policy, next.bracket)
@@ -116,6 +136,25 @@ fn Editor.adopt(edit self, take next: Draft, title: Str) {
 }
 
 fn Editor.change_to(self, next: Draft, title: Str) -> Change {
+  require next.bracket.team_count() == @teams.size
+  claim identical(result.effect.before, @chances)
+  claim identical(result.effect.after, Chances(@teams, next.bracket.slots))
+
+  // It warns of every flagged meeting that's new or has moved to an earlier round, and of no other.
+  claim every flag: Flag {
+    result.added_flags.has(flag)
+      == (all_flags(@teams, next.policy, next.bracket).has(flag)
+        and (flag.round < @draft.bracket.meeting_round(flag.first, flag.second)
+          or flag_for(@teams, @draft.policy, @draft.bracket, flag.first, flag.second) is none))
+  }
+
+  // A flag that has only moved to another round isn't removed.
+  claim every flag: Flag {
+    result.removed_flags.has(flag)
+      == (@flags.has(flag)
+        and flag_for(@teams, next.policy, next.bracket, flag.first, flag.second) is none)
+  }
+
   Change {
     title,
     effect: Comparison { before: @chances, after: Chances(@teams, next.bracket.slots) },

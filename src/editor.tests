@@ -46,3 +46,20 @@ test "a reset keeps the locks, is refused if it would move a locked team, and ca
   editing.toggle_lock(5)
   expect editing.reset() fails :moves_locked_team(5)
 }
+
+test "a preview warns of a flagged meeting that moves earlier, and doesn't call a later one removed" {
+  // Only 1 and 4 have played. They meet in the semifinals, until 4 takes the place of 8.
+  var teams = teams_in_groups(8, 8)
+  teams[0].played = [3]
+  var editing = Editor(teams, Draft.standard(8))
+  editing.set_policy(Policy { early_rounds: 2, top_seeds: 2 })
+  swap = Swap { first: 1, second: 2 }
+
+  earlier = editing.preview(swap, false)
+  expect earlier.added_flags.map(flag => (flag.first, flag.second, flag.round)) == [(0, 3, 1)]
+  expect earlier.removed_flags.is_empty()
+
+  editing.swap(swap)
+  later = editing.preview(swap, false)
+  expect later.added_flags.is_empty() and later.removed_flags.is_empty()
+}
