@@ -20,6 +20,8 @@ pub data Change {
 // A draft to go back or forward to, and the edit that lies between.
 data Step { draft: Frozen<Draft>, title: Text }
 
+type Move = new_edit | undo | redo
+
 pub type Editor {
   pub readonly teams: List<Team>,
   pub readonly draft: Draft,
@@ -37,6 +39,28 @@ pub type Editor {
   claim identical(@chances, Chances(@teams, @draft.bracket.slots))
   claim identical(@standard_chances, Chances(@teams, Bracket.standard(@teams.size).slots))
   claim @flags == all_flags(@teams, @draft.policy, @draft.bracket)
+  // Nothing moves a locked team, not even undo or redo.
+  claim every method { holds_locked_teams(old @draft.bracket, @draft.bracket) }
+  claim leads_to(@past, @draft) and leads_to(@future, @draft)
+
+spec fn holds_locked_teams(before: Bracket, after: Bracket) -> Bool {
+  every team, place in before.places {
+    if before.locked.has(team) { after.places.get(team) == place }
+  }
+}
+
+spec fn can_step_between(first: Draft, second: Draft) -> Bool {
+  holds_locked_teams(first.bracket, second.bracket)
+    and holds_locked_teams(second.bracket, first.bracket)
+}
+
+// The steps, and then the draft, can be gone through in either direction.
+spec fn leads_to(steps: [Step], draft: Draft) -> Bool {
+  (steps.is_empty() or can_step_between(steps[steps.size - 1].draft.value, draft))
+    and every index in 1..steps.size {
+      can_step_between(steps[index - 1].draft.value, steps[index].draft.value)
+    }
+}
 
 pub fn Draft.standard(team_count: Size) -> Draft {
   standard = Bracket.standard(team_count)
@@ -75,6 +99,10 @@ pub fn Editor.swap(edit self, swap: Swap, overrides_byes: Bool = false) {
 
 // A lock is a step of the history, so that undo takes it off before it can move that team.
 pub fn Editor.toggle_lock(edit self, team: Seed) {
+  claim every other: Seed {
+    (@draft.bracket.locked.has(other) != (old @draft.bracket.locked).has(other)) == (other == team)
+  }
+
   var next = copy @draft
   next.bracket.toggle_lock(team)
   verb = if next.bracket.locked.has(team) { "Locked" } else { "Unlocked" }
@@ -82,28 +110,32 @@ pub fn Editor.toggle_lock(edit self, team: Seed) {
 }
 
 pub fn Editor.set_policy(edit self, policy: Policy) {
+  claim @draft.policy == policy and @draft.bracket == old @draft.bracket
+
   summary = wording.policy_summary(policy, @draft.bracket.round_count())
   @commit(Draft { ..@draft, policy }, "Flagging {summary}")
 }
 
 pub fn Editor.reset(edit self) {
+  claim if succeeds {
+    @draft == Draft { ..old @draft, bracket: (old @draft.bracket).after_reset() }
+  }
+
   next = Draft { ..@draft, bracket: @draft.bracket.after_reset() }
   @commit(next, "Back to standard seeding")
 }
 
 // Returns false if there's nothing to undo.
 pub fn Editor.undo(edit self) -> Bool {
-  step = @past.pop() else return false
-  @future.push(Step { draft: Frozen.of(@draft), title: step.title })
-  @adopt(step.draft.value, "Undone: {step.title}")
+  step = @past.last() else return false
+  @adopt(step.draft.value, step.title, :undo)
   true
 }
 
 // Returns false if there's nothing to redo.
 pub fn Editor.redo(edit self) -> Bool {
-  step = @future.pop() else return false
-  @past.push(Step { draft: Frozen.of(@draft), title: step.title })
-  @adopt(step.draft.value, step.title)
+  step = @future.last() else return false
+  @adopt(step.draft.value, step.title, :redo)
   true
 }
 
@@ -117,18 +149,37 @@ fn Editor.swap_title(self, swap: Swap) -> Text {
 
 fn Editor.commit(edit self, take next: Draft, title: Str) {
   require next.bracket.team_count() == @teams.size
+  proved require can_step_between(@draft, next)
 
-  if next == @draft { return }
-
-  @past.push(Step { draft: Frozen.of(@draft), title })
-  @future.clear()
-  @adopt(next, title)
+  if next != @draft { @adopt(next, title, :new_edit) }
 }
 
-fn Editor.adopt(edit self, take next: Draft, title: Str) {
+// The history changes here too, since it has to stay in step with the draft.
+fn Editor.adopt(edit self, take next: Draft, title: Str, move: Move) {
   require next.bracket.team_count() == @teams.size
+  proved require match move {
+    :new_edit => can_step_between(@draft, next)
+    :undo => @past.last() is some(step) and step.draft.value == next
+    :redo => @future.last() is some(step) and step.draft.value == next
+  }
 
-  change = @change_to(next, title)
+  change = @change_to(next, if move is :undo { "Undone: {title}" } else { title })
+  left_behind = Step { draft: Frozen.of(@draft), title }
+  match move {
+    :new_edit => {
+      @future.clear()
+      @past.push(left_behind)
+    }
+    :undo => {
+      _ = @past.pop()
+      @future.push(left_behind)
+    }
+    :redo => {
+      _ = @future.pop()
+      @past.push(left_behind)
+    }
+  }
+
   @chances = change.effect.after
   @flags = all_flags(@teams, next.policy, next.bracket)
   @last_change = change

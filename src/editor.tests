@@ -1,4 +1,4 @@
-import ./samples { teams_in_groups }
+import ./samples { every_swap, some_policy, teams_in_groups }
 
 // The bracket is 1 8 4 5 2 7 3 6, and 3 has played 6.
 fn eight_teams() -> Editor { Editor(teams_in_groups(8, 3), Draft.standard(8)) }
@@ -62,4 +62,47 @@ test "a preview warns of a flagged meeting that moves earlier, and doesn't call 
   editing.swap(swap)
   later = editing.preview(swap, false)
   expect later.added_flags.is_empty() and later.removed_flags.is_empty()
+}
+
+type Action = swap(u8, Bool) | lock(u8) | policy(u8, u8) | reset | undo | redo
+
+fn perform(edit editing: Editor, action: Action) {
+  swaps = every_swap(editing.draft.bracket)
+  match action {
+    :swap(choice, overrides_byes) => editing.swap(swaps[Int(choice) % swaps.size], overrides_byes)
+    :lock(choice) => editing.toggle_lock(Int(choice) % editing.teams.size)
+    :policy(rounds, seeds) =>
+      editing.set_policy(some_policy(editing.draft.bracket, (rounds, seeds)))
+    :reset => editing.reset()
+    :undo => _ = editing.undo()
+    :redo => _ = editing.redo()
+  }
+}
+
+test "undo and redo move along a plain list of drafts" (actions: List<Action>) {
+  var editing = Editor(teams_in_groups(6, 3), Draft.standard(6))
+  var drafts: List<Draft> = [editing.draft], at = 0
+  for action in actions {
+    perform(edit editing, action) catch _ { expect editing.draft == drafts[at] }
+    match action {
+      :undo => at = max(at - 1, 0)
+      :redo => at = min(at + 1, drafts.size - 1)
+      else => if editing.draft != drafts[at] {
+        at += 1
+        drafts.truncate(at)
+        drafts.push(editing.draft)
+      }
+    }
+
+    expect editing.draft == drafts[at]
+  }
+}
+
+test "the last change says what was done, undone and redone" {
+  var editing = eight_teams()
+  editing.toggle_lock(0)
+  expect editing.undo() and editing.last_change?.title == "Undone: Locked T1 (1)"
+  expect editing.redo() and editing.last_change?.title == "Locked T1 (1)"
+  editing.toggle_lock(0)
+  expect editing.last_change?.title == "Unlocked T1 (1)"
 }
