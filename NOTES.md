@@ -30,4 +30,4 @@ The spec leaves these open. Each has the answer that the program gives today.
 - Names of teams and groups are compared without regard to case. A team that's listed twice, or an unknown name in `played`, is refused with its line.
 - A draft has the places, the locks, the overrides and what to flag, but not the undo history. One that's damaged, or was made for other teams or seeds, is refused and left alone.
 - If two runs share a draft, the last to save wins.
-- An export replaces the last one, and is refused if it would replace the standings or the draft.
+- An export replaces the last one, and is refused if it would replace the standings or take the draft's name.

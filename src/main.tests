@@ -77,6 +77,13 @@ test "the export never replaces the standings" {
   expect file_text("cup.csv") == four_teams
 }
 
+test "the export never takes the draft's name, even before there is a draft" {
+  Env.arguments = ["cup.csv", "--out", each("cup.draft.json", "./cup.draft.json")]
+  if each(false, true) { expect run_with_keys("l") == 0 }
+  expect run_with_keys("e") == 0 and Stdout.out.contains("Not exported")
+  expect run_with_keys("") == 0
+}
+
 test "an export that fails says so" {
   Fs.free_bytes = 0
   expect run_with_keys("e") == 0 and Stdout.out.contains("Not exported")

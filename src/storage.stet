@@ -57,7 +57,12 @@ pub fn Files.write_draft(self, editor: Editor) {
 
 pub fn Files.write_export(self, editor: Editor) {
   for input in [@standings, @draft] {
-    is_input = io.is_same_file(@export, input) catch e { fail failure(e) }
+    // The draft may not have been saved yet, and only is_within compares the names of missing
+    // files.
+    is_input = (io.is_same_file(@export, input) or io.is_within(@export, input)) catch e {
+      fail failure(e)
+    }
+
     if is_input {
       fail Failure { message: "that would overwrite {input.display()}" }
     }
