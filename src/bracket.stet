@@ -38,8 +38,9 @@ pub type Bracket {
     }
   }
   claim every team in @granted_byes {
-    team < @places.size and @slots[opposite(@places[team])] is none
+    @slots.size - @places.size <= team < @places.size and @slots[opposite(@places[team])] is none
   }
+  claim every team in @locked { team < @places.size }
 
 // A bracket that's read from a file is tested against the claims above.
 pub Bracket is Json
@@ -306,6 +307,7 @@ fn Bracket.check_locks(self, new_places: [Place]) {
 }
 
 pub fn Bracket.toggle_lock(edit self, team: Seed) {
+  require team < @places.size
   claim self == Bracket { ..old self, locked: @locked }
   claim @locked.has(team) != (old @locked).has(team)
   claim every other: Seed {

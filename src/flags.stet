@@ -14,7 +14,16 @@ pub data Policy {
 pub data Flag { first: Seed, second: Seed, round: Round, is_rematch: Bool, is_crowded: Bool }
 
 pub fn Policy.usual(bracket: Bracket) -> Policy {
+  claim result.fits(bracket)
+
   Policy { early_rounds: bracket.round_count() / 2, top_seeds: min(4, bracket.size()) }
+}
+
+// Returns false for a policy that the organizer couldn't have chosen for a bracket of this size.
+pub fn Policy.fits(self, bracket: Bracket) -> Bool {
+  @early_rounds < bracket.round_count()
+    and 2 <= @top_seeds <= bracket.size()
+    and @top_seeds.is_power_of_two()
 }
 
 // Returns the first round with no room for a seed worse than this one. That's the final for the

@@ -123,10 +123,34 @@ test "a draft that breaks a rule is refused, and left alone" {
     (`"slots":[0,2,1,3]`, `"slots":[0,2,2,3]`),
     (`"granted_byes":[]`, `"granted_byes":[9]`),
     (`"early_rounds":1`, `"early_rounds":7`),
+    (`"early_rounds":1`, `"early_rounds":2`),
+    (`"top_seeds":4`, `"top_seeds":1`),
+    (`"top_seeds":4`, `"top_seeds":3`),
+    (`"top_seeds":4`, `"top_seeds":8`),
+    (`"locked":[]`, `"locked":[4]`),
+    (`"slots":[0,2,1,3],"places":[0,2,1,3]`, `"slots":[0,null,1,2],"places":[0,2,3]`),
     ("}}}", ""),
   )
   damaged = file_text("cup.draft.json").replace(sound, broken)
   Fs.files["cup.draft.json"] = copy damaged.bytes
   expect run_with_keys("l") == 1 and Log.lines[0].contains("is damaged")
   expect file_text("cup.draft.json") == damaged
+}
+
+test "a draft is refused if it hides an override, or records an earned bye as one" {
+  Fs.files["cup.csv"] = four_teams.replace("Wolves,A,2,1600", "").into_bytes()
+  (keys, sound, broken) = each(
+    ("l", `"granted_byes":[]`, `"granted_byes":[0]`),
+    (" \x1b[F y", `"granted_byes":[2]`, `"granted_byes":[]`),
+  )
+  expect run_with_keys(keys) == 0 and run_with_keys("") == 0
+  Fs.files["cup.draft.json"] = file_text("cup.draft.json").replace(sound, broken).into_bytes()
+  expect run_with_keys("") == 1 and Log.lines[0].contains("is damaged")
+}
+
+test "every policy that the keys can choose is read back" {
+  team_count = each(2, 3, 9)
+  rows = List.filled_by(team_count, seed => "T{seed},,{seed + 1},0\n").join("")
+  Fs.files["cup.csv"] = concat(["team,group,place,rating\n", rows])
+  for keys in ["l", "t", "t", "t", "++++", "----"] { expect run_with_keys(keys) == 0 }
 }

@@ -36,8 +36,7 @@ fn Files.read_draft(self, teams: [Team]) -> Draft {
   if saved.seeding != names(teams) { fail @unusable_draft("is for other teams or seeds") }
 
   draft = saved.draft
-  if draft.bracket.team_count() != teams.size
-      or draft.policy.early_rounds >= draft.bracket.round_count() {
+  if draft.bracket.team_count() != teams.size or not draft.policy.fits(draft.bracket) {
     fail @unusable_draft("is damaged")
   }
 
