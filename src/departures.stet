@@ -1,5 +1,7 @@
 // Explains a bracket as a short list of swaps from standard seeding. It looks only at the finished
 // bracket, so the organizer's trials and errors leave no trace.
+part proofs/departures
+
 import ./bracket { Bracket, Place, Seed, Swap, joining_round, opposite, pairs_two_byes }
 
 // `before` has the places as the earlier departures left them.
@@ -8,6 +10,23 @@ pub data Departure { before: List<Seed?>, swap: Swap }
 pub fn Departure.after(self) -> List<Seed?> { @swap.applied_to(@before) }
 
 pub fn departures(bracket: Bracket) -> List<Departure> {
+  // A step is left out only if every two teams still meet in the same round.
+  claim every step in steps_to(bracket) {
+    result.has(step) or keeps_meetings(step.before, step.swap)
+  }
+
+  claim every step in result { steps_to(bracket).has(step) }
+
+  steps_to(bracket).filter(step => changes_pairings(step.before, step.swap))
+}
+
+// Returns swaps that lead from standard seeding to the bracket, including any flips on the way.
+fn steps_to(bracket: Bracket) -> List<Departure> {
+  spec standard = Bracket.standard(bracket.team_count()).slots
+  claim every index, step in result { step.before == slots_after(standard, result[..index]) }
+  claim differ_by_flips(slots_after(standard, result), bracket.slots)
+  claim every step in result { exchanges_branches(step.swap, step.before.size) }
+
   var slots = Bracket.standard(bracket.team_count()).slots, found = List<Departure>()
   target = aligned(bracket.slots, slots)
   var target_places = List.filled(bracket.team_count(), Place(0))
@@ -16,17 +35,61 @@ pub fn departures(bracket: Bracket) -> List<Departure> {
   }
 
   while slots != target {
+    invariant slots == slots_after(standard, found)
+
     swap = best_swap(slots, target, target_places)
-    if changes_pairings(slots, swap) { found.push(Departure { before: slots, swap }) }
+    found.push(Departure { before: slots, swap })
     slots = swap.applied_to(slots)
   }
 
   found
 }
 
+spec fn slots_after(start: [Seed?], steps: [Departure]) -> [Seed?] {
+  step = steps.last() else return start
+  step.after()
+}
+
+// Two branches differ by flips if one is the other with some of its matches upside down.
+spec fn differ_by_flips(first: [Seed?], second: [Seed?]) -> Bool {
+  decreases first.size
+
+  if first.size <= 1 or first.size != second.size { return first == second }
+
+  half = second.size / 2
+  rest = second.size - half
+  (differ_by_flips(first[..half], second[..half])
+      and differ_by_flips(first[half..], second[half..]))
+    or (differ_by_flips(first[..rest], second[half..])
+      and differ_by_flips(first[rest..], second[..half]))
+}
+
+spec fn exchanges_branches(swap: Swap, size: Size) -> Bool {
+  swap.fits(size) and swap.width.is_power_of_two() and swap.first % swap.width == 0
+}
+
+spec fn keeps_meetings(slots: [Seed?], swap: Swap) -> Bool {
+  every first, team in slots {
+    every second, other in slots {
+      team is none
+        or other is none
+        or joining_round(swap.destination(first), swap.destination(second))
+          == joining_round(first, second)
+    }
+  }
+}
+
 // Two teams that have byes and then play each other are as good as one match, so swapping them is
 // only a flip too.
 fn changes_pairings(slots: [Seed?], swap: Swap) -> Bool {
+  claim if exchanges_branches(swap, slots.size) and not result { keeps_meetings(slots, swap) } by {
+    if swap.is_flip() {
+      flip_keeps_meetings(slots, swap)
+    } else {
+      swap_after_byes_keeps_meetings(slots, swap)
+    }
+  }
+
   both_have_byes =
     swap.width == 1 and slots[opposite(swap.first)] is none and slots[opposite(swap.second)] is none
   not swap.is_flip() and not (both_have_byes and joining_round(swap.first, swap.second) == 2)
@@ -35,6 +98,8 @@ fn changes_pairings(slots: [Seed?], swap: Swap) -> Bool {
 // Flips the matches of a branch, which changes nobody's opponents, so that as many teams and byes
 // as possible are in their standard places.
 fn aligned(branch: [Seed?], standard: [Seed?]) -> List<Seed?> {
+  claim result.size == branch.size and differ_by_flips(result, branch)
+
   if branch.size == 1 { return copy branch }
 
   half = branch.size / 2
@@ -75,14 +140,25 @@ fn has_better_seed(branch: [Seed?], other: [Seed?]) -> Bool {
 // If a team can't go straight to its place, that's because it has a bye and would displace another.
 // If that's true of every misplaced team, flipping one's match puts its bye right.
 fn best_swap(slots: [Seed?], target: [Seed?], target_places: [Place]) -> Swap {
+  claim exchanges_branches(result, slots.size)
+
   var swaps = List<Swap>()
   for place, slot in slots {
+    invariant every swap in swaps {
+      swap.width.is_power_of_two() and swap.first % swap.width == 0
+    }
+
     goal = target_places[slot else continue]
     if goal == place { continue }
 
     swaps.push(Swap { first: place, second: opposite(place) })
     var width = 1
     while place % width == goal % width {
+      invariant width.is_power_of_two()
+      invariant every swap in swaps {
+        swap.width.is_power_of_two() and swap.first % swap.width == 0
+      }
+
       swaps.push(Swap { first: place.round_down(width), second: goal.round_down(width), width })
       width *= 2
     }

@@ -38,12 +38,8 @@ test "swapping two teams that meet after their byes isn't a departure" {
 
 type TeamCount = Size where 2 <= it <= 40
 
-test "the departures lead from standard seeding to the bracket, by legal steps" (
-  team_count: TeamCount,
-  swaps: List<(u8, u8)>,
-) {
-  drawn = shuffled_bracket(team_count, swaps)
-  var reached = meetings(Bracket.standard(team_count).slots)
+fn check_departures(drawn: Bracket) {
+  var reached = meetings(Bracket.standard(drawn.team_count()).slots)
   for departure in departures(drawn) {
     expect meetings(departure.before) == reached
     expect meetings(departure.after()) != reached and not pairs_two_byes(departure.after())
@@ -51,4 +47,27 @@ test "the departures lead from standard seeding to the bracket, by legal steps" 
   }
 
   expect reached == meetings(drawn.slots)
+}
+
+test "the departures lead from standard seeding to the bracket, by legal steps" (
+  team_count: TeamCount,
+  swaps: List<(u8, u8)>,
+) {
+  check_departures(shuffled_bracket(team_count, swaps))
+}
+
+// The proofs only cover a search that returns, and byes are what could leave it with no legal swap.
+test "there are departures for every bracket of up to five teams" {
+  (team_count, bracket_count) = each((2, 2), (3, 24), (4, 24), (5, 3840))
+  standard = Bracket.standard(team_count)
+  var waiting: List<Bracket> = [standard], seen = Set.of([standard.slots])
+  while waiting.pop() is some(drawn) {
+    check_departures(drawn)
+    for swap in every_swap(drawn) {
+      next = drawn.after(swap, overrides_byes: true) catch :bye_faces_bye { continue }
+      if seen.add(next.slots) { waiting.push(next) }
+    }
+  }
+
+  expect seen.size == bracket_count
 }
