@@ -1,5 +1,6 @@
 import ./bracket { Swap }
-import ./samples { shuffled_bracket, teams_in_groups }
+import ./flags { Flag }
+import ./samples { TeamCount, shuffled_bracket, some_policy, teams_in_groups }
 
 test "the export of three equal teams, where the last was given the bye" {
   teams = teams_in_groups(3, 3).map(team => Team { ..team, rating: 1500.0 })
@@ -68,4 +69,106 @@ test "each departure is measured by itself" {
 
     """)
   expect departure_notes(teams, shuffled_bracket(6, [(3, 7)])).contains("Nobody gained")
+}
+
+test "the notes name every team that earned a bye" {
+  standard = Bracket.standard(5)
+  expect notes(teams_in_groups(5, 5), Policy.usual(standard), standard)
+    .ends_with("Byes\n====\nEarned by seeding: T1 (1), T2 (2), T3 (3)\n")
+}
+
+// The tests below read the export of any bracket back, as a team's manager would.
+fn export_of(drawn: Bracket) -> Text {
+  export_text(teams_in_groups(drawn.team_count(), 3), Policy.usual(drawn), drawn)
+}
+
+// Returns what follows `start`, as far as `end`. It's empty if the text doesn't have `start`.
+fn between(text: Str, start: Str, end: Str) -> Text {
+  rest = text.cut_text(start).1 else ""
+  rest.cut_text(end).0
+}
+
+fn seeds_named(text: Str) -> List<Int> {
+  text.words().filter_map(word => try (try word.trim_prefix("[").strip_prefix("T")).to_int() - 1)
+}
+
+fn all_seeds(drawn: Bracket) -> List<Int> { List.filled_by(drawn.team_count(), team => team) }
+
+test "the export draws every place, and accounts for every bye" (
+  team_count: TeamCount,
+  swaps: List<(u8, u8)>,
+) {
+  drawn = shuffled_bracket(team_count, swaps)
+  text = export_of(drawn)
+  labels = between(text, "Bracket", "Departures")
+    .words()
+    .filter(word => word == "bye" or word.starts_with("T"))
+  expect labels.join(" ")
+    == drawn.slots.map(slot => slot.map(team => "T{team + 1}") else "bye").join(" ")
+
+  bye_count = drawn.slots.count(slot => slot is none)
+  expect text.contains("Byes") == (bye_count > 0)
+  for (label, is_earned, has_bye) in [
+    ("Earned by seeding:", true, true),
+    ("Given by the organizer's override:", false, true),
+    ("Lost to that override:", true, false),
+  ] {
+    expect seeds_named(between(text, label, "\n")) == all_seeds(drawn)
+      .filter(team => (team < bye_count) == is_earned and drawn.has_bye(team) == has_bye)
+  }
+}
+
+// Returns how a team's chances changed, in percentage points, from the second round to the title.
+fn changes(before: Chances, after: Chances, team: Seed) -> List<F64> {
+  List.filled_by(after.title_round() - 1, index => {
+    100.0 * (after.of_reaching(team, index + 2) - before.of_reaching(team, index + 2))
+  })
+}
+
+test "the export lists every departure, with all who gained or lost from it" (
+  team_count: TeamCount,
+  swaps: List<(u8, u8)>,
+) {
+  teams = teams_in_groups(team_count, 3)
+  drawn = shuffled_bracket(team_count, swaps)
+  text = export_of(drawn)
+  steps = departures(drawn)
+  expect text.contains("None. Every team") == steps.is_empty()
+  expect not text.contains("\n{steps.size + 1}. ")
+
+  for index, step in steps {
+    note =
+      between(text, "\n{index + 1}. {wording.swap_name(teams, step.before, step.swap)}\n", "\n\n")
+    (before, after) = (Chances(teams, step.before), Chances(teams, step.after()))
+    affected = all_seeds(drawn)
+      .filter(team => changes(before, after, team).any(change => change.abs() >= 0.05))
+    expect not note.is_empty() and seeds_named(note).sorted() == affected
+    expect seeds_named(between(note, "Gained", "Lost")).sorted()
+      == affected.filter(team => changes(before, after, team).sum() > 0.0)
+  }
+}
+
+test "the export lists every early meeting" (
+  team_count: TeamCount,
+  swaps: List<(u8, u8)>,
+  settings: (u8, u8),
+) {
+  teams = teams_in_groups(team_count, 3)
+  drawn = shuffled_bracket(team_count, swaps)
+  policy = some_policy(drawn, settings)
+  (before, after) = (
+    pairs(all_flags(teams, policy, Bracket.standard(team_count))),
+    pairs(all_flags(teams, policy, drawn)),
+  )
+  text = export_text(teams, policy, drawn)
+  expect pairs_listed(text, "Avoided:") == before.filter(pair => not after.has(pair))
+  expect pairs_listed(text, "Remains:") == after.filter(pair => before.has(pair))
+  expect pairs_listed(text, "Created:") == after.filter(pair => not before.has(pair))
+  expect text.contains("This bracket has none.") == after.is_empty()
+}
+
+fn pairs(found: [Flag]) -> List<List<Int>> { found.map(flag => [Int(flag.first), flag.second]) }
+
+fn pairs_listed(text: Str, label: Str) -> List<List<Int>> {
+  text.lines().filter(line => line.starts_with(label)).map(seeds_named)
 }
