@@ -71,6 +71,38 @@ test "e exports the bracket as it stands" {
   expect file_text("cup.bracket.txt").contains("1. Wolves (4) ↔ Bears (3)")
 }
 
+test "--advance takes exactly that many places from each group" {
+  Fs.files["cup.csv"] = concat([four_teams, "\nHares,A,3,1500\nMoles,B,3,1400"])
+  last_place = each(1..=4)
+  Env.arguments = ["cup.csv", "--advance", "{last_place}"]
+  expect run_with_keys("e") == 0
+
+  names = ["Owls", "Foxes", "Bears", "Wolves", "Hares", "Moles"]
+  expect names.filter(name => file_text("cup.bracket.txt").contains(name))
+    == names.first_items(2 * last_place)
+}
+
+test "the files are named after the standings, and go in the current folder" {
+  Fs.files["events/cup.2027.csv"] = copy four_teams.bytes
+  Env.arguments = ["events/cup.2027.csv"]
+  expect run_with_keys("le") == 0
+  expect Fs.files.has("cup.2027.draft.json") and Fs.files.has("cup.2027.bracket.txt")
+}
+
+test "--draft and --out choose other files, and an export replaces the last one" {
+  Env.arguments = ["cup.csv", "--draft", "work", "--out", "final"]
+  expect run_with_keys("es\r") == 0 and file_text("final").contains("None. Every team")
+  expect run_with_keys("e") == 0 and file_text("final").contains("1. Wolves (4) ↔ Bears (3)")
+  expect Fs.files.keys().sorted() == ["cup.csv", "final", "work"]
+}
+
+test "a wrong option or a missing file is reported" {
+  Env.arguments = ["cup.csv", "--advance", "0"]
+  expect main() == 2
+  Env.arguments = ["other.csv"]
+  expect main() == 1 and Log.lines.last() == "seeder: other.csv: no such file or folder"
+}
+
 test "the export never replaces the standings" {
   Env.arguments = ["cup.csv", "--out", "./cup.csv"]
   expect run_with_keys("e") == 0 and Stdout.out.contains("Not exported")
@@ -135,6 +167,11 @@ test "a draft that breaks a rule is refused, and left alone" {
   Fs.files["cup.draft.json"] = copy damaged.bytes
   expect run_with_keys("l") == 1 and Log.lines[0].contains("is damaged")
   expect file_text("cup.draft.json") == damaged
+}
+
+test "a draft that can't be read isn't taken for a missing one" {
+  Fs.files["cup.draft.json/notes"] = []
+  expect run_with_keys("") == 1 and Log.lines[0].contains("cup.draft.json")
 }
 
 test "a draft is refused if it hides an override, or records an earned bye as one" {

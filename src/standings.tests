@@ -51,3 +51,57 @@ expect problem("{header}\"A{each("\x1b", "\n", "\t")}B\",X,1,1")
   == "line 2: team has a control character"
 
 test "any rows are read or refused" (rows: Text) { _ = problem(header + rows) }
+
+// With so few values, ties are common.
+type Level = Int where 1 <= it <= 3
+data Entry { group: Level, place: Level, points: Level, rating: Level, opponent: u8? }
+
+fn group_name(entry: Entry) -> Str { ["", "A", "B"][entry.group - 1] }
+
+fn opponent_row(entries: [Entry], row: Size) -> Int? {
+  entries[row].opponent.map(number => Int(number) % entries.size)
+}
+
+// Each team is named by its row.
+fn table_of(entries: [Entry]) -> Text {
+  var text = "team,group,place,points,rating,played\n"
+  for row, entry in entries {
+    played = opponent_row(entries, row).map(other => "{other}") else ""
+    text.add("{row},{group_name(entry)},{entry.place},{entry.points},{entry.rating},{played}\n")
+  }
+
+  text
+}
+
+fn outranks(entries: [Entry], row: Size, other_row: Size) -> Bool {
+  (entry, other) = (entries[row], entries[other_row])
+  if entry.place != other.place { return entry.place < other.place }
+  if entry.points != other.points { return entry.points > other.points }
+  if entry.rating != other.rating { return entry.rating > other.rating }
+  row < other_row
+}
+
+test "those who advance are seeded in order, and keep their ratings and past opponents" (
+  entries: List<Entry>,
+  last_place: Level,
+) {
+  advancing = entries.count(entry => entry.place <= last_place)
+  teams = seeded_teams(table_of(entries), last_place) catch _ {
+    expect advancing < 2
+    return
+  }
+
+  expect teams.size == advancing
+  rows = teams.map(team => team.name.to_int() else panic("a team was renamed"))
+  for seed, row in rows {
+    entry = entries[row]
+    expect entry.place <= last_place and teams[seed].rating == F64(entry.rating)
+    for better_seed, better_row in rows[..seed] {
+      expect outranks(entries, better_row, row)
+      expect have_played(teams, better_seed, seed)
+        == ((group_name(entry) != "" and entry.group == entries[better_row].group)
+          or opponent_row(entries, row) == better_row
+          or opponent_row(entries, better_row) == row)
+    }
+  }
+}
