@@ -1,6 +1,8 @@
 // A Session runs the view with no terminal.
 import ./editor { Draft, Editor }
-import ./samples { teams_in_groups }
+import ./report
+import ./samples { shuffled_bracket, teams_in_groups }
+import ./suggestions { suggestions }
 
 const up = "\x1b[A"
 const down = "\x1b[B"
@@ -85,6 +87,17 @@ test "only y gives a bye to a lower seed" {
   expect layout_after(6, keys + "y") == "4 - 1 5 2 - 3 6"
 }
 
+test "y does nothing until the question is asked" {
+  expect layout_after(6, " " + down + down + "y") == "1 - 4 5 2 - 3 6"
+}
+
+test "taking a second top seed's bye needs a second y" {
+  keys = " " + down + down + " y " + down + down + " "
+  expect screen_after(6, keys).contains("T2 (2) would lose the bye that it earned")
+  expect layout_after(6, keys) == "4 - 1 5 2 - 3 6"
+  expect layout_after(6, keys + "y") == "4 - 2 5 1 - 3 6"
+}
+
 test "a suggestion is only proposed, until Enter makes it" {
   expect screen_after(8, "").contains("QF T3 v T6, rematch")
   expect screen_after(8, "s").contains("T6 (6) ↔ T7 (7)")
@@ -135,6 +148,134 @@ test "the list of keys takes the keys while it's open" {
   expect layout_after(8, "??s\r") == "1 8 4 5 2 6 3 7"
 }
 
+test "the whole screen while a swap is previewed" {
+  expect screen_after(6, "l" + down + down + " " + end_key).trim_end() == """
+     1 Bracket  2 Chances  3 Meetings  4 Notes             e export  ? keys  q quit
+    ╭ Bracket ────────────────────────────────────╮╭ Early meeting 1 of 1 ─────────╮
+    │                    Title   QF  SF   F       ││QF T3 v T6, rematch            │
+    │ 1 T1         # G1  44.3% ───┐               ││Rematches before SF; top 4     │
+    │                             ├───┐           │╰───────────────────────────────╯
+    │   bye                    ───┘   │           │╭ If you swap ──────────────────╮
+    │                                 ├───┐       ││T4 (4) ↔ T6 (6)                │
+    │*4 T4           G1   6.8% ───┐   │   │       ││Removes T3 v T6                │
+    │                             ├───┘   │       ││Creates T3 v T4                │
+    │ 5 T5           G2   3.5% ───┘       │       ││Team        Reach Chance Change│
+    │                                     ├─      ││T5             SF  57.1%  +14.3│
+    │ 2 T2           G2  30.9% ───┐       │       ││T6             SF  42.9%  +13.2│
+    │                             ├───┐   │       ││T1              F  78.1%   +5.3│
+    │   bye                    ───┘   │   │       ││T2              F  60.1%   -2.6│
+    │                                 ├───┘       ││T4             SF  42.9%  -14.3│
+    │ 3 T3        !  G3  12.8% ───┐   │           ││T3             SF  57.1%  -13.2│
+    │                             ├───┘           ││                               │
+    │>6 T6        !  G3   1.7% ───┘               ││                               │
+    │                                             ││                               │
+    ╰─────────────────────────────────────────────╯╰───────────────────────────────╯
+     T4 (4) and T6 (6) can first meet in the final. The chance that they do is
+     1.2%.
+
+     ↑↓ choose the other side  ←→ branch  Space swap  Esc put back
+    """
+}
+
+// Returns the words in each row of a page's table, starting with the headings. A flag's mark ends a
+// word, since it can fill the gap before the next cell, as in QF!R16.
+fn table_after(drawn: bracket.Bracket, keys: Str) -> (App, List<List<Text>>) {
+  draft = Draft { bracket: drawn, policy: flags.Policy.usual(drawn) }
+  var state = App { editor: Editor(teams_in_groups(drawn.team_count(), 3), draft) }
+  var session = ui.Session.new((50, 14))  // It's small, so that the table has to scroll.
+  session.send_keys(keys)
+  rows = render(edit session, edit state)
+    .text()
+    .lines()
+    .filter(line => line.starts_with("│"))
+    .map(line => line.replace("│", "").replace("!", "! ").words().map(word => Text(word)))
+  (state, rows.filter(row => not row.is_empty()))
+}
+
+fn seed_of(number: Str) -> Seed { (number.to_int() else panic("{number} isn't a seed")) - 1 }
+
+test "each meeting that's shown is that of its row and column, wherever the page has scrolled" (
+  team_count: samples.TeamCount,
+  swaps: List<(u8, u8)>,
+  steps: u8,
+) {
+  drawn = shuffled_bracket(team_count, swaps)
+  chosen = Int(steps) % team_count
+  (state, rows) = table_after(drawn, "3" + (down + right).repeat(chosen))
+  expect rows[0].has("{chosen + 1}") and rows[1..].any(row => seed_of(row[0]) == chosen)
+
+  for row in rows[1..] {
+    team = seed_of(row[0])
+    expect row[1] == "T{team + 1}"
+    expect row[2..] == rows[0].map(seed_of).map(other => {
+      if other == team { return Text("·") }
+      is_flagged = state.editor.flags.any(
+        flag => flag.first == min(team, other) and flag.second == max(team, other)
+      )
+      round_heading(drawn.meeting_round(team, other), drawn.round_count())
+        + if is_flagged { "!" } else { "" }
+    })
+  }
+}
+
+test "each chance that's shown is that of its row and column, wherever the page has scrolled" (
+  team_count: samples.TeamCount,
+  swaps: List<(u8, u8)>,
+  steps: u8,
+) {
+  drawn = shuffled_bracket(team_count, swaps)
+  chosen = Int(steps) % team_count
+  (state, rows) = table_after(drawn, "2" + (down + right).repeat(chosen))
+  expect rows[1..].any(row => seed_of(row[0]) == chosen)
+
+  standard = chances.Chances(state.teams(), Draft.standard(team_count).bracket.slots)
+  actual = chances.Chances(state.teams(), drawn.slots)
+  for row in rows[1..] {
+    team = seed_of(row[0])
+    for column, heading in rows[0] {
+      rounds_left = ["Title", "F", "SF", "QF"].find(heading) else panic("{heading} isn't a round")
+      round = drawn.round_count() + 1 - rounds_left
+      chance = actual.of_reaching(team, round)
+      expect row[2 + 2 * column] == percent(chance)
+      expect row[3 + 2 * column] == points(chance - standard.of_reaching(team, round))
+    }
+  }
+}
+
+// The preview, the suggestions and the notes are kept from one key to the next.
+fn check_nothing_is_stale(state: App) {
+  policy = state.editor.draft.policy
+  if state.proposed_swap() is some(swap) {
+    expect state.preview == (some(state.editor.preview(swap, true)) catch _ { none })
+  } else {
+    expect state.preview is none
+  }
+
+  if state.mode is :suggesting(swaps, _) {
+    expect state.current_flag() is some(flag)
+      and swaps == suggestions(state.teams(), policy, state.bracket(), flag)
+  }
+
+  if state.page is :notes {
+    expect state.note_lines.join("\n") + "\n"
+      == report.notes(state.teams(), policy, state.bracket())
+  }
+}
+
+test "no two keys leave anything stale, whatever swap is proposed" {
+  (start, _) = after_keys(6, each("+s", "ls", "lus", " " + down + down, " " + down + down + " "))
+  keys = [down, right, "\x1b[D", escape].map(key => Text(key))
+    + " 14lsfFyn+-turR".chars.map(key => "{key}")
+  for first in keys {
+    for second in keys {
+      var state = copy start, session = ui.Session.new((80, 24))
+      session.send_keys(first + second, uses_alt: false)
+      _ = render(edit session, edit state)
+      check_nothing_is_stale(state)
+    }
+  }
+}
+
 test "no keys, on a screen of any size, move a locked team or give away a bye unasked" (
   team_count: samples.TeamCount,
   columns: u8,
@@ -149,12 +290,19 @@ test "no keys, on a screen of any size, move a locked team or give away a bye un
     // Generated numbers lean toward 0, so the index spreads them over the keys.
     key = keys[(Int(choice) + 7 * index) % keys.size]
     before = copy state.bracket()
+    was_asked = state.mode is :confirming_bye(_)
     session.send_keys(key)
     _ = render(edit session, edit state)
 
     after = state.bracket()
     expect before.locked.all(team => after.places[team] == before.places[team])
-    if key is not "y" | "u" | "r" { expect after.granted_byes.all(team => before.has_bye(team)) }
+    if key is not "l" | "u" | "r" { expect after.locked == before.locked }
+    if key is not "u" | "r" and not (was_asked and key == "y") {
+      expect after.granted_byes.all(team => before.has_bye(team))
+      expect before.bye_count().all_below(team => after.has_bye(team) or not before.has_bye(team))
+    }
+
+    check_nothing_is_stale(state)
     expect state.editor.chances == chances.Chances(state.teams(), after.slots)
     expect state.editor.flags == flags.all_flags(state.teams(), state.editor.draft.policy, after)
   }
