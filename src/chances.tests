@@ -91,3 +91,17 @@ test "among equals, the team that's given a bye gains what the other loses" {
 test "turning a match upside down affects nobody" {
   expect comparison(teams_in_groups(8, 2), Swap { first: 0, second: 1 }).affected().is_empty()
 }
+
+test "the most affected teams come first, each with the round that matters most to it" {
+  effect = Comparison {
+    before: Chances {
+      by_round: [[1.0, 1.0, 1.0, 1.0], [0.5, 0.5, 0.5, 0.5], [0.25, 0.25, 0.25, 0.25]],
+    },
+    after: Chances {
+      by_round: [[1.0, 1.0, 1.0, 1.0], [0.45, 0.55, 0.8, 0.2], [0.35, 0.15, 0.45, 0.05]],
+    },
+  }
+
+  expect effect.gainers() == [2, 0] and effect.losers() == [3, 1]
+  expect List.filled_by(4, team => effect.most_changed_round(team)) == [3, 3, 2, 2]
+}

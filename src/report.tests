@@ -118,10 +118,15 @@ test "the export draws every place, and accounts for every bye" (
   }
 }
 
-// Returns how a team's chances changed, in percentage points, from the second round to the title.
+// Returns what follows a team's name in its row of a table.
+fn cells(rows: Str, team: Seed) -> List<Text> {
+  between(rows, "T{team + 1} ({team + 1})", "\n").words().map(word => Text(word))
+}
+
+// Returns how a team's chances changed, from the second round to the title.
 fn changes(before: Chances, after: Chances, team: Seed) -> List<F64> {
   List.filled_by(after.title_round() - 1, index => {
-    100.0 * (after.of_reaching(team, index + 2) - before.of_reaching(team, index + 2))
+    after.of_reaching(team, index + 2) - before.of_reaching(team, index + 2)
   })
 }
 
@@ -141,10 +146,33 @@ test "the export lists every departure, with all who gained or lost from it" (
       between(text, "\n{index + 1}. {wording.swap_name(teams, step.before, step.swap)}\n", "\n\n")
     (before, after) = (Chances(teams, step.before), Chances(teams, step.after()))
     affected = all_seeds(drawn)
-      .filter(team => changes(before, after, team).any(change => change.abs() >= 0.05))
+      .filter(team => changes(before, after, team).any(change => change.abs() >= 0.0005))
     expect not note.is_empty() and seeds_named(note).sorted() == affected
     expect seeds_named(between(note, "Gained", "Lost")).sorted()
       == affected.filter(team => changes(before, after, team).sum() > 0.0)
+    for team in affected {
+      expect cells(note, team) == changes(before, after, team).map(points)
+    }
+  }
+}
+
+test "the export has every team's chances in this bracket" (
+  team_count: TeamCount,
+  swaps: List<(u8, u8)>,
+) {
+  teams = teams_in_groups(team_count, 3)
+  drawn = shuffled_bracket(team_count, swaps)
+  text = between(export_of(drawn), "Chance of reaching each round", "\n\n")
+  (standard, actual) =
+    (Chances(teams, Bracket.standard(team_count).slots), Chances(teams, drawn.slots))
+  for seed, team in teams {
+    var expected: List<Text> = [team.group, "{team.rating}"]
+    for round in 2..=actual.title_round() {
+      expected.push(percent(actual.of_reaching(seed, round)))
+    }
+
+    expected.push(points(actual.of_title(seed) - standard.of_title(seed)))
+    expect cells(text, seed) == expected
   }
 }
 
