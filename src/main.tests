@@ -141,11 +141,28 @@ test "a save that fails is reported on the screen and at the end" {
   expect Log.lines.any(line => line.contains("weren't saved"))
 }
 
+test "an undo is saved, even after a save that failed but reached the disk" {
+  run_as_written()
+  files = Files { standings: "cup.csv", draft: "work", export: "final" }
+  opened = files.open(none)
+  var state = State { saved: opened.draft, app: App { editor: opened } }
+  state.app.toggle_lock()
+  files.write_draft(state.app.editor)  // This stands for the part of the save that worked.
+  Fs.free_bytes = 0
+  expect save_changes(edit state, files) fails _
+
+  Fs.free_bytes = 1 << 20
+  state.app.undo()
+  save_changes(edit state, files)
+  expect files.open(none).draft == Draft.standard(4)
+}
+
 test "a draft survives new ratings, but not new seeds" {
   expect run_with_keys("s\r") == 0
   Fs.files["cup.csv"] = four_teams.replace("1800", "1850").into_bytes()
   expect run_with_keys("") == 0
-  Fs.files["cup.csv"] = four_teams.replace("1800", "1950").into_bytes()
+  (was, now) = each(("1800", "1950"), ("1600", "1750"), ("Wolves", "Hares"))
+  Fs.files["cup.csv"] = four_teams.replace(was, now).into_bytes()
   expect run_with_keys("") == 1 and Log.lines[0].contains("is for other teams or seeds")
 }
 
