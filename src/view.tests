@@ -8,6 +8,7 @@ const up = "\x1b[A"
 const down = "\x1b[B"
 const right = "\x1b[C"
 const escape = "\x1b"
+const home_key = "\x1b[H"
 const end_key = "\x1b[F"
 
 // The teams are in three groups. With eight, the bracket is 1 8 4 5 2 7 3 6, and 3 has played 6.
@@ -32,6 +33,25 @@ test "sixteen teams fit on a small screen, with the chances of the one at the cu
   screen = screen_after(16, down)
   for seed in 1..=16 { expect screen.contains("{seed} T{seed} ") }
   expect screen.contains("T16 (16), rated 1250: QF 1.3%")
+}
+
+test "a tree with no blank rows still joins the right places" {
+  joints = screen_after(16, "").lines()[3..12].map(line => {
+    after_label = line.cut('%').1 else panic("{line} has no chance")
+    Text(after_label.char_list()[1..18].map(char => "{char}").join("").trim())
+  })
+
+  expect joints.join("\n") == """
+    ───┬───┬───┬───┬─
+    ───┘   │   │   │
+    ───┬───┘   │   │
+    ───┘       │   │
+    ───┬───┬───┘   │
+    ───┘   │       │
+    ───┬───┘       │
+    ───┘           │
+    ───┬───┬───┬───┘
+    """
 }
 
 test "a larger bracket scrolls to the cursor, which stops at the ends" {
@@ -80,6 +100,15 @@ test "a refused swap says why" {
   expect screen_after(6, " " + down.repeat(5) + " ").contains("Two byes can't face each other.")
 }
 
+test "a refused reset or lock says why" {
+  expect screen_after(8, "s\rlR").contains("T6 (6) is locked.")
+  expect screen_after(8, right + "l").contains("Narrow the selection to one team")
+}
+
+test "a preview counts the early meetings that it would create" {
+  expect screen_after(8, down + down + " " + down + down).contains("Creates 3 early meetings")
+}
+
 test "only y gives a bye to a lower seed" {
   keys = " " + down + down + " "
   expect screen_after(6, keys).contains("T4 (4) isn't seeded high enough for a bye")
@@ -120,6 +149,17 @@ test "the organizer chooses how early is early, and which flag to work on" {
   expect screen_after(8, "--").contains("No early meetings")
   expect screen_after(8, "+++f").contains("Early meeting 2 of 3")
   expect screen_after(8, "+F").contains("T5 v T8 in the semifinals (rematch)")
+}
+
+test "the list of flags and the cursor follow the chosen flag" {
+  screen = screen_after(16, "F")
+  expect screen.contains("QF T11 v T14, rematch") and screen.contains(">14 T14 ")
+  expect screen_after(8, "f").contains(">6 T6 ")
+}
+
+test "t goes through each number of top seeds" {
+  expect ["t", "tt", "ttt"].map(keys => after_keys(16, keys).0.editor.draft.policy.top_seeds)
+    == [8, 2, 4]
 }
 
 test "the page of chances compares with a proposed swap, standard seeding or the last edit" {
@@ -263,7 +303,11 @@ fn check_nothing_is_stale(state: App) {
 }
 
 test "no two keys leave anything stale, whatever swap is proposed" {
-  (start, _) = after_keys(6, each("+s", "ls", "lus", " " + down + down, " " + down + down + " "))
+  // This leaves a swap to undo or reset, and another to redo.
+  history = " " + down.repeat(4) + " s\ru" + home_key
+  (start, _) = after_keys(6, history + each("s", "+s", " " + down + down, " " + down + down + " "))
+  expect start.preview is not none
+
   keys = [down, right, "\x1b[D", escape].map(key => Text(key))
     + " 14lsfFyn+-turR".chars.map(key => "{key}")
   for first in keys {
