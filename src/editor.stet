@@ -81,6 +81,8 @@ pub fn Editor.new(take teams: List<Team>, take draft: Draft) -> Editor {
 
 // Returns what a swap would do, or fails with the bracket's Refusal.
 pub fn Editor.preview(self, swap: Swap, overrides_byes: Bool) -> Change {
+  claim succeeds == (@draft.bracket.after(swap, overrides_byes) succeeds)
+
   @change_to(@draft_after(swap, overrides_byes), @swap_title(swap))
 }
 
@@ -90,8 +92,8 @@ pub fn Editor.swap(edit self, swap: Swap, overrides_byes: Bool = false) {
   }
 
   claim if fails { identical(self, old self) }
-  claim if succeeds and @draft != old @draft {
-    identical(@last_change, some((old self).preview(swap, overrides_byes)))
+  claim if (old self).preview(swap, overrides_byes) returns change {
+    succeeds and (@draft == old @draft or identical(@last_change, some(change)))
   }
 
   @commit(@draft_after(swap, overrides_byes), @swap_title(swap))
@@ -150,6 +152,10 @@ fn Editor.swap_title(self, swap: Swap) -> Text {
 fn Editor.commit(edit self, take next: Draft, title: Str) {
   require next.bracket.team_count() == @teams.size
   proved require can_step_between(@draft, next)
+  claim @draft == old next
+  claim if (old self).change_to(old next, title) returns change {
+    @draft == old @draft or identical(@last_change, some(change))
+  }
 
   if next != @draft { @adopt(next, title, :new_edit) }
 }
@@ -161,6 +167,11 @@ fn Editor.adopt(edit self, take next: Draft, title: Str, move: Move) {
     :new_edit => can_step_between(@draft, next)
     :undo => @past.last() is some(step) and step.draft.value == next
     :redo => @future.last() is some(step) and step.draft.value == next
+  }
+
+  claim @draft == old next
+  claim if (old self).change_to(old next, title) returns change {
+    move is :undo or identical(@last_change, some(change))
   }
 
   change = @change_to(next, if move is :undo { "Undone: {title}" } else { title })

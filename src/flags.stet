@@ -110,6 +110,13 @@ pub fn all_flags(teams: [Team], policy: Policy, bracket: Bracket) -> List<Flag> 
     }
   }
 
+  // This step keeps the proof quick.
+  prove every first in 0..teams.size {
+    every second in first + 1..teams.size {
+      if flag_for(teams, policy, bracket, first, second) is some(flag) { found.has(flag) }
+    }
+  }
+
   found.sorted_by(flag => flag.round)
 }
 

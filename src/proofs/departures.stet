@@ -65,7 +65,19 @@ proof fn outsider_meets_both(first: Place, second: Place, other: Place) {
   require joining_round(first, second) == 2
   claim other / 2 == first / 2
     or other / 2 == second / 2
-    or joining_round(first, other) == joining_round(second, other) by bits
+    or joining_round(first, other) == joining_round(second, other)
+
+  prove 2 <= (first ^ second) <= 3 by bits
+
+  if other / 2 != first / 2 and other / 2 != second / 2 {
+    prove (first ^ other) >= 4 and (first ^ other) / 4 == (second ^ other) / 4 by bits
+    high_bits_set_width(first ^ other, second ^ other)
+  }
+}
+
+proof fn high_bits_set_width(first: Int, second: Int) {
+  require first >= 4 and first / 4 == second / 4
+  claim first.bit_width() == second.bit_width() by bits
 }
 
 proof fn swap_after_byes_keeps_meetings(slots: [Seed?], swap: Swap) {
