@@ -89,7 +89,6 @@ pub fn Bracket.standard(team_count: Size) -> Bracket {
   // Each pass doubles the bracket, by giving every seed a new opponent.
   var seeds: List<Seed> = [0, 1], places: List<Place> = [0, 1]
   while seeds.size < team_count {
-    invariant 2 <= seeds.size < 2 * team_count and places.size == seeds.size
     invariant seeds.size % 2 == 0 and seeds.size.is_power_of_two()
     invariant every seed, place in places { place < seeds.size and seeds[place] == seed }
     invariant every place, seed in seeds { seed < seeds.size and places[seed] == place }

@@ -155,9 +155,6 @@ fn best_swap(slots: [Seed?], target: [Seed?], target_places: [Place]) -> Swap {
     var width = 1
     while place % width == goal % width {
       invariant width.is_power_of_two()
-      invariant every swap in swaps {
-        swap.width.is_power_of_two() and swap.first % swap.width == 0
-      }
 
       swaps.push(Swap { first: place.round_down(width), second: goal.round_down(width), width })
       width *= 2

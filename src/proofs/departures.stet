@@ -23,10 +23,7 @@ proof fn flip_keeps_meeting(start: Place, width: Size, first: Place, second: Pla
   claim (flipped(first, start, width) ^ flipped(second, start, width)).bit_width()
     == (first ^ second).bit_width()
 
-  prove width & (width - 1) == 0
-
   if ((first ^ start) < 2 * width) != ((second ^ start) < 2 * width) {
-    prove (first ^ second) >= 2 * width by bits
     low_bit_keeps_width(first ^ second, width)
     prove (first ^ width) ^ second == (first ^ second) ^ width by bits
     prove first ^ (second ^ width) == (first ^ second) ^ width by bits
@@ -67,17 +64,9 @@ proof fn outsider_meets_both(first: Place, second: Place, other: Place) {
     or other / 2 == second / 2
     or joining_round(first, other) == joining_round(second, other)
 
-  prove 2 <= (first ^ second) <= 3 by bits
-
   if other / 2 != first / 2 and other / 2 != second / 2 {
     prove (first ^ other) >= 4 and (first ^ other) / 4 == (second ^ other) / 4 by bits
-    high_bits_set_width(first ^ other, second ^ other)
   }
-}
-
-proof fn high_bits_set_width(first: Int, second: Int) {
-  require first >= 4 and first / 4 == second / 4
-  claim first.bit_width() == second.bit_width() by bits
 }
 
 proof fn swap_after_byes_keeps_meetings(slots: [Seed?], swap: Swap) {
