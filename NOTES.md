@@ -24,6 +24,7 @@ The spec leaves these open. Each has the answer that the program gives today.
 - Only branches of the same size can be swapped.
 - Each swap that gives a lower seed a bye, or takes one from a highest seed, needs its own override. Giving a bye back needs none.
 - A suggestion is one swap, and never changes who has a bye. Smaller swaps come first, then those between the closest seeds, then those between lower seeds. If no one swap will do, the program says so.
+- A preview counts a flagged meeting that moves to an earlier round as created. One that moves later but is still flagged isn't counted as removed.
 - A lock stops the organizer's own swaps and a reset too. Undo takes the lock off before it can move that team.
 - Turning a match or a branch upside down changes nobody's opponents, so it isn't a departure.
 - A team is listed as gaining or losing only if one of its chances changes by 0.1 points, after rounding.

@@ -37,14 +37,26 @@ A CSV file with a row for each team. Other columns are ignored.
 Changes of chance are in percentage points.
 
 ## What's proved
-- In every bracket, each team appears exactly once, two byes never face each other, and a team with a bye is one of the highest seeds or is recorded as an override. A draft that's read from a file is checked for the same as it's read.
-- Unless a swap is made as an override, it gives no lower seed a new bye and takes none from a highest seed.
-- Neither a swap nor a reset moves a locked team. A swap is refused only for a lock or one of the rules on byes.
-- A suggested swap removes its flag, flags no new pair, brings no flagged meeting earlier, moves no locked team and needs no override. The program checks each candidate for this before it offers it.
-- The list of flags leaves out no pair that the rule for flags picks.
+These hold for any number of teams, whenever the calculation finishes. No proof rules out a crash, or reaches as far as the words on the screen or in the export.
+
+- **Teams and byes.** In every bracket, each team appears exactly once, two byes never face each other, and a team with a bye is one of the highest seeds or else is recorded as an override. Standard seeding gives the byes to the highest seeds, and opens with the best against the worst.
+- **Swaps.** A swap exchanges its two sides and moves nothing else. Unless it's made as an override, it gives no lower seed a new bye and takes none from a highest seed. It's refused only for a lock or one of the rules on byes, and a reset only for a lock.
+- **Locks.** No swap, reset, undo or redo moves a locked team. Locking or unlocking one team leaves the other locks alone.
+- **Meetings.** The round in which two teams can meet is the first in which their places feed the same match.
+- **Flags.** The list has each early rematch and each crowded pair of top seeds once, the earliest first, and nothing else. Each flag has the right teams, round and kind. Which teams have already played is only tested.
+- **Suggestions.** A suggested swap puts its flagged meeting later and removes the flag. It flags no new pair, brings no flagged meeting earlier, moves no locked team and changes nobody's bye. That holds because the program checks each candidate before it offers it.
+- **Previews.** A preview lists exactly the flags that the swap removes, and those that it creates or brings earlier, and the swap then does what the preview said. The flags and the chances are always worked out from the current bracket. The chances' arithmetic is only tested.
+- **Departures.** They come from a series of swaps that leads from standard seeding to the bracket, apart from matches that are upside down. A swap is left out only if every two teams still meet in the same round.
+
+## What's checked as it runs
+- A draft is refused if it breaks the first sentence above on teams and byes, locks a team that isn't there, or has settings for flags that are out of range.
+- An export is refused if it would replace the standings or take the draft's name.
 
 ## What's only tested
-- The round in which two teams meet, and all chances, against playing out every result of small tournaments.
-- That the rule for flags picks the right pairs, and that every acceptable swap gets suggested.
-- That the export's departures lead from standard seeding to the bracket, and who gained from each.
-- Reading and seeding the standings, the order of the standard bracket, undo, saving, the screen and the keys, including that only `y` makes an override.
+- All chances, against playing out every result of small tournaments.
+- That every acceptable swap gets suggested, and in what order.
+- That the search for departures finishes and lists them in order, and that one swap is one departure.
+- The export's text, which is read back for generated brackets: the places, the byes, the early meetings, the chances, and who gained from each departure.
+- Reading and seeding the standings, who has played whom, `--advance`, and the later rounds of standard seeding.
+- That undo and redo bring back the right draft, and saving.
+- The screen and the keys, including that only `y` makes an override, and that the preview and the suggestion on the screen are up to date.
