@@ -71,6 +71,14 @@ test "each departure is measured by itself" {
   expect departure_notes(teams, shuffled_bracket(6, [(3, 7)])).contains("Nobody gained")
 }
 
+test "the departures don't take a bye from a team that always had one" {
+  drawn = Bracket.standard(12)
+    .after(Swap { first: 4, second: 2, width: 2 })
+    .after(Swap { first: 2, second: 8, width: 2 })
+    .after(Swap { first: 10, second: 5 })
+  expect not departure_notes(teams_in_groups(12, 4), drawn).contains("the bye of T4")
+}
+
 test "the notes name every team that earned a bye" {
   standard = Bracket.standard(5)
   expect notes(teams_in_groups(5, 5), Policy.usual(standard), standard)
