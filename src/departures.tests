@@ -38,12 +38,25 @@ test "swapping two teams that meet after their byes isn't a departure" {
 
 type TeamCount = Size where 2 <= it <= 40
 
+fn has_bye(slots: [Seed?], team: Seed) -> Bool {
+  slots.chunks(2).any(pair => pair.has(team) and pair.has(none))
+}
+
 fn check_departures(drawn: Bracket) {
   var reached = meetings(Bracket.standard(drawn.team_count()).slots)
   for departure in departures(drawn) {
     expect meetings(departure.before) == reached
     expect meetings(departure.after()) != reached and not pairs_two_byes(departure.after())
     reached = meetings(departure.after())
+
+    // No team gets or loses a bye on the way, unless it has in the end.
+    for team in 0..drawn.team_count() {
+      was_earned = team < drawn.bye_count()
+      had_bye = has_bye(departure.before, team)
+      if has_bye(departure.after(), team) != had_bye {
+        expect had_bye == was_earned and drawn.has_bye(team) != was_earned
+      }
+    }
   }
 
   expect reached == meetings(drawn.slots)
@@ -54,6 +67,19 @@ test "the departures lead from standard seeding to the bracket, by legal steps" 
   swaps: List<(u8, u8)>,
 ) {
   check_departures(shuffled_bracket(team_count, swaps))
+}
+
+test "there are departures for any mix of swaps of teams and of branches" (
+  team_count: TeamCount,
+  choices: [u16; 6],
+  overrides_byes: Bool,
+) {
+  var drawn = Bracket.standard(team_count)
+  swaps = every_swap(drawn)
+  for choice in choices {
+    drawn = drawn.after(swaps[Int(choice) % swaps.size], overrides_byes) catch _ { continue }
+    check_departures(drawn)
+  }
 }
 
 // The proofs only cover a search that returns, and byes are what could leave it with no legal swap.
