@@ -27,6 +27,7 @@ The spec leaves these open. Each has the answer that the program gives today.
 - A preview counts a flagged meeting that moves to an earlier round as created. One that moves later but is still flagged isn't counted as removed.
 - A lock stops the organizer's own swaps and a reset too. Undo takes the lock off before it can move that team.
 - Turning a match or a branch upside down changes nobody's opponents, so it isn't a departure.
+- A departure gives a team a bye, or takes one away, only if the finished bracket does.
 - A team is listed as gaining or losing only if one of its chances changes by 0.1 points, after rounding.
 - Names of teams and groups are compared without regard to case. A team that's listed twice, or an unknown name in `played`, is refused with its line.
 - A draft has the places, the locks, the overrides and what to flag, but not the undo history. One that's damaged, or was made for other teams or seeds, is refused and left alone.

@@ -37,7 +37,7 @@ fn steps_to(bracket: Bracket) -> List<Departure> {
   while slots != target {
     invariant slots == slots_after(standard, found)
 
-    swap = best_swap(slots, target, target_places)
+    swap = best_swap(slots, bracket, target_places)
     found.push(Departure { before: slots, swap })
     slots = swap.applied_to(slots)
   }
@@ -91,7 +91,7 @@ fn changes_pairings(slots: [Seed?], swap: Swap) -> Bool {
   }
 
   both_have_byes =
-    swap.width == 1 and slots[opposite(swap.first)] is none and slots[opposite(swap.second)] is none
+    swap.width == 1 and faces_bye(slots, swap.first) and faces_bye(slots, swap.second)
   not swap.is_flip() and not (both_have_byes and joining_round(swap.first, swap.second) == 2)
 }
 
@@ -136,10 +136,10 @@ fn has_better_seed(branch: [Seed?], other: [Seed?]) -> Bool {
   other.all(slot => slot is none or (slot is some(team) and best < team))
 }
 
-// Returns the swap that puts the most places right without pairing two byes. There always is one.
-// If a team can't go straight to its place, that's because it has a bye and would displace another.
-// If that's true of every misplaced team, flipping one's match puts its bye right.
-fn best_swap(slots: [Seed?], target: [Seed?], target_places: [Place]) -> Swap {
+// Returns the swap that brings the teams nearest to their targets, and moves no bye wrongly. Once
+// the right teams have the byes, there's always one that helps. A team with a bye can take its
+// whole match to the target, and when those are done, any other can go straight there.
+fn best_swap(slots: [Seed?], bracket: Bracket, target_places: [Place]) -> Swap {
   claim exchanges_branches(result, slots.size)
 
   var swaps = List<Swap>()
@@ -152,8 +152,10 @@ fn best_swap(slots: [Seed?], target: [Seed?], target_places: [Place]) -> Swap {
     if goal == place { continue }
 
     swaps.push(Swap { first: place, second: opposite(place) })
+
+    // These take the team to its goal, or else take its match there upside down.
     var width = 1
-    while place % width == goal % width {
+    while place % width == goal % width or (width == 2 and goal != opposite(place)) {
       invariant width.is_power_of_two()
 
       swaps.push(Swap { first: place.round_down(width), second: goal.round_down(width), width })
@@ -162,21 +164,53 @@ fn best_swap(slots: [Seed?], target: [Seed?], target_places: [Place]) -> Swap {
   }
 
   swaps
-      .map(swap => (swap, progress(slots, target, swap)))
+      .map(swap => (swap, progress(slots, target_places, swap)))
       .sorted_by(((swap, gain)) => (-gain, swap.width))
-      .first_where(((swap, gain)) => gain > 0 and not pairs_two_byes(swap.applied_to(slots)))?.0
-    else panic("some swap always makes progress")
+      .first_where(((swap, gain)) => gain > 0 and respects_byes(slots, swap, bracket))?.0
+    else bye_handover(slots, bracket)
 }
 
-// Returns how many more places agree with the target after the swap.
-fn progress(slots: [Seed?], target: [Seed?], swap: Swap) -> Int {
+// Returns how much nearer the teams are to their targets after the swap.
+fn progress(slots: [Seed?], target_places: [Place], swap: Swap) -> Int {
   var gain = 0
   for start in [swap.first, swap.second] {
     for place in start..start + swap.width {
-      if slots[place] == target[place] { gain -= 1 }
-      if slots[place] == target[swap.destination(place)] { gain += 1 }
+      goal = target_places[slots[place] else continue]
+      gain += distance(place, goal) - distance(swap.destination(place), goal)
     }
   }
 
   gain
+}
+
+// Returns 0 for the same place, 1 for the other side of its match, and 2 for any other.
+fn distance(place: Place, goal: Place) -> Int { min(joining_round(place, goal), 2) }
+
+fn faces_bye(slots: [Seed?], place: Place) -> Bool { slots[opposite(place)] is none }
+
+// A swap on the way to the bracket may give or take a team's bye only if the bracket does.
+fn respects_byes(slots: [Seed?], swap: Swap, bracket: Bracket) -> Bool {
+  require swap.fits(slots.size)
+
+  after = swap.applied_to(slots)
+  not pairs_two_byes(after) and slots.size.all_below(place => {
+    team = slots[place] else return true
+    has_bye = faces_bye(after, swap.destination(place))
+    has_bye == faces_bye(slots, place) or has_bye == bracket.has_bye(team)
+  })
+}
+
+// Returns the swap of a team that has yet to lose its bye with one that has yet to get one.
+fn bye_handover(slots: [Seed?], bracket: Bracket) -> Swap {
+  claim exchanges_branches(result, slots.size)
+
+  var loser: Place? = none, gainer: Place? = none
+  for place, slot in slots {
+    team = slot else continue
+    if faces_bye(slots, place) == bracket.has_bye(team) { continue }
+    if bracket.has_bye(team) { gainer = place } else { loser = place }
+  }
+
+  (some(first), some(second)) = (loser, gainer) else panic("only a wrong bye can stop progress")
+  Swap { first, second }
 }

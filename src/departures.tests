@@ -82,6 +82,18 @@ test "there are departures for any mix of swaps of teams and of branches" (
   }
 }
 
+test "a bye is handed over even if that brings no team nearer its place" {
+  check_departures(shuffled_bracket(13, [
+    (9, 10),
+    (3, 15),
+    (15, 0),
+    (13, 9),
+    (6, 10),
+    (10, 1),
+    (12, 3),
+  ]))
+}
+
 // The proofs only cover a search that returns, and byes are what could leave it with no legal swap.
 test "there are departures for every bracket of up to five teams" {
   (team_count, bracket_count) = each((2, 2), (3, 24), (4, 24), (5, 3840))
