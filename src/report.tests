@@ -57,6 +57,13 @@ test "the notes say which early meetings were avoided and which were created" {
   expect text.contains("Created: T1 v T2 in the semifinals (top seeds)\n")
 }
 
+test "a rematch that the organizer brought forward isn't put down to standard seeding" {
+  // Under standard seeding, these two can't meet until the semifinals.
+  drawn = Bracket.standard(8).after(Swap { first: 1, second: 2 })
+  text = notes(teams_in_groups(8, 3), Policy { early_rounds: 2, top_seeds: 2 }, drawn)
+  expect text.contains("Created: T1 v T4 in the quarterfinals (rematch)\n")
+}
+
 test "each departure is measured by itself" {
   // Among equals only a bye matters, so the second swap does nothing for those in the first.
   teams = teams_in_groups(6, 6).map(team => Team { ..team, rating: 1500.0 })
