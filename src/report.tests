@@ -199,14 +199,16 @@ test "the export lists every early meeting" (
   teams = teams_in_groups(team_count, 3)
   drawn = shuffled_bracket(team_count, swaps)
   policy = some_policy(drawn, settings)
-  (before, after) = (
-    pairs(all_flags(teams, policy, Bracket.standard(team_count))),
-    pairs(all_flags(teams, policy, drawn)),
-  )
+  standard = Bracket.standard(team_count)
+  (before, after) = (all_flags(teams, policy, standard), all_flags(teams, policy, drawn))
+  inherited = after.filter(flag => before.any(other => {
+    other.first == flag.first and other.second == flag.second and other.round <= flag.round
+  }))
+
   text = export_text(teams, policy, drawn)
-  expect pairs_listed(text, "Avoided:") == before.filter(pair => not after.has(pair))
-  expect pairs_listed(text, "Remains:") == after.filter(pair => before.has(pair))
-  expect pairs_listed(text, "Created:") == after.filter(pair => not before.has(pair))
+  expect pairs_listed(text, "Avoided:") == pairs(before).filter(pair => not pairs(after).has(pair))
+  expect pairs_listed(text, "Remains:") == pairs(inherited)
+  expect pairs_listed(text, "Created:") == pairs(after.filter(flag => not inherited.has(flag)))
   expect text.contains("This bracket has none.") == after.is_empty()
 }
 
