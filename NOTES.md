@@ -24,7 +24,7 @@ The spec leaves these open. Each has the answer that the program gives today.
 - Only branches of the same size can be swapped.
 - Each swap that gives a lower seed a bye, or takes one from a highest seed, needs its own override. Giving a bye back needs none.
 - A suggestion is one swap, and never changes who has a bye. Smaller swaps come first, then those between the closest seeds, then those between lower seeds. If no one swap will do, the program says so.
-- A preview counts a flagged meeting that moves to an earlier round as created. One that moves later but is still flagged isn't counted as removed.
+- A preview and the export count a flagged meeting that moves to an earlier round as created. One that moves later but is still flagged isn't counted as removed.
 - A lock stops the organizer's own swaps and a reset too. Undo takes the lock off before it can move that team.
 - Turning a match or a branch upside down changes nobody's opponents, so it isn't a departure.
 - A departure gives a team a bye, or takes one away, only if the finished bracket does.

@@ -221,9 +221,8 @@ fn Editor.change_to(self, next: Draft, title: Str) -> Change {
     title,
     effect: Comparison { before: @chances, after: Chances(@teams, next.bracket.slots) },
     removed_flags: @flags.filter(flag => next.flag_like(flag, @teams) is none),
-    added_flags: all_flags(@teams, next.policy, next.bracket).filter(flag => {
-      not (@draft.flag_like(flag, @teams) is some(existing) and existing.round <= flag.round)
-    }),
+    added_flags: all_flags(@teams, next.policy, next.bracket)
+      .filter(flag => flag.is_new_to(@teams, @draft.policy, @draft.bracket)),
   }
 }
 

@@ -78,6 +78,12 @@ pub fn flag_for(teams: [Team], policy: Policy, bracket: Bracket, team: Seed, oth
   Flag { first, second, round, is_rematch, is_crowded }
 }
 
+// Returns true unless this other bracket flags the same two teams, in that round or an earlier one.
+pub fn Flag.is_new_to(self, teams: [Team], policy: Policy, bracket: Bracket) -> Bool {
+  not (flag_for(teams, policy, bracket, @first, @second) is some(existing)
+    and existing.round <= @round)
+}
+
 // Returns every flag, with the earliest meetings first.
 pub fn all_flags(teams: [Team], policy: Policy, bracket: Bracket) -> List<Flag> {
   require teams.size == bracket.team_count()

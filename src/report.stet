@@ -107,7 +107,7 @@ fn meeting_notes(teams: [Team], policy: Policy, bracket: Bracket) -> Text {
 
   remaining = all_flags(teams, policy, bracket)
   for flag in remaining {
-    is_new = flag_for(teams, policy, standard, flag.first, flag.second) is none
+    is_new = flag.is_new_to(teams, policy, standard)
     text.add(
       "{if is_new { "Created" } else { "Remains" }}: {flag_note(teams, flag, round_count)}\n"
     )
