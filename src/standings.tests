@@ -26,6 +26,11 @@ test "a spreadsheet's file is read, whatever its separator, capitals and extra c
   expect names(teams) == "Foxes Owls" and have_played(teams, 0, 1)
 }
 
+test "a spreadsheet's 1.910 isn't read as a rating of less than 2" {
+  expect problem("team;group;place;rating\nOwls;A;1;1.910\nFoxes;B;1;950")
+    == "line 2: rating 1.910 is unclear, so write 1910 or 1.9100"
+}
+
 test "teams with no group have played only if either names the other" {
   text = "team,group,place,rating,played\nA,,1,0,c; D\nB,,2,0,\nC,,3,0,\nD,,4,0,\n"
   teams = seeded_teams(text, last_place: 3)
