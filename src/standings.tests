@@ -31,6 +31,30 @@ test "a spreadsheet's 1.910 isn't read as a rating of less than 2" {
     == "line 2: rating 1.910 is unclear, so write 1910 or 1.9100"
 }
 
+type Thousands = Int where 1 <= it <= 999
+type Remainder = Int where 0 <= it <= 999
+
+test "a number is refused only where its point may mark thousands" (
+  high: Thousands,
+  low: Remainder,
+) {
+  columns = each("points;rating", "rating;points")
+  sign = each("", "-", "+")
+  digits = low.zero_pad(3)
+  for (written, is_clear) in [
+    ("{high}.{digits}", false),
+    ("{high}{digits}", true),
+    ("{high}.{digits}0", true),
+    ("{high}.{digits[1..]}", true),
+    ("{high + 1000}.{digits}", true),
+    ("0.{digits}", true),
+  ] {
+    text = "team;group;place;{columns}\nA;;1;0;{sign}{written}\nB;;2;0;0"
+    expect (problem(text) == "accepted") == is_clear
+    expect problem(text.replace(";", ",")) == "accepted"
+  }
+}
+
 test "teams with no group have played only if either names the other" {
   text = "team,group,place,rating,played\nA,,1,0,c; D\nB,,2,0,\nC,,3,0,\nD,,4,0,\n"
   teams = seeded_teams(text, last_place: 3)
