@@ -30,6 +30,7 @@ The spec leaves these open. Each has the answer that the program gives today.
 - A departure gives a team a bye, or takes one away, only if the finished bracket does.
 - A team is listed as gaining or losing only if one of its chances changes by 0.1 points, after rounding.
 - Names of teams and groups are compared without regard to case. A team that's listed twice, or an unknown name in `played`, is refused with its line.
+- In a file with semicolons between its cells, a number such as 1.910 is refused, since it may mean 1910.
 - A draft has the places, the locks, the overrides and what to flag, but not the undo history. One that's damaged, or was made for other teams or seeds, is refused and left alone.
 - If two runs share a draft, the last to save wins.
 - An export replaces the last one, and is refused if it would replace the standings or take the draft's name.

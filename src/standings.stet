@@ -66,7 +66,8 @@ fn invalid_line(line: Size, problem: Str) -> InvalidStandings {
 }
 
 fn read_rows(text: Str) -> List<Row> {
-  var reader = csv.named_reader(text, csv.guess_separator(text))
+  separator = csv.guess_separator(text)
+  var reader = csv.named_reader(text, separator)
   reader.rename_columns(name => name.trim().lower_ascii())
   for column in required_columns {
     if not reader.names.has(column) {
@@ -76,13 +77,15 @@ fn read_rows(text: Str) -> List<Row> {
 
   var rows = List<Row>()
   while reader.next() {
-    if not reader.row.all(text_in_cell => text_in_cell.is_blank()) { rows.push(read_row(reader)) }
+    if not reader.row.all(text_in_cell => text_in_cell.is_blank()) {
+      rows.push(read_row(reader, separator))
+    }
   }
 
   rows
 }
 
-fn read_row(reader: csv.Reader) -> Row {
+fn read_row(reader: csv.Reader, separator: csv.Separator) -> Row {
   name = cell(reader, "team")
   if name.is_empty() { fail invalid_line(reader.line, "the team has no name") }
 
@@ -91,8 +94,8 @@ fn read_row(reader: csv.Reader) -> Row {
     name,
     group: cell(reader, "group"),
     place: place(reader),
-    points: if reader.names.has("points") { number(reader, "points") } else { 0.0 },
-    rating: number(reader, "rating"),
+    points: if reader.names.has("points") { number(reader, "points", separator) } else { 0.0 },
+    rating: number(reader, "rating", separator),
     played: cell(reader, "played")
       .split(';')
       .map(opponent => Text(unicode.trim(opponent)))
@@ -115,8 +118,27 @@ fn place(reader: csv.Reader) -> Int {
   fail invalid_line(reader.line, "place must be a whole number, from 1 up")
 }
 
-fn number(reader: csv.Reader, column: Str) -> F64 {
-  cell(reader, column).to_float() else fail invalid_line(reader.line, "{column} must be a number")
+fn number(reader: csv.Reader, column: Str, separator: csv.Separator) -> F64 {
+  text = cell(reader, column)
+  found = text.to_float() else fail invalid_line(reader.line, "{column} must be a number")
+
+  // Of the spreadsheets that use semicolons, most mark thousands with a point, but not all.
+  if separator == ';' and may_mark_thousands(text) {
+    fail invalid_line(
+      reader.line,
+      "{column} {text} is unclear, so write {text.replace(".", "")} or {text}0",
+    )
+  }
+
+  found
+}
+
+fn may_mark_thousands(text: Str) -> Bool {
+  (whole, some(rest)) = text.cut('.') else return false
+  rest.size == 3
+    and whole.to_int() is some(thousands)
+    and thousands != 0
+    and -999 <= thousands <= 999
 }
 
 // A misspelled opponent is refused, because it would hide a rematch.
