@@ -62,6 +62,12 @@ test "teams with no group have played only if either names the other" {
   expect not have_played(teams, 0, 1) and not have_played(teams, 1, 2)
 }
 
+test "an optional column is found, whatever space was pasted in with its name" {
+  space = each(" ", "\u{a0}", "\u{3000}")
+  teams = seeded_teams("team,group,place,rating,{space}points,played{space}\nA,,1,0,1,B\nB,,1,0,2,")
+  expect names(teams) == "B A" and have_played(teams, 0, 1)
+}
+
 test "a mistake is reported with its line" {
   expect problem("team,place,rating\nA,1,1\nB,2,1") == "there's no group column"
   expect problem("{header}A,X,1,1") == "a bracket needs at least two teams"
