@@ -68,7 +68,7 @@ fn invalid_line(line: Size, problem: Str) -> InvalidStandings {
 fn read_rows(text: Str) -> List<Row> {
   separator = csv.guess_separator(text)
   var reader = csv.named_reader(text, separator)
-  reader.rename_columns(name => name.trim().lower_ascii())
+  reader.rename_columns(name => unicode.name_key(name))
   for column in required_columns {
     if not reader.names.has(column) {
       fail InvalidStandings { message: "there's no {column} column" }
