@@ -166,6 +166,13 @@ test "a draft survives new ratings, but not new seeds" {
   expect run_with_keys("") == 1 and Log.lines[0].contains("is for other teams or seeds")
 }
 
+test "a draft survives a change to a name's capitals" {
+  expect run_with_keys("s\r") == 0
+  Fs.files["cup.csv"] = four_teams.replace("Wolves", "WOLVES").into_bytes()
+  expect run_with_keys("e") == 0
+  expect file_text("cup.bracket.txt").contains("1. WOLVES (4) ↔ Bears (3)")
+}
+
 test "a draft that breaks a rule is refused, and left alone" {
   expect run_with_keys("s\r") == 0
   (sound, broken) = each(
