@@ -1,6 +1,7 @@
 // The files that the program reads and writes.
 import io
 import json { Json }
+import unicode
 import ./editor { Draft, Editor }
 import ./report
 import ./standings { Team, seeded_teams }
@@ -33,7 +34,9 @@ fn Files.read_draft(self, teams: [Team]) -> Draft {
   }
 
   saved = json.decode<SavedDraft>(bytes) catch e { fail @unusable_draft("is damaged ({e})") }
-  if saved.seeding != names(teams) { fail @unusable_draft("is for other teams or seeds") }
+  if saved.seeding.map(unicode.name_key) != names(teams).map(unicode.name_key) {
+    fail @unusable_draft("is for other teams or seeds")
+  }
 
   draft = saved.draft
   if draft.bracket.team_count() != teams.size or not draft.policy.fits(draft.bracket) {
