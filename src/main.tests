@@ -184,6 +184,7 @@ test "a draft that breaks a rule is refused, and left alone" {
     (`"top_seeds":4`, `"top_seeds":3`),
     (`"top_seeds":4`, `"top_seeds":8`),
     (`"locked":[]`, `"locked":[4]`),
+    (`"locked":[]`, `"lockex":[1]`),
     (`"slots":[0,2,1,3],"places":[0,2,1,3]`, `"slots":[0,null,1,2],"places":[0,2,3]`),
     ("}}}", ""),
   )
