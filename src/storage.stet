@@ -33,7 +33,7 @@ fn Files.read_draft(self, teams: [Team]) -> Draft {
     fail failure(e)
   }
 
-  saved = json.decode<SavedDraft>(bytes) catch e { fail @unusable_draft("is damaged ({e})") }
+  saved = json.decode_strict<SavedDraft>(bytes) catch e { fail @unusable_draft("is damaged ({e})") }
   if saved.seeding.map(unicode.name_key) != names(teams).map(unicode.name_key) {
     fail @unusable_draft("is for other teams or seeds")
   }
