@@ -1,4 +1,5 @@
 // These tests run the real main on a fake terminal. Time is simulated, so waiting takes no time.
+import file_details
 import sockets { FakeSignals }
 import system { FakeDisk, FakeEnv, FakeLog, FakeStdin, FakeStdout }
 import unix { FakeTerminal }
@@ -114,6 +115,19 @@ test "the export never takes the draft's name, even before there is a draft" {
   if each(false, true) { expect run_with_keys("l") == 0 }
   expect run_with_keys("e") == 0 and Stdout.out.contains("Not exported")
   expect run_with_keys("") == 0
+}
+
+test "the export doesn't reach a missing draft through a link" {
+  file_details.make_symlink("cup.draft.json", "final")
+  Env.arguments = ["cup.csv", "--out", "final"]
+  expect run_with_keys("e") == 0 and Stdout.out.contains("Not exported")
+  expect run_with_keys("") == 0
+}
+
+test "the standings aren't called a damaged draft" {
+  Env.arguments = ["cup.csv", "--draft", "./cup.csv"]
+  expect main() == 1
+  expect Log.lines == ["seeder: ./cup.csv has the standings, so name another file with --draft"]
 }
 
 test "an export that fails says so" {
