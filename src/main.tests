@@ -130,6 +130,24 @@ test "the standings aren't called a damaged draft" {
   expect Log.lines == ["seeder: ./cup.csv has the standings, so name another file with --draft"]
 }
 
+test "no link between the export and another file costs that file, or passes for an export" {
+  links: List<(Path, Path)> = [("work", "final"), ("final", "work"), ("cup.csv", "final")]
+  (target, link) = links[each(0..3)]
+  file_details.make_symlink(target, "between")
+  file_details.make_symlink(if each(true, false) { target } else { "between" }, link)
+  Env.arguments = ["cup.csv", "--draft", "work", "--out", "final"]
+  has_lock = each(false, true)
+  if has_lock { expect run_with_keys("l") == 0 }
+
+  expect run_with_keys(each("e", "teu")) == 0 and not Stdout.out.contains("Exported")
+  expect file_text("cup.csv") == four_teams
+
+  var expected = Draft.standard(4)
+  if has_lock { expected.bracket.toggle_lock(0) }
+  files = Files { standings: "cup.csv", draft: "work", export: "final" }
+  expect files.open(none).draft == expected
+}
+
 test "an export that fails says so" {
   Fs.free_bytes = 0
   expect run_with_keys("e") == 0 and Stdout.out.contains("Not exported")
