@@ -28,6 +28,12 @@ pub fn Files.open(self, last_place: Int?) -> Editor {
 }
 
 fn Files.read_draft(self, teams: [Team]) -> Draft {
+  if is_same_file(@draft, @standings) {
+    fail Failure {
+      message: "{@draft.display()} has the standings, so name another file with --draft",
+    }
+  }
+
   bytes = io.read(@draft) catch e {
     if e.reason is :missing { return Draft.standard(teams.size) }
     fail failure(e)
@@ -52,8 +58,10 @@ fn Files.unusable_draft(self, problem: Str) -> Failure {
   }
 }
 
-pub fn Files.write_draft(self, editor: Editor) {
-  saved = SavedDraft { seeding: names(editor.teams), draft: editor.draft }
+pub fn Files.write_draft(self, editor: Editor) { @save(editor.teams, editor.draft) }
+
+fn Files.save(self, teams: [Team], draft: Draft) {
+  saved = SavedDraft { seeding: names(teams), draft }
   io.save(@draft, json.encode(saved)) catch e { fail failure(e) }
 }
 
@@ -61,15 +69,25 @@ pub fn Files.write_export(self, editor: Editor) {
   for input in [@standings, @draft] {
     // The draft may not have been saved yet, and only is_within compares the names of missing
     // files.
-    is_input = (io.is_same_file(@export, input) or io.is_within(@export, input)) catch e {
-      fail failure(e)
-    }
-
-    if is_input {
-      fail Failure { message: "that would overwrite {input.display()}" }
-    }
+    has_its_name = io.is_within(@export, input) catch e { fail failure(e) }
+    if has_its_name or is_same_file(@export, input) { fail would_overwrite(input) }
   }
 
   text = report.export_text(editor.teams, editor.draft.policy, editor.draft.bracket)
   io.save(@export, text) catch e { fail failure(e) }
+
+  // A link to a missing file can't be compared until that exists. So if the export has just become
+  // the draft, there was none, which is the same as a standard one.
+  if is_same_file(@export, @draft) {
+    @save(editor.teams, Draft.standard(editor.teams.size))
+    fail would_overwrite(@draft)
+  }
+}
+
+fn would_overwrite(file: Path) -> Failure {
+  Failure { message: "that would overwrite {file.display()}" }
+}
+
+fn is_same_file(first: Path, second: Path) -> Bool {
+  io.is_same_file(first, second) catch e { fail failure(e) }
 }
