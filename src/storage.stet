@@ -66,12 +66,11 @@ fn Files.save(self, teams: [Team], draft: Draft) {
 }
 
 pub fn Files.write_export(self, editor: Editor) {
-  for input in [@standings, @draft] {
-    // The draft may not have been saved yet, and only is_within compares the names of missing
-    // files.
-    has_its_name = io.is_within(@export, input) catch e { fail failure(e) }
-    if has_its_name or is_same_file(@export, input) { fail would_overwrite(input) }
-  }
+  if is_same_file(@export, @standings) { fail would_overwrite(@standings) }
+
+  // The draft may not have been saved yet, and only is_within compares the names of missing files.
+  has_drafts_name = io.is_within(@export, @draft) catch e { fail failure(e) }
+  if has_drafts_name or is_same_file(@export, @draft) { fail would_overwrite(@draft) }
 
   text = report.export_text(editor.teams, editor.draft.policy, editor.draft.bracket)
   io.save(@export, text) catch e { fail failure(e) }
