@@ -46,7 +46,7 @@ These hold for any number of teams, whenever the calculation finishes. No proof 
 - **Flags.** The list has each early rematch and each crowded pair of top seeds once, the earliest first, and nothing else. Each flag has the right teams, round and kind. Which teams have already played is only tested.
 - **Suggestions.** A suggested swap puts its flagged meeting later and removes the flag. It flags no new pair, brings no flagged meeting earlier, moves no locked team and changes nobody's bye. That holds because the program checks each candidate before it offers it.
 - **Previews.** A preview lists exactly the flags that the swap removes, and those that it creates or brings earlier, and the swap then does what the preview said. The flags and the chances are always worked out from the current bracket. The chances' arithmetic is only tested.
-- **Departures.** They come from a series of swaps that leads from standard seeding to the bracket, apart from matches that are upside down. A swap is left out only if every two teams still meet in the same round.
+- **Departures.** They come from a series of swaps that leads from standard seeding to the bracket, apart from matches that are upside down. A swap is left out only if every two teams still meet in the same round. They needn't be the swaps that you made, or the fewest.
 
 ## What's checked as it runs
 - A draft is refused if it breaks the first sentence above on teams and byes, locks a team that isn't there, or has settings for flags that are out of range.
@@ -55,7 +55,7 @@ These hold for any number of teams, whenever the calculation finishes. No proof 
 ## What's only tested
 - All chances, against playing out every result of small tournaments.
 - That every acceptable swap gets suggested, and in what order.
-- That the search for departures finishes and lists them in order, and that one swap is one departure.
+- That the search for departures finishes and lists them in order, that one swap is one departure, and that they move only the byes that you moved.
 - The export's text, which is read back for generated brackets: the places, the byes, the early meetings, the chances, and who gained from each departure.
 - Reading and seeding the standings, who has played whom, `--advance`, and the later rounds of standard seeding.
 - That undo and redo bring back the right draft, and saving.
