@@ -7,14 +7,10 @@ The spec leaves these open. Each has the answer that the program gives today.
 - **What kind of ratings?** Elo: a lead of 400 wins a match ten times in eleven. Matches are independent, and one loss puts a team out.
 - **How early is an early rematch?** In the first half of the rounds, rounded down, until the organizer changes that. The final is never early.
 - **Who are the top seeds, and when are they crowded?** The top four, until she changes that. Seeds 1 and 2 belong in different halves, 1 to 4 in different quarters, and so on.
-- **What is one departure from standard seeding?** One swap in a short list that leads from the standard bracket to hers. The list comes from the finished bracket, so swaps that she tried and took back aren't in it. But it needn't be her own swaps, or the fewest: it can name a team that she didn't move, and turning a match upside down can change which teams it names. The alternative is to save the swaps that she makes, and export those.
 - **Who gained?** A team whose chances of reaching each round, and of the title, add up to more than before.
 - **Should a draft outlast a change of seeds?** It's refused if a corrected result or rating reorders any two teams, or a team is renamed, and she has to start again. It could instead keep each team in its place.
-- **Should `R` ask first?** It resets at once, on any page. Undo brings her work back only until she quits.
 - **Should two runs share a draft?** They can, and the last to save wins, with no warning. The second could be refused.
 - **May two teams tie for a place in a group?** They may, so `--advance 2` can take three from it. That could be refused.
-- **Is a draft with no `locked` key damaged?** It's read as having no locks. The program always writes that key, and requiring it would take a new version of the saved format.
-- **May a flag's mark touch the next cell on the page of meetings, as in `QF!R16`?** It does. A gap would leave room for about a fifth fewer opponents.
 
 ## Rules that must always hold
 1. Every team appears exactly once.
@@ -39,3 +35,10 @@ The spec leaves these open. Each has the answer that the program gives today.
 - In a file with semicolons between its cells, a number such as 1.910 is refused, since it may mean 1910.
 - A draft has the places, the locks, the overrides and what to flag, but not the undo history. One that's damaged, or was made for other teams or seeds, is refused and left alone.
 - An export replaces the last one, and is refused if it would replace the standings or take the draft's name.
+- If `R` has nothing to reset, it says so and doesn't offer `u`, which would undo an earlier edit.
+
+The owner has settled these:
+- `R` resets at once, on any page, and then says that it did and that `u` brings her work back.
+- A departure is one swap in a short list that leads from the standard bracket to hers. The list comes from the finished bracket, so it needn't be her own swaps, or the fewest. It can name a team that she didn't move, and turning a match upside down can change which teams it names.
+- A draft with no `locked` key is read as having no locks.
+- A flag's mark may touch the next cell on the page of meetings, as in `QF!R16`.
