@@ -209,7 +209,12 @@ pub fn App.redo(edit self) {
 
 pub fn App.reset(edit self) {
   @cancel()
-  @editor.reset() catch refusal { @explain(refusal) }
+  before = @editor.draft
+  @editor.reset() catch refusal { return @explain(refusal) }
+
+  // A reset that changes nothing isn't in the history, so u would undo some other edit.
+  if @editor.draft == before { return @warn("The bracket already has standard seeding.") }
+  @notice = :done("Back to standard seeding. Press u to undo that and bring your work back.")
   @update_notes()
 }
 

@@ -105,6 +105,17 @@ test "a refused reset or lock says why" {
   expect screen_after(8, right + "l").contains("Narrow the selection to one team")
 }
 
+test "a reset says so on every page, and that u undoes it" {
+  keys = "s\r{each(Page.all).key}R"
+  expect screen_after(8, keys).contains("Back to standard seeding. Press u to undo that")
+  expect layout_after(8, keys + "u") == "1 8 4 5 2 6 3 7"
+}
+
+test "a reset that's refused or changes nothing doesn't offer u" {
+  expect not screen_after(8, each("s\rlR", "lR")).contains("Press u")
+  expect screen_after(8, "lR").contains("The bracket already has standard seeding.")
+}
+
 test "a preview counts the early meetings that it would create" {
   expect screen_after(8, down + down + " " + down + down).contains("Creates 3 early meetings")
 }
