@@ -83,6 +83,31 @@ test "--advance takes exactly that many places from each group" {
     == names.first_items(2 * last_place)
 }
 
+const major_csv: [u8] = embed "../examples/major.csv"
+
+// Makes the example the standings, after replacing each first text with its second.
+fn use_major(corrections: [(Str, Str)] = []) {
+  var text = major_csv.utf8_lossy()
+  for (was, now) in corrections { text = text.replace(was, now) }
+  Fs.files["major.csv"] = text.into_bytes()
+  Env.arguments = ["major.csv", "--advance", "3"]
+}
+
+test "a tie for second place is refused by --advance 2, and only by that" {
+  use_major([("Glass Cannon,B,3,4", "Glass Cannon,B,2,5")])
+  expect run_with_keys("e") == 0
+  expect file_text("major.bracket.txt").contains("(12)")
+  expect not file_text("major.bracket.txt").contains("(13)")
+  Env.arguments = ["major.csv"]
+  expect run_with_keys("e") == 0 and file_text("major.bracket.txt").contains("(16)")
+
+  Env.arguments = ["major.csv", "--advance", "2"]
+  expect run_with_keys("") == 1
+  expect Log.lines == [
+    "seeder: major.csv: with --advance 2, group B would send 3 teams: Iron Wolves, Neon Tigers, Glass Cannon",
+  ]
+}
+
 test "the files are named after the standings, and go in the current folder" {
   Fs.files["events/cup.2027.csv"] = copy four_teams.bytes
   Env.arguments = ["events/cup.2027.csv"]
