@@ -37,6 +37,13 @@ pub fn have_played(teams: [Team], first: Seed, second: Seed) -> Bool {
 pub fn seeded_teams(text: Str, last_place: Int? = none) -> List<Team> {
   claim if succeeds { result.size >= 2 }
 
+  // No group sends more teams than it has places, whatever the ties.
+  claim if succeeds and last_place is some(last) {
+    every team in result {
+      team.group.is_empty() or result.count(other => other.group == team.group) <= last
+    }
+  }
+
   var rows = read_rows(text) catch csv.ParseError(e) { fail InvalidStandings { message: "{e}" } }
   check_names(rows)
 

@@ -120,17 +120,21 @@ test "those who advance are seeded in order, and keep their ratings and past opp
   entries: List<Entry>,
   last_place: Level,
 ) {
-  advancing = entries.count(entry => entry.place <= last_place)
-  teams = seeded_teams(table_of(entries), last_place) catch _ {
-    expect advancing < 2
+  // Long tables are mostly refused for their ties, so each is also seeded whole.
+  limit: Int? = each(some(last_place), none)
+  advancing = entries.filter(entry => limit is none or entry.place <= last_place)
+  has_extra_team = limit is not none
+    and ["A", "B"].any(group => advancing.count(entry => group_name(entry) == group) > last_place)
+  teams = seeded_teams(table_of(entries), limit) catch _ {
+    expect advancing.size < 2 or has_extra_team
     return
   }
 
-  expect teams.size == advancing
+  expect teams.size == advancing.size and not has_extra_team
   rows = teams.map(team => team.name.to_int() else panic("a team was renamed"))
   for seed, row in rows {
     entry = entries[row]
-    expect entry.place <= last_place and teams[seed].rating == F64(entry.rating)
+    expect advancing.has(entry) and teams[seed].rating == F64(entry.rating)
     for better_seed, better_row in rows[..seed] {
       expect outranks(entries, better_row, row)
       expect have_played(teams, better_seed, seed)
