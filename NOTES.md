@@ -10,7 +10,6 @@ The spec leaves these open. Each has the answer that the program gives today.
 - **Who gained?** A team whose chances of reaching each round, and of the title, add up to more than before.
 - **Should a draft outlast a change of seeds?** It's refused if a corrected result or rating reorders any two teams, or a team is renamed, and she has to start again. It could instead keep each team in its place.
 - **Should two runs share a draft?** They can, and the last to save wins, with no warning. The second could be refused.
-- **May two teams tie for a place in a group?** They may, so `--advance 2` can take three from it. That could be refused.
 
 ## Rules that must always hold
 1. Every team appears exactly once.
@@ -42,3 +41,4 @@ The owner has settled these:
 - A departure is one swap in a short list that leads from the standard bracket to hers. The list comes from the finished bracket, so it needn't be her own swaps, or the fewest. It can name a team that she didn't move, and turning a match upside down can change which teams it names.
 - A draft with no `locked` key is read as having no locks.
 - A flag's mark may touch the next cell on the page of meetings, as in `QF!R16`.
+- With `--advance N`, standings in which a group would send more than N teams are refused, with the names of that group and those teams. Other ties are fine, as are all ties among teams with no group.

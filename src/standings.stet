@@ -60,12 +60,29 @@ pub fn seeded_teams(text: Str, last_place: Int? = none) -> List<Team> {
     _ = group_names.get_or_insert(unicode.name_key(row.group), row.group)
   }
 
-  rows.map(row => Team {
+  teams = rows.map(row => Team {
     name: row.name,
     group: group_names[unicode.name_key(row.group)],
     rating: row.rating,
     played: row.played.filter_map(name => seeds.get(unicode.name_key(name))),
   })
+
+  if last_place is some(last) { check_group_sizes(teams, last) }
+  teams
+}
+
+// A tie for a place mustn't let an extra team through, since that would change the format.
+fn check_group_sizes(teams: [Team], last_place: Int) {
+  for team in teams {
+    if team.group.is_empty() { continue }
+    count = teams.count(other => other.group == team.group)
+    if count > last_place {
+      names = teams.filter(other => other.group == team.group).map(other => other.name).join(", ")
+      fail InvalidStandings {
+        message: "with --advance {last_place}, group {team.group} would send {count} teams: {names}",
+      }
+    }
+  }
 }
 
 fn invalid_line(line: Size, problem: Str) -> InvalidStandings {

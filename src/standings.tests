@@ -20,6 +20,14 @@ test "teams are seeded by place, points, rating and then the file's order" {
   expect names(seeded_teams(text, last_place: 1)) == "A B C D"
 }
 
+test "a tie is refused only if its group, however that's spelled, would send an extra team" {
+  text = "{header}A,X,1,0\nB,x,1,0\nC,X,3,0\nD,,1,0\nE,,1,0\nF,,1,0\n"
+  expect names(seeded_teams(text, last_place: 2)) == "A B D E F"
+  expect seeded_teams(text, last_place: 1) fails InvalidStandings {
+    message: "with --advance 1, group X would send 2 teams: A, B",
+  }
+}
+
 test "a spreadsheet's file is read, whatever its separator, capitals and extra columns" {
   text = "\u{feff}Team; Wins;Group;Place;Rating\r\n Owls ;3;A;2;9\r\n;;;;\r\nFoxes;4;a;1;8\r\n"
   teams = seeded_teams(text)
