@@ -1,4 +1,5 @@
 // This runs the whole program on a simulated machine, under its limits.
+import file_details
 import server/scenarios { power_loss, read_file, set_disk_fault, start_command, wait, write_file }
 import ./main as program
 
@@ -50,5 +51,46 @@ test "a second run on a draft is refused until the first has ended, even with no
     third.type_text("eq")
     expect third.wait_for_exit(1s) == 0
     expect read_file("cup.bracket.txt") is some(text) and text.contains("None. Every team")
+  })
+}
+
+test "no other run changes an open draft, by any name, whether it saves or exports" with scenarios {
+  scenarios.run(program.main, autostart: false, () => {
+    write_file("cup.csv", four_teams)
+    write_file("events/notes", "")
+    scenarios.main_host().edit_disk(disk => with Fs, Disk, FileInfo, FileControl = edit disk {
+      file_details.make_symlink("events", "shortcut")
+      file_details.make_symlink("work", "events/link")
+      file_details.make_symlink("events/link", "chain")
+    })
+
+    first = open_window("cup.csv --draft events/work")
+    first.type_text(each("", "s\r"))
+    wait(1s)
+    saved = read_file("events/work")
+
+    name = each("events/work", "./events/../events/work", "shortcut/work", "events/link", "chain")
+    second = open_window("cup.csv {each("--draft", "--out")} {name}")
+    if has_screen(second) { second.type_text("le") }
+    wait(1s)
+    expect read_file("events/work") == saved and messages(second).contains("another")
+
+    first.type_text("tq")
+    expect first.wait_for_exit(1s) == 0 and read_file("events/work") != saved
+  })
+}
+
+test "of several runs that start together, one opens each draft" with scenarios {
+  scenarios.run(program.main, autostart: false, () => {
+    write_file("events/cup.csv", four_teams)
+    groups = ["work", "Work", "events/work"].map(draft => List.filled_by(3, _ => {
+      start_command("events/cup.csv --draft {draft}", has_terminal: true)
+    }))
+
+    wait(1s)
+    for windows in groups {
+      expect windows.count(window => has_screen(window)) == 1
+      expect windows.count(window => window.exit_code() == 1) == 2
+    }
   })
 }
