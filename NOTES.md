@@ -9,7 +9,7 @@ The spec leaves these open. Each has the answer that the program gives today.
 - **Who are the top seeds, and when are they crowded?** The top four, until she changes that. Seeds 1 and 2 belong in different halves, 1 to 4 in different quarters, and so on.
 - **Who gained?** A team whose chances of reaching each round, and of the title, add up to more than before.
 - **Should a draft outlast a change of seeds?** It's refused if a corrected result or rating reorders any two teams, or a team is renamed, and she has to start again. It could instead keep each team in its place.
-- **Should two runs share a draft?** They can, and the last to save wins, with no warning. The second could be refused.
+- **Do two machines ever share a draft?** Only runs on one machine are kept apart, by an empty folder that each draft has in /tmp, and only while nothing clears that away. A lock file beside the draft would cover a shared disk too, but with `--draft` the program would need the right to edit any file.
 
 ## Rules that must always hold
 1. Every team appears exactly once.
@@ -19,6 +19,7 @@ The spec leaves these open. Each has the answer that the program gives today.
 5. A suggested swap removes the flagged early meeting, and doesn't create another.
 6. The round in which two teams can meet, and their chances, are those of the bracket that I see.
 7. The export accounts for every departure from standard seeding, and says who gained from it.
+8. One run never overwrites the draft of another that's still open.
 
 ## Other rules
 - The bracket is the smallest power of two that holds the teams, and needs at least two.
@@ -33,7 +34,8 @@ The spec leaves these open. Each has the answer that the program gives today.
 - Names of teams and groups are compared without regard to case. A team that's listed twice, or an unknown name in `played`, is refused with its line.
 - In a file with semicolons between its cells, a number such as 1.910 is refused, since it may mean 1910.
 - A draft has the places, the locks, the overrides and what to flag, but not the undo history. One that's damaged, or was made for other teams or seeds, is refused and left alone.
-- An export replaces the last one, and is refused if it would replace the standings or take the draft's name.
+- An export replaces the last one, and is refused if it would replace the standings, or take the name of a draft that this run or another has open.
+- A run that can't reserve its draft, as when the draft's folder is missing, is refused with exit code 1.
 - If `R` has nothing to reset, it says so and doesn't offer `u`, which would undo an earlier edit.
 
 The owner has settled these:
@@ -42,3 +44,4 @@ The owner has settled these:
 - A draft with no `locked` key is read as having no locks.
 - A flag's mark may touch the next cell on the page of meetings, as in `QF!R16`.
 - With `--advance N`, standings in which a group would send more than N teams are refused, with the names of that group and those teams. Other ties are fine, as are all ties among teams with no group.
+- While a run has a draft open, saved or not, another run on it is refused before it takes the screen, with exit code 1. The draft is free again as soon as the first run ends, however it ends.

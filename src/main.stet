@@ -87,7 +87,7 @@ pub fn main() -> u8 {
     return io.report(1, "seeder: {system.unquoted_line(e.message)}")
   }
 
-  var state = State { saved: opened.draft, app: App { editor: opened } }
+  var state = State { saved: opened.editor.draft, app: App { editor: opened.editor } }
   ending = run_on_screen(edit state, files) catch e {
     return io.report(1, "seeder: can't use the terminal: {e}")
   }

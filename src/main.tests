@@ -2,7 +2,7 @@
 import file_details
 import sockets { FakeSignals }
 import system { FakeDisk, FakeEnv, FakeLog, FakeStdin, FakeStdout }
-import unix { FakeTerminal }
+import unix { FakeMachine, FakeTerminal }
 
 const four_teams = """
   team,group,place,rating
@@ -21,6 +21,7 @@ fn disk_with_standings() -> FakeDisk {
 with Env = FakeEnv { vars: Map(), arguments: ["cup.csv"] },
   Fs, Disk, FileInfo, FileControl = disk_with_standings(),
   Log = FakeLog.new(),
+  Machine = FakeMachine.new(),
   Signals = FakeSignals.new(),
   Stdin = FakeStdin { input: [], stays_open: true },
   Stdout, Console = FakeStdout.new(),
@@ -149,6 +150,18 @@ test "the export doesn't reach a missing draft through a link" {
   expect run_with_keys("") == 0
 }
 
+test "on a Mac, other capitals name the same draft" {
+  Machine.system_info = unix.System { name: "macOS", version: "15" }
+  Fs.ignores_case = true
+  _opened = Files { standings: "cup.csv", draft: "CUP.draft.json", export: "final" }.open(none)
+  expect run_with_keys("") == 1 and Log.lines[0].contains("is in use")
+}
+
+test "a draft in a missing folder can't be reserved, so it's refused" {
+  Env.arguments = ["cup.csv", "--draft", "nowhere/work"]
+  expect main() == 1 and Log.lines == ["seeder: nowhere/work: no such file or folder"]
+}
+
 test "the standings aren't called a damaged draft" {
   Env.arguments = ["cup.csv", "--draft", "./cup.csv"]
   expect main() == 1
@@ -170,7 +183,7 @@ test "no link between the export and another file costs that file, or passes for
   var expected = Draft.standard(4)
   if has_lock { expected.bracket.toggle_lock(0) }
   files = Files { standings: "cup.csv", draft: "work", export: "final" }
-  expect files.open(none).draft == expected
+  expect files.open(none).editor.draft == expected
 }
 
 test "an export that fails says so" {
@@ -202,7 +215,7 @@ test "an undo is saved, even after a save that failed but reached the disk" {
   run_as_written()
   files = Files { standings: "cup.csv", draft: "work", export: "final" }
   opened = files.open(none)
-  var state = State { saved: opened.draft, app: App { editor: opened } }
+  var state = State { saved: opened.editor.draft, app: App { editor: opened.editor } }
   state.app.toggle_lock()
   files.write_draft(state.app.editor)  // This stands for the part of the save that worked.
   Fs.free_bytes = 0
@@ -211,7 +224,8 @@ test "an undo is saved, even after a save that failed but reached the disk" {
   Fs.free_bytes = 1 << 20
   state.app.undo()
   save_changes(edit state, files)
-  expect files.open(none).draft == Draft.standard(4)
+  _ = take opened
+  expect files.open(none).editor.draft == Draft.standard(4)
 }
 
 test "a draft survives new ratings, but not new seeds" {

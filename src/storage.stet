@@ -4,10 +4,14 @@ import json { Json }
 import unicode
 import ./editor { Draft, Editor }
 import ./report
+import ./reservation { Reservation, have_same_target }
 import ./standings { Team, seeded_teams }
 
 pub data Files { standings: Path, draft: Path, export: Path }
 pub data Failure { message: Text }
+
+// Other runs are kept from the draft for as long as the reservation is kept.
+pub data Opened { editor: Editor, reservation: Reservation }
 
 // A draft knows teams by their seeds, so it only makes sense with the names in this order.
 data SavedDraft { seeding: List<Text>, draft: Draft }
@@ -18,13 +22,25 @@ fn failure(error: io.Error) -> Failure { Failure { message: "{error.unquoted()}"
 fn names(teams: [Team]) -> List<Text> { teams.map(team => team.name) }
 
 // Reads the standings, and carries on from the draft if there is one.
-pub fn Files.open(self, last_place: Int?) -> Editor {
+pub fn Files.open(self, last_place: Int?) -> Opened {
   text = io.read_text(@standings) catch e { fail failure(e) }
   teams = seeded_teams(text, last_place) catch e {
     fail Failure { message: "{@standings.display()}: {e.message}" }
   }
 
-  Editor(teams, @read_draft(teams))
+  // This comes first, or another run could save and quit after the draft had been read.
+  reserved = reserve(@draft, shared: false)
+  Opened { editor: Editor(teams, @read_draft(teams)), reservation: reserved }
+}
+
+fn reserve(file: Path, shared: Bool) -> Reservation {
+  Reservation(file, shared) catch e {
+    if e.reason is :busy {
+      fail Failure { message: "{file.display()} is in use by another run" }
+    }
+
+    fail failure(e)
+  }
 }
 
 fn Files.read_draft(self, teams: [Team]) -> Draft {
@@ -58,29 +74,21 @@ fn Files.unusable_draft(self, problem: Str) -> Failure {
   }
 }
 
-pub fn Files.write_draft(self, editor: Editor) { @save(editor.teams, editor.draft) }
-
-fn Files.save(self, teams: [Team], draft: Draft) {
-  saved = SavedDraft { seeding: names(teams), draft }
+pub fn Files.write_draft(self, editor: Editor) {
+  saved = SavedDraft { seeding: names(editor.teams), draft: editor.draft }
   io.save(@draft, json.encode(saved)) catch e { fail failure(e) }
 }
 
 pub fn Files.write_export(self, editor: Editor) {
   if is_same_file(@export, @standings) { fail would_overwrite(@standings) }
 
-  // The draft may not have been saved yet, and only is_within compares the names of missing files.
-  has_drafts_name = io.is_within(@export, @draft) catch e { fail failure(e) }
+  has_drafts_name = have_same_target(@export, @draft) catch e { fail failure(e) }
   if has_drafts_name or is_same_file(@export, @draft) { fail would_overwrite(@draft) }
 
+  // The file may be another run's draft.
+  _reserved = reserve(@export, shared: true)
   text = report.export_text(editor.teams, editor.draft.policy, editor.draft.bracket)
   io.save(@export, text) catch e { fail failure(e) }
-
-  // A link to a missing file can't be compared until that exists. So if the export has just become
-  // the draft, there was none, which is the same as a standard one.
-  if is_same_file(@export, @draft) {
-    @save(editor.teams, Draft.standard(editor.teams.size))
-    fail would_overwrite(@draft)
-  }
 }
 
 fn would_overwrite(file: Path) -> Failure {
