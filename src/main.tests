@@ -3,6 +3,7 @@ import file_details
 import sockets { FakeSignals }
 import system { FakeDisk, FakeEnv, FakeLog, FakeStdin, FakeStdout }
 import unix { FakeMachine, FakeTerminal }
+import extra/tui
 
 const four_teams = """
   team,group,place,rating
@@ -286,4 +287,39 @@ test "every policy that the keys can choose is read back" {
   rows = List.filled_by(team_count, seed => "T{seed},,{seed + 1},0\n").join("")
   Fs.files["cup.csv"] = concat(["team,group,place,rating\n", rows])
   for keys in ["l", "t", "t", "t", "++++", "----"] { expect run_with_keys(keys) == 0 }
+}
+
+// Runs the program as run_with_keys does, and returns the last screen that it drew.
+fn screen_after(keys: Str) -> Text {
+  start = Stdout.out.size
+  expect run_with_keys(keys) == 0
+  (drawing, _) = Stdout.out[start..].cut_bytes("\x1b[?1049l")
+  var pane = tui.Pane.new(80, 24, 0)
+  _ = pane.push(drawing)
+  pane.frame(0).text()
+}
+
+fn go_to(place: Size) -> Text { "\x1b[H" + "\x1b[B".repeat(place) }
+
+// Swaps Pixel Storm with Glass Cannon, and locks Glass Cannon.
+fn arrange_major() {
+  use_major()
+  expect run_with_keys("{go_to(11)} {go_to(7)} l") == 0
+}
+
+// Returns the line that shows this place of a bracket of sixteen.
+fn line_at(screen: Str, place: Size) -> Text { screen.lines()[3 + place] }
+
+test "a corrected rating keeps the bracket, and the new seeds are told once" {
+  arrange_major()
+  use_major([("1605", "1665")])
+  screen = screen_after("")
+  expect screen.contains("2 teams changed seed: Glass Cannon from 10 to 9, Rush Hour from 9 to 10.")
+  expect line_at(screen, 6).contains("Red Kraken")
+    and line_at(screen, 7).contains(" 9 Glass Cannon #")
+  expect line_at(screen, 2).contains("Lunar Foxes") and line_at(screen, 3).contains("10 Rush Hour")
+  expect screen.count("#") == 1
+
+  expect not screen_after("").contains("changed seed")
+  expect screen_after(go_to(7)).contains("Glass Cannon (9), rated 1665: QF 32.1%")
 }
