@@ -4,6 +4,9 @@ import sockets { FakeSignals }
 import system { FakeDisk, FakeEnv, FakeLog, FakeStdin, FakeStdout }
 import unix { FakeMachine, FakeTerminal }
 import extra/tui
+import ./bracket { Bracket }
+import ./editor { Editor }
+import ./samples { TeamCount, shuffled_bracket, some_policy, teams_in_groups }
 
 const four_teams = """
   team,group,place,rating
@@ -322,4 +325,54 @@ test "a corrected rating keeps the bracket, and the new seeds are told once" {
 
   expect not screen_after("").contains("changed seed")
   expect screen_after(go_to(7)).contains("Glass Cannon (9), rated 1665: QF 32.1%")
+}
+
+// Lists the name on each line, and whether that team is locked.
+fn named_lines(editing: Editor) -> List<(Text, Bool)?> {
+  drawn = editing.draft.bracket
+  drawn.slots.map(
+    slot => slot.map(team => (Text(editing.teams[team].name), drawn.locked.has(team)))
+  )
+}
+
+test "any draft outlasts any new order of its teams, and a wrong bye needs a y" (
+  team_count: TeamCount,
+  swaps: List<(u8, u8)>,
+  locks: List<u8>,
+  settings: (u8, u8),
+  ratings: [u8; 16],
+) {
+  var drawn = shuffled_bracket(team_count, swaps)
+  for lock in locks { drawn.toggle_lock(Int(lock) % team_count) }
+  policy = some_policy(drawn, settings)
+  before = Editor(teams_in_groups(team_count, 1), Draft { bracket: drawn, policy })
+  files = Files { standings: "cup.csv", draft: "cup.draft.json", export: "cup.bracket.txt" }
+  files.write_draft(before)
+  saved = file_text("cup.draft.json")
+
+  rows = List.filled_by(team_count, team => "T{team + 1},,1,{ratings[team]}\n").join("")
+  Fs.files["cup.csv"] = concat(["team,group,place,rating\n", rows])
+  order = List.filled_by(team_count, team => team).sorted_by(team => -Int(ratings[team]))
+  is_untouched = drawn.slots == Bracket.standard(team_count).slots and drawn.locked.is_empty()
+  asks = not is_untouched and order.any(team => {
+    earns_bye = order[..drawn.bye_count()].has(team)
+    earns_bye != (team < drawn.bye_count()) and earns_bye != drawn.has_bye(team)
+  })
+
+  expect run_with_keys("en") == 0 and Fs.files.has("cup.bracket.txt") != asks
+  expect (file_text("cup.draft.json") == saved) == (asks or order.is_sorted())
+  if asks {
+    Stdin.after(100ms, "y")  // The q of the last run is still to come.
+    expect main() == 0 and file_text("cup.draft.json") != saved
+  }
+
+  opened = files.open(none)
+  after = opened.editor
+  expect after.teams.map(team => team.name) == order.map(team => before.teams[team].name)
+  expect after.draft.policy == policy
+  if is_untouched {
+    expect after.draft.bracket == Bracket.standard(team_count)
+  } else {
+    expect named_lines(after) == named_lines(before)
+  }
 }
