@@ -1,5 +1,6 @@
 // A knockout bracket, and the rules that no edit may break. It knows teams only by their seeds.
 import json { Json }
+import ./reseeding { Reseeding }
 
 // A team's rank, counted from 0. People see it counted from 1.
 pub type Seed = Size
@@ -290,6 +291,27 @@ pub fn Bracket.after_reset(self) -> Bracket {
   standard = Bracket.standard(@places.size)
   @check_locks(standard.places)
   Bracket { ..standard, locked: @locked }
+}
+
+// Returns the same bracket under other seeds. A bye that isn't earned under those is an override.
+pub fn Bracket.reseeded(self, seeds: Reseeding) -> Bracket {
+  require seeds.new_seeds.size == @places.size
+  claim result.places.size == @places.size and result.slots.size == @slots.size
+  claim every was, now in seeds.new_seeds {
+    result.places[now] == @places[was]
+      and result.has_bye(now) == @has_bye(was)
+      and result.locked.has(now) == @locked.has(was)
+  }
+
+  slots = @slots.map(slot => slot.map(team => seeds.new_seeds[team]))
+  places = seeds.old_seeds.map(team => @places[team])
+
+  var granted_byes = List<Seed>()
+  for team in @bye_count()..places.size {
+    if slots[opposite(places[team])] is none { granted_byes.push(team) }
+  }
+
+  Bracket { slots, places, locked: @locked.map(team => seeds.new_seeds[team]), granted_byes }
 }
 
 // A locked team stays where it is, and stays locked.
