@@ -8,18 +8,18 @@ The spec leaves these open. Each has the answer that the program gives today.
 - **How early is an early rematch?** In the first half of the rounds, rounded down, until the organizer changes that. The final is never early.
 - **Who are the top seeds, and when are they crowded?** The top four, until she changes that. Seeds 1 and 2 belong in different halves, 1 to 4 in different quarters, and so on.
 - **Who gained?** A team whose chances of reaching each round, and of the title, add up to more than before.
-- **Should a draft outlast a change of seeds?** It's refused if a corrected result or rating reorders any two teams, or a team is renamed, and she has to start again. It could instead keep each team in its place.
 - **Do two machines ever share a draft?** Only runs on one machine are kept apart, by an empty folder that each draft has in /tmp, and only while nothing clears that away. A lock file beside the draft would cover a shared disk too, but with `--draft` the program would need the right to edit any file.
 
 ## Rules that must always hold
 1. Every team appears exactly once.
 2. Two byes never face each other.
-3. Byes go to the highest seeds unless I override them.
+3. Byes go to the highest seeds of today's standings, unless I override them.
 4. A locked team doesn't move.
 5. A suggested swap removes the flagged early meeting, and doesn't create another.
 6. The round in which two teams can meet, and their chances, are those of the bracket that I see.
 7. The export accounts for every departure from standard seeding, and says who gained from it.
 8. One run never overwrites the draft of another that's still open.
+9. Opening a draft never moves a locked team, or passes a lock or an override to another team.
 
 ## Other rules
 - The bracket is the smallest power of two that holds the teams, and needs at least two.
@@ -33,9 +33,11 @@ The spec leaves these open. Each has the answer that the program gives today.
 - A team is listed as gaining or losing only if one of its chances changes by 0.1 points, after rounding.
 - Names of teams and groups are compared without regard to case. A team that's listed twice, or an unknown name in `played`, is refused with its line.
 - In a file with semicolons between its cells, a number such as 1.910 is refused, since it may mean 1910.
-- A draft has the places, the locks, the overrides and what to flag, but not the undo history. One that's damaged, or was made for other teams or seeds, is refused and left alone.
+- A draft has the places, the locks, the overrides and what to flag, but not the undo history. One that's damaged, or was made for other teams, is refused and left alone.
 - An export replaces the last one, and is refused if it would replace the standings, or take the name of a draft that this run or another has open.
 - A run that can't reserve its draft, as when the draft's folder is missing, is refused with exit code 1.
+- An override ends when a correction lets its team earn the bye. If a later one drops that team again, she's asked.
+- The news of changed seeds lasts until the next key. Declining the question about byes exits with 0.
 - If `R` has nothing to reset, it says so and doesn't offer `u`, which would undo an earlier edit.
 
 The owner has settled these:
@@ -45,3 +47,6 @@ The owner has settled these:
 - A flag's mark may touch the next cell on the page of meetings, as in `QF!R16`.
 - With `--advance N`, standings in which a group would send more than N teams are refused, with the names of that group and those teams. Other ties are fine, as are all ties among teams with no group.
 - While a run has a draft open, saved or not, another run on it is refused before it takes the screen, with exit code 1. The draft is free again as soon as the first run ends, however it ends.
+- A draft opens whenever its teams are the same, however their seeds have changed. Every team stays on its line, with its lock and its override, and the settings for flags stay. But a draft with every team on its standard line and no locks takes the new standard seeding.
+- On opening, she's told how many teams changed seed, and as many as fit are named, with their old and new seeds. The draft is then saved with the new seeds, and undo doesn't go back past that.
+- If keeping the lines leaves a bye with a team that has dropped out of the seeds that earn one, or leaves one that has risen into them without, those teams are named and she's asked first. `y` is her override, and `n`, Esc or `q` quits. Until she answers, nothing is edited, saved or exported.

@@ -4,6 +4,7 @@ import ./chances { Comparison }
 import ./editor { Change, Editor }
 import ./flags { Flag, Policy }
 import ./report
+import ./reseeding { SeedChange }
 import ./standings { Team }
 import ./suggestions { suggestions }
 import ./wording { seeded_name }
@@ -29,6 +30,11 @@ pub data App {
   shows_help: Bool = false,
   notice: Notice? = none,
 
+  // How the seeds have changed since the draft was saved.
+  seed_changes: List<SeedChange> = [],
+  // Those changes have left these teams with a bye, or without one, that takes an override.
+  unconfirmed_byes: List<Seed> = [],
+
   cursor: Place = 0,
   // The selection is the branch of this many places around the cursor.
   width: Size = 1,
@@ -47,6 +53,18 @@ pub data App {
   note_lines: Frozen<List<Text>> = Frozen.of([]),
 }
 
+pub fn App.new(take editor: Editor, take seed_changes: List<SeedChange>) -> App {
+  claim every change in result.seed_changes {
+    if change.needs_override(result.bracket()) { result.unconfirmed_byes.has(change.now) }
+  }
+
+  unconfirmed_byes = seed_changes
+    .filter(change => change.needs_override(editor.draft.bracket))
+    .map(change => change.now)
+  App { editor, seed_changes, unconfirmed_byes }
+}
+
+pub fn App.awaits_answer(self) -> Bool { not @unconfirmed_byes.is_empty() }
 pub fn App.bracket(self) -> read Bracket { @editor.draft.bracket }
 pub fn App.teams(self) -> [Team] { @editor.teams }
 pub fn App.team_at_cursor(self) -> Seed? { @bracket().slots[@cursor] }

@@ -31,8 +31,8 @@ Options is cli.Cli {
 const time_to_stop = 5s
 const save_interval = 250ms
 
-// `saved` is the draft that the next run would open. It's none after a failed save, which may or
-// may not have reached the disk.
+// `saved` is the draft that the next run would open. It's none while the file has the old seeds,
+// and after a failed save, which may or may not have reached the disk.
 type State { app: App, saved: Draft? }
 
 // The usual names follow that of the standings, so that several events can share a folder.
@@ -47,12 +47,17 @@ fn Options.files(self) -> Files {
 }
 
 fn export(edit app: App, files: Files) {
+  claim if (old app).awaits_answer() { Files.write_export never called }
+
+  if app.awaits_answer() { return }
   files.write_export(app.editor) catch e { return app.warn("Not exported: {e.message}") }
   app.notice = :done("Exported to {files.export.display()}")
 }
 
 fn save_changes(edit state: State, files: Files) {
-  if state.app.editor.draft == state.saved { return }
+  claim if (old state).app.awaits_answer() { Files.write_draft never called }
+
+  if state.app.awaits_answer() or state.app.editor.draft == state.saved { return }
   state.saved = none
   files.write_draft(state.app.editor)
   state.saved = state.app.editor.draft
@@ -87,7 +92,11 @@ pub fn main() -> u8 {
     return io.report(1, "seeder: {system.unquoted_line(e.message)}")
   }
 
-  var state = State { saved: opened.editor.draft, app: App { editor: opened.editor } }
+  var state = State {
+    saved: if opened.seed_changes.is_empty() { opened.editor.draft } else { none },
+    app: App(opened.editor, opened.seed_changes),
+  }
+
   ending = run_on_screen(edit state, files) catch e {
     return io.report(1, "seeder: can't use the terminal: {e}")
   }

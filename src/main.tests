@@ -232,13 +232,11 @@ test "an undo is saved, even after a save that failed but reached the disk" {
   expect files.open(none).editor.draft == Draft.standard(4)
 }
 
-test "a draft survives new ratings, but not new seeds" {
+test "a draft survives new ratings and new seeds" {
   expect run_with_keys("s\r") == 0
-  Fs.files["cup.csv"] = four_teams.replace("1800", "1850").into_bytes()
-  expect run_with_keys("") == 0
-  (was, now) = each(("1800", "1950"), ("1600", "1750"), ("Wolves", "Hares"))
+  (was, now) = each(("1800", "1850"), ("1800", "1950"), ("1600", "1750"))
   Fs.files["cup.csv"] = four_teams.replace(was, now).into_bytes()
-  expect run_with_keys("") == 1 and Log.lines[0].contains("is for other teams or seeds")
+  expect run_with_keys("") == 0
 }
 
 test "a draft survives a change to a name's capitals" {
@@ -375,4 +373,61 @@ test "any draft outlasts any new order of its teams, and a wrong bye needs a y" 
   } else {
     expect named_lines(after) == named_lines(before)
   }
+}
+
+test "a draft for other teams is refused, and left alone" {
+  arrange_major()
+  saved = file_text("major.draft.json")
+  if each(true, false) {
+    use_major([("Rush Hour", "Rush Minute")])
+  } else {
+    Env.arguments = ["major.csv", "--advance", each("2", "4")]
+  }
+
+  expect run_with_keys("") == 1 and Log.lines[0].contains("is for other teams.")
+  expect file_text("major.draft.json") == saved
+}
+
+fn correct_group_d() {
+  use_major([
+    ("Polar Bytes,D,1,6", "Polar Bytes,D,2,5"),
+    ("Lunar Foxes,D,2,5", "Lunar Foxes,D,1,6"),
+  ])
+}
+
+test "a correction that changes who earns a bye asks first, and nothing is written without a y" {
+  arrange_major()
+  saved = file_text("major.draft.json")
+  correct_group_d()
+  screen = screen_after("eR")
+  expect screen.contains("Polar Bytes (8) keeps a bye that it no longer earns.")
+  expect screen.contains("Lunar Foxes (4) now earns a bye, but doesn't get one.")
+
+  (keys, exit_code) = each(("eRn", 0), ("nye", 0), ("\x1b", 0), ("\x03", 130))
+  Stdin.after(1s, keys)
+  expect main() == exit_code
+  expect file_text("major.draft.json") == saved and not Fs.files.has("major.bracket.txt")
+}
+
+test "y keeps the bracket as an override, which she can give back" {
+  arrange_major()
+  correct_group_d()
+  expect run_with_keys("ye") == 0
+  text = file_text("major.bracket.txt")
+  expect text.contains("Given by the organizer's override: Polar Bytes (8)")
+  expect text.contains("Lost to that override: Lunar Foxes (4)") and text.count("↔") == 2
+
+  screen = screen_after("{go_to(2)} {go_to(4)} ")
+  expect line_at(screen, 4).contains("Lunar Foxes") and line_at(screen, 5).contains("bye")
+}
+
+test "a draft that places nobody takes the new standard seeding, and keeps its settings" {
+  use_major()
+  expect run_with_keys("-") == 0
+  correct_group_d()
+  screen = screen_after("e")
+  expect line_at(screen, 2).contains("Polar Bytes") and line_at(screen, 3).contains("Rush Hour")
+  expect line_at(screen, 4).contains("Lunar Foxes") and line_at(screen, 5).contains("bye")
+  expect file_text("major.bracket.txt").contains("None. Every team")
+  expect file_text("major.bracket.txt").contains("rematches before the quarterfinals")
 }

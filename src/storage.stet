@@ -4,6 +4,7 @@ import json { Json }
 import unicode
 import ./editor { Draft, Editor }
 import ./report
+import ./reseeding { Reseeding, SeedChange }
 import ./reservation { Reservation, have_same_target }
 import ./standings { Team, seeded_teams }
 
@@ -11,7 +12,7 @@ pub data Files { standings: Path, draft: Path, export: Path }
 pub data Failure { message: Text }
 
 // Other runs are kept from the draft for as long as the reservation is kept.
-pub data Opened { editor: Editor, reservation: Reservation }
+pub data Opened { editor: Editor, seed_changes: List<SeedChange>, reservation: Reservation }
 
 // A draft knows teams by their seeds, so it only makes sense with the names in this order.
 data SavedDraft { seeding: List<Text>, draft: Draft }
@@ -30,7 +31,8 @@ pub fn Files.open(self, last_place: Int?) -> Opened {
 
   // This comes first, or another run could save and quit after the draft had been read.
   reserved = reserve(@draft, shared: false)
-  Opened { editor: Editor(teams, @read_draft(teams)), reservation: reserved }
+  (draft, seed_changes) = @read_draft(teams)
+  Opened { editor: Editor(teams, draft), seed_changes, reservation: reserved }
 }
 
 fn reserve(file: Path, shared: Bool) -> Reservation {
@@ -43,7 +45,8 @@ fn reserve(file: Path, shared: Bool) -> Reservation {
   }
 }
 
-fn Files.read_draft(self, teams: [Team]) -> Draft {
+// Returns the draft under today's seeds, and how those differ from the ones that were saved.
+fn Files.read_draft(self, teams: [Team]) -> (Draft, List<SeedChange>) {
   if is_same_file(@draft, @standings) {
     fail Failure {
       message: "{@draft.display()} has the standings, so name another file with --draft",
@@ -51,21 +54,20 @@ fn Files.read_draft(self, teams: [Team]) -> Draft {
   }
 
   bytes = io.read(@draft) catch e {
-    if e.reason is :missing { return Draft.standard(teams.size) }
+    if e.reason is :missing { return (Draft.standard(teams.size), []) }
     fail failure(e)
   }
 
   saved = json.decode_strict<SavedDraft>(bytes) catch e { fail @unusable_draft("is damaged ({e})") }
-  if saved.seeding.map(unicode.name_key) != names(teams).map(unicode.name_key) {
-    fail @unusable_draft("is for other teams or seeds")
-  }
+  seeds = Reseeding.between(saved.seeding.map(unicode.name_key), names(teams).map(unicode.name_key))
+    else fail @unusable_draft("is for other teams")
 
   draft = saved.draft
   if draft.bracket.team_count() != teams.size or not draft.policy.fits(draft.bracket) {
     fail @unusable_draft("is damaged")
   }
 
-  draft
+  (seeds.applied_to(draft), seeds.changes())
 }
 
 fn Files.unusable_draft(self, problem: Str) -> Failure {

@@ -1,5 +1,5 @@
 // What the screen shows, and what each key does. The parts have the pages and their panels.
-part view_bracket, view_change, view_flags, view_help, view_tables
+part view_bracket, view_change, view_flags, view_help, view_reseeding, view_tables
 
 import extra/term_ui as ui
 import extra/tui { Frame, Run, Style }
@@ -22,9 +22,11 @@ const bad = Style { color: :red }
 const page_step = 8
 
 pub fn show(edit app: App) {
-  // A notice lasts until the next key.
+  if app.awaits_answer() { return bye_question_page(edit app) }
+
+  // A notice lasts until the next key, as does the news of changed seeds.
   ui.intercept_keys(event => {
-    if event is :key(_, _) { app.notice = none }
+    if event is :key(_, _) { (app.notice, app.seed_changes) = (none, []) }
     false
   })
 
@@ -68,17 +70,19 @@ fn notes_page(app: App) {
   footer(app, "", [("↑↓", "scroll")])
 }
 
-// Shows any notice, the page's own text, and then the page's keys.
+// Shows any notice and changes of seed, the page's own text, and then the page's keys.
 fn footer(app: App, summary: Str, keys: [(Str, Str)]) {
-  ui.column(height: :fixed(3), padding: (1, 0), () => {
+  ui.column(height: :fixed(3), padding: (1, 0), () => ui.with_size((columns, rows) => {
     match app.notice {
       some(:done(message)) => ui.text(message, style: good)
       some(:warning(message)) => ui.text(message, style: Style { ..bad, bold: true })
       none => {}
     }
 
-    ui.text(summary)
-  })
+    changes = seed_change_lines(app, columns, rows)
+    for line in changes { ui.label(line, style: held) }
+    if changes.size < rows { ui.text(summary) }
+  }))
 
   key_hints(keys)
 }
