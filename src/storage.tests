@@ -94,3 +94,22 @@ test "of several runs that start together, one opens each draft" with scenarios 
     }
   })
 }
+
+test "new seeds are saved soon after the opening, but not before she has answered" with scenarios {
+  scenarios.run(program.main, autostart: false, () => {
+    three_teams = four_teams.replace("\nWolves,A,2,6", "")
+    write_file("cup.csv", three_teams)
+    open_window("cup.csv").type_text("lq")
+    wait(1s)
+    saved = read_file("cup.draft.json")
+
+    write_file("cup.csv", three_teams.replace("Foxes,B,1,8", "Foxes,B,1,10"))
+    window = open_window("cup.csv")
+    agrees = each(false, true)
+    if agrees { window.type_text("y") }
+    wait(1s)
+    window.signal(each(:kill, :hup))
+    wait(1s)
+    expect (read_file("cup.draft.json") != saved) == agrees
+  })
+}
