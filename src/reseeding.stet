@@ -18,7 +18,9 @@ pub fn Reseeding.between(old_names: [Text], new_names: [Text]) -> Reseeding? {
       and every was, now in found.new_seeds { new_names[now] == old_names[was] }
   }
 
-  claim if are_all_in(old_names, new_names) and are_all_in(new_names, old_names) {
+  claim if old_names.size == new_names.size
+      and are_all_in(old_names, new_names)
+      and are_all_in(new_names, old_names) {
     result is not none
   }
 
@@ -78,6 +80,8 @@ pub fn Reseeding.applied_to(self, draft: Draft) -> Draft {
 
 // Lists the teams that changed seed, the best first.
 pub fn Reseeding.changes(self) -> List<SeedChange> {
+  claim every now, was in @old_seeds { result.has(SeedChange { was, now }) == (was != now) }
+
   List
     .filled_by(@old_seeds.size, now => SeedChange { was: @old_seeds[now], now })
     .filter(change => change.was != change.now)
@@ -97,10 +101,12 @@ pub proof fn no_override_is_unasked(reseeding: Reseeding, draft: Draft, now: See
 
   spec was = reseeding.old_seeds[now]
   spec before = draft.bracket
-  spec after = reseeding.applied_to(draft).bracket
-  claim after.has_bye(now) == (now < after.bye_count())
-    or (before.has_bye(was) != (was < before.bye_count())
-      and after.has_bye(now) == before.has_bye(was))
-    or (reseeding.changes().has(SeedChange { was, now })
-      and SeedChange { was, now }.needs_override(after))
+  spec change = SeedChange { was, now }
+  claim if reseeding.applied_to(draft) returns corrected {
+    after = corrected.bracket
+    after.has_bye(now) == (now < after.bye_count())
+      or (before.has_bye(was) != (was < before.bye_count())
+        and after.has_bye(now) == before.has_bye(was))
+      or (reseeding.changes().has(change) and change.needs_override(after))
+  }
 }
