@@ -5,7 +5,7 @@ A full-screen terminal editor that turns group results into a knockout bracket. 
     stet build
     tmp/main examples/major.csv --advance 3
 
-That takes the first three of each group, which makes twelve teams and four byes. Press `s` and Enter until nothing is flagged, `4` to read who gained, and `e` to write major.bracket.txt in the current folder. Your work is saved as you go in major.draft.json, and the next run carries on from it. `--out FILE` and `--draft FILE` choose other names.
+That takes the first three of each group, which makes twelve teams and four byes. Press `s` and Enter until nothing is flagged, `4` to read who gained, and `e` to write major.bracket.txt in the current folder. Your work is saved as you go in major.draft.json, and the next run carries on from it. `--out FILE` and `--draft FILE` choose other names. A second run on a draft that's open is refused.
 
 ## The standings
 A CSV file with a row for each team. Other columns are ignored.
@@ -19,6 +19,10 @@ A CSV file with a row for each team. Other columns are ignored.
 | points | Optional. It ranks teams that have the same place, and rating breaks any tie that's left |
 | played | Optional. Other teams that it has played, with `;` between them |
 
+`--advance N` is refused if a tie would have a group send more than N teams.
+
+You can correct the standings between runs. As long as the teams are the same, each stays on its line with its lock, and you're told whose seed changed. You're asked first if that leaves a bye with the wrong team. A draft in standard seeding with no locks takes the new standard seeding instead.
+
 ## Keys
 | Key | What it does |
 |-|-|
@@ -26,7 +30,7 @@ A CSV file with a row for each team. Other columns are ignored.
 | ↑ ↓ | Move |
 | → ← | Widen the selection to a whole branch, or narrow it |
 | Space, Enter | Pick up the selection (`*`). Move to preview a swap, and press again to make it, or Esc not to |
-| `y` `n` | Answer when a swap would override the byes |
+| `y` `n` | Answer when a swap or a correction would override the byes |
 | `l` | Lock a team in its place (`#`), or unlock it |
 | `f` `F` | Go to the next or previous early meeting (`!`) |
 | `s` | Suggest a swap that removes it. Press again for another, or Enter to make it |
@@ -42,6 +46,8 @@ These hold for any number of teams, whenever the calculation finishes. No proof 
 - **Teams and byes.** In every bracket, each team appears exactly once, two byes never face each other, and a team with a bye is one of the highest seeds or else is recorded as an override. Standard seeding gives the byes to the highest seeds, and opens with the best against the worst.
 - **Swaps.** A swap exchanges its two sides and moves nothing else. Unless it's made as an override, it gives no lower seed a new bye and takes none from a highest seed. It's refused only for a lock or one of the rules on byes, and a reset only for a lock.
 - **Locks.** No swap, reset, undo or redo moves a locked team. Locking or unlocking one team leaves the other locks alone.
+- **Corrections.** Teams are matched by name, and the same names always match. Every team keeps its line, its bye and its lock, except that a standard draft with no locks takes the new standard seeding. The settings for flags stay. A team whose bye doesn't fit its new seed is listed for the question, unless your override had already left it so. The steps that save and export write nothing while a team is listed. How those parts are joined when a draft opens is only tested.
+- **Ties.** With `--advance N`, no group sends more than N teams. That other ties are accepted is only tested.
 - **Meetings.** The round in which two teams can meet is the first in which their places feed the same match.
 - **Flags.** The list has each early rematch and each crowded pair of top seeds once, the earliest first, and nothing else. Each flag has the right teams, round and kind. Which teams have already played is only tested.
 - **Suggestions.** A suggested swap puts its flagged meeting later and removes the flag. It flags no new pair, brings no flagged meeting earlier, moves no locked team and changes nobody's bye. That holds because the program checks each candidate before it offers it.
@@ -50,7 +56,8 @@ These hold for any number of teams, whenever the calculation finishes. No proof 
 
 ## What's checked as it runs
 - A draft is refused if it breaks the first sentence above on teams and byes, locks a team that isn't there, or has settings for flags that are out of range.
-- An export is refused if it would replace the standings or take the draft's name.
+- An export is refused if it would replace the standings or take the name of a draft that's open.
+- A run is refused if another on the same machine has its draft open. For that, each draft and export leaves an empty folder, /tmp/seeder-….lock, which needs no clearing up.
 
 ## What's only tested
 - All chances, against playing out every result of small tournaments.
@@ -58,5 +65,6 @@ These hold for any number of teams, whenever the calculation finishes. No proof 
 - That the search for departures finishes and lists them in order, that one swap is one departure, and that they move only the byes that you moved.
 - The export's text, which is read back for generated brackets: the places, the byes, the early meetings, the chances, and who gained from each departure.
 - Reading and seeding the standings, who has played whom, `--advance`, and the later rounds of standard seeding.
+- That two runs are kept apart however a draft's name is spelled or linked, and that a killed run frees its draft.
 - That undo and redo bring back the right draft, and saving.
 - The screen and the keys, including that only `y` makes an override, and that the preview and the suggestion on the screen are up to date.
