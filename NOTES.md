@@ -8,7 +8,6 @@ The spec leaves these open. Each has the answer that the program gives today.
 - **How early is an early rematch?** In the first half of the rounds, rounded down, until the organizer changes that. The final is never early.
 - **Who are the top seeds, and when are they crowded?** The top four, until she changes that. Seeds 1 and 2 belong in different halves, 1 to 4 in different quarters, and so on.
 - **Who gained?** A team whose chances of reaching each round, and of the title, add up to more than before.
-- **Do two machines ever share a draft?** Only runs on one machine are kept apart, by an empty folder that each draft has in /tmp, and only while nothing clears that away. A lock file beside the draft would cover a shared disk too, but with `--draft` the program would need the right to edit any file.
 
 ## Rules that must always hold
 1. Every team appears exactly once.
@@ -20,6 +19,9 @@ The spec leaves these open. Each has the answer that the program gives today.
 7. The export accounts for every departure from standard seeding, and says who gained from it.
 8. One run never overwrites the draft of another that's still open.
 9. Opening a draft never moves a locked team, or passes a lock or an override to another team.
+10. A repair moves teams only among those of their own finishing place, moves no locked team, and changes nobody's bye.
+11. A repair removes or delays a flagged meeting, creates none, and brings none earlier.
+12. "The best possible" and "no repair exists" are said only when true.
 
 ## Other rules
 - The bracket is the smallest power of two that holds the teams, and needs at least two.
@@ -39,6 +41,7 @@ The spec leaves these open. Each has the answer that the program gives today.
 - An override ends when a correction lets its team earn the bye. If a later one drops that team again, she's asked.
 - The news of changed seeds lasts until the next key. Declining the question about byes exits with 0.
 - If `R` has nothing to reset, it says so and doesn't offer `u`, which would undo an earlier edit.
+- While a repair is proposed, its moves take the place of the bracket's drawing, and the arrows scroll them. Only Enter makes it. Space, `s` and `f` drop it, and then do what they usually do.
 
 The owner has settled these:
 - `R` resets at once, on any page, and then says that it did and that `u` brings her work back.
@@ -50,3 +53,10 @@ The owner has settled these:
 - A draft opens whenever its teams are the same, however their seeds have changed. Every team stays on its line, with its lock and its override, and the settings for flags stay. But a draft with every team on its standard line and no locks takes the new standard seeding.
 - On opening, she's told how many teams changed seed, and as many as fit are named, with their old and new seeds. The draft is then saved with the new seeds, and undo doesn't go back past that.
 - If keeping the lines leaves a bye with a team that has dropped out of the seeds that earn one, or leaves one that has risen into them without, those teams are named and she's asked first. `y` is her override, and `n`, Esc or `q` quits. Until she answers, nothing is edited, saved or exported.
+- Keeping runs apart on one machine is enough.
+- The best repair has the fewest flags in the first round, then in the second, and so on. Then it has the fewest teams on a different line, and then the smallest total gap in seed between each moved team and the team whose line it takes. Then, taking the lines in the order of the seeds now on them, it has the better seed on the first that differs.
+- `a` finds the best repair for up to sixteen teams with at most four in each finishing place. From standard seeding, with no locks, tied places or `played`, it also finds the best for up to eight groups of two, and clears every flag, whenever that's possible, for up to eight groups of four. It says whether its answer is the best possible or only the best found.
+- `a` answers within three seconds for up to 128 teams, and never searches without end. The same standings and draft always get the same answer.
+- A repair is proposed only if it has fewer flags in the first round in which the numbers differ. Otherwise she's told that nothing is flagged, that no repair exists within finishing places, locks and byes, or only that none was found.
+- A proposal shows every move, how many flags go, those that remain, and the changes in chances. Enter makes it as one edit, and Esc or any other edit drops it. Until then the draft, the export and the other pages have the bracket as it stands.
+- Each departure names the flagged meetings that it removes, puts later, creates or brings earlier, with teams, rounds and kind, or says that it changes no flag. It's measured after those above it, under her present settings.
