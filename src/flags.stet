@@ -68,11 +68,23 @@ pub fn flag_for(teams: [Team], policy: Policy, bracket: Bracket, team: Seed, oth
       and flag.is_crowded == are_crowded(policy, bracket, team, other)
   }
 
+  round = bracket.meeting_round(team, other)
+  proof earlier_rounds_have_room(max(team, other), round, bracket.round_count())
+  flag_in_round(teams, policy, bracket.round_count(), team, other, round)
+}
+
+// Returns the flag that two teams would have if their paths joined in this round.
+pub fn flag_in_round(
+  teams: [Team],
+  policy: Policy,
+  round_count: Round,
+  team: Seed,
+  other: Seed,
+  round: Round,
+) -> Flag? {
   (first, second) = (min(team, other), max(team, other))
-  round = bracket.meeting_round(first, second)
-  proof earlier_rounds_have_room(second, round, bracket.round_count())
   is_rematch = round <= policy.early_rounds and have_played(teams, first, second)
-  is_crowded = second < policy.top_seeds and round < earned_round(second, bracket.round_count())
+  is_crowded = second < policy.top_seeds and round < earned_round(second, round_count)
   if first == second or not (is_rematch or is_crowded) { return none }
 
   Flag { first, second, round, is_rematch, is_crowded }

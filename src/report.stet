@@ -4,6 +4,7 @@ import extra/tui
 import ./bracket { Bracket, Round, Seed }
 import ./chances { Chances, Comparison }
 import ./departures { departures }
+import ./flag_changes { FlagChange, flag_changes }
 import ./flags { Policy, all_flags, flag_for }
 import ./standings { Team }
 import ./tree { Tree }
@@ -20,7 +21,7 @@ pub fn export_text(teams: [Team], policy: Policy, bracket: Bracket) -> Text {
 // Returns the part of the export that answers for the organizer's choices.
 pub fn notes(teams: [Team], policy: Policy, bracket: Bracket) -> Text {
   var sections: List<Text> = [
-    section("Departures from standard seeding", departure_notes(teams, bracket)),
+    section("Departures from standard seeding", departure_notes(teams, policy, bracket)),
     section("Early meetings", meeting_notes(teams, policy, bracket)),
   ]
   if bracket.bye_count() > 0 { sections.push(section("Byes", bye_notes(teams, bracket))) }
@@ -55,7 +56,7 @@ fn drawing(teams: [Team], bracket: Bracket) -> Text {
   text
 }
 
-fn departure_notes(teams: [Team], bracket: Bracket) -> Text {
+fn departure_notes(teams: [Team], policy: Policy, bracket: Bracket) -> Text {
   steps = departures(bracket)
   if steps.is_empty() {
     return "None. Every team has the path that standard seeding gives it.\n"
@@ -67,18 +68,34 @@ fn departure_notes(teams: [Team], bracket: Bracket) -> Text {
     reaching each round. A team gained if its changes add up to more than 0.
 
     """
+  round_count = bracket.round_count()
   var before = Chances(teams, steps[0].before)
   for index, step in steps {
     effect = Comparison { before, after: Chances(teams, step.after()) }
     text.add("\n{index + 1}. {wording.swap_name(teams, step.before, step.swap)}\n")
-    for line in effect_note(teams, effect, bracket.round_count()).lines() {
-      text.add("   {line}\n")
+    changes = flag_changes(teams, policy, round_count, step)
+    if changes.is_empty() { text.add("   It changes no flag.\n") }
+    for change in changes {
+      text.add("   {flag_change_note(teams, change, round_count)}\n")
     }
+
+    for line in effect_note(teams, effect, round_count).lines() { text.add("   {line}\n") }
 
     before = effect.after
   }
 
   text
+}
+
+fn flag_change_note(teams: [Team], change: FlagChange, round_count: Round) -> Text {
+  match change {
+    :removed(was) => "Removes: {flag_note(teams, was, round_count)}"
+    :put_later(was, now) =>
+      "Puts later, still flagged: {wording.moved_flag_note(teams, was, now, round_count)}"
+    :created(now) => "Creates: {flag_note(teams, now, round_count)}"
+    :brought_earlier(was, now) =>
+      "Brings earlier: {wording.moved_flag_note(teams, was, now, round_count)}"
+  }
 }
 
 fn effect_note(teams: [Team], effect: Comparison, round_count: Round) -> Text {

@@ -1,4 +1,5 @@
 import ./bracket { Swap }
+import ./departures { Departure }
 import ./flags { Flag }
 import ./samples { TeamCount, shuffled_bracket, some_policy, teams_in_groups }
 
@@ -24,6 +25,7 @@ test "the export of three equal teams, where the last was given the bye" {
     reaching each round. A team gained if its changes add up to more than 0.
 
     1. T1 (1) ↔ T3 (3)
+       Creates: T1 v T2 in the semifinals (top seeds)
                            F  Title
        Gained  T3 (3)  +50.0  +25.0
        Lost    T1 (1)  -50.0  -25.0
@@ -64,18 +66,31 @@ test "a rematch that the organizer brought forward isn't put down to standard se
   expect text.contains("Created: T1 v T4 in the quarterfinals (rematch)\n")
 }
 
+test "a meeting that moves but stays flagged has both rounds, each with its kind" {
+  teams = teams_in_groups(8, 3)
+  policy = Policy { early_rounds: 2, top_seeds: 4 }
+  expect notes(teams, policy, shuffled_bracket(8, [(1, 2)])).contains(
+    "Brings earlier: T1 v T4 from the semifinals (rematch) to the quarterfinals (top-seed rematch)\n"
+  )
+  expect notes(teams, policy, shuffled_bracket(8, [(5, 7)])).contains(
+    "Puts later, still flagged: T3 v T6 from the quarterfinals (rematch) to the semifinals (rematch)\n"
+  )
+}
+
 test "each departure is measured by itself" {
   // Among equals only a bye matters, so the second swap does nothing for those in the first.
   teams = teams_in_groups(6, 6).map(team => Team { ..team, rating: 1500.0 })
-  text = departure_notes(teams, shuffled_bracket(6, [(0, 2), (4, 6)]))
+  policy = Policy.usual(Bracket.standard(6))
+  text = departure_notes(teams, policy, shuffled_bracket(6, [(0, 2), (4, 6)]))
   expect text.ends_with("""
     2. T2 (2) ↔ T3 (3)
+       It changes no flag.
                           SF      F  Title
        Gained  T3 (3)  +50.0  +25.0  +12.5
        Lost    T2 (2)  -50.0  -25.0  -12.5
 
     """)
-  expect departure_notes(teams, shuffled_bracket(6, [(3, 7)])).contains("Nobody gained")
+  expect departure_notes(teams, policy, shuffled_bracket(6, [(3, 7)])).contains("Nobody gained")
 }
 
 test "the departures don't take a bye from a team that always had one" {
@@ -83,7 +98,8 @@ test "the departures don't take a bye from a team that always had one" {
     .after(Swap { first: 4, second: 2, width: 2 })
     .after(Swap { first: 2, second: 8, width: 2 })
     .after(Swap { first: 10, second: 5 })
-  expect not departure_notes(teams_in_groups(12, 4), drawn).contains("the bye of T4")
+  expect not departure_notes(teams_in_groups(12, 4), Policy.usual(drawn), drawn)
+    .contains("the bye of T4")
 }
 
 test "the notes name every team that earned a bye" {
@@ -145,6 +161,13 @@ fn changes(before: Chances, after: Chances, team: Seed) -> List<F64> {
   })
 }
 
+fn departure_lines(text: Str, teams: [Team], index: Size, step: Departure) -> List<Text> {
+  heading = "\n{index + 1}. {wording.swap_name(teams, step.before, step.swap)}\n"
+  between(text, heading, "\n\n").lines().map(line => Text(line.trim()))
+}
+
+fn is_on_flags(line: Str) -> Bool { line.contains(" v ") or line == "It changes no flag." }
+
 test "the export lists every departure, with all who gained or lost from it" (
   team_count: TeamCount,
   swaps: List<(u8, u8)>,
@@ -158,7 +181,7 @@ test "the export lists every departure, with all who gained or lost from it" (
 
   for index, step in steps {
     note =
-      between(text, "\n{index + 1}. {wording.swap_name(teams, step.before, step.swap)}\n", "\n\n")
+      departure_lines(text, teams, index, step).filter(line => not is_on_flags(line)).join("\n")
     (before, after) = (Chances(teams, step.before), Chances(teams, step.after()))
     affected = all_seeds(drawn)
       .filter(team => changes(before, after, team).any(change => change.abs() >= 0.0005))
@@ -216,4 +239,68 @@ fn pairs(found: [Flag]) -> List<List<Int>> { found.map(flag => [Int(flag.first),
 
 fn pairs_listed(text: Str, label: Str) -> List<List<Int>> {
   text.lines().filter(line => line.starts_with(label)).map(seeds_named)
+}
+
+// Builds a bracket with these places, by swaps that never leave two byes facing each other.
+fn bracket_with(slots: [Seed?], team_count: Size) -> Bracket {
+  var drawn = Bracket.standard(team_count)
+  while drawn.slots != slots {
+    for place, slot in slots {
+      swap = Swap { first: place, second: drawn.places[slot else continue] }
+      if swap.first == swap.second { continue }
+      drawn = drawn.after(swap, overrides_byes: true) catch :bye_faces_bye { continue }
+    }
+  }
+
+  drawn
+}
+
+fn flag_of_pair(found: [Flag], flag: Flag) -> Flag? {
+  found.first_where(other => other.first == flag.first and other.second == flag.second)
+}
+
+// A slow model, which compares the whole lists of flags.
+fn expected_flag_lines(teams: [Team], before: [Flag], after: [Flag], rounds: Round) -> List<Text> {
+  var lines = before
+    .filter(was => flag_of_pair(after, was) is none)
+    .map(was => "Removes: {flag_note(teams, was, rounds)}")
+  for was in before {
+    if flag_of_pair(after, was) is some(now) and now.round > was.round {
+      lines.push("Puts later, still flagged: {wording.moved_flag_note(teams, was, now, rounds)}")
+    }
+  }
+
+  for now in after {
+    if flag_of_pair(before, now) is none { lines.push("Creates: {flag_note(teams, now, rounds)}") }
+  }
+
+  for now in after {
+    if flag_of_pair(before, now) is some(was) and now.round < was.round {
+      lines.push("Brings earlier: {wording.moved_flag_note(teams, was, now, rounds)}")
+    }
+  }
+
+  if before == after { lines.push("It changes no flag.") }
+  lines
+}
+
+test "each departure names exactly the flags that it changes, after those above it" (
+  team_count: TeamCount,
+  swaps: List<(u8, u8)>,
+  settings: (u8, u8),
+) {
+  teams = teams_in_groups(team_count, 3)
+  drawn = shuffled_bracket(team_count, swaps)
+  policy = some_policy(drawn, settings)
+  text = export_text(teams, policy, drawn)
+
+  var before = all_flags(teams, policy, Bracket.standard(team_count))
+  for index, step in departures(drawn) {
+    after = all_flags(teams, policy, bracket_with(step.after(), team_count))
+    expect departure_lines(text, teams, index, step).filter(line => is_on_flags(line))
+      == expected_flag_lines(teams, before, after, drawn.round_count())
+    before = after
+  }
+
+  expect before == all_flags(teams, policy, drawn)
 }

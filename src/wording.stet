@@ -75,8 +75,16 @@ pub fn flag_kind(flag: Flag) -> Str {
 }
 
 pub fn flag_note(teams: [Team], flag: Flag, round_count: Round) -> Text {
-  round = round_name(flag.round, round_count)
-  "{pair_name(teams, flag)} in {round} ({flag_kind(flag)})"
+  "{pair_name(teams, flag)} in {round_and_kind(flag, round_count)}"
+}
+
+pub fn moved_flag_note(teams: [Team], was: Flag, now: Flag, round_count: Round) -> Text {
+  (from, to) = (round_and_kind(was, round_count), round_and_kind(now, round_count))
+  "{pair_name(teams, was)} from {from} to {to}"
+}
+
+fn round_and_kind(flag: Flag, round_count: Round) -> Text {
+  "{round_name(flag.round, round_count)} ({flag_kind(flag)})"
 }
 
 pub fn policy_summary(policy: Policy, round_count: Round) -> Text {
