@@ -274,6 +274,45 @@ spec fn former_holder(before: Bracket, swap: Swap, after: Bracket, team: Int) ->
   before.slots[opposite(swap.destination(opposite_place))] else team
 }
 
+pub fn Bracket.can_take_line(self, team: Seed, holder: Seed) -> Bool {
+  team == holder
+    or (@has_bye(team) == @has_bye(holder) and not @locked.has(team) and not @locked.has(holder))
+}
+
+// `lines` has, for each team, the team whose line it takes, which is itself if it stays.
+pub fn Bracket.can_rearrange(self, lines: [Seed]) -> Bool {
+  lines.size == @places.size and lines.size.all_below(team => {
+    lines[team] < lines.size
+      and @can_take_line(team, lines[team])
+      and team.all_below(other => lines[other] != lines[team])
+  })
+}
+
+// Returns the bracket after the teams have all moved at once, in pairs or in longer circles.
+pub fn Bracket.rearranged(self, lines: [Seed]) -> Bracket {
+  require @can_rearrange(lines)
+  claim result.places.size == @places.size and result.slots.size == @slots.size
+  claim every team, holder in lines { result.places[team] == @places[holder] }
+  claim keeps_locks(self, result)
+  claim every team in 0..@places.size { result.has_bye(team) == @has_bye(team) }
+  claim result.granted_byes == @granted_byes
+
+  Bracket {
+    ..self,
+    slots: @slots.map(slot => slot.map(holder => taker_of(lines, holder))),
+    places: lines.map(holder => @places[holder]),
+  }
+}
+
+pub fn moved_teams(lines: [Seed]) -> List<Seed> {
+  List.filled_by(lines.size, team => Seed(team)).filter(team => lines[team] != team)
+}
+
+// Returns the team that takes this one's line.
+pub fn taker_of(lines: [Seed], holder: Seed) -> Seed {
+  lines.find(holder) else panic("every line is taken")
+}
+
 // Returns standard seeding with the same locks, or fails if that would move a locked team.
 pub fn Bracket.after_reset(self) -> Bracket {
   claim if succeeds {

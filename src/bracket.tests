@@ -67,3 +67,13 @@ test "unlocking one team leaves the others locked" {
   expect bracket.locked == [0, 7]
   expect bracket.after(Swap { first: 1, second: 3 }) fails :moves_locked_team(7)
 }
+
+test "a rearrangement fills each line once, and keeps the locks and the byes" {
+  var drawn = Bracket.standard(6)
+  drawn.toggle_lock(2)
+  expect drawn.can_rearrange([1, 0, 2, 4, 5, 3])
+  expect not drawn.can_rearrange([0, 1, 2, 3, 4])
+  expect not drawn.can_rearrange([0, 1, 2, 3, 4, each(4, 6)])
+  expect not drawn.can_rearrange([0, 1, 3, 2, 4, 5])
+  expect not drawn.can_rearrange([0, 3, 2, 1, 4, 5])
+}

@@ -1,5 +1,5 @@
 // The bracket that's being edited, what follows from it, and its history.
-import ./bracket { Bracket, Seed, Swap }
+import ./bracket { Bracket, Seed, Swap, moved_teams }
 import ./chances { Chances, Comparison }
 import ./flags { Flag, Policy, all_flags, flag_for }
 import ./standings { Team }
@@ -99,6 +99,20 @@ pub fn Editor.swap(edit self, swap: Swap, overrides_byes: Bool = false) {
   @commit(@draft_after(swap, overrides_byes), @swap_title(swap))
 }
 
+// `lines` is as for Bracket.rearranged.
+pub fn Editor.preview_repair(self, lines: [Seed]) -> Change {
+  @change_to(@draft_after_repair(lines), repair_title(lines))
+}
+
+pub fn Editor.repair(edit self, lines: [Seed]) {
+  claim @draft == Draft { ..old @draft, bracket: (old @draft.bracket).rearranged(lines) }
+  claim if (old self).preview_repair(lines) returns change {
+    @draft == old @draft or identical(@last_change, some(change))
+  }
+
+  @commit(@draft_after_repair(lines), repair_title(lines))
+}
+
 // A lock is a step of the history, so that undo takes it off before it can move that team.
 pub fn Editor.toggle_lock(edit self, team: Seed) {
   claim every other: Seed {
@@ -148,6 +162,12 @@ fn Editor.draft_after(self, swap: Swap, overrides_byes: Bool) -> Draft {
 fn Editor.swap_title(self, swap: Swap) -> Text {
   wording.swap_name(@teams, @draft.bracket.slots, swap)
 }
+
+fn Editor.draft_after_repair(self, lines: [Seed]) -> Draft {
+  Draft { ..@draft, bracket: @draft.bracket.rearranged(lines) }
+}
+
+fn repair_title(lines: [Seed]) -> Text { "A repair that moves {moved_teams(lines).size} teams" }
 
 fn Editor.commit(edit self, take next: Draft, title: Str) {
   require next.bracket.team_count() == @teams.size

@@ -106,3 +106,17 @@ test "the last change says what was done, undone and redone" {
   editing.toggle_lock(0)
   expect editing.last_change?.title == "Unlocked T1 (1)"
 }
+
+test "a repair moves a circle of teams as one edit, and does what its preview said" {
+  var editing = eight_teams()
+  lines: List<Seed> = [0, 1, 2, 3, 4, 6, 7, 5]
+  preview = editing.preview_repair(lines)
+  expect preview.title == "A repair that moves 3 teams" and editing.draft == Draft.standard(8)
+
+  editing.repair(lines)
+  repaired = editing.draft
+  expect repaired.bracket.slots.filter_map(slot => slot) == [0, 6, 3, 4, 1, 5, 2, 7]
+  expect editing.last_change == preview
+  expect editing.undo() and editing.draft == Draft.standard(8) and not editing.undo()
+  expect editing.redo() and editing.draft == repaired
+}
