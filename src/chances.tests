@@ -3,7 +3,9 @@ import ./samples { TeamCount, shuffled_bracket, teams_in_groups }
 
 fn is_close(actual: F64, expected: F64) -> Bool { (actual - expected).abs() < 1e-9 }
 
-fn rated(ratings: [F64]) -> List<Team> { ratings.map(rating => Team { name: "{rating}", rating }) }
+fn rated(ratings: [F64]) -> List<Team> {
+  ratings.map(rating => Team { name: "{rating}", finishing_place: 1, rating })
+}
 
 // One way that a branch can turn out. Each win is a round, its winner, and the loser if any.
 data Outcome { chance: F64, winner: Seed?, wins: List<(Round, Seed, Seed?)> }

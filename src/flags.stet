@@ -90,6 +90,21 @@ pub fn flag_in_round(
   Flag { first, second, round, is_rematch, is_crowded }
 }
 
+// Returns a round such that these two teams are flagged just if their paths join before it.
+pub fn first_clear_round(
+  teams: [Team],
+  policy: Policy,
+  round_count: Round,
+  team: Seed,
+  other: Seed,
+) -> Round {
+  if team == other { return 0 }
+
+  worse = max(team, other)
+  after_rematches = if have_played(teams, team, other) { policy.early_rounds + 1 } else { 0 }
+  max(after_rematches, if worse < policy.top_seeds { earned_round(worse, round_count) } else { 0 })
+}
+
 // Returns true unless this other bracket flags the same two teams, in that round or an earlier one.
 pub fn Flag.is_new_to(self, teams: [Team], policy: Policy, bracket: Bracket) -> Bool {
   not (flag_for(teams, policy, bracket, @first, @second) is some(existing)

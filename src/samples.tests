@@ -10,6 +10,7 @@ pub fn teams_in_groups(team_count: Size, group_count: Size) -> List<Team> {
   List.filled_by(team_count, seed => Team {
     name: "T{seed + 1}",
     group: "G{seed % group_count + 1}",
+    finishing_place: seed / group_count + 1,
     rating: F64(2000 - 50 * seed),
   })
 }

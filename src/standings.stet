@@ -7,6 +7,8 @@ pub data Team {
   name: Text,
   // Teams in one group have all played each other. It's empty for a team that had no group.
   group: Text = "",
+  // Its `place` in the standings.
+  finishing_place: Int,
   rating: F64,
   // Earlier opponents that the group doesn't imply, as in a Swiss stage.
   played: List<Seed> = [],
@@ -63,6 +65,7 @@ pub fn seeded_teams(text: Str, last_place: Int? = none) -> List<Team> {
   teams = rows.map(row => Team {
     name: row.name,
     group: group_names[unicode.name_key(row.group)],
+    finishing_place: row.place,
     rating: row.rating,
     played: row.played.filter_map(name => seeds.get(unicode.name_key(name))),
   })

@@ -17,6 +17,7 @@ test "teams are seeded by place, points, rating and then the file's order" {
     A,D,1,6.5,1000
     """
   expect names(seeded_teams(text)) == "A B C D E"
+  expect seeded_teams(text).map(team => team.finishing_place) == [1, 1, 1, 1, 2]
   expect names(seeded_teams(text, last_place: 1)) == "A B C D"
 }
 
