@@ -34,6 +34,7 @@ You can correct the standings between runs. As long as the teams are the same, e
 | `l` | Lock a team in its place (`#`), or unlock it |
 | `f` `F` | Go to the next or previous early meeting (`!`) |
 | `s` | Suggest a swap that removes it. Press again for another, or Enter to make it |
+| `a` | Propose a repair of the whole bracket. ↑ and ↓ scroll its moves, Enter makes it, and Esc drops it |
 | `+` `-` `t` | Flag rematches in more or fewer rounds, or change how many top seeds to keep apart |
 | `u` `r` `R` | Undo, redo, or go back to standard seeding |
 | `e` `?` `q` | Export, list the keys, or quit |

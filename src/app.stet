@@ -2,7 +2,8 @@
 import ./bracket { Bracket, Place, Refusal, Seed, Swap }
 import ./chances { Comparison }
 import ./editor { Change, Editor }
-import ./flags { Flag, Policy }
+import ./flags { Flag, Policy, all_flags }
+import ./repair { Repair, find_repair }
 import ./report
 import ./reseeding { SeedChange }
 import ./standings { Team }
@@ -21,6 +22,10 @@ pub type Mode =
   | holding(Place)  // The branch around this place has been picked up.
   | confirming_bye(Swap)
   | suggesting(swaps: List<Swap>, shown: Size)
+  | repairing(Proposal)
+
+// Its change isn't kept as the app's preview, since only the bracket's page may show it.
+pub data Proposal { repair: Repair, change: Change, remaining_flags: List<Flag> }
 
 pub type Notice = done(Text) | warning(Text)
 
@@ -81,7 +86,7 @@ pub fn App.is_held(self, place: Place) -> Bool {
 
 pub fn App.proposed_swap(self) -> Swap? {
   match @mode {
-    :browsing => none
+    :browsing | :repairing(_) => none
     :holding(place) if @is_selected(place) => none
     :holding(place) => Swap {
       first: place.round_down(@width),
@@ -153,7 +158,11 @@ pub fn App.cancel(edit self) {
 
 // Picks up the selection, or makes the swap that's proposed.
 pub fn App.pick_or_swap(edit self) {
-  if @mode is :browsing { @mode = :holding(@cursor) } else { @make_swap(overrides_byes: false) }
+  if @mode is :browsing | :repairing(_) {
+    @mode = :holding(@cursor)
+  } else {
+    @make_swap(overrides_byes: false)
+  }
 }
 
 pub fn App.confirm_bye(edit self) { @make_swap(overrides_byes: true) }
@@ -195,6 +204,29 @@ pub fn App.suggest(edit self) {
 
   if @proposed_swap() is some(swap) { (@cursor, @width) = (swap.second, swap.width) }
   @update_preview()
+}
+
+pub fn App.propose_repair(edit self) {
+  if @mode is :repairing(_) { return }
+  @cancel()
+  if @editor.flags.is_empty() { return @warn("Nothing is flagged.") }
+
+  policy = @editor.draft.policy
+  match find_repair(@teams(), policy, @bracket()) {
+    :found(found) => @mode = :repairing(Proposal {
+      change: @editor.preview_repair(found.lines),
+      remaining_flags: all_flags(@teams(), policy, @bracket().rearranged(found.lines)),
+      repair: found,
+    })
+    :none_exists => @warn("No repair exists within finishing places, locks and byes.")
+    :none_found =>
+      @warn("No repair was found, but there were too many arrangements to try them all.")
+  }
+}
+
+pub fn App.make_repair(edit self) {
+  if @mode is :repairing(proposal) { @editor.repair(proposal.repair.lines) }
+  @cancel()
 }
 
 // The final is never early, since no swap could put a meeting later.

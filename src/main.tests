@@ -98,6 +98,21 @@ fn use_major(corrections: [(Str, Str)] = []) {
   Env.arguments = ["major.csv", "--advance", "3"]
 }
 
+test "a repair is saved and exported only after Enter, and its departure says why" {
+  use_major()
+  Env.arguments = ["major.csv", "--advance", "2"]
+  expect run_with_keys("ae") == 0 and not Fs.files.has("major.draft.json")
+  expect file_text("major.bracket.txt").contains("None. Every team")
+
+  expect run_with_keys("a\r") == 0 and run_with_keys("e") == 0
+  expect not file_text("major.bracket.txt").contains("\n2. ")
+  expect file_text("major.bracket.txt").contains("""
+    1. Neon Tigers (7) ↔ Void Runners (6)
+       Removes: Iron Wolves v Neon Tigers in the quarterfinals (rematch)
+       Removes: Solar Flare v Void Runners in the quarterfinals (rematch)
+    """)
+}
+
 test "a tie for second place is refused by --advance 2, and only by that" {
   use_major([("Glass Cannon,B,3,4", "Glass Cannon,B,2,5")])
   expect run_with_keys("e") == 0

@@ -1,10 +1,10 @@
 // What the screen shows, and what each key does. The parts have the pages and their panels.
-part view_bracket, view_change, view_flags, view_help, view_reseeding, view_tables
+part view_bracket, view_change, view_flags, view_help, view_repair, view_reseeding, view_tables
 
 import extra/term_ui as ui
 import extra/tui { Frame, Run, Style }
-import ./app { App, Mode, Page }
-import ./bracket { Place, Round, Seed }
+import ./app { App, Mode, Page, Proposal }
+import ./bracket { Place, Round, Seed, moved_teams }
 import ./chances { Comparison }
 import ./editor { Change }
 import ./flags { Flag }

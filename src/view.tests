@@ -1,8 +1,10 @@
 // A Session runs the view with no terminal.
 import ./editor { Draft, Editor }
+import ./repair { find_repair }
 import ./report
 import ./reseeding { Reseeding }
 import ./samples { shuffled_bracket, teams_in_groups }
+import ./standings { seeded_teams }
 import ./suggestions { suggestions }
 
 const up = "\x1b[A"
@@ -21,8 +23,10 @@ fn render(edit session: ui.Session, edit state: App) -> Frame {
   session.render((edit provider) => with ui.View = edit provider { show(edit state) })
 }
 
-fn after_keys(team_count: Size, keys: Str) -> (App, Frame) {
-  var state = new_app(team_count), session = ui.Session.new((80, 24))
+fn after_keys(team_count: Size, keys: Str) -> (App, Frame) { press(new_app(team_count), keys) }
+
+fn press(take start: App, keys: Str) -> (App, Frame) {
+  var state = start, session = ui.Session.new((80, 24))
   session.send_keys(keys, uses_alt: false)
   frame = render(edit session, edit state)
   (state, frame)
@@ -70,10 +74,11 @@ test "the selection widens to a branch, and moves by branches" {
 }
 
 // Lists the seeds from the top, with a dash for a bye.
-fn layout_after(team_count: Size, keys: Str) -> Text {
-  (state, _) = after_keys(team_count, keys)
+fn layout(state: App) -> Text {
   state.bracket().slots.map(slot => slot.map(team => "{team + 1}") else "-").join(" ")
 }
+
+fn layout_after(team_count: Size, keys: Str) -> Text { layout(after_keys(team_count, keys).0) }
 
 test "holding a team shows where it meets another, and what a swap would do" {
   keys = down + " " + down.repeat(6)
@@ -294,7 +299,7 @@ test "each chance that's shown is that of its row and column, wherever the page 
   }
 }
 
-// The preview, the suggestions and the notes are kept from one key to the next.
+// The preview, the suggestions, the repair and the notes are kept from one key to the next.
 fn check_nothing_is_stale(state: App) {
   policy = state.editor.draft.policy
   if state.proposed_swap() is some(swap) {
@@ -308,20 +313,28 @@ fn check_nothing_is_stale(state: App) {
       and swaps == suggestions(state.teams(), policy, state.bracket(), flag)
   }
 
+  if state.mode is :repairing(proposal) {
+    expect find_repair(state.teams(), policy, state.bracket()) == :found(proposal.repair)
+    var repaired = copy state.editor
+    repaired.repair(proposal.repair.lines)
+    expect repaired.last_change == proposal.change and repaired.flags == proposal.remaining_flags
+  }
+
   if state.page is :notes {
     expect state.note_lines.join("\n") + "\n"
       == report.notes(state.teams(), policy, state.bracket())
   }
 }
 
-test "no two keys leave anything stale, whatever swap is proposed" {
+test "no two keys leave anything stale, whatever swap or repair is proposed" {
   // This leaves a swap to undo or reset, and another to redo.
   history = " " + down.repeat(4) + " s\ru" + home_key
-  (start, _) = after_keys(6, history + each("s", "+s", " " + down + down, " " + down + down + " "))
-  expect start.preview is not none
+  (start, _) =
+    after_keys(6, history + each("s", "+s", "+a", " " + down + down, " " + down + down + " "))
+  expect start.preview is not none or start.mode is :repairing(_)
 
   keys = [down, right, "\x1b[D", escape].map(key => Text(key))
-    + " 14lsfFyn+-turR".chars.map(key => "{key}")
+    + " 14lsafFyn+-turR".chars.map(key => "{key}")
   for first in keys {
     for second in keys {
       var state = copy start, session = ui.Session.new((80, 24))
@@ -340,7 +353,7 @@ test "no keys, on a screen of any size, move a locked team or give away a bye un
 ) {
   keys = [up, down, down, right, "\x1b[D", end_key, escape, " ", " ", "\r", "\t"].map(
     key => Text(key)
-  ) + "11lsfFyn+-tcurR?".chars.map(key => "{key}")
+  ) + "11lsafFyn+-tcurR?".chars.map(key => "{key}")
   var state = new_app(team_count), session = ui.Session.new((Int(columns) / 2, Int(rows) / 6))
   for index, choice in choices {
     // Generated numbers lean toward 0, so the index spreads them over the keys.
@@ -395,4 +408,115 @@ test "the changes of seed outlast the question, and undo stops at the opening" {
 test "a question about many byes scrolls to its last team" {
   expect reversed_screen(48, "").contains("T1 (1) now earns a bye")
   expect reversed_screen(48, end_key).contains("T48 (48) keeps a bye")
+}
+
+const major_csv: [u8] = embed "../examples/major.csv"
+
+fn app_for(take teams: List<standings.Team>) -> App {
+  draft = Draft.standard(teams.size)
+  App { editor: Editor(teams, draft) }
+}
+
+fn major(advance: Int) -> App { app_for(seeded_teams(major_csv.utf8_lossy(), advance)) }
+fn major_screen(advance: Int, keys: Str) -> Text { press(major(advance), keys).1.text() }
+fn major_layout(advance: Int, keys: Str) -> Text { layout(press(major(advance), keys).0) }
+
+test "a repairs the whole example, as one edit" {
+  expect major_screen(4, "a").contains("This repair is the best possible.")
+  expect major_screen(4, "a").contains("It moves 8 teams, removes 12 flags and leaves 0.")
+  expect major_layout(4, each("a\r", "aa\r", "a\rur")) == "1 16 8 11 4 14 5 10 2 15 6 9 3 13 7 12"
+  expect major_screen(4, "a\ra").contains("Nothing is flagged.")
+  expect major_layout(4, "a\rau") == major_layout(4, "")
+}
+
+test "the whole screen while a repair is proposed" {
+  expect major_screen(2, "a").trim_end() == """
+     1 Bracket  2 Chances  3 Meetings  4 Notes             e export  ? keys  q quit
+    ╭ The best possible repair ───────────────────╮╭ Early meeting 1 of 2 ─────────╮
+    │Void Runners (6) → line of Neon Tigers (7)   ││QF Iron Wolves v Neon Tigers, …│
+    │Neon Tigers (7) → line of Void Runners (6)   ││QF Solar Flare v Void Runners,…│
+    │No flag would remain.                        ││Rematches before SF; top 4     │
+    │                                             │╰───────────────────────────────╯
+    │                                             │╭ If you repair ────────────────╮
+    │                                             ││A repair that moves 2 teams    │
+    │                                             ││Removes 2 early meetings       │
+    │                                             ││Team        Reach Chance Change│
+    │                                             ││Iron Wolves    SF  71.5%  +15.8│
+    │                                             ││Neon Tigers    SF  55.7%  +11.5│
+    │                                             ││Lunar Foxes Title   4.6%   -0.1│
+    │                                             ││Polar Bytes Title   6.2%   -0.1│
+    │                                             ││Red Kraken  Title  10.7%   -0.2│
+    │                                             ││Night Owls  Title  31.5%   -0.4│
+    │                                             ││Void Runne…    SF  28.5%  -10.2│
+    │                                             ││Solar Flare    SF  44.3%  -17.0│
+    │                                             ││                               │
+    ╰─────────────────────────────────────────────╯╰───────────────────────────────╯
+     This repair is the best possible.
+     It moves 2 teams, removes 2 flags and leaves 0.
+
+     Enter make this repair  ↑↓ scroll  Esc leave it
+    """
+}
+
+test "until Enter, the draft and the other pages have the bracket as it stands" {
+  page = each("2", "2c", "3", "4", "\t")
+  expect major_screen(2, "a" + page) == major_screen(2, page)
+  expect major_layout(2, "a" + page + "\r") == "1 8 4 5 2 7 3 6"
+  expect major_layout(2, "a" + page + "1\r") == "1 8 4 5 2 6 3 7"
+}
+
+test "Esc or any other edit drops a repair, and Space doesn't make it" {
+  keys = "a" + each(escape, "l", "+", "-", "t", "u", "r", "R", "f", " ")
+  expect not major_screen(2, keys).contains("This repair")
+  expect major_layout(2, keys + "\r") == "1 8 4 5 2 7 3 6"
+}
+
+test "a repair follows the settings for flags" {
+  expect major_screen(2, "a+a").contains("removes 4 flags")
+  expect major_layout(2, "a+a\r") == "1 7 4 6 2 8 3 5"
+}
+
+test "a repair works around locks, and names the flag that remains" {
+  locks = down.repeat(6) + "l" + down + "l"
+  screen = major_screen(3, locks + "a")
+  expect screen.contains("It moves 6 teams, removes 7 flags and leaves 1.")
+  expect repair_words(screen)
+    .contains("Remains: Red Kraken v Pixel Storm in the round of 16 (rematch)")
+  expect major_layout(3, locks + "a\r") == "1 - 7 9 3 - 5 12 2 - 8 11 4 - 6 10"
+  expect major_screen(3, locks + "a\ra").contains("No repair exists")
+  expect major_layout(3, locks + "a\rau") == major_layout(3, "")
+}
+
+// Returns the left panel's words, however its lines are wrapped.
+fn repair_words(screen: Str) -> Text {
+  screen.lines().filter_map(line => line.split_text("│").get(1)).join(" ").words().list().join(" ")
+}
+
+test "a repair leaves an override standing" {
+  keys = down.repeat(4) + " " + up + up + " ya"
+  expect repair_words(major_screen(3, keys))
+    .contains("Remains: Night Owls v Polar Bytes in the quarterfinals (top seeds)")
+  expect major_layout(3, keys + "\r") == "1 - 4 10 8 - 5 11 2 - 6 9 3 - 7 12"
+  expect press(major(3), keys + "\r").0.bracket().granted_byes == [7]
+}
+
+test "no repair exists if each team has its own place, but s still suggests a swap" {
+  var teams = seeded_teams(major_csv.utf8_lossy())
+  for seed, edit team in teams { team.finishing_place = seed + 1 }
+  screen = press(app_for(teams), "a").1.text()
+  expect screen.contains("1 of 12") and screen.contains("No repair exists within finishing places")
+  expect press(app_for(teams), "as").1.text().contains("Suggestion 1 of")
+}
+
+test "a is listed among the keys" {
+  expect screen_after(8, "").contains(" a repair ")
+  expect screen_after(8, "?").contains("Repair the whole bracket, within finishing places")
+}
+
+test "a departure that's made by hand is explained too, under the present settings" {
+  keys = down + " " + down + down + " "
+  screen = major_screen(2, keys + "4")
+  expect screen.contains("Creates: Night Owls v Red Kraken in the quarterfinals (rematch)")
+  expect screen.contains("Creates: Polar Bytes v Lunar Foxes in the quarterfinals (rematch)")
+  expect major_screen(2, keys + "-4").contains("It changes no flag.")
 }

@@ -9,7 +9,12 @@ const max_group_width = 7
 
 fn bracket_page(edit app: App) {
   ui.row(() => {
-    ui.panel("Bracket", () => ui.canvas((edit frame) => draw_bracket(edit frame, app)))
+    if app.mode is :repairing(proposal) {
+      repair_panel(app, proposal)
+    } else {
+      ui.panel("Bracket", () => ui.canvas((edit frame) => draw_bracket(edit frame, app)))
+    }
+
     ui.with_size(width: :percent(42), (_, rows) => {
       flags_panel(app, max_rows: max(rows / 5, 1))
       change_panel(app)
@@ -24,18 +29,20 @@ fn bracket_page(edit app: App) {
     return
   }
 
-  // While a suggestion is showing, the selection marks one side of it.
-  if app.mode is not :suggesting(_, _) {
+  // While a suggestion is showing, the selection marks one side of it. A repair hides it.
+  if app.mode is :browsing | :holding(_) {
     if vertical_steps(app.bracket().size()) is some(steps) { app.move_cursor(steps) }
     if ui.is_pressed(:right) { app.widen() }
     if ui.is_pressed(:left) { app.narrow() }
   }
 
+  if app.mode is :repairing(_) and ui.is_pressed(:enter) { return app.make_repair() }
   if ui.is_pressed(:char(' ')) or ui.is_pressed(:enter) { app.pick_or_swap() }
   if ui.is_pressed(:char('l')) { app.toggle_lock() }
   if ui.is_pressed(:char('f')) { app.step_flag(1) }
   if ui.is_pressed(:char('F')) { app.step_flag(-1) }
   if ui.is_pressed(:char('s')) { app.suggest() }
+  if ui.is_pressed(:char('a')) { app.propose_repair() }
   if ui.is_pressed(:char('+')) { app.change_early_rounds(1) }
   if ui.is_pressed(:char('-')) { app.change_early_rounds(-1) }
   if ui.is_pressed(:char('t')) { app.cycle_top_seeds() }
@@ -48,6 +55,7 @@ fn bracket_keys(mode: Mode) -> List<(Str, Str)> {
       ("←→", "branch"),
       ("f", "flag"),
       ("s", "suggest"),
+      ("a", "repair"),
       ("l", "lock"),
       ("u", "undo"),
     ]
@@ -62,11 +70,13 @@ fn bracket_keys(mode: Mode) -> List<(Str, Str)> {
       ("s", "next suggestion"),
       ("Esc", "leave it"),
     ]
+    :repairing(_) => [("Enter", "make this repair"), ("↑↓", "scroll"), ("Esc", "leave it")]
     :confirming_bye(_) => [("y", "override the byes and swap"), ("n", "keep them")]
   }
 }
 
 fn cursor_summary(app: App) -> Text {
+  if app.mode is :repairing(proposal) { return repair_summary(proposal) }
   if app.mode is :suggesting(_, _) and app.current_flag() is some(flag) {
     meeting = wording.flag_note(app.teams(), flag, app.bracket().round_count())
     return "This swap removes {meeting}, and creates no other early meeting."

@@ -1,4 +1,4 @@
-// The panel that says what a swap would do, or what the last one did.
+// The panel that says what a swap or a repair would do, or what the last edit did.
 part of view
 
 const round_heading_width = 6
@@ -12,6 +12,10 @@ fn change_panel(app: App) {
     }
 
     ui.panel(title, height: :fill, border_style: held, () => change_summary(app, change))
+  } else if app.mode is :repairing(proposal) {
+    ui.panel("If you repair", height: :fill, border_style: held, () => {
+      change_summary(app, proposal.change)
+    })
   } else if app.editor.last_change is some(change) {
     ui.panel("Last change", height: :fill, () => change_summary(app, change))
   } else {

@@ -10,6 +10,7 @@ const all_keys = [
   ("l", "Lock a team in its place (#), or unlock it"),
   ("f F", "Go to the next or previous early meeting (!)"),
   ("s", "Suggest a swap that removes it, or another"),
+  ("a", "Repair the whole bracket, within finishing places"),
   ("+ -", "Flag rematches in more or fewer rounds"),
   ("t", "Keep the top 2, 4, 8… seeds apart"),
   ("u r", "Undo and redo"),
