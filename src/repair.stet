@@ -1,8 +1,9 @@
 // Rearranges the whole bracket at once, to remove flags in a way that the teams will accept.
 import ./bracket { Bracket, Seed }
 import ./flags { Policy }
-import ./repair_problem { Problem }
-import ./repair_search { search }
+import ./repair_annealing { annealed }
+import ./repair_problem { Arrangement, Problem }
+import ./repair_search { Search, search }
 import ./standings { Team }
 
 // The search is limited by work and not by the clock, so that its answer never varies. A step takes
@@ -25,10 +26,19 @@ pub fn find_repair(
 
   problem = Problem(teams, policy, bracket)
   start = problem.as_it_stands()
-  searched = search(problem, start, effort / teams.size)
+  searched = search_with_head_start(problem, start, effort)
   if searched.best.cost.flags < start.cost.flags {
     return :found(Repair { lines: searched.best.lines, is_best_possible: not searched.gave_up })
   }
 
   if searched.gave_up { :none_found } else { :none_exists }
+}
+
+// Most small brackets are settled at once. For the rest, a good guess rules out far more.
+fn search_with_head_start(problem: Problem, start: Arrangement, effort: Size) -> Search {
+  max_steps = effort / problem.team_count()
+  glance = search(problem, start, max_steps / 100)
+  if not glance.gave_up { return glance }
+
+  search(problem, annealed(problem, glance.best, effort), max_steps)
 }

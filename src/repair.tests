@@ -1,7 +1,7 @@
 import random
 import ./bracket { Swap }
 import ./flags { Flag, all_flags }
-import ./samples { shuffled_bracket, some_policy, teams_in_groups }
+import ./samples { shuffled_bracket, some_policy, teams_in_groups, teams_in_places }
 
 // A slow model, written from the ticket. It makes every arrangement by plain swaps, and compares
 // whole lists of flags.
@@ -135,4 +135,38 @@ test "in a large bracket, no repair exists if the only flagged pair is locked" {
   teams[63].played = [64]
   for team in [63, 64] { drawn.toggle_lock(team) }
   expect find_repair(teams, Policy.usual(drawn), drawn) is :none_exists
+}
+
+fn shuffled_groups(edit rng: random.Rng, group_count: Size) -> Text {
+  var groups = copy "ABCDEFGH".bytes[..group_count]
+  rng.shuffle(edit groups)
+  groups.utf8_lossy()
+}
+
+fn is_sure(outcome: Outcome) -> Bool {
+  outcome is :none_exists | :found(Repair { is_best_possible: true, .. })
+}
+
+test "up to eight groups of two get a sure answer" (seed: u64) {
+  set_time_limit(120s)
+  var rng = random.new(seed)
+  group_count = rng.between(5, 8)
+  teams = teams_in_places(List.filled_by(2, _ => shuffled_groups(edit rng, group_count)).join(" "))
+  drawn = Bracket.standard(teams.size)
+  expect is_sure(find_repair(teams, some_policy(drawn, random_pair(edit rng)), drawn))
+}
+
+test "so do eight groups whose every first match is a rematch, which take the longest search" {
+  set_time_limit(120s)
+  policy = Policy { early_rounds: each(1..=3), top_seeds: 2 }
+  expect is_sure(find_repair(teams_in_places("ABCDEFGH HGFEDCBA"), policy, Bracket.standard(16)))
+}
+
+test "where some flags have to stay, the rest go and those are put as late as they can be" {
+  // Each group starts in one quarter, and at best has two teams in each half.
+  teams = teams_in_places("ABCDEFGH ".repeat(4))
+  (policy, drawn) = (Policy { early_rounds: 4, top_seeds: 4 }, Bracket.standard(32))
+  expect find_repair(teams, policy, drawn, search_effort / 10) is :found(found)
+    and flags_by_round(all_flags(teams, policy, drawn.rearranged(found.lines)), drawn)
+      == [0, 0, 0, 16, 0]
 }

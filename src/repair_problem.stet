@@ -116,6 +116,7 @@ pub fn Arrangement.beats(self, other: Arrangement) -> Bool {
   if @cost != other.cost { @cost < other.cost } else { takers(@lines) < takers(other.lines) }
 }
 
-fn takers(lines: [Seed]) -> List<Seed> {
+// Returns, for each team, the team that takes its line.
+pub fn takers(lines: [Seed]) -> List<Seed> {
   List.filled_by(lines.size, holder => taker_of(lines, holder))
 }

@@ -15,6 +15,24 @@ pub fn teams_in_groups(team_count: Size, group_count: Size) -> List<Team> {
   })
 }
 
+// `places` has a word for each finishing place, with a letter for each team's group, in the order
+// of their seeds. So "AB BA" gives A1, B1, B2 and A2.
+pub fn teams_in_places(places: Str) -> List<Team> {
+  var teams = List<Team>()
+  for place, groups in places.words().list() {
+    for index, group in groups.char_list() {
+      teams.push(Team {
+        name: "{group}{place + 1}",
+        group: "{group}",
+        finishing_place: place + 1,
+        rating: F64(1900 - index - 100 * place),
+      })
+    }
+  }
+
+  teams
+}
+
 // Starts from standard seeding, and swaps each pair of places unless two byes would meet.
 pub fn shuffled_bracket(team_count: Size, pairs: [(u8, u8)]) -> Bracket {
   var shuffled = Bracket.standard(team_count)
