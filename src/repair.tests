@@ -114,8 +114,7 @@ test "sixteen teams with four in each place always get a sure answer" (seed: u64
   var rng = random.new(seed)
   var event = random_event(edit rng, 16, 4)
   for index, edit team in event.teams { team.finishing_place = index / 4 + 1 }
-  expect find_repair(event.teams, event.policy, event.bracket) is :none_exists
-    | :found(Repair { is_best_possible: true, .. })
+  expect is_sure(find_repair(event.teams, event.policy, event.bracket))
 }
 
 test "three teams move in a circle where no swap would do" {

@@ -3,7 +3,7 @@ import ./editor { Draft, Editor }
 import ./repair { find_repair }
 import ./report
 import ./reseeding { Reseeding }
-import ./samples { shuffled_bracket, teams_in_groups }
+import ./samples { shuffled_bracket, teams_in_groups, teams_in_places }
 import ./standings { seeded_teams }
 import ./suggestions { suggestions }
 
@@ -519,4 +519,44 @@ test "a departure that's made by hand is explained too, under the present settin
   expect screen.contains("Creates: Night Owls v Red Kraken in the quarterfinals (rematch)")
   expect screen.contains("Creates: Polar Bytes v Lunar Foxes in the quarterfinals (rematch)")
   expect major_screen(2, keys + "-4").contains("It changes no flag.")
+}
+
+test "eight groups of four lose all 48 flags, and every move can be read on a small screen" {
+  set_time_limit(120s)
+  (proposing, frame) = press(app_for(teams_in_places("ABCDEFGH ".repeat(4))), "+a")
+  expect frame.text().contains("removes 48 flags and leaves 0.")
+  expect frame.text().contains("only the best found") and not frame.text().contains("best possible")
+
+  words = repair_words(frame.text() + press(proposing, down.repeat(16)).1.text())
+  (repaired, _) = press(proposing, end_key + "\r")
+  expect repaired.editor.flags.is_empty() and words.contains("No flag would remain.")
+
+  var moves = 0
+  for holder, place in proposing.bracket().places {
+    team = repaired.bracket().slots[place] else panic("there are no byes")
+    move = "{seeded_name(repaired.teams(), team)} → line of {seeded_name(repaired.teams(), holder)}"
+    expect words.contains(move) == (team != holder)
+    if team != holder { moves += 1 }
+  }
+
+  expect moves == 24
+}
+
+test "a long list of remaining flags scrolls to its end" {
+  set_time_limit(120s)
+  (proposing, _) = press(app_for(teams_in_places("ABCDEFGH ".repeat(4))), "++a")
+  words = repair_words(
+    List.filled_by(4, page => press(proposing, down.repeat(16 * page)).1.text()).join("\n")
+  )
+  remaining = press(proposing, "\r").0.editor.flags
+  expect remaining.size == 16 and words.contains("16 flags would remain.")
+  for flag in remaining {
+    expect words.contains("Remains: {wording.flag_note(proposing.teams(), flag, 5)}")
+  }
+}
+
+test "a search that gives up says only that it found none" {
+  set_time_limit(120s)
+  screen = press(app_for(teams_in_places("ABCDEFGH ".repeat(4))), "++a\ra").1.text()
+  expect screen.contains("No repair was found") and not screen.contains("exists")
 }
