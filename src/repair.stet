@@ -2,6 +2,7 @@
 import ./bracket { Bracket, Seed }
 import ./flags { Policy }
 import ./repair_annealing { annealed }
+import ./repair_clearing { cleared }
 import ./repair_problem { Arrangement, Problem }
 import ./repair_search { Search, search }
 import ./standings { Team }
@@ -40,5 +41,6 @@ fn search_with_head_start(problem: Problem, start: Arrangement, effort: Size) ->
   glance = search(problem, start, max_steps / 100)
   if not glance.gave_up { return glance }
 
-  search(problem, annealed(problem, glance.best, effort), max_steps)
+  guess = cleared(problem, glance.best, effort / 2) else glance.best
+  search(problem, annealed(problem, guess, effort), max_steps)
 }

@@ -169,3 +169,41 @@ test "where some flags have to stay, the rest go and those are put as late as th
     and flags_by_round(all_flags(teams, policy, drawn.rearranged(found.lines)), drawn)
       == [0, 0, 0, 16, 0]
 }
+
+fn flags_left(places: Str, policy: Policy, effort: Size) -> Size {
+  teams = teams_in_places(places)
+  var drawn = Bracket.standard(teams.size)
+  if find_repair(teams, policy, drawn, effort) is :found(found) {
+    drawn = drawn.rearranged(found.lines)
+  }
+
+  all_flags(teams, policy, drawn).size
+}
+
+// These two tests allow a twentieth of the real effort, to be quick and to show a margin.
+test "five to eight groups of four are cleared, in whatever order they're seeded" (seed: u64) {
+  set_time_limit(120s)
+  var rng = random.new(seed)
+  group_count = rng.between(5, 8)
+  places = List.filled_by(4, _ => shuffled_groups(edit rng, group_count)).join(" ")
+
+  // Three early rounds are the hardest, since each quarter then needs one team from each group.
+  early_rounds = min(rng.between(1, 5), 3)
+  top_seeds = 2 << rng.below(4)
+  expect flags_left(places, Policy { early_rounds, top_seeds }, search_effort / 20) == 0
+}
+
+test "groups are cleared where byes and top seeds leave very few ways" {
+  set_time_limit(120s)
+  (places, early_rounds, top_seeds) = each(
+    ("ABCDEFG BACDEFG EBCDAFG AFCDEBG", 3, 16),
+    ("ABEDCFG BACDEFG ABGDEFC ABCGEFD", 3, 16),
+    ("EDBCA EBADC CBEAD DBCEA", 3, 16),
+    ("AEDCBF CEBDAF ABFEDC FAEBDC", 3, 16),
+    ("ABCDFEG BACDEFG ABCDEGF", 3, 16),
+    ("ABCDEFG ABCDEFG ABCDEFG ABCDEFG", 3, 8),
+    ("ABCDEFG ABGDEFC ABFDECG DBCAEFG", 2, 4),
+    ("HDCFGABE BCHDFEGA BEDHAG BADHE", 3, 4),
+  )
+  expect flags_left(places, Policy { early_rounds, top_seeds }, search_effort / 20) == 0
+}

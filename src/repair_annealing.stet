@@ -24,7 +24,6 @@ table Pass     | temperature: Int | flag: Int | growth: Int | harm: Int? {
   nearby       | 300              | 10_000    | 300         | none
   fewest_moves | 1_000            | 3_000     | 120         | 1_000
   fewest_flags | 3_000            | 6_000     | 120         | 1_000
-  no_flags     | 8_000            | 20_000    | 100         | 0
   later_flags  | 10_000           | 10_000    | 300         | none
 }
 
@@ -51,7 +50,8 @@ pub fn annealed(problem: Problem, take start: Arrangement, effort: Size) -> Arra
 // A sweep tries a swap for each team, which works out four penalties. A small bracket has few swaps
 // to choose from, so it doesn't need all of the effort.
 fn sweeps_per_stage(problem: Problem, effort: Size) -> Int {
-  sweep_effort = problem.rivals.sum(rivals => 4 * (rivals.size + 4))
+  sweep_effort =
+    4 * List.filled_by(problem.team_count(), team => problem.effort_to_check(team)).sum()
   min(effort.ceil_div(sweep_effort * stage_count * Pass.all.size), problem.team_count().pow(2) / 3)
 }
 

@@ -73,6 +73,10 @@ pub fn Problem.team_count(self) -> Size { @bracket.team_count() }
 // Returns the teams whose lines this one can take, including itself.
 pub fn Problem.pool(self, team: Seed) -> [Seed] { @pools[@leaders[team]] }
 
+// Returns the work that it takes to check a team's line, counted in meetings. Getting to them is
+// worth a few more.
+pub fn Problem.effort_to_check(self, team: Seed) -> Int { @rivals[team].size + 4 }
+
 // Returns the cost before any team has a line.
 pub fn Problem.no_cost(self) -> Cost { Cost { flags: List.filled(@bracket.round_count() + 1, 0) } }
 
