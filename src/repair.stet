@@ -4,7 +4,7 @@ import ./flags { Policy }
 import ./repair_annealing { annealed }
 import ./repair_clearing { cleared }
 import ./repair_problem { Arrangement, Problem }
-import ./repair_search { Search, search }
+import ./repair_search { Search, is_unbeaten, search }
 import ./standings { Team }
 
 // The search is limited by work and not by the clock, so that its answer never varies. A step takes
@@ -37,6 +37,10 @@ pub fn find_repair(
 
 // Most small brackets are settled at once. For the rest, a good guess rules out far more.
 fn search_with_head_start(problem: Problem, start: Arrangement, effort: Size) -> Search {
+  proved require problem.accepts(start)
+  claim problem.accepts(result.best)
+  claim result.gave_up or is_unbeaten(problem, result.best, [])
+
   max_steps = effort / problem.team_count()
   glance = search(problem, start, max_steps / 100)
   if not glance.gave_up { return glance }

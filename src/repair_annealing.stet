@@ -3,7 +3,7 @@
 // Its penalties only steer it, since the problem's own rules judge where each pass ends up.
 import random
 import ./bracket { Seed }
-import ./repair_problem { Arrangement, Problem, takers }
+import ./repair_problem { Arrangement, Problem }
 
 // The other penalties and the temperatures are relative to this one.
 const move_penalty = 1_000
@@ -29,10 +29,12 @@ table Pass     | temperature: Int | flag: Int | growth: Int | harm: Int? {
 
 // Returns `start` or something better. `effort` is roughly how many meetings it may look at.
 pub fn annealed(problem: Problem, take start: Arrangement, effort: Size) -> Arrangement {
+  claim if problem.accepts(old start) { problem.accepts(result) }
+
   sweeps = sweeps_per_stage(problem, effort)
   var best = start, rng = random.new(0)  // The seed is fixed, so that the answer is too.
   for pass in Pass.all {
-    var walk = Walk(problem, best.lines, pass)
+    var walk = Walk(problem, best, pass)
     for _ in 0..stage_count {
       for _ in 0..sweeps {
         for team in 0..problem.team_count() { walk.try_swap(problem, team, edit rng) }
@@ -41,7 +43,7 @@ pub fn annealed(problem: Problem, take start: Arrangement, effort: Size) -> Arra
       walk.temperature = walk.temperature * 4 / 5
     }
 
-    if problem.arrangement(walk.lines) is some(found) and found.beats(best) { best = found }
+    if problem.arrangement(walk.lines) is some(found) and found < best { best = found }
   }
 
   best
@@ -64,15 +66,15 @@ type Walk {
   harm_penalty: Int?,
 }
 
-fn Walk.new(problem: Problem, lines: [Seed], pass: Pass) -> Walk {
+fn Walk.new(problem: Problem, start: Arrangement, pass: Pass) -> Walk {
   var flag_penalties = List.filled(problem.bracket.round_count() + 1, pass.flag)
   for round in reverse 1..problem.bracket.round_count() - 1 {
     flag_penalties[round] = flag_penalties[round + 1] * pass.growth / 100
   }
 
   Walk {
-    lines,
-    takers: takers(lines),
+    lines: start.lines,
+    takers: start.takers,
     temperature: pass.temperature,
     flag_penalties,
     harm_penalty: pass.harm,

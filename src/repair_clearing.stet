@@ -17,6 +17,8 @@ type Clearing {
 
 // Returns none if it gives up. `effort` is roughly how many meetings it may look at.
 pub fn cleared(problem: Problem, start: Arrangement, effort: Size) -> Arrangement? {
+  claim if result is some(found) { problem.accepts(found) }
+
   var state = Clearing { lines: start.lines, effort_left: effort }
   var rng = random.new(0)  // The seed is fixed, so that the answer is too.
   for sweep in 0..effort {

@@ -1,6 +1,8 @@
 // Which lines a repair may give the teams, and which arrangement is better, in a form that's quick
 // to search. An arrangement's `lines` have, for each team, the team whose line it takes. A search
 // builds them up from the first seed.
+part proofs/repair_problem
+
 import ./bracket { Bracket, Round, Seed, taker_of }
 import ./flags { Policy, first_clear_round }
 import ./standings { Team }
@@ -23,7 +25,10 @@ pub data Cost {
 
 Cost is Ordered
 
-pub data Arrangement { lines: List<Seed>, cost: Cost }
+// These are compared in order too. `takers` has, for each team, the team that takes its line.
+pub data Arrangement { cost: Cost, takers: List<Seed>, lines: List<Seed> }
+
+Arrangement is Ordered
 
 pub type Problem {
   pub readonly bracket: Bracket,
@@ -32,6 +37,8 @@ pub type Problem {
   leaders: List<Seed>,
   pools: List<List<Seed>>,
 }
+  claim @rivals.size == @bracket.team_count() and @leaders.size == @bracket.team_count()
+  claim every leader in @leaders { leader < @pools.size }
 
 pub fn Problem.new(teams: [Team], policy: Policy, bracket: Bracket) -> Problem {
   require teams.size == bracket.team_count()
@@ -83,9 +90,22 @@ pub fn Problem.no_cost(self) -> Cost { Cost { flags: List.filled(@bracket.round_
 // Returns the cost once the next team has taken the holder's line, or none if that would create a
 // flag or bring one earlier. No part of a cost ever falls as more teams get their lines.
 pub fn Problem.cost_after(self, lines: [Seed], cost: Cost, holder: Seed) -> Cost? {
+  proved require lines.size < @team_count() and @has_cost(lines, cost)
+  claim (result is not none) == @is_harmless(lines, holder)
+  claim if result is some(total) { @has_cost(lines + [holder], total) }
+
   team = lines.size
   var next = copy cost
-  for rival in @rivals[team] {
+  for index, rival in @rivals[team] {
+    invariant next.flags.size == cost.flags.size
+      and next.moved == cost.moved
+      and next.seed_gap == cost.seed_gap
+    invariant every round, count in next.flags {
+      count
+        == cost.flags[round]
+          + @rivals[team][..index].count(other => @is_flag_in(round, lines, holder, other))
+    }
+
     if rival.team >= team { continue }
     round = @bracket.meeting_round(holder, lines[rival.team])
     if round < rival.earliest_round { return none }
@@ -102,25 +122,97 @@ pub fn Problem.cost_after(self, lines: [Seed], cost: Cost, holder: Seed) -> Cost
 // Returns none unless the lines keep all the rules of a repair.
 pub fn Problem.arrangement(self, lines: [Seed]) -> Arrangement? {
   require lines.size == @team_count()
+  claim (result is not none) == @allows(lines)
+  claim if result is some(found) { found.lines == lines and @accepts(found) }
 
   var cost = @no_cost()
   for team, holder in lines {
+    invariant @has_cost(lines[..team], cost)
+    invariant every earlier in 0..team { @allows_next(lines[..earlier], lines[earlier]) }
+
     if lines[..team].has(holder) or not @pool(team).has(holder) { return none }
     cost = try @cost_after(lines[..team], cost, holder)
   }
 
-  Arrangement { lines, cost }
+  Arrangement(lines, cost)
+}
+
+pub fn Arrangement.new(lines: [Seed], cost: Cost) -> Arrangement {
+  claim result.lines == lines and result.cost == cost and is_inverse(result.takers, lines)
+
+  Arrangement { cost, takers: List.filled_by(lines.size, holder => taker_of(lines, holder)), lines }
 }
 
 pub fn Problem.as_it_stands(self) -> Arrangement {
+  claim @accepts(result) and every team, holder in result.lines { holder == team }
+
   @arrangement(List.filled_by(@team_count(), team => Seed(team))) else panic("every team can stay")
 }
 
-pub fn Arrangement.beats(self, other: Arrangement) -> Bool {
-  if @cost != other.cost { @cost < other.cost } else { takers(@lines) < takers(other.lines) }
+pub spec fn Problem.accepts(self, found: Arrangement) -> Bool {
+  found.lines.size == @team_count()
+    and @allows(found.lines)
+    and @has_cost(found.lines, found.cost)
+    and is_inverse(found.takers, found.lines)
 }
 
-// Returns, for each team, the team that takes its line.
-pub fn takers(lines: [Seed]) -> List<Seed> {
-  List.filled_by(lines.size, holder => taker_of(lines, holder))
+pub spec fn is_inverse(takers: [Seed], lines: [Seed]) -> Bool {
+  takers.size == lines.size and every holder, team in takers { lines.get(team) == holder }
+}
+
+pub spec fn Problem.allows(self, lines: [Seed]) -> Bool {
+  every team, holder in lines { @allows_next(lines[..team], holder) }
+}
+
+pub spec fn Problem.allows_next(self, lines: [Seed], holder: Seed) -> Bool {
+  lines.size < @team_count()
+    and @pool(lines.size).has(holder)
+    and not lines.has(holder)
+    and @is_harmless(lines, holder)
+}
+
+spec fn Problem.is_harmless(self, lines: [Seed], holder: Seed) -> Bool {
+  require lines.size < @team_count()
+
+  every rival in @rivals[lines.size] {
+    if rival.team < lines.size {
+      @round_between(holder, lines[rival.team]) >= rival.earliest_round
+    }
+  }
+}
+
+pub spec fn Problem.has_cost(self, lines: [Seed], cost: Cost) -> Bool {
+  cost.flags.size == @bracket.round_count() + 1
+    and (every round, count in cost.flags { count == @flags_in(round, lines) })
+    and cost.moved == moves_in(lines)
+    and cost.seed_gap == gap_in(lines)
+}
+
+spec fn Problem.round_between(self, first: Seed, second: Seed) -> Int {
+  if max(first, second) < @team_count() { @bracket.meeting_round(first, second) } else { 0 }
+}
+
+spec fn Problem.is_flag_in(self, round: Int, lines: [Seed], holder: Seed, rival: Rival) -> Bool {
+  rival.team < lines.size
+    and round == @round_between(holder, lines[rival.team])
+    and round < rival.clear_round
+}
+
+spec fn Problem.flags_in(self, round: Int, lines: [Seed]) -> Int {
+  team = lines.size - 1
+  if not (0 <= team < @team_count()) { return 0 }
+  @flags_in(round, lines[..team])
+    + @rivals[team].count(rival => @is_flag_in(round, lines[..team], lines[team], rival))
+}
+
+spec fn moves_in(lines: [Seed]) -> Int {
+  holder = lines.last() else return 0
+  team = lines.size - 1
+  moves_in(lines[..team]) + Int(holder != team and not lines[..team].has(team)) + Int(holder > team)
+}
+
+spec fn gap_in(lines: [Seed]) -> Int {
+  holder = lines.last() else return 0
+  team = lines.size - 1
+  gap_in(lines[..team]) + (holder - team).abs()
 }

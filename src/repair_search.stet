@@ -1,7 +1,8 @@
-// Tries every arrangement of a repair, apart from those that already cost more than the best so
-// far.
+// Tries every arrangement, apart from those that already cost more than the best so far.
+part proofs/repair_search
+
 import ./bracket { Seed }
-import ./repair_problem { Arrangement, Cost, Problem }
+import ./repair_problem { Arrangement, Cost, Problem, cost_only_grows }
 
 pub type Search {
   pub readonly best: Arrangement,
@@ -12,21 +13,50 @@ pub type Search {
 
 // A step tries one team on one line. The better `start` is, the fewer it takes.
 pub fn search(problem: Problem, take start: Arrangement, max_steps: Size) -> Search {
+  proved require problem.accepts(start)
+  claim problem.accepts(result.best)
+  claim result.gave_up or is_unbeaten(problem, result.best, [])
+
   var state = Search { best: start, steps_left: max_steps }, lines = List<Seed>()
   state.complete(problem, edit lines, problem.no_cost())
   state
 }
 
+// No arrangement that starts with these lines is better than `best`.
+pub spec fn is_unbeaten(problem: Problem, best: Arrangement, lines: [Seed]) -> Bool {
+  opaque
+
+  every other: Arrangement {
+    if problem.accepts(other) and lines.is_prefix_of(other.lines) { best <= other }
+  }
+}
+
 // Tries each way to give the other teams their lines, and leaves `lines` as they were.
 fn Search.complete(edit self, problem: Problem, edit lines: List<Seed>, cost: Cost) {
-  if @best.cost < cost { return }
-  if lines.size == problem.team_count() {
-    found = Arrangement { lines, cost }
-    if found.beats(@best) { @best = found }
+  proved require lines.size <= problem.team_count() and problem.allows(lines)
+  proved require problem.has_cost(lines, cost) and problem.accepts(@best)
+  claim lines == old lines and problem.accepts(@best) and @best <= old @best
+  claim if old @gave_up { @gave_up }
+  claim @gave_up or is_unbeaten(problem, @best, lines)
+
+  if @best.cost < cost {
+    proof costly_start_loses(problem, @best, lines, cost)
     return
   }
 
-  for holder in problem.pool(lines.size) {
+  if lines.size == problem.team_count() {
+    found = Arrangement(lines, cost)
+    proof full_lines_have_one_arrangement(problem, @best, found)
+    if found < @best { @best = found }
+    return
+  }
+
+  pool = problem.pool(lines.size)
+  for index, holder in pool {
+    invariant lines == old lines and problem.accepts(@best) and @best <= old @best
+    invariant if old @gave_up { @gave_up }
+    invariant @gave_up or has_tried(problem, @best, lines, pool[..index])
+
     if lines.has(holder) { continue }
     if @steps_left == 0 {
       @gave_up = true
@@ -35,8 +65,13 @@ fn Search.complete(edit self, problem: Problem, edit lines: List<Seed>, cost: Co
 
     @steps_left -= 1
     next = problem.cost_after(lines, cost, holder) else continue
+    proof allowed_step_is_allowed(problem, lines, holder)
+    spec earlier = @best
     lines.push(holder)
     @complete(problem, edit lines, next)
     _ = lines.pop()
+    proof better_stays_unbeaten(problem, earlier, @best, lines, pool[..index])
   }
+
+  proof pool_has_every_choice(problem, @best, lines)
 }
