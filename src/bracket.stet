@@ -280,7 +280,18 @@ pub fn Bracket.can_take_line(self, team: Seed, holder: Seed) -> Bool {
 }
 
 // `lines` has, for each team, the team whose line it takes, which is itself if it stays.
-pub fn Bracket.can_rearrange(self, lines: [Seed]) -> Bool {
+pub spec fn Bracket.is_rearrangement(self, lines: [Seed]) -> Bool {
+  lines.size == @places.size and every team, holder in lines {
+    holder < lines.size
+      and @has_bye(holder) == @has_bye(team)
+      and (if @locked.has(team) or @locked.has(holder) { holder == team })
+      and every other in 0..team { lines[other] != holder }
+  }
+}
+
+fn Bracket.can_rearrange(self, lines: [Seed]) -> Bool {
+  claim result == @is_rearrangement(lines)
+
   lines.size == @places.size and lines.size.all_below(team => {
     lines[team] < lines.size
       and @can_take_line(team, lines[team])

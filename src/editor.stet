@@ -99,7 +99,7 @@ pub fn Editor.swap(edit self, swap: Swap, overrides_byes: Bool = false) {
   @commit(@draft_after(swap, overrides_byes), @swap_title(swap))
 }
 
-// `lines` is as for Bracket.rearranged.
+// `lines` is as for Bracket.is_rearrangement.
 pub fn Editor.preview_repair(self, lines: [Seed]) -> Change {
   @change_to(@draft_after_repair(lines), repair_title(lines))
 }

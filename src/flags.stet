@@ -54,12 +54,21 @@ spec fn are_crowded(policy: Policy, bracket: Bracket, team: Seed, other: Seed) -
   max(team, other) < min(policy.top_seeds, match_count)
 }
 
+pub spec fn is_flagged(
+  teams: [Team],
+  policy: Policy,
+  bracket: Bracket,
+  team: Seed,
+  other: Seed,
+) -> Bool {
+  team != other
+    and (is_early_rematch(teams, policy, bracket, team, other)
+      or are_crowded(policy, bracket, team, other))
+}
+
 pub fn flag_for(teams: [Team], policy: Policy, bracket: Bracket, team: Seed, other: Seed) -> Flag? {
   require team < teams.size and other < teams.size and teams.size == bracket.team_count()
-  claim (result is not none)
-    == (team != other
-      and (is_early_rematch(teams, policy, bracket, team, other)
-        or are_crowded(policy, bracket, team, other)))
+  claim (result is not none) == is_flagged(teams, policy, bracket, team, other)
   claim if result is some(flag) {
     flag.first == min(team, other)
       and flag.second == max(team, other)
@@ -97,12 +106,31 @@ pub fn first_clear_round(
   round_count: Round,
   team: Seed,
   other: Seed,
-) -> Round {
+) -> Int {
   if team == other { return 0 }
 
   worse = max(team, other)
   after_rematches = if have_played(teams, team, other) { policy.early_rounds + 1 } else { 0 }
   max(after_rematches, if worse < policy.top_seeds { earned_round(worse, round_count) } else { 0 })
+}
+
+pub proof fn flagged_until_clear_round(
+  teams: [Team],
+  policy: Policy,
+  bracket: Bracket,
+  team: Seed,
+  other: Seed,
+) {
+  require team < teams.size and other < teams.size and teams.size == bracket.team_count()
+  claim is_flagged(teams, policy, bracket, team, other)
+    == (bracket.meeting_round(team, other)
+      < first_clear_round(teams, policy, bracket.round_count(), team, other))
+
+  earlier_rounds_have_room(
+    max(team, other),
+    bracket.meeting_round(team, other),
+    bracket.round_count(),
+  )
 }
 
 // Returns true unless this other bracket flags the same two teams, in that round or an earlier one.

@@ -1,18 +1,19 @@
 // Which lines a repair may give the teams, and which arrangement is better, in a form that's quick
 // to search. An arrangement's `lines` have, for each team, the team whose line it takes. A search
 // builds them up from the first seed.
-part proofs/repair_problem
+part proofs/repair_problem, repair_problem_terms
 
-import ./bracket { Bracket, Round, Seed, taker_of }
+import ./bracket { Bracket, Seed, taker_of }
 import ./flags { Policy, first_clear_round }
+import ./repair_rules { Rank, new_holders }
 import ./standings { Team }
 
 // Another team, whose meeting with this one is flagged if it comes before `clear_round`.
 pub data Rival {
   team: Seed,
-  clear_round: Round,
+  clear_round: Int,
   // In any round before this, the flag would be new, or earlier than it is now.
-  earliest_round: Round,
+  earliest_round: Int,
 }
 
 // The fields are compared in order, and lower is better.
@@ -42,37 +43,66 @@ pub type Problem {
 
 pub fn Problem.new(teams: [Team], policy: Policy, bracket: Bracket) -> Problem {
   require teams.size == bracket.team_count()
+  claim result.bracket == bracket and result.describes(teams, policy)
 
   seeds = List.filled_by(teams.size, team => Seed(team))
-  leaders: List<Seed> = seeds.map(team => {
-    seeds.find_where(other => can_trade(teams, bracket, team, other)) else panic("a team can stay")
-  })
+  leaders = List.filled_by(teams.size, team => leader_of(teams, bracket, team))
+  prove every team, leader in leaders {
+    every other in 0..teams.size {
+      (leaders[other] == leader) == can_trade(teams, bracket, team, other)
+    }
+  } by {
+    prove can_trade(teams, bracket, team, leader)
+      and can_trade(teams, bracket, other, leaders[other])
+    prove if leaders[other] < leader { not can_trade(teams, bracket, team, leaders[other]) }
+    prove if leader < leaders[other] { not can_trade(teams, bracket, other, leader) }
+  }
 
   pools = seeds.map(leader => seeds.filter(team => leaders[team] == leader))
   can_move = leaders.map(leader => pools[leader].size > 1)
-  rivals = seeds.map(team => seeds.filter_map(other => {
-    if can_move[team] or can_move[other] {
-      rivalry(teams, policy, bracket, team, other)
-    } else {
-      none
-    }
-  }))
-
+  rivals = seeds.map(team => rivals_of(teams, policy, bracket, can_move, team))
   Problem { bracket, rivals, leaders, pools }
 }
 
-fn can_trade(teams: [Team], bracket: Bracket, team: Seed, other: Seed) -> Bool {
+pub fn can_trade(teams: [Team], bracket: Bracket, team: Seed, other: Seed) -> Bool {
   teams[team].finishing_place == teams[other].finishing_place and bracket.can_take_line(team, other)
 }
 
-fn rivalry(teams: [Team], policy: Policy, bracket: Bracket, team: Seed, other: Seed) -> Rival? {
-  clear_round = first_clear_round(teams, policy, bracket.round_count(), team, other)
-  if clear_round <= 1 { return none }
-  Rival {
-    team: other,
-    clear_round,
-    earliest_round: min(clear_round, bracket.meeting_round(team, other)),
+fn leader_of(teams: [Team], bracket: Bracket, team: Seed) -> Seed {
+  require team < teams.size and teams.size == bracket.team_count()
+  claim result <= team and can_trade(teams, bracket, team, result)
+  claim every other in 0..result { not can_trade(teams, bracket, team, other) }
+
+  for other in 0..team {
+    if can_trade(teams, bracket, team, other) { return other }
   }
+
+  team
+}
+
+// Two teams that can't move meet in the same round in every arrangement, so they're left out.
+fn rivals_of(
+  teams: [Team],
+  policy: Policy,
+  bracket: Bracket,
+  can_move: [Bool],
+  team: Seed,
+) -> List<Rival> {
+  require team < teams.size and teams.size == bracket.team_count() and can_move.size == teams.size
+  claim are_rivals(teams, policy, bracket, can_move, team, result, teams.size)
+
+  var rivals = List<Rival>()
+  for other in 0..teams.size {
+    invariant are_rivals(teams, policy, bracket, can_move, team, rivals, other)
+
+    clear_round = first_clear_round(teams, policy, bracket.round_count(), team, other)
+    if clear_round > 1 and (can_move[team] or can_move[other]) {
+      earliest_round = min(clear_round, bracket.meeting_round(team, other))
+      rivals.push(Rival { team: other, clear_round, earliest_round })
+    }
+  }
+
+  rivals
 }
 
 pub fn Problem.team_count(self) -> Size { @bracket.team_count() }
@@ -147,72 +177,4 @@ pub fn Problem.as_it_stands(self) -> Arrangement {
   claim @accepts(result) and every team, holder in result.lines { holder == team }
 
   @arrangement(List.filled_by(@team_count(), team => Seed(team))) else panic("every team can stay")
-}
-
-pub spec fn Problem.accepts(self, found: Arrangement) -> Bool {
-  found.lines.size == @team_count()
-    and @allows(found.lines)
-    and @has_cost(found.lines, found.cost)
-    and is_inverse(found.takers, found.lines)
-}
-
-pub spec fn is_inverse(takers: [Seed], lines: [Seed]) -> Bool {
-  takers.size == lines.size and every holder, team in takers { lines.get(team) == holder }
-}
-
-pub spec fn Problem.allows(self, lines: [Seed]) -> Bool {
-  every team, holder in lines { @allows_next(lines[..team], holder) }
-}
-
-pub spec fn Problem.allows_next(self, lines: [Seed], holder: Seed) -> Bool {
-  lines.size < @team_count()
-    and @pool(lines.size).has(holder)
-    and not lines.has(holder)
-    and @is_harmless(lines, holder)
-}
-
-spec fn Problem.is_harmless(self, lines: [Seed], holder: Seed) -> Bool {
-  require lines.size < @team_count()
-
-  every rival in @rivals[lines.size] {
-    if rival.team < lines.size {
-      @round_between(holder, lines[rival.team]) >= rival.earliest_round
-    }
-  }
-}
-
-pub spec fn Problem.has_cost(self, lines: [Seed], cost: Cost) -> Bool {
-  cost.flags.size == @bracket.round_count() + 1
-    and (every round, count in cost.flags { count == @flags_in(round, lines) })
-    and cost.moved == moves_in(lines)
-    and cost.seed_gap == gap_in(lines)
-}
-
-spec fn Problem.round_between(self, first: Seed, second: Seed) -> Int {
-  if max(first, second) < @team_count() { @bracket.meeting_round(first, second) } else { 0 }
-}
-
-spec fn Problem.is_flag_in(self, round: Int, lines: [Seed], holder: Seed, rival: Rival) -> Bool {
-  rival.team < lines.size
-    and round == @round_between(holder, lines[rival.team])
-    and round < rival.clear_round
-}
-
-spec fn Problem.flags_in(self, round: Int, lines: [Seed]) -> Int {
-  team = lines.size - 1
-  if not (0 <= team < @team_count()) { return 0 }
-  @flags_in(round, lines[..team])
-    + @rivals[team].count(rival => @is_flag_in(round, lines[..team], lines[team], rival))
-}
-
-spec fn moves_in(lines: [Seed]) -> Int {
-  holder = lines.last() else return 0
-  team = lines.size - 1
-  moves_in(lines[..team]) + Int(holder != team and not lines[..team].has(team)) + Int(holder > team)
-}
-
-spec fn gap_in(lines: [Seed]) -> Int {
-  holder = lines.last() else return 0
-  team = lines.size - 1
-  gap_in(lines[..team]) + (holder - team).abs()
 }

@@ -2,7 +2,8 @@
 part proofs/repair_search
 
 import ./bracket { Seed }
-import ./repair_problem { Arrangement, Cost, Problem, cost_only_grows }
+import ./repair_problem { Arrangement, Cost, Problem, cost_only_grows, rank_is_cost }
+import ./repair_rules { Rank }
 
 pub type Search {
   pub readonly best: Arrangement,
@@ -26,9 +27,17 @@ pub fn search(problem: Problem, take start: Arrangement, max_steps: Size) -> Sea
 pub spec fn is_unbeaten(problem: Problem, best: Arrangement, lines: [Seed]) -> Bool {
   opaque
 
-  every other: Arrangement {
-    if problem.accepts(other) and lines.is_prefix_of(other.lines) { best <= other }
+  every other: List<Seed> {
+    if completes(problem, lines, other) { is_as_good(problem, best, other) }
   }
+}
+
+pub spec fn completes(problem: Problem, lines: [Seed], whole: [Seed]) -> Bool {
+  whole.size == problem.team_count() and problem.allows(whole) and lines.is_prefix_of(whole)
+}
+
+pub spec fn is_as_good(problem: Problem, best: Arrangement, other: [Seed]) -> Bool {
+  problem.rank(best.lines).is_at_most(problem.rank(other))
 }
 
 // Tries each way to give the other teams their lines, and leaves `lines` as they were.

@@ -17,16 +17,30 @@ proof fn moves_only_grow(lines: [Seed], count: Int) {
   if count < lines.size { moves_only_grow(lines[..lines.size - 1], count) }
 }
 
-pub proof fn cost_only_grows(problem: Problem, lines: [Seed], cost: Cost, whole: Arrangement) {
+pub proof fn cost_only_grows(problem: Problem, lines: [Seed], cost: Cost, whole: [Seed]) {
   require problem.has_cost(lines, cost)
-    and problem.accepts(whole)
-    and lines.is_prefix_of(whole.lines)
-  claim cost <= whole.cost
+    and whole.size == problem.team_count()
+    and lines.is_prefix_of(whole)
+  claim cost.flags <= problem.rank(whole).flags
+  claim cost.moved <= problem.rank(whole).moved and cost.seed_gap <= problem.rank(whole).seed_gap
 
-  prove every round, count in cost.flags { count <= whole.cost.flags[round] } by {
-    flags_only_grow(problem, round, whole.lines, lines.size)
+  prove every round, count in cost.flags { count <= problem.rank(whole).flags[round] } by {
+    flags_only_grow(problem, round, whole, lines.size)
   }
 
-  moves_only_grow(whole.lines, lines.size)
-  prove not (whole.cost.flags < cost.flags)
+  moves_only_grow(whole, lines.size)
+}
+
+pub proof fn rank_is_cost(problem: Problem, found: Arrangement) {
+  require problem.accepts(found)
+
+  spec rank = problem.rank(found.lines)
+  claim rank.flags == found.cost.flags and rank.moved == found.cost.moved
+  claim rank.seed_gap == found.cost.seed_gap and rank.holders == found.takers
+
+  prove every team, holder in found.lines {
+    every earlier in 0..team { found.lines[earlier] != holder }
+  } by {
+    prove found.lines[..team][earlier] != holder
+  }
 }
