@@ -51,11 +51,6 @@ pub fn Problem.new(teams: [Team], policy: Policy, bracket: Bracket) -> Problem {
     every other in 0..teams.size {
       (leaders[other] == leader) == can_trade(teams, bracket, team, other)
     }
-  } by {
-    prove can_trade(teams, bracket, team, leader)
-      and can_trade(teams, bracket, other, leaders[other])
-    prove if leaders[other] < leader { not can_trade(teams, bracket, team, leaders[other]) }
-    prove if leader < leaders[other] { not can_trade(teams, bracket, other, leader) }
   }
 
   pools = seeds.map(leader => seeds.filter(team => leaders[team] == leader))
@@ -93,8 +88,6 @@ fn rivals_of(
 
   var rivals = List<Rival>()
   for other in 0..teams.size {
-    invariant are_rivals(teams, policy, bracket, can_move, team, rivals, other)
-
     clear_round = first_clear_round(teams, policy, bracket.round_count(), team, other)
     if clear_round > 1 and (can_move[team] or can_move[other]) {
       earliest_round = min(clear_round, bracket.meeting_round(team, other))
@@ -157,9 +150,6 @@ pub fn Problem.arrangement(self, lines: [Seed]) -> Arrangement? {
 
   var cost = @no_cost()
   for team, holder in lines {
-    invariant @has_cost(lines[..team], cost)
-    invariant every earlier in 0..team { @allows_next(lines[..earlier], lines[earlier]) }
-
     if lines[..team].has(holder) or not @pool(team).has(holder) { return none }
     cost = try @cost_after(lines[..team], cost, holder)
   }

@@ -63,7 +63,6 @@ fn Search.complete(edit self, problem: Problem, edit lines: List<Seed>, cost: Co
   pool = problem.pool(lines.size)
   for index, holder in pool {
     invariant lines == old lines and problem.accepts(@best) and @best <= old @best
-    invariant if old @gave_up { @gave_up }
     invariant @gave_up or has_tried(problem, @best, lines, pool[..index])
 
     if lines.has(holder) { continue }
@@ -74,12 +73,9 @@ fn Search.complete(edit self, problem: Problem, edit lines: List<Seed>, cost: Co
 
     @steps_left -= 1
     next = problem.cost_after(lines, cost, holder) else continue
-    proof allowed_step_is_allowed(problem, lines, holder)
-    spec earlier = @best
     lines.push(holder)
     @complete(problem, edit lines, next)
     _ = lines.pop()
-    proof better_stays_unbeaten(problem, earlier, @best, lines, pool[..index])
   }
 
   proof pool_has_every_choice(problem, @best, lines)

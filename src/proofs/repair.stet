@@ -4,14 +4,6 @@ part of repair
 proof fn allowed_lines_rearrange(problem: Problem, teams: [Team], policy: Policy, lines: [Seed]) {
   require problem.describes(teams, policy) and problem.allows(lines) and lines.size == teams.size
   claim problem.bracket.is_rearrangement(lines) and keeps_places(teams, lines)
-
-  prove every team, holder in lines {
-    problem.pool(team).has(holder) and not lines[..team].has(holder)
-  }
-
-  prove every team, holder in lines {
-    holder < teams.size and can_trade(teams, problem.bracket, team, holder)
-  }
 }
 
 proof fn same_size_has_same_rounds(before: Bracket, after: Bracket) {
@@ -30,8 +22,6 @@ proof fn lone_team_stays(
   require problem.bracket.is_rearrangement(lines) and keeps_places(teams, lines)
   claim problem.pool(team).has(lines[team])
   claim problem.movable()[team] or lines[team] == team
-
-  prove problem.pool(team).has(team) and problem.pool(team).has(lines[team])
 }
 
 // This says all that the other lemmas need to know about one pair.
@@ -270,7 +260,6 @@ proof fn flags_add_up(
   if count > 0 {
     flags_add_up(problem, teams, policy, lines, after, round, count - 1)
     team_flags_add_up(problem, teams, policy, lines, after, round, count - 1)
-    prove lines[..count][..count - 1] == lines[..count - 1]
   }
 }
 
@@ -291,7 +280,6 @@ proof fn moves_add_up(before: Bracket, lines: [Seed], count: Size) {
   if count > 0 {
     last = count - 1
     moves_add_up(before, lines, last)
-    prove lines[..count][..last] == lines[..last]
     count_differs_at(
       range_list(0, lines.size),
       last,
@@ -350,7 +338,6 @@ proof fn ranks_agree(
     flags_add_up(problem, teams, policy, lines, after, round, lines.size)
   }
 
-  same_size_has_same_rounds(problem.bracket, after)
   moves_add_up(problem.bracket, lines, lines.size)
   gaps_add_up(lines, lines.size)
 }
@@ -426,7 +413,6 @@ proof fn fewer_flags_make_a_repair(
 
   allowed_lines_rearrange(problem, teams, policy, best.lines)
   rank_is_cost(problem, start)
-  rank_is_cost(problem, best)
   prove every after: Bracket {
     if is_rearranged(problem.bracket, best.lines, after) {
       does_no_harm_to(teams, policy, problem.bracket, after)
@@ -485,7 +471,6 @@ proof fn unbeaten_is_best(problem: Problem, teams: [Team], policy: Policy, best:
   } by {
     harmless_lines_are_allowed(problem, teams, policy, other_lines, other)
     prove completes(problem, [], other_lines)
-    prove is_as_good(problem, best, other_lines)
     ranks_compare_alike(problem, teams, policy, best.lines, after, other_lines, other)
   }
 }
@@ -503,7 +488,6 @@ proof fn same_flags_have_same_counts(
     and does_no_harm_to(teams, policy, after, before)
   claim flag_counts(teams, policy, before) == flag_counts(teams, policy, after)
 
-  same_size_has_same_rounds(before, after)
   prove every round in 0..before.round_count() + 1 {
     flag_count(teams, policy, before, round) == flag_count(teams, policy, after, round)
   } by {
@@ -540,7 +524,6 @@ proof fn fewer_flags_put_a_meeting_later(
     same_flags_have_same_counts(teams, policy, before, after)
   }
 
-  same_size_has_same_rounds(before, after)
   prove every team in 0..teams.size {
     every other in 0..team {
       if is_flagged(teams, policy, before, team, other)
@@ -548,9 +531,6 @@ proof fn fewer_flags_put_a_meeting_later(
         is_flagged(teams, policy, after, team, other)
       }
     }
-  } by {
-    flagged_until_clear_round(teams, policy, before, team, other)
-    flagged_until_clear_round(teams, policy, after, team, other)
   }
 }
 

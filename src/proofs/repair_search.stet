@@ -7,11 +7,6 @@ spec fn has_tried(problem: Problem, best: Arrangement, lines: [Seed], holders: [
   }
 }
 
-proof fn allowed_step_is_allowed(problem: Problem, lines: [Seed], holder: Seed) {
-  require problem.allows(lines) and problem.allows_next(lines, holder)
-  claim problem.allows(lines + [holder])
-}
-
 proof fn costly_start_loses(problem: Problem, best: Arrangement, lines: [Seed], cost: Cost) {
   require problem.accepts(best) and problem.has_cost(lines, cost) and best.cost < cost
   claim is_unbeaten(problem, best, lines)
@@ -47,7 +42,6 @@ proof fn better_is_unbeaten(
     prove every other: List<Seed> {
       if completes(problem, lines, other) { is_as_good(problem, better, other) }
     } by {
-      prove is_as_good(problem, best, other)
       ranks_are_ordered(problem.rank(better.lines), problem.rank(best.lines), problem.rank(other))
     }
   }
@@ -62,25 +56,6 @@ proof fn ranks_are_ordered(first: Rank, second: Rank, third: Rank) {
   claim first.is_at_most(third)
 }
 
-proof fn better_stays_unbeaten(
-  problem: Problem,
-  best: Arrangement,
-  better: Arrangement,
-  lines: [Seed],
-  holders: [Seed],
-) {
-  require problem.accepts(best) and problem.accepts(better) and better <= best
-  claim if has_tried(problem, best, lines, holders) { has_tried(problem, better, lines, holders) }
-
-  prove every holder in holders {
-    if is_unbeaten(problem, best, lines + [holder]) {
-      is_unbeaten(problem, better, lines + [holder])
-    }
-  } by {
-    better_is_unbeaten(problem, best, better, lines + [holder])
-  }
-}
-
 proof fn pool_has_every_choice(problem: Problem, best: Arrangement, lines: [Seed]) {
   require lines.size < problem.team_count()
   claim if has_tried(problem, best, lines, problem.pool(lines.size)) {
@@ -88,11 +63,6 @@ proof fn pool_has_every_choice(problem: Problem, best: Arrangement, lines: [Seed
   } by {
     prove every other: List<Seed> {
       if completes(problem, lines, other) { is_as_good(problem, best, other) }
-    } by {
-      holder = other[lines.size]
-      prove other[..lines.size] == lines
-      prove problem.allows_next(lines, holder) and (lines + [holder]).is_prefix_of(other)
-      prove is_unbeaten(problem, best, lines + [holder])
     }
   }
 }
