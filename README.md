@@ -1,11 +1,11 @@
 # Tournament bracket seeder
 
-A full-screen terminal editor that turns group results into a knockout bracket. It shows the earliest round in which any two teams can meet, and how each swap changes everyone's chances. It flags early rematches and crowded top seeds, suggests swaps that remove them, and exports the bracket with a note on who gained from each departure from standard seeding.
+A full-screen terminal editor that turns group results into a knockout bracket. It shows the earliest round in which any two teams can meet, and how each swap changes everyone's chances. It flags early rematches and crowded top seeds, and removes them one swap at a time or by repairing the whole bracket. It exports the bracket with a note on each departure from standard seeding, which says what it does to the flags and who gained.
 
     stet build
     tmp/main examples/major.csv --advance 3
 
-That takes the first three of each group, which makes twelve teams and four byes. Press `s` and Enter until nothing is flagged, `4` to read who gained, and `e` to write major.bracket.txt in the current folder. Your work is saved as you go in major.draft.json, and the next run carries on from it. `--out FILE` and `--draft FILE` choose other names. A second run on a draft that's open is refused.
+That takes the first three of each group, which makes twelve teams and four byes. Press `a` and Enter to repair the bracket, `4` to read why each team moved and who gained, and `e` to write major.bracket.txt in the current folder. Your work is saved as you go in major.draft.json, and the next run carries on from it. `--out FILE` and `--draft FILE` choose other names. A second run on a draft that's open is refused.
 
 ## The standings
 A CSV file with a row for each team. Other columns are ignored.
@@ -41,18 +41,29 @@ You can correct the standings between runs. As long as the teams are the same, e
 
 Changes of chance are in percentage points.
 
+## Repairs
+A repair moves winners only among winners, runners-up among runners-up, and so on. Locked teams stay, nobody gains or loses a bye, no new pair is flagged, and no flagged meeting comes earlier. The best one has:
+
+1. the fewest flags in the first round, then in the second, and so on
+2. then the fewest moved teams
+3. then the smallest total gap in seed between each moved team and the team whose line it takes
+4. then the better seed on seed 1's line, or else on seed 2's, and so on
+
+`a` proposes one only if it does better than your bracket by the first of those. It says whether that's the best possible or only the best found, and otherwise whether no repair exists or it only found none. Its work is limited by counting and not by the clock, so the same standings and draft always get the same answer. Up to 128 teams, that takes about a second at most.
+
 ## What's proved
 These hold for any number of teams, whenever the calculation finishes. No proof rules out a crash, or reaches as far as the words on the screen or in the export.
 
 - **Teams and byes.** In every bracket, each team appears exactly once, two byes never face each other, and a team with a bye is one of the highest seeds or else is recorded as an override. Standard seeding gives the byes to the highest seeds, and opens with the best against the worst.
 - **Swaps.** A swap exchanges its two sides and moves nothing else. Unless it's made as an override, it gives no lower seed a new bye and takes none from a highest seed. It's refused only for a lock or one of the rules on byes, and a reset only for a lock.
-- **Locks.** No swap, reset, undo or redo moves a locked team. Locking or unlocking one team leaves the other locks alone.
+- **Locks.** No swap, repair, reset, undo or redo moves a locked team. Locking or unlocking one team leaves the other locks alone.
 - **Corrections.** Teams are matched by name, and the same names always match. Every team keeps its line, its bye and its lock, except that a standard draft with no locks takes the new standard seeding. The settings for flags stay. A team whose bye doesn't fit its new seed is listed for the question, unless your override had already left it so. The steps that save and export write nothing while a team is listed. How those parts are joined when a draft opens is only tested.
 - **Ties.** With `--advance N`, no group sends more than N teams. That other ties are accepted is only tested.
 - **Meetings.** The round in which two teams can meet is the first in which their places feed the same match.
 - **Flags.** The list has each early rematch and each crowded pair of top seeds once, the earliest first, and nothing else. Each flag has the right teams, round and kind. Which teams have already played is only tested.
 - **Suggestions.** A suggested swap puts its flagged meeting later and removes the flag. It flags no new pair, brings no flagged meeting earlier, moves no locked team and changes nobody's bye. That holds because the program checks each candidate before it offers it.
-- **Previews.** A preview lists exactly the flags that the swap removes, and those that it creates or brings earlier, and the swap then does what the preview said. The flags and the chances are always worked out from the current bracket. The chances' arithmetic is only tested.
+- **Repairs.** A repair moves teams only among those of their own finishing place, moves no locked team and changes nobody's bye. It puts some flagged meeting later, flags no new pair and brings no flagged meeting earlier. One that's called the best possible is the best by all four rules, and if the answer is that none exists, none does. That the search finds a repair, or gets far enough to be sure, is only tested.
+- **Previews.** A preview lists exactly the flags that the swap or repair removes, and those that it creates or brings earlier, and the edit then does what the preview said. The flags and the chances are always worked out from the current bracket. The chances' arithmetic is only tested.
 - **Departures.** They come from a series of swaps that leads from standard seeding to the bracket, apart from matches that are upside down. A swap is left out only if every two teams still meet in the same round. They needn't be the swaps that you made, or the fewest.
 
 ## What's checked as it runs
@@ -63,9 +74,11 @@ These hold for any number of teams, whenever the calculation finishes. No proof 
 ## What's only tested
 - All chances, against playing out every result of small tournaments.
 - That every acceptable swap gets suggested, and in what order.
+- That `a` finds the best repair for up to sixteen teams with at most four in each finishing place. From standard seeding, with no locks, tied places or `played`, that it finds the best for up to eight groups of two, and clears every flag, where that's possible, for up to eight groups of four.
+- That `a` always ends, and answers for 128 teams within three seconds and the same each time.
 - That the search for departures finishes and lists them in order, that one swap is one departure, and that they move only the byes that you moved.
-- The export's text, which is read back for generated brackets: the places, the byes, the early meetings, the chances, and who gained from each departure.
+- The export's text, which is read back for generated brackets: the places, the byes, the early meetings, the chances, and each departure's flags and who gained from it.
 - Reading and seeding the standings, who has played whom, `--advance`, and the later rounds of standard seeding.
 - That two runs are kept apart however a draft's name is spelled or linked, and that a killed run frees its draft.
 - That undo and redo bring back the right draft, and saving.
-- The screen and the keys, including that only `y` makes an override, and that the preview and the suggestion on the screen are up to date.
+- The screen and the keys, including that only `y` makes an override, and that the preview, the suggestion and the repair on the screen are up to date.
