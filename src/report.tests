@@ -1,4 +1,5 @@
-import ./bracket { Swap }
+import json { Json }
+import ./bracket { Swap, opposite }
 import ./departures { Departure }
 import ./flags { Flag }
 import ./samples { TeamCount, shuffled_bracket, some_policy, teams_in_groups }
@@ -241,18 +242,17 @@ fn pairs_listed(text: Str, label: Str) -> List<List<Int>> {
   text.lines().filter(line => line.starts_with(label)).map(seeds_named)
 }
 
-// Builds a bracket with these places, by swaps that never leave two byes facing each other.
-fn bracket_with(slots: [Seed?], team_count: Size) -> Bracket {
-  var drawn = Bracket.standard(team_count)
-  while drawn.slots != slots {
-    for place, slot in slots {
-      swap = Swap { first: place, second: drawn.places[slot else continue] }
-      if swap.first == swap.second { continue }
-      drawn = drawn.after(swap, overrides_byes: true) catch :bye_faces_bye { continue }
-    }
-  }
+data BracketFields { slots: List<Seed?>, places: List<Size>, granted_byes: List<Seed> }
 
-  drawn
+BracketFields is Json
+
+// Makes a bracket with these places by reading it as a draft is read, which tests its rules.
+fn bracket_with(slots: [Seed?], team_count: Size) -> Bracket {
+  seeds = List.filled_by(team_count, team => Seed(team))
+  places: List<Size> = seeds.map(team => slots.find(team) else panic("T{team + 1} has no place"))
+  granted_byes =
+    seeds[slots.size - team_count..].filter(team => slots[opposite(places[team])] is none)
+  json.decode<Bracket>(json.encode(BracketFields { slots, places, granted_byes }))
 }
 
 fn flag_of_pair(found: [Flag], flag: Flag) -> Flag? {
@@ -284,11 +284,7 @@ fn expected_flag_lines(teams: [Team], before: [Flag], after: [Flag], rounds: Rou
   lines
 }
 
-test "each departure names exactly the flags that it changes, after those above it" (
-  team_count: TeamCount,
-  swaps: List<(u8, u8)>,
-  settings: (u8, u8),
-) {
+fn check_flag_lines(team_count: Size, swaps: [(u8, u8)], settings: (u8, u8)) {
   teams = teams_in_groups(team_count, 3)
   drawn = shuffled_bracket(team_count, swaps)
   policy = some_policy(drawn, settings)
@@ -303,4 +299,16 @@ test "each departure names exactly the flags that it changes, after those above 
   }
 
   expect before == all_flags(teams, policy, drawn)
+}
+
+test "each departure names exactly the flags that it changes, after those above it" (
+  team_count: TeamCount,
+  swaps: List<(u8, u8)>,
+  settings: (u8, u8),
+) {
+  check_flag_lines(team_count, swaps, settings)
+}
+
+test "that holds when the byes have moved to other lines" {
+  check_flag_lines(14, [(37, 216), (50, 59), (20, 49)], (140, 199))
 }
