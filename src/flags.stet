@@ -162,6 +162,19 @@ pub fn all_flags(teams: [Team], policy: Policy, bracket: Bracket) -> List<Flag> 
   for first in 0..teams.size {
     invariant every flag in found { flag.first < first }
 
+    // This keeps the proof quick.
+    invariant every flag in found {
+      flag.first < flag.second < teams.size
+        and flag_for(teams, policy, bracket, flag.first, flag.second) == flag
+    }
+
+    // So does this.
+    invariant every team in 0..first {
+      every other in team + 1..teams.size {
+        if flag_for(teams, policy, bracket, team, other) is some(flag) { found.has(flag) }
+      }
+    }
+
     for second in first + 1..teams.size {
       invariant every flag in found {
         flag.first < first or (flag.first == first and flag.second < second)

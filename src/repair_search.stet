@@ -73,9 +73,13 @@ fn Search.complete(edit self, problem: Problem, edit lines: List<Seed>, cost: Co
 
     @steps_left -= 1
     next = problem.cost_after(lines, cost, holder) else continue
+    spec earlier = @best
     lines.push(holder)
     @complete(problem, edit lines, next)
     _ = lines.pop()
+
+    // The lines that were tried before can't beat a new best either.
+    proof better_stays_unbeaten(problem, earlier, @best, lines, pool[..index])
   }
 
   proof pool_has_every_choice(problem, @best, lines)

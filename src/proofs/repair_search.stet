@@ -56,6 +56,25 @@ proof fn ranks_are_ordered(first: Rank, second: Rank, third: Rank) {
   claim first.is_at_most(third)
 }
 
+proof fn better_stays_unbeaten(
+  problem: Problem,
+  best: Arrangement,
+  better: Arrangement,
+  lines: [Seed],
+  holders: [Seed],
+) {
+  require problem.accepts(best) and problem.accepts(better) and better <= best
+  claim if has_tried(problem, best, lines, holders) { has_tried(problem, better, lines, holders) }
+
+  prove every holder in holders {
+    if is_unbeaten(problem, best, lines + [holder]) {
+      is_unbeaten(problem, better, lines + [holder])
+    }
+  } by {
+    better_is_unbeaten(problem, best, better, lines + [holder])
+  }
+}
+
 proof fn pool_has_every_choice(problem: Problem, best: Arrangement, lines: [Seed]) {
   require lines.size < problem.team_count()
   claim if has_tried(problem, best, lines, problem.pool(lines.size)) {
