@@ -3,6 +3,8 @@
 ## Open questions
 The spec leaves these open. Each has the answer that the program gives today.
 
+- **Does a draw move a locked team?** No. The ticket deals all the teams of a place, but rule 4 outranks it. A locked team keeps its line, and the rest of its place is drawn, even if it's the one selected.
+- **May a draw hand a bye to another team?** No. If only some teams of a place have byes, dealing them all could break rule 3, and a draw is made without asking. So those with byes draw among themselves, as do those without, and an override stands.
 - **What do group results look like?** A CSV table of standings. Teams are seeded by place in their group, then by points, then by rating, and then in the file's order.
 - **What kind of ratings?** Elo: a lead of 400 wins a match ten times in eleven. Matches are independent, and one loss puts a team out.
 - **How early is an early rematch?** In the first half of the rounds, rounded down, until the organizer changes that. The final is never early.
@@ -22,6 +24,8 @@ The spec leaves these open. Each has the answer that the program gives today.
 10. A repair moves teams only among those of their own finishing place, moves no locked team, and changes nobody's bye.
 11. A repair removes or delays a flagged meeting, creates none, and brings none earlier.
 12. "The best possible" and "no repair exists" are said only when true.
+13. A draw moves teams only among the lines of their own finishing place, and moves nobody from another place.
+14. Every result that a draw can give is equally likely.
 
 ## Other rules
 - The bracket is the smallest power of two that holds the teams, and needs at least two.
@@ -41,7 +45,9 @@ The spec leaves these open. Each has the answer that the program gives today.
 - An override ends when a correction lets its team earn the bye. If a later one drops that team again, she's asked.
 - The news of changed seeds lasts until the next key. Declining the question about byes exits with 0.
 - If `R` has nothing to reset, it says so and doesn't offer `u`, which would undo an earlier edit.
-- While a repair is proposed, its moves take the place of the bracket's drawing, and the arrows scroll them. Only Enter makes it. Space, `s` and `f` drop it, and then do what they usually do.
+- While a repair is proposed, the arrows scroll its moves. Only Enter makes it. Space, `s` and `f` drop it, and then do what they usually do.
+- A draw says so when locks or byes limited it. If they leave no two teams of the place that could change lines, she's told that the selected team has nobody to draw lots with.
+- `d` drops whatever is picked up, suggested or proposed even when nothing is drawn. Like `l`, it does nothing while she's being asked about a bye.
 
 The owner has settled these:
 - `R` resets at once, on any page, and then says that it did and that `u` brings her work back.
@@ -60,3 +66,7 @@ The owner has settled these:
 - A repair is proposed only if it has fewer flags in the first round in which the numbers differ. Otherwise she's told that nothing is flagged, that no repair exists within finishing places, locks and byes, or only that none was found.
 - A proposal shows every move, how many flags go, those that remain, and the changes in chances. Enter makes it as one edit, and Esc or any other edit drops it. Until then the draft, the export and the other pages have the bracket as it stands.
 - Each departure names the flagged meetings that it removes, puts later, creates or brings earlier, with teams, rounds and kind, or says that it changes no flag. It's measured after those above it, under her present settings.
+- A proposed repair takes the place of the bracket's drawing.
+- On the bracket's page, `d` deals the teams of the selected team's finishing place, in today's standings, at random among the lines that they hold now. A team may draw its own line, and flags play no part. Each press is a fresh draw, and a new run doesn't replay the last run's.
+- A draw is made at once, as one edit, and `r` brings back that same draw. It says which place was drawn and how many teams moved.
+- If the selection isn't one team, the team has nobody to draw lots with, or every team drew its own line, `d` says so and adds nothing to undo.
