@@ -3,6 +3,7 @@ import ./bracket { Bracket, Place, Refusal, Seed, Swap }
 import ./chances { Comparison }
 import ./editor { Change, Editor }
 import ./flags { Flag, Policy, all_flags }
+import ./lots { Pots }
 import ./repair { Repair, find_repair }
 import ./report
 import ./reseeding { SeedChange }
@@ -227,6 +228,37 @@ pub fn App.propose_repair(edit self) {
 pub fn App.make_repair(edit self) {
   if @mode is :repairing(proposal) { @editor.repair(proposal.repair.lines) }
   @cancel()
+}
+
+pub fn App.draw_lots(edit self) {
+  @cancel()
+  selected = if @width == 1 { @team_at_cursor() } else { none }
+  team = selected else return @warn("Select one team, to draw lots for its finishing place.")
+
+  place = @teams()[team].finishing_place
+  pots = Pots(@teams(), @bracket(), place)
+  limits = draw_limits(pots)
+  if not pots.can_move_anyone() {
+    return @warn("{seeded_name(@teams(), team)} has nobody to draw lots with.{limits}")
+  }
+
+  moved = @editor.draw_lots(place)
+  if moved == 0 {
+    return @warn("Every team drew its own line in place {place}, so nothing changed.{limits}")
+  }
+
+  @notice = :done("Drew lots for place {place}, and {moved} teams moved.{limits}")
+}
+
+// Returns sentences to add to a notice, if the place isn't all in one pot.
+fn draw_limits(pots: Pots) -> Text {
+  var text = ""
+  if not pots.locked.is_empty() { text.add(" Locked teams stay out of the draw.") }
+  if not pots.with_byes.is_empty() and not pots.without_byes.is_empty() {
+    text.add(" Teams with byes draw only among themselves.")
+  }
+
+  text
 }
 
 // The final is never early, since no swap could put a meeting later.

@@ -2,6 +2,7 @@
 import ./bracket { Bracket, Seed, Swap, moved_teams }
 import ./chances { Chances, Comparison }
 import ./flags { Flag, Policy, all_flags, flag_for }
+import ./lots
 import ./standings { Team }
 import ./wording
 
@@ -101,7 +102,7 @@ pub fn Editor.swap(edit self, swap: Swap, overrides_byes: Bool = false) {
 
 // `lines` is as for Bracket.is_rearrangement.
 pub fn Editor.preview_repair(self, lines: [Seed]) -> Change {
-  @change_to(@draft_after_repair(lines), repair_title(lines))
+  @change_to(@draft_rearranged(lines), repair_title(lines))
 }
 
 pub fn Editor.repair(edit self, lines: [Seed]) {
@@ -110,7 +111,15 @@ pub fn Editor.repair(edit self, lines: [Seed]) {
     @draft == old @draft or identical(@last_change, some(change))
   }
 
-  @commit(@draft_after_repair(lines), repair_title(lines))
+  @commit(@draft_rearranged(lines), repair_title(lines))
+}
+
+// Returns how many teams moved.
+pub fn Editor.draw_lots(edit self, finishing_place: Int) -> Size {
+  lines = lots.draw(@teams, @draft.bracket, finishing_place)
+  moved = moved_teams(lines).size
+  @commit(@draft_rearranged(lines), "A draw for place {finishing_place} that moved {moved} teams")
+  moved
 }
 
 // A lock is a step of the history, so that undo takes it off before it can move that team.
@@ -163,7 +172,7 @@ fn Editor.swap_title(self, swap: Swap) -> Text {
   wording.swap_name(@teams, @draft.bracket.slots, swap)
 }
 
-fn Editor.draft_after_repair(self, lines: [Seed]) -> Draft {
+fn Editor.draft_rearranged(self, lines: [Seed]) -> Draft {
   Draft { ..@draft, bracket: @draft.bracket.rearranged(lines) }
 }
 

@@ -64,7 +64,7 @@ test "a preview warns of a flagged meeting that moves earlier, and doesn't call 
   expect later.added_flags.is_empty() and later.removed_flags.is_empty()
 }
 
-type Action = swap(u8, Bool) | lock(u8) | policy(u8, u8) | reset | undo | redo
+type Action = swap(u8, Bool) | lock(u8) | policy(u8, u8) | draw(u8) | reset | undo | redo
 
 fn perform(edit editing: Editor, action: Action) {
   swaps = every_swap(editing.draft.bracket)
@@ -73,6 +73,8 @@ fn perform(edit editing: Editor, action: Action) {
     :lock(choice) => editing.toggle_lock(Int(choice) % editing.teams.size)
     :policy(rounds, seeds) =>
       editing.set_policy(some_policy(editing.draft.bracket, (rounds, seeds)))
+    :draw(choice) =>
+      _ = editing.draw_lots(editing.teams[Int(choice) % editing.teams.size].finishing_place)
     :reset => editing.reset()
     :undo => _ = editing.undo()
     :redo => _ = editing.redo()

@@ -43,6 +43,7 @@ fn bracket_page(edit app: App) {
   if ui.is_pressed(:char('F')) { app.step_flag(-1) }
   if ui.is_pressed(:char('s')) { app.suggest() }
   if ui.is_pressed(:char('a')) { app.propose_repair() }
+  if ui.is_pressed(:char('d')) { app.draw_lots() }
   if ui.is_pressed(:char('+')) { app.change_early_rounds(1) }
   if ui.is_pressed(:char('-')) { app.change_early_rounds(-1) }
   if ui.is_pressed(:char('t')) { app.cycle_top_seeds() }
@@ -56,6 +57,7 @@ fn bracket_keys(mode: Mode) -> List<(Str, Str)> {
       ("f", "flag"),
       ("s", "suggest"),
       ("a", "repair"),
+      ("d", "draw"),
       ("l", "lock"),
       ("u", "undo"),
     ]

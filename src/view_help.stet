@@ -11,6 +11,7 @@ const all_keys = [
   ("f F", "Go to the next or previous early meeting (!)"),
   ("s", "Suggest a swap that removes it, or another"),
   ("a", "Repair the whole bracket, within finishing places"),
+  ("d", "Draw lots for the selected team's finishing place"),
   ("+ -", "Flag rematches in more or fewer rounds"),
   ("t", "Keep the top 2, 4, 8… seeds apart"),
   ("u r", "Undo and redo"),
