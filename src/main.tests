@@ -446,3 +446,32 @@ test "a draft that places nobody takes the new standard seeding, and keeps its s
   expect file_text("major.bracket.txt").contains("None. Every team")
   expect file_text("major.bracket.txt").contains("rematches before the quarterfinals")
 }
+
+// Returns the seeds of the example's saved draft, from the top and counted from 1.
+fn saved_order(advance: Int?) -> List<Int> {
+  files = Files { standings: "major.csv", draft: "major.draft.json", export: "final" }
+  files.open(advance).editor.draft.bracket.slots.filter_map(slot => slot.map(team => team + 1))
+}
+
+test "a draw is there in the next run" {
+  use_major()
+  Env.arguments = ["major.csv"]
+  for _ in 0..4 { Random.below.answer_next(0) }
+  expect screen_after("{go_to(7)}dur").contains("A draw for place 3 that moved")
+  expect saved_order(none) == [1, 16, 8, 10, 4, 13, 5, 9, 2, 15, 7, 11, 3, 14, 6, 12]
+  expect line_at(screen_after(""), 15).contains("12 Pixel Storm")
+}
+
+test "a draw goes by the places in today's standings" {
+  use_major()
+  Env.arguments = ["major.csv", "--advance", "2"]
+  expect run_with_keys("a\r") == 0
+  correct_group_d()
+  Env.arguments = ["major.csv", "--advance", "2"]
+  expect saved_order(2) == [1, 4, 8, 5, 2, 6, 3, 7]
+
+  // Polar Bytes is now a runner-up, and Lunar Foxes a winner.
+  for _ in 0..4 { Random.below.answer_next(0) }
+  expect screen_after("{go_to(2)}d").contains("Drew lots for place 2, and 4 teams moved.")
+  expect saved_order(2) == [1, 4, 5, 6, 2, 7, 3, 8]
+}
