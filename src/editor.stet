@@ -116,6 +116,21 @@ pub fn Editor.repair(edit self, lines: [Seed]) {
 
 // Returns how many teams moved.
 pub fn Editor.draw_lots(edit self, finishing_place: Int) -> Size {
+  // A team of that place ends on a line that its place held, and every other team stays.
+  spec before = (old @draft).bracket
+  claim every team, line in @draft.bracket.places {
+    if @teams[team].finishing_place == finishing_place {
+      before.slots[line] is some(holder) and @teams[holder].finishing_place == finishing_place
+    } else {
+      line == before.places[team]
+    }
+  }
+
+  // Nobody wins or loses a bye by lot.
+  claim every team in 0..@teams.size { @draft.bracket.has_bye(team) == before.has_bye(team) }
+  claim @draft.bracket.granted_byes == before.granted_byes
+    and @draft.bracket.locked == before.locked
+
   lines = lots.draw(@teams, @draft.bracket, finishing_place)
   moved = moved_teams(lines).size
   @commit(@draft_rearranged(lines), "A draw for place {finishing_place} that moved {moved} teams")
