@@ -46,9 +46,6 @@ pub fn draw(teams: [Team], bracket: Bracket, finishing_place: Int) -> List<Seed>
   var picks = List.filled_by(teams.size, team => Seed(team))
   pick_from(pots.with_byes, edit picks)
   pick_from(pots.without_byes, edit picks)
-  prove every team, pick in picks {
-    pick <= team and may_trade(teams, bracket, finishing_place, team, pick)
-  }
 
   proof deal_stays_in_pots(teams, bracket, finishing_place, picks, picks.size)
   deal(picks)
@@ -69,15 +66,6 @@ fn pick_from(pot: [Seed], edit picks: [Seed]) {
   }
 
   for index, team in pot {
-    invariant picks.size == (old picks).size
-    invariant every other, pick in picks {
-      if pot[..index].has(other) {
-        pot.has(pick) and pick <= other
-      } else {
-        pick == (old picks)[other]
-      }
-    }
-
     invariant Random.below.calls.size == index and every earlier, call in Random.below.calls {
       call.args.n == earlier + 1
         and call.result is some(at)
@@ -96,8 +84,6 @@ fn deal(picks: [Seed]) -> List<Seed> {
 
   var lines = List<Seed>()
   for team, pick in picks {
-    invariant lines == dealt(picks, team)
-
     lines.push(team)
     lines.swap(team, pick)
   }

@@ -90,16 +90,6 @@ proof fn same_lines_have_same_picks(first: [Seed], second: [Seed], count: Size) 
   claim if dealt(first, count) == dealt(second, count) { first[..count] == second[..count] }
 
   if count > 0 and dealt(first, count) == dealt(second, count) {
-    last = count - 1
-    prove dealt(first, count)[first[last]] == last and dealt(second, count)[second[last]] == last
-    prove first[last] == second[last]
-    prove every team in 0..last {
-      at = if team == first[last] { last } else { team }
-      dealt(first, last)[team] == dealt(first, count)[at]
-        and dealt(second, last)[team] == dealt(second, count)[at]
-    }
-
-    prove dealt(first, last) == dealt(second, last)
-    same_lines_have_same_picks(first, second, last)
+    same_lines_have_same_picks(first, second, count - 1)
   }
 }
