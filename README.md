@@ -35,6 +35,7 @@ You can correct the standings between runs. As long as the teams are the same, e
 | `f` `F` | Go to the next or previous early meeting (`!`) |
 | `s` | Suggest a swap that removes it. Press again for another, or Enter to make it |
 | `a` | Propose a repair of the whole bracket. ↑ and ↓ scroll its moves, Enter makes it, and Esc drops it |
+| `d` | Draw lots for the selected team's finishing place |
 | `+` `-` `t` | Flag rematches in more or fewer rounds, or change how many top seeds to keep apart |
 | `u` `r` `R` | Undo, redo, or go back to standard seeding |
 | `e` `?` `q` | Export, list the keys, or quit |
@@ -51,18 +52,24 @@ A repair moves winners only among winners, runners-up among runners-up, and so o
 
 `a` proposes one only if it does better than your bracket by the first of those. It says whether that's the best possible or only the best found, and otherwise whether no repair exists or it only found none. Its work is limited by counting and not by the clock, so the same standings and draft always get the same answer. Up to 128 teams, that takes about a second at most.
 
+## Drawing lots
+Select a runner-up and press `d`, and the runners-up are dealt at random among the lines that they hold now. Any other finishing place works the same way. A team may draw its own line, and flags play no part, so draw again or press `a` if you don't like the result. A draw is one edit: `u` takes it back, and `r` brings back that same draw.
+
+Locked teams stay out of a draw. If only some teams of the place have byes, those draw among themselves and so do the rest, so nobody gains or loses a bye. You're told when either applies.
+
 ## What's proved
 These hold for any number of teams, whenever the calculation finishes. No proof rules out a crash, or reaches as far as the words on the screen or in the export.
 
 - **Teams and byes.** In every bracket, each team appears exactly once, two byes never face each other, and a team with a bye is one of the highest seeds or else is recorded as an override. Standard seeding gives the byes to the highest seeds, and opens with the best against the worst.
 - **Swaps.** A swap exchanges its two sides and moves nothing else. Unless it's made as an override, it gives no lower seed a new bye and takes none from a highest seed. It's refused only for a lock or one of the rules on byes, and a reset only for a lock.
-- **Locks.** No swap, repair, reset, undo or redo moves a locked team. Locking or unlocking one team leaves the other locks alone.
+- **Locks.** No swap, repair, draw, reset, undo or redo moves a locked team. Locking or unlocking one team leaves the other locks alone.
 - **Corrections.** Teams are matched by name, and the same names always match. Every team keeps its line, its bye and its lock, except that a standard draft with no locks takes the new standard seeding. The settings for flags stay. A team whose bye doesn't fit its new seed is listed for the question, unless your override had already left it so. The steps that save and export write nothing while a team is listed. How those parts are joined when a draft opens is only tested.
 - **Ties.** With `--advance N`, no group sends more than N teams. That other ties are accepted is only tested.
 - **Meetings.** The round in which two teams can meet is the first in which their places feed the same match.
 - **Flags.** The list has each early rematch and each crowded pair of top seeds once, the earliest first, and nothing else. Each flag has the right teams, round and kind. Which teams have already played is only tested.
 - **Suggestions.** A suggested swap puts its flagged meeting later and removes the flag. It flags no new pair, brings no flagged meeting earlier, moves no locked team and changes nobody's bye. That holds because the program checks each candidate before it offers it.
 - **Repairs.** A repair moves teams only among those of their own finishing place, moves no locked team and changes nobody's bye. It puts some flagged meeting later, flags no new pair and brings no flagged meeting earlier. One that's called the best possible is the best by all four rules, and if the answer is that none exists, none does. That the search finds a repair, or gets far enough to be sure, is only tested.
+- **Draws.** A draw moves teams only among the lines of the finishing place that's drawn, moves nobody from another place, and changes nobody's bye. Each team in the draw makes its pick with a random number of its own, and no two series of picks give the same result. That those parts add up to equal chances is only tested, and relies on the system's random numbers.
 - **Previews.** A preview lists exactly the flags that the swap or repair removes, and those that it creates or brings earlier, and the edit then does what the preview said. The flags and the chances are always worked out from the current bracket. The chances' arithmetic is only tested.
 - **Departures.** They come from a series of swaps that leads from standard seeding to the bracket, apart from matches that are upside down. A swap is left out only if every two teams still meet in the same round. They needn't be the swaps that you made, or the fewest.
 
@@ -75,6 +82,7 @@ These hold for any number of teams, whenever the calculation finishes. No proof 
 - All chances, against playing out every result of small tournaments.
 - That every acceptable swap gets suggested, and in what order.
 - That `a` finds the best repair for up to sixteen teams with at most four in each finishing place. From standard seeding, with no locks, tied places or `played`, that it finds the best for up to eight groups of two, and clears every flag, where that's possible, for up to eight groups of four.
+- That a draw can give every result that the locks and byes allow, each exactly as likely as any other, by going through every way that the lots can fall for up to six teams. That fresh runs draw differently.
 - That `a` always ends, and answers for 128 teams within three seconds and the same each time.
 - That the search for departures finishes and lists them in order, that one swap is one departure, and that they move only the byes that you moved.
 - The export's text, which is read back for generated brackets: the places, the byes, the early meetings, the chances, and each departure's flags and who gained from it.
