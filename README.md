@@ -63,15 +63,15 @@ These hold for any number of teams, whenever the calculation finishes. No proof 
 - **Teams and byes.** In every bracket, each team appears exactly once, two byes never face each other, and a team with a bye is one of the highest seeds or else is recorded as an override. Standard seeding gives the byes to the highest seeds, and opens with the best against the worst.
 - **Swaps.** A swap exchanges its two sides and moves nothing else. Unless it's made as an override, it gives no lower seed a new bye and takes none from a highest seed. It's refused only for a lock or one of the rules on byes, and a reset only for a lock.
 - **Locks.** No swap, repair, draw, reset, undo or redo moves a locked team. Locking or unlocking one team leaves the other locks alone.
-- **Corrections.** Teams are matched by name, and the same names always match. Every team keeps its line, its bye and its lock, except that a standard draft with no locks takes the new standard seeding. The settings for flags stay. A team whose bye doesn't fit its new seed is listed for the question, unless your override had already left it so. The steps that save and export write nothing while a team is listed. How those parts are joined when a draft opens is only tested.
-- **Ties.** With `--advance N`, no group sends more than N teams. That other ties are accepted is only tested.
+- **Corrections.** Teams are matched by name, and the same names always match. Every team keeps its line, its bye and its lock, except that a draft in standard seeding with no locks takes the new standard seeding. The settings for flags stay. If that leaves a team with a bye that it doesn't earn, or without one that it does, you're asked about it, unless your override had already left it so. Nothing is saved or exported until you answer. Each of those steps is proved by itself, and that they work together when a draft opens is only tested.
+- **Ties.** With `--advance N`, no group sends more than N teams. That holds because the program counts them each time, and refuses the standings otherwise. That other ties are accepted is only tested.
 - **Meetings.** The round in which two teams can meet is the first in which their places feed the same match.
 - **Flags.** The list has each early rematch and each crowded pair of top seeds once, the earliest first, and nothing else. Each flag has the right teams, round and kind. Which teams have already played is only tested.
 - **Suggestions.** A suggested swap puts its flagged meeting later and removes the flag. It flags no new pair, brings no flagged meeting earlier, moves no locked team and changes nobody's bye. That holds because the program checks each candidate before it offers it.
 - **Repairs.** A repair moves teams only among those of their own finishing place, moves no locked team and changes nobody's bye. It puts some flagged meeting later, flags no new pair and brings no flagged meeting earlier. One that's called the best possible is the best by all four rules, and if the answer is that none exists, none does. That the search finds a repair, or gets far enough to be sure, is only tested.
-- **Draws.** A draw moves teams only among the lines of the finishing place that's drawn, moves nobody from another place, and changes nobody's bye. Each team in the draw makes its pick with a random number of its own, and no two series of picks give the same result. That those parts add up to equal chances is only tested, and relies on the system's random numbers.
-- **Previews.** A preview lists exactly the flags that the swap or repair removes, and those that it creates or brings earlier, and the edit then does what the preview said. The flags and the chances are always worked out from the current bracket. The chances' arithmetic is only tested.
-- **Departures.** They come from a series of swaps that leads from standard seeding to the bracket, apart from matches that are upside down. A swap is left out only if every two teams still meet in the same round. They needn't be the swaps that you made, or the fewest.
+- **Draws.** A draw moves teams only among the lines of the finishing place that's drawn, moves nobody from another place, and changes nobody's bye. Its fairness is proved only in part: the shuffle can reach each result in just one way. That no unlocked team of the place is left out, and that every result is equally likely, is only tested, and relies on the system's random numbers.
+- **Previews.** A preview counts exactly the flags that the swap or repair removes, and those that it creates or brings earlier, and the edit then does what the preview said. The flags and the chances are always worked out from the current bracket. The chances' arithmetic is only tested.
+- **Departures.** The export's departures come from a series of swaps that turns standard seeding into your bracket, though a match may end up upside down. A swap goes unlisted only if it doesn't change the round in which any two teams can meet. They needn't be the swaps that you made, or the fewest. Who gained from each is only tested.
 
 ## What's checked as it runs
 - A draft is refused if it breaks the first sentence above on teams and byes, locks a team that isn't there, or has settings for flags that are out of range.
