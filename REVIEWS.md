@@ -33,3 +33,34 @@ All of it was in the built program, on a terminal.
 - About 30 odd standings: other separators, a byte order mark, ragged rows, repeated columns, numbers that aren't finite, and names with emoji, accents or `;`. Odd file names, and screens down to one cell.
 - A draft that's cut short, empty, doubled, linked or open twice, and an export onto the standings or the draft. A hangup, SIGTERM and Ctrl-C just after an edit lost nothing.
 - `a` on 65 to 128 teams, including drawn brackets and long lists in `played`. Each took under a second.
+
+## 2027-01-08, a second review, where the first didn't look
+
+### Bugs
+**1. A draw that's already on the screen is lost if the window is closed during the freeze above.** It takes a very large event and a quick second key.
+
+- **Input:** open.csv from the review above, with no draft. Press `d`, and then `e` or `4` about 0.15 s after the result shows. Close the terminal while the program is frozen, as someone who takes it for hung would.
+- **Right answer:** the next run has that draw. README.md says that work is saved as you go, and a draw can't be made again.
+- **What it did:** the screen said "Drew lots for place 1, and 2045 teams moved", but 20 s later there was still no draft. After the terminal closed, the program ended without writing one. With 1,024 teams, SIGTERM and SIGHUP each lost the draw too. With 0.6 s between the keys, it was saved.
+
+I found no wrong bracket, flag, chance, suggestion or repair, and no panic.
+
+### For the owner to decide
+I saw each of these happen. The first is the one that I'd look at.
+
+- **Should taking back a correction be able to undo her work?** Run examples/major.csv with `--advance 2`, and press `a`, Enter and `q`. That swaps Neon Tigers with Void Runners, and clears both rematches. Give Red Kraken 7 points and Neon Tigers 6, and open and quit. Everyone keeps their line. Put the points back, and open it again: the repair is gone, both rematches are back, and there's nothing to undo. The notice says only that two teams changed seed, just as it did when nobody moved. This follows the settled rule on drafts in standard seeding, since the first correction made her bracket look like one.
+- **Should a file in which only some teams have a group get a warning?** A spreadsheet with merged cells writes the group only on its first row. Blank the group of all but the winners in examples/major.csv, and use `--advance 2`. The screen says "No early meetings" and the export says "This bracket has none", though two quarterfinals are rematches. `Group A` with a no-break space, or with two spaces, also counts as another group.
+- **Should a draft remember which standings it's for?** From one folder, week1/standings.csv and week2/standings.csv share a draft and an export. With the same teams, week 2 opens with week 1's draw as if it were a correction, and `R` and `e` then replace week 1's files.
+- **Should a forgotten `--advance` be told apart from other teams?** Make a draft with `--advance 2`, and run without it. The message says that the draft "is for other teams. To start again, remove it", though it's sound and only the option is missing.
+- **Should `e` warn if the standings have changed during the run?** It exports the old ratings, and says nothing of it.
+- **Should `--out /dev/stdout` be refused?** It says "Exported", but the text goes onto the editor's own screen, and is gone after `q`.
+
+### What I tried
+All of it was in the built program, on a terminal.
+
+- The screen, where the first review checked exports. A separate model followed 378 events of 2 to 24 teams, each through four runs with corrections between them, and 77,000 keys in all. It checked pages 1 to 3, previews, refusals, overrides, the number of suggestions and the one made, undo and redo, the changed seeds and 317 questions about byes. The standings had random separators, quoting and extra columns. All agreed.
+- `a` on 18,000 events of five to eight groups of two to four, some uneven, under various settings for flags. It left flags in 833. A separate solver showed that 814 of those can't be cleared, and counting shows it for the other 19. Groups of two always got a sure answer.
+- Each of the 5,466 single swaps of teams, byes or branches from standard seeding, for 3 to 24 teams. Each was exported as one departure, or as none if no meeting changed.
+- `a`, `s`, undo and pages 2 and 3 with 256 to 2,048 teams, in groups or from a Swiss stage. The slowest took 2 s.
+- Function keys, Ctrl and Alt keys, pasted text and mouse reports, none of which made an edit. Resizing on each page, and while a swap or a repair was proposed.
+- About 30 more odd standings, exports to devices and pipes, and writes that fail partway, which left the old draft and export whole.
