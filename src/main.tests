@@ -475,3 +475,59 @@ test "a draw goes by the places in today's standings" {
   expect screen_after("{go_to(2)}d").contains("Drew lots for place 2, and 4 teams moved.")
   expect saved_order(2) == [1, 4, 5, 6, 2, 7, 3, 8]
 }
+
+// These exchange the seeds of Neon Tigers and Void Runners.
+const wrong_points = [
+  ("Red Kraken,A,2,6", "Red Kraken,A,2,7"),
+  ("Neon Tigers,B,2,5", "Neon Tigers,B,2,6"),
+]
+
+fn use_top_two(corrections: [(Str, Str)] = []) {
+  use_major(corrections)
+  Env.arguments = ["major.csv", "--advance", "2"]
+}
+
+// Repairs the example, and then enters the points that make the repair look like standard seeding.
+fn repair_and_miscorrect() {
+  use_top_two()
+  expect run_with_keys("a\r") == 0 and saved_order(2) == [1, 8, 4, 5, 2, 6, 3, 7]
+  use_top_two(wrong_points)
+}
+
+// A bracket of eight has a blank row between its lines, which are counted from 1.
+fn shows_on_line(screen: Str, line: Size, name: Str) -> Bool {
+  line_at(screen, 2 * (line - 1)).cut('%').0.contains(name)
+}
+
+test "a repair outlasts a correction that's taken back, unless R is pressed and not undone" {
+  repair_and_miscorrect()
+  screen = screen_after(each("", "t", "Ru"))
+  expect saved_order(2) == [1, 8, 4, 5, 2, 7, 3, 6]
+  expect shows_on_line(screen, 6, "Void Runners") and shows_on_line(screen, 8, "Neon Tigers")
+
+  use_top_two()
+  restored = screen_after("")
+  expect saved_order(2) == [1, 8, 4, 5, 2, 6, 3, 7]
+  expect shows_on_line(restored, 6, "Void Runners") and restored.contains("No early meetings")
+}
+
+test "R gives up lines that a correction has made standard, and is an edit" {
+  repair_and_miscorrect()
+  expect screen_after("R").contains("Press u to undo")
+  expect saved_order(2) == [1, 8, 4, 5, 2, 7, 3, 6]
+  expect screen_after("R").contains("already has standard seeding")
+
+  use_top_two()
+  expect shows_on_line(screen_after("e"), 6, "Neon Tigers")
+  expect saved_order(2) == [1, 8, 4, 5, 2, 7, 3, 6]
+  expect file_text("major.bracket.txt").count("(rematch)") == 2
+}
+
+test "a draft that only has settings follows standard seeding through a correction and back" {
+  use_top_two()
+  expect run_with_keys("t") == 0
+  use_top_two(wrong_points)
+  expect run_with_keys("") == 0 and saved_order(2) == [1, 8, 4, 5, 2, 7, 3, 6]
+  use_top_two()
+  expect run_with_keys("") == 0 and saved_order(2) == [1, 8, 4, 5, 2, 7, 3, 6]
+}
