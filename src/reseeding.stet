@@ -110,3 +110,9 @@ pub proof fn no_override_is_unasked(reseeding: Reseeding, draft: Draft, now: See
       or (reseeding.changes().has(change) and change.needs_override(after))
   }
 }
+
+// Making a correction and taking it back leaves every team on the line that it had.
+pub proof fn taking_back_moves_nobody(there: Reseeding, back: Reseeding, draft: Draft) {
+  require there.new_seeds.size == draft.bracket.team_count() and back.new_seeds == there.old_seeds
+  claim back.applied_to(there.applied_to(draft)).bracket.places == draft.bracket.places
+}

@@ -1,5 +1,6 @@
+import ./editor { Editor }
 import ./flags { Policy }
-import ./samples { shuffled_bracket }
+import ./samples { every_swap, shuffled_bracket, teams_in_groups }
 
 // Each letter is a team.
 fn reordering(before: Str, after: Str) -> Reseeding? {
@@ -34,4 +35,52 @@ test "a team that crosses the last seed with a bye needs an override, even by it
   expect byes_after("acbdef") == ("bd", "cb")
   expect byes_after("adcbef") == ("b", "b")
   expect byes_after("cbadef") == ("d", "c")
+}
+
+// With so few teams, corrections often make the lines match standard seeding.
+type FewTeams = Size where 2 <= it <= 4
+type Event = correct(u8, u8) | swap(u8) | lock(u8) | reset
+
+// Lists the name on each line. `names` has the best seed first.
+fn named_lines(drawn: Bracket, names: [Text]) -> List<Text> {
+  drawn.slots.map(slot => slot.map(team => Text(names[team])) else "bye")
+}
+
+test "a correction moves teams only if their lines are standard and aren't the organizer's" (
+  team_count: FewTeams,
+  events: List<Event>,
+) {
+  teams = teams_in_groups(team_count, 1)
+  standard = Bracket.standard(team_count)
+  swaps = every_swap(standard)
+  var names = teams.map(team => Text(team.name))
+  var editing = Editor(teams, Draft.standard(team_count))
+  var were_made_standard = false
+  for event in events {
+    match event {
+      :swap(choice) => editing.swap(swaps[Int(choice) % swaps.size], true) catch _ {}
+      :lock(choice) => editing.toggle_lock(Int(choice) % team_count)
+      :reset => {
+        editing.reset() catch _ { continue }
+        were_made_standard = false
+      }
+      :correct(first, second) => {
+        (old_names, before) = (copy names, copy editing.draft.bracket)
+        names.swap(Int(first) % team_count, Int(second) % team_count)
+        seeds = Reseeding.between(old_names, names) else panic("they're the same teams")
+        editing = Editor(teams, seeds.applied_to(editing.draft))
+
+        after = editing.draft.bracket
+        if before == standard and not were_made_standard {
+          expect after == standard
+        } else {
+          expect named_lines(after, names) == named_lines(before, old_names)
+        }
+
+        if before.slots != standard.slots and after.slots == standard.slots {
+          were_made_standard = true
+        }
+      }
+    }
+  }
 }
