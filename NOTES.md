@@ -5,6 +5,7 @@ The spec leaves these open. Each has the answer that the program gives today.
 
 - **Does a draw move a locked team?** No. The ticket deals all the teams of a place, but rule 4 outranks it. A locked team keeps its line, and the rest of its place is drawn, even if it's the one selected.
 - **May a draw hand a bye to another team?** No. If only some teams of a place have byes, dealing them all could break rule 3, and a draw is made without asking. So those with byes draw among themselves, as do those without, and an override stands.
+- **Once a correction has made her lines standard, does a swap of her own end that?** No, only `R` does. So if she later swaps her way back to standard seeding, the next correction keeps those lines too.
 - **What do group results look like?** A CSV table of standings. Teams are seeded by place in their group, then by points, then by rating, and then in the file's order.
 - **What kind of ratings?** Elo: a lead of 400 wins a match ten times in eleven. Matches are independent, and one loss puts a team out.
 - **How early is an early rematch?** In the first half of the rounds, rounded down, until the organizer changes that. The final is never early.
@@ -26,6 +27,7 @@ The spec leaves these open. Each has the answer that the program gives today.
 12. "The best possible" and "no repair exists" are said only when true.
 13. A draw moves teams only among the lines of their own finishing place, and moves nobody from another place.
 14. Every result that a draw can give is equally likely.
+15. Making a correction and taking it back leaves every team on the line that it had.
 
 ## Other rules
 - The bracket is the smallest power of two that holds the teams, and needs at least two.
@@ -56,7 +58,8 @@ The owner has settled these:
 - A flag's mark may touch the next cell on the page of meetings, as in `QF!R16`.
 - With `--advance N`, standings in which a group would send more than N teams are refused, with the names of that group and those teams. Other ties are fine, as are all ties among teams with no group.
 - While a run has a draft open, saved or not, another run on it is refused before it takes the screen, with exit code 1. The draft is free again as soon as the first run ends, however it ends.
-- A draft opens whenever its teams are the same, however their seeds have changed. Every team stays on its line, with its lock and its override, and the settings for flags stay. But a draft with every team on its standard line and no locks takes the new standard seeding.
+- A draft opens whenever its teams are the same, however their seeds have changed. Every team stays on its line, with its lock and its override, and the settings for flags stay. But a draft with every team on its standard line and no locks takes the new standard seeding, unless the next rule applies.
+- If a correction makes her lines match standard seeding, they're still hers. Later corrections keep them too, until she presses `R`, which then counts as an edit.
 - On opening, she's told how many teams changed seed, and as many as fit are named, with their old and new seeds. The draft is then saved with the new seeds, and undo doesn't go back past that.
 - If keeping the lines leaves a bye with a team that has dropped out of the seeds that earn one, or leaves one that has risen into them without, those teams are named and she's asked first. `y` is her override, and `n`, Esc or `q` quits. Until she answers, nothing is edited, saved or exported.
 - Keeping runs apart on one machine is enough.

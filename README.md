@@ -21,7 +21,7 @@ A CSV file with a row for each team. Other columns are ignored.
 
 `--advance N` is refused if a tie would have a group send more than N teams.
 
-You can correct the standings between runs. As long as the teams are the same, each stays on its line with its lock, and you're told whose seed changed. You're asked first if that leaves a bye with the wrong team. A draft in standard seeding with no locks takes the new standard seeding instead.
+You can correct the standings between runs. As long as the teams are the same, each stays on its line with its lock, and you're told whose seed changed. You're asked first if that leaves a bye with the wrong team. A draft in standard seeding with no locks takes the new standard seeding instead. But if it was a correction that made your lines match standard seeding, they stay yours until you press `R`. So if you make a correction and take it back, every team has the line that it had.
 
 ## Keys
 | Key | What it does |
@@ -63,7 +63,7 @@ These hold for any number of teams, whenever the calculation finishes. No proof 
 - **Teams and byes.** In every bracket, each team appears exactly once, two byes never face each other, and a team with a bye is one of the highest seeds or else is recorded as an override. Standard seeding gives the byes to the highest seeds, and opens with the best against the worst.
 - **Swaps.** A swap exchanges its two sides and moves nothing else. Unless it's made as an override, it gives no lower seed a new bye and takes none from a highest seed. It's refused only for a lock or one of the rules on byes, and a reset only for a lock.
 - **Locks.** No swap, repair, draw, reset, undo or redo moves a locked team. Locking or unlocking one team leaves the other locks alone.
-- **Corrections.** Teams are matched by name, and the same names always match. Every team keeps its line, its bye and its lock, except that a draft in standard seeding with no locks takes the new standard seeding. The settings for flags stay. If that leaves a team with a bye that it doesn't earn, or without one that it does, you're asked about it, unless your override had already left it so. Nothing is saved or exported until you answer. Each of those steps is proved by itself, and that they work together when a draft opens is only tested.
+- **Corrections.** Teams are matched by name, and the same names always match. Every team keeps its line, its bye and its lock, except that a draft in standard seeding with no locks takes the new standard seeding, unless a correction has made your lines standard since your last reset. Making a correction and taking it back leaves every team on the line that it had. The settings for flags stay. If that leaves a team with a bye that it doesn't earn, or without one that it does, you're asked about it, unless your override had already left it so. Nothing is saved or exported until you answer. Each of those steps is proved by itself, and that they work together when a draft opens is only tested.
 - **Ties.** With `--advance N`, no group sends more than N teams. That holds because the program counts them each time, and refuses the standings otherwise. That other ties are accepted is only tested.
 - **Meetings.** The round in which two teams can meet is the first in which their places feed the same match.
 - **Flags.** The list has each early rematch and each crowded pair of top seeds once, the earliest first, and nothing else. Each flag has the right teams, round and kind. Which teams have already played is only tested.

@@ -1,4 +1,5 @@
 // The bracket that's being edited, what follows from it, and its history.
+import json { Json }
 import ./bracket { Bracket, Seed, Swap, moved_teams }
 import ./chances { Chances, Comparison }
 import ./flags { Flag, Policy, all_flags, flag_for }
@@ -7,7 +8,14 @@ import ./standings { Team }
 import ./wording
 
 // All that the organizer has decided.
-pub data Draft { bracket: Bracket, policy: Policy }
+pub data Draft {
+  bracket: Bracket,
+  // A correction has made her lines match standard seeding. They stay hers until she resets them.
+  keeps_lines: Bool = false,
+  policy: Policy,
+}
+
+pub Draft is Json { omits_defaults = true }
 
 // What one edit does.
 pub data Change {
@@ -158,10 +166,11 @@ pub fn Editor.set_policy(edit self, policy: Policy) {
 
 pub fn Editor.reset(edit self) {
   claim if succeeds {
-    @draft == Draft { ..old @draft, bracket: (old @draft.bracket).after_reset() }
+    @draft
+      == Draft { ..old @draft, bracket: (old @draft.bracket).after_reset(), keeps_lines: false }
   }
 
-  next = Draft { ..@draft, bracket: @draft.bracket.after_reset() }
+  next = Draft { ..@draft, bracket: @draft.bracket.after_reset(), keeps_lines: false }
   @commit(next, "Back to standard seeding")
 }
 

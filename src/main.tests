@@ -523,6 +523,14 @@ test "R gives up lines that a correction has made standard, and is an edit" {
   expect file_text("major.bracket.txt").count("(rematch)") == 2
 }
 
+test "a draft that doesn't say whether its lines are kept opens as one whose lines aren't" {
+  Fs.files["cup.draft.json"] = concat([
+    `{"seeding":["Foxes","Owls","Bears","Wolves"],"draft":{"bracket":{"slots":[0,3,1,2],`,
+    `"places":[0,2,3,1],"locked":[],"granted_byes":[]},"policy":{"early_rounds":1,"top_seeds":2}}}`,
+  ])
+  expect run_with_keys("e") == 0 and file_text("cup.bracket.txt").contains("None. Every team")
+}
+
 test "a draft that only has settings follows standard seeding through a correction and back" {
   use_top_two()
   expect run_with_keys("t") == 0

@@ -60,13 +60,20 @@ pub fn Reseeding.applied_to(self, draft: Draft) -> Draft {
   claim result.policy == draft.policy
   claim result.bracket
     == if draft.bracket.locked.is_empty()
+        and not draft.keeps_lines
         and draft.bracket.places == Bracket.standard(@new_seeds.size).places {
           Bracket.standard(@new_seeds.size)
         } else {
           draft.bracket.reseeded(self)
         }
 
-  // Either way, no locked team moves, and no lock passes to another team.
+  // Lines that a correction makes standard are still hers, through any later corrections.
+  spec standard_places = Bracket.standard(@new_seeds.size).places
+  claim result.keeps_lines
+    == (draft.keeps_lines
+      or (draft.bracket.places != standard_places and result.bracket.places == standard_places))
+
+  // No locked team moves, and no lock passes to another team.
   claim every was, now in @new_seeds {
     result.bracket.locked.has(now) == draft.bracket.locked.has(was)
       and (not draft.bracket.locked.has(was)
@@ -74,8 +81,14 @@ pub fn Reseeding.applied_to(self, draft: Draft) -> Draft {
   }
 
   standard = Bracket.standard(@new_seeds.size)
-  is_untouched = draft.bracket.locked.is_empty() and draft.bracket.places == standard.places
-  Draft { ..draft, bracket: if is_untouched { standard } else { draft.bracket.reseeded(self) } }
+  was_standard = draft.bracket.places == standard.places
+  if was_standard and draft.bracket.locked.is_empty() and not draft.keeps_lines {
+    return Draft { ..draft, bracket: standard }
+  }
+
+  corrected = draft.bracket.reseeded(self)
+  becomes_standard = not was_standard and corrected.places == standard.places
+  Draft { ..draft, bracket: corrected, keeps_lines: draft.keeps_lines or becomes_standard }
 }
 
 // Lists the teams that changed seed, the best first.
@@ -114,5 +127,9 @@ pub proof fn no_override_is_unasked(reseeding: Reseeding, draft: Draft, now: See
 // Making a correction and taking it back leaves every team on the line that it had.
 pub proof fn taking_back_moves_nobody(there: Reseeding, back: Reseeding, draft: Draft) {
   require there.new_seeds.size == draft.bracket.team_count() and back.new_seeds == there.old_seeds
-  claim back.applied_to(there.applied_to(draft)).bracket.places == draft.bracket.places
+  claim if there.applied_to(draft) returns corrected {
+    if back.applied_to(corrected) returns restored {
+      restored.bracket.places == draft.bracket.places
+    }
+  }
 }
