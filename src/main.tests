@@ -539,3 +539,45 @@ test "a draft that only has settings follows standard seeding through a correcti
   use_top_two()
   expect run_with_keys("") == 0 and saved_order(2) == [1, 8, 4, 5, 2, 7, 3, 6]
 }
+
+test "standings in which only some teams have a group are refused, even if the rest don't advance" {
+  (blanked, line) = each(
+    (
+      ["A,2", "A,3", "A,4", "B,2", "B,3", "B,4", "C,2", "C,3", "C,4", "D,2", "D,3", "D,4"],
+      "line 3: Red Kraken",
+    ),
+    (["D,4"], "line 17: Spawn Point"),
+  )
+  use_top_two(blanked.map(cells => (cells, cells[1..])))
+  expect run_with_keys("l") == 1 and not Fs.files.has("major.draft.json")
+  expect Log.lines == [
+    "seeder: major.csv: {line} has no group, though other teams have one. A team from no group, such as an invited one, can be given a group of its own",
+  ]
+}
+
+test "an invited team can have a group of its own" {
+  use_top_two([("Spawn Point,", "Guest Stars,Invited,1,0,1900\nSpawn Point,")])
+  expect run_with_keys("le") == 0 and saved_order(2).size == 9
+  expect file_text("major.bracket.txt").contains("Guest Stars (5)")
+}
+
+test "standings with no groups at all open with no flags" {
+  use_top_two([(",A,", ",,"), (",B,", ",,"), (",C,", ",,"), (",D,", ",,")])
+  expect screen_after("l").contains("No early meetings") and saved_order(2).size == 8
+}
+
+test "a stray space in a group's name doesn't hide a rematch" {
+  use_top_two([
+    ("Neon Tigers,B", "Neon Tigers,Group\u{a0}B"),
+    ("Void Runners,C", "Void Runners,Group  C"),
+    (",A,", ",Group A,"),
+    (",B,", ",Group B,"),
+    (",C,", ",Group C,"),
+    (",D,", ",Group D,"),
+  ])
+  expect run_with_keys("e") == 0
+  expect file_text("major.bracket.txt").contains("""
+    Remains: Iron Wolves v Neon Tigers in the quarterfinals (rematch)
+    Remains: Solar Flare v Void Runners in the quarterfinals (rematch)
+    """)
+}
