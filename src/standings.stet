@@ -39,6 +39,11 @@ pub fn have_played(teams: [Team], first: Seed, second: Seed) -> Bool {
 pub fn seeded_teams(text: Str, last_place: Int? = none) -> List<Team> {
   claim if succeeds { result.size >= 2 }
 
+  // A team is taken to have had no group only if none of them had one.
+  claim if succeeds {
+    every team in result { team.group.is_empty() == result[0].group.is_empty() }
+  }
+
   // No group sends more teams than it has places, whatever the ties.
   claim if succeeds and last_place is some(last) {
     every team in result {

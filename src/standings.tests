@@ -2,8 +2,8 @@ const header = "team,group,place,rating\n"
 
 fn names(teams: [Team]) -> Text { teams.map(team => team.name).join(" ") }
 
-fn problem(text: Str) -> Text {
-  _ = seeded_teams(text) catch e { return e.message }
+fn problem(text: Str, last_place: Int? = none) -> Text {
+  _ = seeded_teams(text, last_place) catch e { return e.message }
   "accepted"
 }
 
@@ -22,8 +22,9 @@ test "teams are seeded by place, points, rating and then the file's order" {
 }
 
 test "a tie is refused only if its group, however that's spelled, would send an extra team" {
-  text = "{header}A,X,1,0\nB,x,1,0\nC,X,3,0\nD,,1,0\nE,,1,0\nF,,1,0\n"
-  expect names(seeded_teams(text, last_place: 2)) == "A B D E F"
+  text = "{header}A,X,1,0\nB,x,1,0\nC,X,3,0\nD,Y,1,0\n"
+  expect names(seeded_teams(text, last_place: 2)) == "A B D"
+  expect names(seeded_teams("{header}D,,1,0\nE,,1,0\nF,,1,0\n", last_place: 2)) == "D E F"
   expect seeded_teams(text, last_place: 1) fails InvalidStandings {
     message: "with --advance 1, group X would send 2 teams: A, B",
   }
@@ -100,18 +101,18 @@ test "any rows are read or refused" (rows: Text) { _ = problem(header + rows) }
 type Level = Int where 1 <= it <= 3
 data Entry { group: Level, place: Level, points: Level, rating: Level, opponent: u8? }
 
-fn group_name(entry: Entry) -> Str { ["", "A", "B"][entry.group - 1] }
-
 fn opponent_row(entries: [Entry], row: Size) -> Int? {
   entries[row].opponent.map(number => Int(number) % entries.size)
 }
 
-// Each team is named by its row.
-fn table_of(entries: [Entry]) -> Text {
+// Each team is named by its row. `groups` has a name for each level.
+fn table_of(entries: [Entry], groups: [Str]) -> Text {
   var text = "team,group,place,points,rating,played\n"
   for row, entry in entries {
     played = opponent_row(entries, row).map(other => "{other}") else ""
-    text.add("{row},{group_name(entry)},{entry.place},{entry.points},{entry.rating},{played}\n")
+    text.add(
+      "{row},{groups[entry.group - 1]},{entry.place},{entry.points},{entry.rating},{played}\n"
+    )
   }
 
   text
@@ -131,10 +132,20 @@ test "those who advance are seeded in order, and keep their ratings and past opp
 ) {
   // Long tables are mostly refused for their ties, so each is also seeded whole.
   limit: Int? = each(some(last_place), none)
+  groups = each(["A", "B", "C"], ["", "", ""], ["", "A", "B"])
+  table = table_of(entries, groups)
+  if entries.find_where(entry => groups[entry.group - 1] == "") is some(row)
+      and entries.any(entry => groups[entry.group - 1] != "") {
+    expect problem(table, limit).starts_with("line {row + 2}: {row} has no group")
+    return
+  }
+
   advancing = entries.filter(entry => limit is none or entry.place <= last_place)
   has_extra_team = limit is not none
-    and ["A", "B"].any(group => advancing.count(entry => group_name(entry) == group) > last_place)
-  teams = seeded_teams(table_of(entries), limit) catch _ {
+    and ["A", "B", "C"].any(
+      group => advancing.count(entry => groups[entry.group - 1] == group) > last_place
+    )
+  teams = seeded_teams(table, limit) catch _ {
     expect advancing.size < 2 or has_extra_team
     return
   }
@@ -147,9 +158,36 @@ test "those who advance are seeded in order, and keep their ratings and past opp
     for better_seed, better_row in rows[..seed] {
       expect outranks(entries, better_row, row)
       expect have_played(teams, better_seed, seed)
-        == ((group_name(entry) != "" and entry.group == entries[better_row].group)
+        == ((groups[entry.group - 1] != "" and entry.group == entries[better_row].group)
           or opponent_row(entries, row) == better_row
           or opponent_row(entries, better_row) == row)
     }
   }
+}
+
+const spaces = [
+  " ",
+  "\u{a0}",
+  "\u{2003}",
+  "\u{2009}",
+  "\u{200b}",
+  "\u{202f}",
+  "\u{3000}",
+  "\u{feff}",
+]
+
+fn run_of(choices: [u8]) -> Text {
+  choices.map(choice => spaces[Int(choice) % spaces.size]).join("")
+}
+
+test "teams are in one group however its name is spaced, so long as its words are the same" (
+  before: List<u8>,
+  between: List<u8>,
+  after: List<u8>,
+) {
+  name = "{run_of(before)}pool{run_of(between)}a{run_of(after)}"
+  teams = seeded_teams("{header}A,Pool A,1,0\nB,{name},2,0\nC,Pool B,3,0\n")
+  expect have_played(teams, 0, 1) == not between.is_empty() and not have_played(teams, 1, 2)
+  expect problem("{header}A,Pool A,1,0\nB,{run_of(before)},2,0\n")
+    .starts_with("line 3: B has no group")
 }
