@@ -40,6 +40,7 @@ The spec leaves these open. Each has the answer that the program gives today.
 - A departure gives a team a bye, or takes one away, only if the finished bracket does.
 - A team is listed as gaining or losing only if one of its chances changes by 0.1 points, after rounding.
 - Names of teams and groups are compared without regard to case. A team that's listed twice, or an unknown name in `played`, is refused with its line.
+- In a group's name, no-break and zero-width spaces count as spaces, and the name is shown with single plain ones. A tab or a line break inside it is refused, as in any cell.
 - In a file with semicolons between its cells, a number such as 1.910 is refused, since it may mean 1910.
 - A draft has the places, the locks, the overrides and what to flag, but not the undo history. One that's damaged, or was made for other teams, is refused and left alone.
 - An export replaces the last one, and is refused if it would replace the standings, or take the name of a draft that this run or another has open.
@@ -56,7 +57,8 @@ The owner has settled these:
 - A departure is one swap in a short list that leads from the standard bracket to hers. The list comes from the finished bracket, so it needn't be her own swaps, or the fewest. It can name a team that she didn't move, and turning a match upside down can change which teams it names.
 - A draft with no `locked` key is read as having no locks.
 - A flag's mark may touch the next cell on the page of meetings, as in `QF!R16`.
-- With `--advance N`, standings in which a group would send more than N teams are refused, with the names of that group and those teams. Other ties are fine, as are all ties among teams with no group.
+- With `--advance N`, standings in which a group would send more than N teams are refused, with the names of that group and those teams. Other ties are fine, as are all ties in standings with no groups.
+- Standings in which only some rows have a group are refused with exit code 1, naming the first line and team with none, whether or not those rows advance.
 - While a run has a draft open, saved or not, another run on it is refused before it takes the screen, with exit code 1. The draft is free again as soon as the first run ends, however it ends.
 - A draft opens whenever its teams are the same, however their seeds have changed. Every team stays on its line, with its lock and its override, and the settings for flags stay. But a draft with every team on its standard line and no locks takes the new standard seeding, unless the next rule applies.
 - If a correction makes her lines match standard seeding, they're still hers. Later corrections keep them too, until she presses `R`, which then counts as an edit.

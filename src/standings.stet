@@ -5,7 +5,7 @@ import ./bracket { Seed }
 
 pub data Team {
   name: Text,
-  // Teams in one group have all played each other. It's empty for a team that had no group.
+  // Teams in one group have all played each other. It's empty if the teams had no groups.
   group: Text = "",
   // Its `place` in the standings.
   finishing_place: Int,
@@ -53,6 +53,7 @@ pub fn seeded_teams(text: Str, last_place: Int? = none) -> List<Team> {
 
   var rows = read_rows(text) catch csv.ParseError(e) { fail InvalidStandings { message: "{e}" } }
   check_names(rows)
+  check_groups(rows)
 
   if last_place is some(last) { rows.retain(row => row.place <= last) }
   if rows.size < 2 {
@@ -63,6 +64,8 @@ pub fn seeded_teams(text: Str, last_place: Int? = none) -> List<Team> {
 
   var seeds = Map<Text, Seed>(), group_names = Map<Text, Text>()
   for seed, row in rows {
+    invariant every _, group in group_names { group.is_empty() == rows[0].group.is_empty() }
+
     seeds[unicode.name_key(row.name)] = seed
     _ = group_names.get_or_insert(unicode.name_key(row.group), row.group)
   }
@@ -124,7 +127,7 @@ fn read_row(reader: csv.Reader, separator: csv.Separator) -> Row {
   Row {
     line: reader.line,
     name,
-    group: cell(reader, "group"),
+    group: single_spaced(cell(reader, "group")),
     place: place(reader),
     points: if reader.names.has("points") { number(reader, "points", separator) } else { 0.0 },
     rating: number(reader, "rating", separator),
@@ -143,6 +146,14 @@ fn cell(reader: csv.Reader, column: Str) -> Text {
   }
 
   text
+}
+
+// Unicode doesn't count the spaces that have no width as whitespace, but they're pasted in too.
+fn single_spaced(text: Str) -> Text {
+  unicode
+    .split_where(text, char => char.is_space() or char is '\u{200b}' | '\u{feff}')
+    .filter(word => not word.is_empty())
+    .join(" ")
 }
 
 fn place(reader: csv.Reader) -> Int {
@@ -186,5 +197,16 @@ fn check_names(rows: [Row]) {
     if row.played.first_where(name => not names.has(unicode.name_key(name))) is some(unknown) {
       fail invalid_line(row.line, "{row.name} played {unknown}, who isn't listed")
     }
+  }
+}
+
+// A blank among named groups is refused, because it would hide a rematch. Merged cells leave those.
+fn check_groups(rows: [Row]) {
+  if rows.all(row => row.group.is_empty()) { return }
+  if rows.first_where(row => row.group.is_empty()) is some(row) {
+    fail invalid_line(
+      row.line,
+      "{row.name} has no group, though other teams have one. A team from no group, such as an invited one, can be given a group of its own",
+    )
   }
 }
