@@ -393,13 +393,39 @@ test "any draft outlasts any new order of its teams, and a wrong bye needs a y" 
 test "a draft for other teams is refused, and left alone" {
   arrange_major()
   saved = file_text("major.draft.json")
-  if each(true, false) {
-    use_major([("Rush Hour", "Rush Minute")])
-  } else {
-    Env.arguments = ["major.csv", "--advance", each("2", "4")]
-  }
+  use_major([each(("Rush Hour", "Rush Minute"), ("Night Owls", "Day Owls"))])
+  Env.arguments = ["major.csv", "--advance", each("2", "3", "4")]
+  expect run_with_keys("") == 1
+    and Log.lines == [
+      "seeder: ./major.draft.json is for other teams. To start again, remove it or name another with --draft",
+    ]
+  expect file_text("major.draft.json") == saved
+}
 
-  expect run_with_keys("") == 1 and Log.lines[0].contains("is for other teams.")
+fn set_advance(last_place: Int?) {
+  Env.arguments.truncate(1)
+  if last_place is some(last) { Env.arguments.append(["--advance", "{last}"]) }
+}
+
+test "a draft that's run with the wrong --advance says which opens it, and is left alone" {
+  cases: List<(Int?, Int?, Str)> = [
+    (2, none, "with --advance 2"),
+    (2, 3, "with --advance 2"),
+    (3, 2, "with --advance 3"),
+    (3, 4, "with --advance 3"),
+    (none, 2, "without --advance"),
+    (4, 2, "without --advance"),
+  ]
+  (made_with, run_with, advice) = cases[each(0..6)]
+  use_major()
+  set_advance(made_with)
+  expect run_with_keys("a\r") == 0
+  saved = file_text("major.draft.json")
+
+  set_advance(run_with)
+  expect run_with_keys("") == 1
+    and Log.lines
+      == ["seeder: ./major.draft.json has a different number of teams. The draft opens {advice}"]
   expect file_text("major.draft.json") == saved
 }
 
