@@ -607,3 +607,51 @@ test "a stray space in a group's name doesn't hide a rematch" {
     Remains: Solar Flare v Void Runners in the quarterfinals (rematch)
     """)
 }
+
+// With so few groups and places, ties and gaps are common.
+type GroupNumber = Int where 0 <= it <= 2
+type FinishingPlace = Int where 1 <= it <= 4
+type Limit = Int where 1 <= it <= 7
+
+fn refusal(files: Files, last_place: Int?) -> Text? {
+  _ = files.open(last_place) catch e { return e.message }
+  none
+}
+
+test "every refusal of a draft that some --advance opens names the first that does" (
+  rows: [(GroupNumber, FinishingPlace); 6],
+  has_groups: Bool,
+  in_draft: [Bool; 6],
+  made_with: Limit?,
+) {
+  run_as_written()
+  teams = teams_in_groups(6, 1)
+  var table = "team,group,place,rating\n"
+  for row, (group, place) in rows {
+    table.add("T{row + 1},{if has_groups { "G{group}" } else { "" }},{place},0\n")
+  }
+
+  // The draft has the teams down to some place, or else any of them.
+  drafted = List
+    .filled_by(6, row => row)
+    .filter(row => if made_with is some(last) { rows[row].1 <= last } else { in_draft[row] })
+    .map(row => teams[row])
+  if drafted.size < 2 { return }
+  Fs.files["cup.csv"] = table.into_bytes()
+  files = Files { standings: "cup.csv", draft: "work", export: "final" }
+  files.write_draft(Editor(drafted, Draft.standard(drafted.size)))
+
+  limits: List<Int?> = [none, 1, 2, 3, 4, 5, 6, 7]
+  refusals = limits.map(limit => refusal(files, limit))
+  advice = refusals.find(none).map(at => {
+    if limits[at] is some(last) { "opens with --advance {last}" } else { "opens without --advance" }
+  })
+
+  for message in refusals.filter_map(found => found) {
+    if advice is some(expected) {
+      expect message.ends_with(expected) and not message.contains("remove")
+    } else {
+      expect not message.contains("opens")
+    }
+  }
+}
