@@ -43,6 +43,7 @@ The spec leaves these open. Each has the answer that the program gives today.
 - In a group's name, no-break and zero-width spaces count as spaces, and the name is shown with single plain ones. A tab or a line break inside it is refused, as in any cell.
 - In a file with semicolons between its cells, a number such as 1.910 is refused, since it may mean 1910.
 - A draft has the places, the locks, the overrides and what to flag, but not the undo history. One that's damaged, or was made for other teams, is refused and left alone.
+- If `--advance` is refused for a tie, or for leaving fewer than two teams, that refusal too says which one opens the draft.
 - An export replaces the last one, and is refused if it would replace the standings, or take the name of a draft that this run or another has open.
 - A run that can't reserve its draft, as when the draft's folder is missing, is refused with exit code 1.
 - An override ends when a correction lets its team earn the bye. If a later one drops that team again, she's asked.
@@ -62,6 +63,7 @@ The owner has settled these:
 - While a run has a draft open, saved or not, another run on it is refused before it takes the screen, with exit code 1. The draft is free again as soon as the first run ends, however it ends.
 - A draft opens whenever its teams are the same, however their seeds have changed. Every team stays on its line, with its lock and its override, and the settings for flags stay. But a draft with every team on its standard line and no locks takes the new standard seeding, unless the next rule applies.
 - If a correction makes her lines match standard seeding, they're still hers. Later corrections keep them too, until she presses `R`, which then counts as an edit.
+- If a refused draft would open with another `--advance`, or with none, the refusal says which, and doesn't advise removing it. It says none if that works, and otherwise the smallest N.
 - On opening, she's told how many teams changed seed, and as many as fit are named, with their old and new seeds. The draft is then saved with the new seeds, and undo doesn't go back past that.
 - If keeping the lines leaves a bye with a team that has dropped out of the seeds that earn one, or leaves one that has risen into them without, those teams are named and she's asked first. `y` is her override, and `n`, Esc or `q` quits. Until she answers, nothing is edited, saved or exported.
 - Keeping runs apart on one machine is enough.

@@ -21,7 +21,7 @@ A CSV file with a row for each team. Other columns are ignored.
 
 Standings in which some rows have a group and others have none, as merged cells leave them, are refused, whether or not those rows advance. A team from no group, such as an invited one, can be given a group of its own. In a group's name, any run of spaces counts as one space.
 
-`--advance N` is refused if a tie would have a group send more than N teams.
+`--advance N` is refused if a tie would have a group send more than N teams. If you forget the option, or give another N than your draft needs, you're told which opens it.
 
 You can correct the standings between runs. As long as the teams are the same, each stays on its line with its lock, and you're told whose seed changed. You're asked first if that leaves a bye with the wrong team. A draft in standard seeding with no locks takes the new standard seeding instead. But if it was a correction that made your lines match standard seeding, they stay yours until you press `R`. So if you make a correction and take it back, every team has the line that it had.
 
@@ -89,7 +89,7 @@ These hold for any number of teams, whenever the calculation finishes. No proof 
 - That `a` always ends, and answers for 128 teams within three seconds and the same each time.
 - That the search for departures finishes and lists them in order, that one swap is one departure, and that they move only the byes that you moved.
 - The export's text, which is read back for generated brackets: the places, the byes, the early meetings, the chances, and each departure's flags and who gained from it.
-- Reading and seeding the standings, who has played whom, `--advance`, and the later rounds of standard seeding.
+- Reading and seeding the standings, who has played whom, `--advance` and which one opens a draft, and the later rounds of standard seeding.
 - That two runs are kept apart however a draft's name is spelled or linked, and that a killed run frees its draft.
 - That undo and redo bring back the right draft, and saving.
 - The screen and the keys, including that only `y` makes an override, and that the preview, the suggestion and the repair on the screen are up to date.

@@ -407,6 +407,17 @@ fn set_advance(last_place: Int?) {
   if last_place is some(last) { Env.arguments.append(["--advance", "{last}"]) }
 }
 
+test "the --advance that's named is one that a tie doesn't refuse" {
+  use_major([
+    ("Glass Cannon,B,3", "Glass Cannon,B,2"),
+    (",3,3,", ",4,3,"),
+    ("Rush Hour,D,3", "Rush Hour,D,4"),
+  ])
+  expect run_with_keys("l") == 0
+  set_advance(each(none, 2))
+  expect run_with_keys("") == 1 and Log.lines[0].ends_with(". The draft opens with --advance 3")
+}
+
 test "a draft that's run with the wrong --advance says which opens it, and is left alone" {
   cases: List<(Int?, Int?, Str)> = [
     (2, none, "with --advance 2"),

@@ -96,6 +96,23 @@ fn check_group_sizes(teams: [Team], last_place: Int) {
   }
 }
 
+// Returns the smallest `last_place` that lets all of these teams through. With ties, that can be
+// more than any of their places.
+pub fn last_place_for(teams: [Team]) -> Int {
+  var last_place = 1
+  for team in teams {
+    group_size = if team.group.is_empty() {
+      1
+    } else {
+      teams.count(other => other.group == team.group)
+    }
+
+    last_place = max(last_place, max(team.finishing_place, group_size))
+  }
+
+  last_place
+}
+
 fn invalid_line(line: Size, problem: Str) -> InvalidStandings {
   InvalidStandings { message: "line {line}: {problem}" }
 }

@@ -6,7 +6,7 @@ import ./editor { Draft, Editor }
 import ./report
 import ./reseeding { Reseeding, SeedChange }
 import ./reservation { Reservation, have_same_target }
-import ./standings { Team, seeded_teams }
+import ./standings { Team, last_place_for, seeded_teams }
 
 pub data Files { standings: Path, draft: Path, export: Path }
 pub data Failure { message: Text }
@@ -26,12 +26,15 @@ fn names(teams: [Team]) -> List<Text> { teams.map(team => team.name) }
 pub fn Files.open(self, last_place: Int?) -> Opened {
   text = io.read_text(@standings) catch e { fail failure(e) }
   teams = seeded_teams(text, last_place) catch e {
-    fail Failure { message: "{@standings.display()}: {e.message}" }
+    // Whatever is wrong with the draft can wait until the standings are mended.
+    saved = @read_saved() catch _ { none }
+    advice = saved?.advice(text).map(found => ". {found}") else ""
+    fail Failure { message: "{@standings.display()}: {e.message}{advice}" }
   }
 
   // This comes first, or another run could save and quit after the draft had been read.
   reserved = reserve(@draft, shared: false)
-  (draft, seed_changes) = @read_draft(teams)
+  (draft, seed_changes) = @read_draft(teams, text)
   Opened { editor: Editor(teams, draft), seed_changes, reservation: reserved }
 }
 
@@ -46,7 +49,19 @@ fn reserve(file: Path, shared: Bool) -> Reservation {
 }
 
 // Returns the draft under today's seeds, and how those differ from the ones that were saved.
-fn Files.read_draft(self, teams: [Team]) -> (Draft, List<SeedChange>) {
+fn Files.read_draft(self, teams: [Team], standings_text: Str) -> (Draft, List<SeedChange>) {
+  saved = @read_saved() else return (Draft.standard(teams.size), [])
+  seeds = saved.reseeding(teams) else {
+    advice = saved.advice(standings_text) else fail @unusable_draft("is for other teams")
+    fail Failure { message: "{@draft.display()} has a different number of teams. {advice}" }
+  }
+
+  if saved.is_damaged() { fail @unusable_draft("is damaged") }
+  (seeds.applied_to(saved.draft), seeds.changes())
+}
+
+// Returns none if there's no draft yet.
+fn Files.read_saved(self) -> SavedDraft? {
   if is_same_file(@draft, @standings) {
     fail Failure {
       message: "{@draft.display()} has the standings, so name another file with --draft",
@@ -54,20 +69,31 @@ fn Files.read_draft(self, teams: [Team]) -> (Draft, List<SeedChange>) {
   }
 
   bytes = io.read(@draft) catch e {
-    if e.reason is :missing { return (Draft.standard(teams.size), []) }
+    if e.reason is :missing { return none }
     fail failure(e)
   }
 
-  saved = json.decode_strict<SavedDraft>(bytes) catch e { fail @unusable_draft("is damaged ({e})") }
-  seeds = Reseeding.between(saved.seeding.map(unicode.name_key), names(teams).map(unicode.name_key))
-    else fail @unusable_draft("is for other teams")
+  json.decode_strict<SavedDraft>(bytes) catch e { fail @unusable_draft("is damaged ({e})") }
+}
 
-  draft = saved.draft
-  if draft.bracket.team_count() != teams.size or not draft.policy.fits(draft.bracket) {
-    fail @unusable_draft("is damaged")
-  }
+fn SavedDraft.reseeding(self, teams: [Team]) -> Reseeding? {
+  Reseeding.between(@seeding.map(unicode.name_key), names(teams).map(unicode.name_key))
+}
 
-  (seeds.applied_to(draft), seeds.changes())
+fn SavedDraft.is_damaged(self) -> Bool {
+  @draft.bracket.team_count() != @seeding.size or not @draft.policy.fits(@draft.bracket)
+}
+
+// Says how to open the draft with these standings, or returns none if no --advance would.
+fn SavedDraft.advice(self, standings_text: Str) -> Text? {
+  everyone = seeded_teams(standings_text) catch _ { return none }
+  if @is_damaged() { return none }
+  if @reseeding(everyone) is not none { return "The draft opens without --advance" }
+
+  // Teams are seeded by place, so any --advance takes some number of the best seeds.
+  last_place = last_place_for(everyone.first_items(@seeding.size))
+  advancing = seeded_teams(standings_text, last_place) catch _ { return none }
+  @reseeding(advancing).map(_ => "The draft opens with --advance {last_place}")
 }
 
 fn Files.unusable_draft(self, problem: Str) -> Failure {
