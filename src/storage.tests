@@ -1,5 +1,6 @@
 // This runs the whole program on a simulated machine, under its limits.
 import file_details
+import extra/tui
 import server/scenarios { power_loss, read_file, set_disk_fault, start_command, wait, write_file }
 import ./main as program
 
@@ -111,5 +112,42 @@ test "new seeds are saved soon after the opening, but not before she has answere
     window.signal(each(:kill, :hup))
     wait(1s)
     expect (read_file("cup.draft.json") != saved) == agrees
+  })
+}
+
+// Returns what the screen shows of the draft: each line with its lock, and the settings for flags.
+fn shown_draft(window: scenarios.HostProcess) -> List<Text> {
+  var pane = tui.Pane.new(80, 24, 0)
+  _ = pane.push(window.terminal_output().bytes)
+  rows = pane.frame(0).text().lines().map(row => Text(row))
+  lines = [3, 5, 7, 9].map(row => rows[row].char_list()[2..14].map(char => "{char}").join(""))
+  lines + [rows[2]]
+}
+
+const edits = [
+  "d", "l", "t", "+", "-", "s\r", "a\r", " \x1b[B ", "\x1b[A", "u", "r", "R", "e", "4u1",
+]
+
+// A kill stands for any ending that leaves the program no time to save, whatever it's doing.
+test "whatever the screen has shown is there in the next run, even after a kill" (choices: [u8; 4])
+    with scenarios {
+  scenarios.run(program.main, autostart: false, () => {
+    write_file("cup.csv", four_teams)
+    var window = open_window("cup.csv")
+    for index, choice in choices {
+      // Generated numbers lean toward 0, so the index spreads them over the keys.
+      drawn = window.terminal_output().size
+      window.type_text(edits[(Int(choice) + 5 * index) % edits.size])
+      for _ in 0..20 {
+        if window.terminal_output().size == drawn { wait(1ms) }
+      }
+
+      shown = shown_draft(window)
+      if index % 2 == 0 { continue }
+      window.signal(:kill)
+      wait(1s)
+      window = open_window("cup.csv")
+      expect shown_draft(window) == shown
+    }
   })
 }
