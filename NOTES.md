@@ -28,6 +28,7 @@ The spec leaves these open. Each has the answer that the program gives today.
 13. A draw moves teams only among the lines of their own finishing place, and moves nobody from another place.
 14. Every result that a draw can give is equally likely.
 15. Making a correction and taking it back leaves every team on the line that it had.
+16. Closing the terminal, or SIGTERM, never loses an edit that I've seen, if the draft can be written.
 
 ## Other rules
 - The bracket is the smallest power of two that holds the teams, and needs at least two.

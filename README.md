@@ -5,7 +5,7 @@ A full-screen terminal editor that turns group results into a knockout bracket. 
     stet build
     tmp/main examples/major.csv --advance 3
 
-That takes the first three of each group, which makes twelve teams and four byes. Press `a` and Enter to repair the bracket, `4` to read why each team moved and who gained, and `e` to write major.bracket.txt in the current folder. Your work is saved as you go in major.draft.json, and the next run carries on from it. `--out FILE` and `--draft FILE` choose other names. A second run on a draft that's open is refused.
+That takes the first three of each group, which makes twelve teams and four byes. Press `a` and Enter to repair the bracket, `4` to read why each team moved and who gained, and `e` to write major.bracket.txt in the current folder. Each edit is saved in major.draft.json before the screen shows it, and the next run carries on from it. `--out FILE` and `--draft FILE` choose other names. A second run on a draft that's open is refused.
 
 ## The standings
 A CSV file with a row for each team. Other columns are ignored.
@@ -91,5 +91,5 @@ These hold for any number of teams, whenever the calculation finishes. No proof 
 - The export's text, which is read back for generated brackets: the places, the byes, the early meetings, the chances, and each departure's flags and who gained from it.
 - Reading and seeding the standings, who has played whom, `--advance` and which one opens a draft, and the later rounds of standard seeding.
 - That two runs are kept apart however a draft's name is spelled or linked, and that a killed run frees its draft.
-- That undo and redo bring back the right draft, and saving.
+- That undo and redo bring back the right draft, and saving, including that an edit that the screen has shown outlasts a closed terminal, SIGTERM or a kill.
 - The screen and the keys, including that only `y` makes an override, and that the preview, the suggestion and the repair on the screen are up to date.

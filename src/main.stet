@@ -29,7 +29,7 @@ Options is cli.Cli {
 
 // How long the program has to finish after a signal such as SIGTERM.
 const time_to_stop = 5s
-const save_interval = 250ms
+const retry_interval = 250ms
 
 // `saved` is the draft that the next run would open. It's none while the file has the old seeds,
 // and after a failed save, which may or may not have reached the disk.
@@ -63,10 +63,11 @@ fn save_changes(edit state: State, files: Files) {
   state.saved = state.app.editor.draft
 }
 
-// After a failure the work goes on, and the save is tried again.
+// This runs in every pass of the view, so an edit is on the disk before it's on the screen. After a
+// failure the work goes on, and the timer brings another pass even if no key does.
 fn autosave(edit state: State, files: Files) {
-  if state.app.editor.draft != state.saved and ui.every("save", save_interval) {
-    save_changes(edit state, files) catch e { state.app.warn("Not saved: {e.message}") }
+  save_changes(edit state, files) catch e {
+    if ui.every("save", retry_interval) { state.app.warn("Not saved: {e.message}") }
   }
 }
 
@@ -75,8 +76,8 @@ fn run_on_screen(edit state: State, files: Files) -> ui.Ending {
   (ending, received) = terminal.full_screen(time_to_stop, screen => with ScreenIo = screen.io() {
     ui.run(edit state, (edit current, edit provider) => with ui.View = edit provider {
       view.show(edit current.app)
-      if ui.is_pressed(:char('e')) { export(edit current.app, files) }
       autosave(edit current, files)
+      if ui.is_pressed(:char('e')) { export(edit current.app, files) }
     })
   })
 
