@@ -1,0 +1,73 @@
+#!/usr/bin/env python3
+"""Times the export and page 4 of large brackets in the built program, $PROGRAM."""
+import hashlib
+import json
+import random
+
+from window import Window, write_open_tournament
+
+# The start of each export's SHA-256, as it was written before any of the work was made faster.
+DIGESTS = {
+    "drawn1024": "a17cae1de3efc540",
+    "drawn2048": "c0fc9d6a4ec79470",
+    "rerated": "4e0593702bb75fcc",
+}
+
+
+def write_draft(name, slots, early_rounds=5, top_seeds=4):
+    """The teams must be seeded in the order of their numbers."""
+    places = [place for _, place in sorted((team, place) for place, team in enumerate(slots) if team is not None)]
+    bye_count = len(slots) - len(places)
+    granted = [team for team, place in enumerate(places) if team >= bye_count and slots[place ^ 1] is None]
+    draft = {
+        "bracket": {"slots": slots, "places": places, "granted_byes": granted},
+        "policy": {"early_rounds": early_rounds, "top_seeds": top_seeds},
+    }
+    with open(f"{name}.draft.json", "w") as file:
+        json.dump({"seeding": [f"Team{team + 1}" for team in range(len(places))], "draft": draft}, file)
+
+
+def write_groups(name, team_count, group_count, ratings):
+    with open(f"{name}.csv", "w") as file:
+        file.write("team,group,place,rating\n")
+        for team in range(team_count):
+            file.write(f"Team{team + 1},G{team % group_count},{team // group_count + 1},{ratings[team]}\n")
+
+
+def random_ratings(team_count):
+    return [rng.randint(1000, 2500) for _ in range(team_count)]
+
+
+def check(name, team_count, answers_about_byes=False):
+    seconds = 5 if team_count <= 1024 else 30
+    with Window(name) as window:
+        if answers_about_byes:
+            window.wait_for("override the byes?")
+            window.press("y")
+        window.wait_for("Space pick up")
+        for key, result in [("e", "Exported to"), ("4", "These swaps turn")]:
+            window.press(key)
+            if team_count > 1024:
+                window.wait_for("Working", 1)
+            window.wait_for(result, seconds)
+            assert "Working" not in window.screen()
+
+    with open(f"{name}.bracket.txt", "rb") as file:
+        assert hashlib.sha256(file.read()).hexdigest()[:16] == DIGESTS[name], name
+
+
+rng = random.Random(1)
+for team_count in [1024, 2048]:
+    name = f"drawn{team_count}"
+    write_open_tournament(name, team_count)
+    write_draft(name, rng.sample(range(team_count), team_count))
+    check(name, team_count)
+
+# A lock keeps the lines while every seed changes, which leaves the byes with the wrong teams.
+write_groups("rerated", 1000, 250, random_ratings(1000))
+with Window("rerated") as window:
+    window.wait_for("Space pick up")
+    window.press("lq")
+    assert window.wait_for_exit() == 0
+write_groups("rerated", 1000, 250, random_ratings(1000))
+check("rerated", 1000, answers_about_byes=True)
