@@ -11,6 +11,13 @@ DIGESTS = {
     "drawn1024": "a17cae1de3efc540",
     "drawn2048": "c0fc9d6a4ec79470",
     "rerated": "4e0593702bb75fcc",
+    "mixed513": "a1936a1653e3f684",
+    "mixed683": "4fd3a53e0f52cd9e",
+    "mixed768": "73f0267aff9af0c8",
+    "mixed900": "0cdcf003ecc25a0e",
+    "mixed1023": "faba83c79dc6ccb2",
+    "mixed1025": "5dea0efe9f528e0a",
+    "mixed1536": "3cfb85e877545139",
 }
 
 
@@ -71,3 +78,32 @@ with Window("rerated") as window:
     assert window.wait_for_exit() == 0
 write_groups("rerated", 1000, 250, random_ratings(1000))
 check("rerated", 1000, answers_about_byes=True)
+
+
+def drawn_slots(team_count, overrides_byes):
+    """Puts the teams and the byes on any lines."""
+    size = 1 << (team_count - 1).bit_length()
+    bye_count = size - team_count
+    teams = rng.sample(range(team_count), team_count)
+    if not overrides_byes:
+        teams.sort(key=lambda team: team >= bye_count)
+    matches = [[team, None] for team in teams[:bye_count]]
+    matches += [teams[at : at + 2] for at in range(bye_count, team_count, 2)]
+    rng.shuffle(matches)
+    return [slot for match in matches for slot in rng.sample(match, 2)]
+
+
+# The time depends on the byes, the overrides and the flags, as well as on the size.
+for team_count, overrides_byes, group_size, early_rounds, top_seeds in [
+    (513, True, 3, 5, 4),
+    (683, True, 1, 0, 1024),
+    (768, False, 4, 9, 64),
+    (900, True, 900, 5, 2),
+    (1023, False, 32, 9, 256),
+    (1025, False, 5, 5, 4),
+    (1536, True, 16, 10, 128),
+]:
+    name = f"mixed{team_count}"
+    write_groups(name, team_count, team_count // group_size, sorted(random_ratings(team_count), reverse=True))
+    write_draft(name, drawn_slots(team_count, overrides_byes), early_rounds, top_seeds)
+    check(name, team_count)
