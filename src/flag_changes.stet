@@ -21,9 +21,15 @@ pub fn flag_changes(
   for place, slot in step.before {
     team = slot else continue
     destination = step.swap.destination(place)
-    for other_place in 0..place {
+    if destination == place { continue }
+
+    for other_place in 0..step.before.size {
+      // Two teams that both move are looked at once, from the later place.
+      other_destination = step.swap.destination(other_place)
+      if other_destination != other_place and other_place >= place { continue }
+
       old_round = joining_round(place, other_place)
-      new_round = joining_round(destination, step.swap.destination(other_place))
+      new_round = joining_round(destination, other_destination)
       if new_round == old_round { continue }
 
       other = step.before[other_place] else continue
