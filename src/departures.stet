@@ -2,7 +2,7 @@
 // bracket, so the organizer's trials and errors leave no trace.
 part proofs/departures
 
-import ./bracket { Bracket, Place, Seed, Swap, joining_round, opposite, pairs_two_byes }
+import ./bracket { Bracket, Place, Seed, Swap, joining_round, opposite }
 
 // `before` has the places as the earlier departures left them.
 pub data Departure { before: List<Seed?>, swap: Swap }
@@ -165,8 +165,8 @@ fn best_swap(slots: [Seed?], bracket: Bracket, target_places: [Place]) -> Swap {
 
   swaps
       .map(swap => (swap, progress(slots, target_places, swap)))
-      .sorted_by(((swap, gain)) => (-gain, swap.width))
-      .first_where(((swap, gain)) => gain > 0 and respects_byes(slots, swap, bracket))?.0
+      .filter(((swap, gain)) => gain > 0 and respects_byes(slots, swap, bracket))
+      .min_by(((swap, gain)) => (-gain, swap.width))?.0
     else bye_handover(slots, bracket)
 }
 
@@ -192,10 +192,10 @@ fn faces_bye(slots: [Seed?], place: Place) -> Bool { slots[opposite(place)] is n
 fn respects_byes(slots: [Seed?], swap: Swap, bracket: Bracket) -> Bool {
   require swap.fits(slots.size)
 
-  after = swap.applied_to(slots)
-  not pairs_two_byes(after) and slots.size.all_below(place => {
-    team = slots[place] else return true
-    has_bye = faces_bye(after, swap.destination(place))
+  // A swap of branches moves whole matches, so at most these four places get a new opponent.
+  [swap.first, opposite(swap.first), swap.second, opposite(swap.second)].all(place => {
+    has_bye = slots[swap.destination(opposite(swap.destination(place)))] is none
+    team = slots[place] else return not has_bye
     has_bye == faces_bye(slots, place) or has_bye == bracket.has_bye(team)
   })
 }

@@ -1,4 +1,4 @@
-import ./bracket { joining_round }
+import ./bracket { joining_round, pairs_two_byes }
 import ./samples { every_swap, shuffled_bracket }
 
 // Returns the round in which each pair of teams meets, which is all that a bracket decides.
@@ -79,6 +79,23 @@ test "there are departures for any mix of swaps of teams and of branches" (
   for choice in choices {
     drawn = drawn.after(swaps[Int(choice) % swaps.size], overrides_byes) catch _ { continue }
     check_departures(drawn)
+  }
+}
+
+type FewTeams = Size where 2 <= it <= 12
+
+test "a swap respects the byes just if no two meet, and each that changes hands stays there" (
+  team_count: FewTeams,
+  so_far: List<(u8, u8)>,
+  in_the_end: List<(u8, u8)>,
+) {
+  (drawn, target) = (shuffled_bracket(team_count, so_far), shuffled_bracket(team_count, in_the_end))
+  for swap in every_swap(drawn) {
+    after = swap.applied_to(drawn.slots)
+    expect respects_byes(drawn.slots, swap, target)
+      == (not pairs_two_byes(after) and team_count.all_below(team => {
+        has_bye(after, team) == drawn.has_bye(team) or has_bye(after, team) == target.has_bye(team)
+      }))
   }
 }
 
