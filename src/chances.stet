@@ -50,6 +50,73 @@ fn chance_against(teams: [Team], team: Seed, branch: [Seed?], reached: [F64]) ->
   total
 }
 
+// Works out the chances in a series of brackets, each much like the last, without going back to the
+// ratings for every pair. Its answers are those of `Chances.new` to the last bit, since even that
+// can change the order in which the export lists the teams that gained.
+pub type Matchups {
+  teams: [Team],
+  slots: List<Seed?>,
+  // For each place, the chance that each other place beats it.
+  losses: List<List<F64>>,
+}
+
+pub fn Matchups.new(teams: [Team], slots: [Seed?]) -> Matchups {
+  losses = slots.map(loser => slots.map(winner => slot_win_chance(teams, winner, loser)))
+  Matchups { teams, slots: copy slots, losses }
+}
+
+// A bye loses every match.
+fn slot_win_chance(teams: [Team], slot: Seed?, opposing_slot: Seed?) -> F64 {
+  team = slot else return 0.0
+  opponent = opposing_slot else return 1.0
+  win_chance(teams[team].rating, teams[opponent].rating)
+}
+
+pub fn Matchups.chances_in(edit self, slots: [Seed?]) -> Chances {
+  @rearrange(slots)
+
+  // These chances are by place, so that each branch's are side by side.
+  var reached = List.filled(slots.size, 1.0), width = 1
+  var by_round: List<List<F64>> = [List.filled(@teams.size, 1.0)]
+  while width < slots.size {
+    var wins = List.filled(slots.size, 0.0)
+    for place, losses in @losses {
+      start = ((place / width) ^ 1) * width
+      add_scaled(edit wins[start..start + width], reached[place], losses[start..start + width])
+    }
+
+    var advanced = List.filled(@teams.size, 0.0)
+    for place, slot in slots {
+      reached[place] *= wins[place]
+      if slot is some(team) { advanced[team] = reached[place] }
+    }
+
+    by_round.push(advanced)
+    width *= 2
+  }
+
+  Chances { by_round }
+}
+
+fn Matchups.rearrange(edit self, slots: [Seed?]) {
+  require slots.size == @slots.size
+
+  for place, slot in slots {
+    if slot == @slots[place] { continue }
+    @slots[place] = slot
+    for other_place, other in slots {
+      @losses[place][other_place] = slot_win_chance(@teams, other, slot)
+      @losses[other_place][place] = slot_win_chance(@teams, slot, other)
+    }
+  }
+}
+
+simd fn add_scaled(edit totals: [F64], factor: F64, values: [F64]) {
+  require totals.size == values.size
+
+  for index in 0..totals.size { totals[index] += factor * values[index] }
+}
+
 // Winning the title counts as reaching the round after the final.
 pub fn Chances.title_round(self) -> Round { @by_round.size }
 pub fn Chances.of_reaching(self, team: Seed, round: Round) -> F64 { @by_round[round - 1][team] }

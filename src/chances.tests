@@ -66,6 +66,20 @@ test "chances and meetings match playing out every tournament" (
   }
 }
 
+test "a series of brackets gets the very chances that each would by itself" (
+  team_count: TeamCount,
+  ratings: [u16; 16],
+  series: [List<(u8, u8)>; 3],
+) {
+  scale = each(0.1, 1.0, 1e300)
+  teams = rated(ratings[..team_count].map(rating => scale * F64(rating)))
+  var matchups = Matchups(teams, Bracket.standard(team_count).slots)
+  for swaps in series {
+    slots = shuffled_bracket(team_count, swaps).slots
+    expect matchups.chances_in(slots) == Chances(teams, slots)
+  }
+}
+
 test "a lead of 400 wins ten times in eleven" {
   expect is_close(
     Chances(rated([1900.0, 1500.0]), Bracket.standard(2).slots).of_title(0),

@@ -2,7 +2,7 @@
 import unicode
 import extra/tui
 import ./bracket { Bracket, Round, Seed }
-import ./chances { Chances, Comparison }
+import ./chances { Chances, Comparison, Matchups }
 import ./departures { departures }
 import ./flag_changes { FlagChange, flag_changes }
 import ./flags { Policy, all_flags, flag_for }
@@ -69,9 +69,10 @@ fn departure_notes(teams: [Team], policy: Policy, bracket: Bracket) -> Text {
 
     """
   round_count = bracket.round_count()
-  var before = Chances(teams, steps[0].before)
+  var matchups = Matchups(teams, steps[0].before)
+  var before = matchups.chances_in(steps[0].before)
   for index, step in steps {
-    effect = Comparison { before, after: Chances(teams, step.after()) }
+    effect = Comparison { before, after: matchups.chances_in(step.after()) }
     text.add("\n{index + 1}. {wording.swap_name(teams, step.before, step.swap)}\n")
     changes = flag_changes(teams, policy, round_count, step)
     if changes.is_empty() { text.add("   It changes no flag.\n") }
