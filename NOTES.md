@@ -46,6 +46,7 @@ The spec leaves these open. Each has the answer that the program gives today.
 - A draft has the places, the locks, the overrides and what to flag, but not the undo history. One that's damaged, or was made for other teams, is refused and left alone.
 - If `--advance` is refused for a tie, or for leaving fewer than two teams, that refusal too says which one opens the draft.
 - An export replaces the last one, and is refused if it would replace the standings, or take the name of a draft that this run or another has open.
+- Keys that are typed while the screen says that it's working, even Ctrl-C, are taken in order afterwards. Closing the terminal or SIGTERM stops the work at once, and leaves the last export as it was.
 - A run that can't reserve its draft, as when the draft's folder is missing, is refused with exit code 1.
 - An override ends when a correction lets its team earn the bye. If a later one drops that team again, she's asked.
 - The news of changed seeds lasts until the next key. Declining the question about byes exits with 0.
@@ -74,6 +75,7 @@ The owner has settled these:
 - A repair is proposed only if it has fewer flags in the first round in which the numbers differ. Otherwise she's told that nothing is flagged, that no repair exists within finishing places, locks and byes, or only that none was found.
 - A proposal shows every move, how many flags go, those that remain, and the changes in chances. Enter makes it as one edit, and Esc or any other edit drops it. Until then the draft, the export and the other pages have the bracket as it stands.
 - Each departure names the flagged meetings that it removes, puts later, creates or brings earlier, with teams, rounds and kind, or says that it changes no flag. It's measured after those above it, under her present settings.
+- The export and page 4 each take at most 5 seconds for up to 1,024 teams, and 30 for up to 2,048. Before any wait of over a second for either, the screen says that it's working.
 - A proposed repair takes the place of the bracket's drawing.
 - On the bracket's page, `d` deals the teams of the selected team's finishing place, in today's standings, at random among the lines that they hold now. A team may draw its own line, and flags play no part. Each press is a fresh draw, and a new run doesn't replay the last run's.
 - A draw is made at once, as one edit, and `r` brings back that same draw. It says which place was drawn and how many teams moved.

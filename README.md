@@ -42,7 +42,7 @@ You can correct the standings between runs. As long as the teams are the same, e
 | `u` `r` `R` | Undo, redo, or go back to standard seeding |
 | `e` `?` `q` | Export, list the keys, or quit |
 
-Changes of chance are in percentage points.
+Changes of chance are in percentage points. After a large draw, the export and page 4 each take up to 5 seconds for 1,024 teams, and 30 for 2,048. The last row says "Working…" meanwhile, and keys wait their turn.
 
 ## Repairs
 A repair moves winners only among winners, runners-up among runners-up, and so on. Locked teams stay, nobody gains or loses a bye, no new pair is flagged, and no flagged meeting comes earlier. The best one has:
@@ -89,6 +89,7 @@ These hold for any number of teams, whenever the calculation finishes. No proof 
 - That `a` always ends, and answers for 128 teams within three seconds and the same each time.
 - That the search for departures finishes and lists them in order, that one swap is one departure, and that they move only the byes that you moved.
 - The export's text, which is read back for generated brackets: the places, the byes, the early meetings, the chances, and each departure's flags and who gained from it.
+- That the export and page 4 keep to their times for up to 2,048 teams, and say that they're working.
 - Reading and seeding the standings, who has played whom, `--advance` and which one opens a draft, and the later rounds of standard seeding.
 - That two runs are kept apart however a draft's name is spelled or linked, and that a killed run frees its draft.
 - That undo and redo bring back the right draft, and saving, including that an edit that the screen has shown outlasts a closed terminal, SIGTERM or a kill.

@@ -1,4 +1,5 @@
 // The state of the interface, and what the organizer can do to it. It knows nothing of the screen.
+import cores
 import ./bracket { Bracket, Place, Refusal, Seed, Swap }
 import ./chances { Comparison }
 import ./editor { Change, Editor }
@@ -322,7 +323,9 @@ fn App.update_preview(edit self) {
 
 fn App.update_notes(edit self) {
   if @page is not :notes { return }
-  text = report.notes(@teams(), @editor.draft.policy, @bracket())
+
+  // Only a signal cancels this, and the program is then ending.
+  text = cores.compute(() => report.notes(@teams(), @editor.draft.policy, @bracket())) else return
   @note_lines = Frozen.of(text.lines().map(line => Text(line)))
 }
 

@@ -11,6 +11,7 @@ import ./app { App }
 import ./editor { Draft }
 import ./storage { Files }
 import ./view
+import ./waiting
 
 type GroupPlace = Int where it >= 1
 
@@ -75,9 +76,11 @@ fn autosave(edit state: State, files: Files) {
 fn run_on_screen(edit state: State, files: Files) -> ui.Ending {
   (ending, received) = terminal.full_screen(time_to_stop, screen => with ScreenIo = screen.io() {
     ui.run(edit state, (edit current, edit provider) => with ui.View = edit provider {
-      view.show(edit current.app)
-      autosave(edit current, files)
-      if ui.is_pressed(:char('e')) { export(edit current.app, files) }
+      waiting.with_notice_if_slow(() => {
+        view.show(edit current.app)
+        autosave(edit current, files)
+        if ui.is_pressed(:char('e')) { export(edit current.app, files) }
+      })
     })
   })
 

@@ -1,4 +1,5 @@
 // The files that the program reads and writes.
+import cores
 import io
 import json { Json }
 import unicode
@@ -115,7 +116,9 @@ pub fn Files.write_export(self, editor: Editor) {
 
   // The file may be another run's draft.
   _reserved = reserve(@export, shared: true)
-  text = report.export_text(editor.teams, editor.draft.policy, editor.draft.bracket)
+  text = cores.compute(
+    () => report.export_text(editor.teams, editor.draft.policy, editor.draft.bracket)
+  ) else fail Failure { message: "it was interrupted" }
   io.save(@export, text) catch e { fail failure(e) }
 }
 

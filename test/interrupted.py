@@ -24,7 +24,9 @@ for team_count, key, ending in itertools.product([1024, 4096], "e4", ["close", "
             window.close()
         else:
             window.program.terminate()
+        ended = time.monotonic()
         window.wait_for_exit()
+        assert time.monotonic() - ended < 3, f"{name} kept its draft from the next run"
 
     with Window(name) as window:
         window.wait_for(", rated")
