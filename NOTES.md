@@ -3,8 +3,6 @@
 ## Open questions
 The spec leaves these open. Each has the answer that the program gives today.
 
-- **Does a draw move a locked team?** No. The ticket deals all the teams of a place, but rule 4 outranks it. A locked team keeps its line, and the rest of its place is drawn, even if it's the one selected.
-- **May a draw hand a bye to another team?** No. If only some teams of a place have byes, dealing them all could break rule 3, and a draw is made without asking. So those with byes draw among themselves, as do those without, and an override stands.
 - **Once a correction has made her lines standard, does a swap of her own end that?** No, only `R` does. So if she later swaps her way back to standard seeding, the next correction keeps those lines too.
 - **What do group results look like?** A CSV table of standings. Teams are seeded by place in their group, then by points, then by rating, and then in the file's order.
 - **What kind of ratings?** Elo: a lead of 400 wins a match ten times in eleven. Matches are independent, and one loss puts a team out.
@@ -80,3 +78,6 @@ The owner has settled these:
 - On the bracket's page, `d` deals the teams of the selected team's finishing place, in today's standings, at random among the lines that they hold now. A team may draw its own line, and flags play no part. Each press is a fresh draw, and a new run doesn't replay the last run's.
 - A draw is made at once, as one edit, and `r` brings back that same draw. It says which place was drawn and how many teams moved.
 - If the selection isn't one team, the team has nobody to draw lots with, or every team drew its own line, `d` says so and adds nothing to undo.
+- A locked team stays out of a draw. It keeps its line, and the rest of its place is drawn, even if it's the one selected.
+- A draw hands no bye to another team. Teams with byes draw only among themselves, as do those without, and an override stands.
+- What README.md warns of under "What to watch for" stays as it is. So rule 8 holds only while nobody removes the open draft's lock.

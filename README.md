@@ -59,6 +59,13 @@ Select a runner-up and press `d`, and the runners-up are dealt at random among t
 
 Locked teams stay out of a draw. If only some teams of the place have byes, those draw among themselves and so do the rest, so nobody gains or loses a bye. You're told when either applies.
 
+## What to watch for
+- A number such as 1.910, which may mean 1910, is refused only in a file with semicolons between its cells. With commas or tabs it's read as less than 2.
+- Standings with the same file name, such as week1/standings.csv and week2/standings.csv, share a draft and an export if you run them from one folder. Use `--draft` and `--out` to keep them apart.
+- `--out` replaces whatever file it names without asking, even another event's draft, if no run has that open.
+- The standings are read only on opening. If you change them during a run, the screen and the export keep the old ones until the next.
+- Removing an open draft, or its lock in /tmp, isn't noticed. A removed draft isn't written again until your next edit, and without the lock a second run can overwrite it.
+
 ## What's proved
 These hold for any number of teams, whenever the calculation finishes. No proof rules out a crash, or reaches as far as the words on the screen or in the export.
 
