@@ -41,7 +41,7 @@ The spec leaves these open. Each has the answer that the program gives today.
 - Names of teams and groups are compared without regard to case. A team that's listed twice, or an unknown name in `played`, is refused with its line.
 - In a group's name, no-break and zero-width spaces count as spaces, and the name is shown with single plain ones. A tab or a line break inside it is refused, as in any cell.
 - In a file with semicolons between its cells, a number such as 1.910 is refused, since it may mean 1910.
-- A draft has the places, the locks, the overrides and what to flag, but not the undo history. One that's damaged, or was made for other teams, is refused and left alone.
+- A draft has the places, the locks, the overrides, what to flag and whether a correction made her lines standard, but not the undo history. One that's damaged, or was made for other teams, is refused and left alone.
 - If `--advance` is refused for a tie, or for leaving fewer than two teams, that refusal too says which one opens the draft.
 - An export replaces the last one, and is refused if it would replace the standings, or take the name of a draft that this run or another has open.
 - Keys that are typed while the screen says that it's working, even Ctrl-C, are taken in order afterwards. Closing the terminal or SIGTERM stops the work at once, and leaves the last export as it was.

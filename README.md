@@ -74,7 +74,7 @@ These hold for any number of teams, whenever the calculation finishes. No proof 
 - **Locks.** No swap, repair, draw, reset, undo or redo moves a locked team. Locking or unlocking one team leaves the other locks alone.
 - **Corrections.** Teams are matched by name, and the same names always match. Every team keeps its line, its bye and its lock, except that a draft in standard seeding with no locks takes the new standard seeding, unless a correction has made your lines standard since your last reset. Making a correction and taking it back leaves every team on the line that it had. The settings for flags stay. If that leaves a team with a bye that it doesn't earn, or without one that it does, you're asked about it, unless your override had already left it so. Nothing is saved or exported until you answer. Each of those steps is proved by itself, and that they work together when a draft opens is only tested.
 - **Ties.** With `--advance N`, no group sends more than N teams. That holds because the program counts them each time, and refuses the standings otherwise. That other ties are accepted is only tested.
-- **Groups.** Of the teams that advance, either all have a group or none has. That the rest are looked at too, and that spaces in a name don't matter, is only tested.
+- **Groups.** Of the teams that advance, either all have a group or none has. That holds because the program checks each time, and refuses the standings otherwise. That it checks the other rows too, accepts sound standings, and takes any run of spaces as one, is only tested.
 - **Meetings.** The round in which two teams can meet is the first in which their places feed the same match.
 - **Flags.** The list has each early rematch and each crowded pair of top seeds once, the earliest first, and nothing else. Each flag has the right teams, round and kind. Which teams have already played is only tested.
 - **Suggestions.** A suggested swap puts its flagged meeting later and removes the flag. It flags no new pair, brings no flagged meeting earlier, moves no locked team and changes nobody's bye. That holds because the program checks each candidate before it offers it.
