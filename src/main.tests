@@ -666,3 +666,71 @@ test "every refusal of a draft that some --advance opens names the first that do
     }
   }
 }
+
+test "keys that change nothing say why and write no draft, and q closes the list of keys first" {
+  use_major()
+  expect screen_after("\x1b[Bl").contains("A bye can't be locked.")
+  expect screen_after("\x1b[Blr").contains("There's nothing to redo.")
+
+  // Had the first q quit, the e wouldn't have exported.
+  expect not screen_after("\x1b[Blr?qe").contains("Undo and redo")
+  expect Fs.files.has("major.bracket.txt") and not Fs.files.has("major.draft.json")
+}
+
+test "her own swaps don't give up lines that a correction has made standard" {
+  repair_and_miscorrect()
+  swap = "{go_to(1)} {go_to(3)} "
+  screen = screen_after(swap)
+  expect shows_on_line(screen, 2, "Red Kraken") and saved_order(2) == [1, 5, 4, 8, 2, 7, 3, 6]
+  expect run_with_keys(swap) == 0 and saved_order(2) == [1, 8, 4, 5, 2, 7, 3, 6]
+
+  use_top_two()
+  expect run_with_keys("") == 0 and saved_order(2) == [1, 8, 4, 5, 2, 6, 3, 7]
+}
+
+test "a draft in use, or a mistake in the standings, is refused with no advice on --advance" {
+  use_top_two()
+  expect run_with_keys("a\r") == 0
+  first_run = Files { standings: "major.csv", draft: "major.draft.json", export: "final" }.open(2)
+  use_major()
+  expect main() == 1
+  _ = take first_run
+
+  use_major([("1910", "high")])
+  expect main() == 1
+
+  use_top_two([("Glass Cannon,B,3", "Glass Cannon,B,2")])
+  Fs.files["major.draft.json"].truncate(50)
+  expect main() == 1
+  expect Log.lines == [
+    "seeder: ./major.draft.json is in use by another run",
+    "seeder: major.csv: line 2: rating must be a number",
+    "seeder: major.csv: with --advance 2, group B would send 3 teams: Iron Wolves, Neon Tigers, Glass Cannon",
+  ]
+}
+
+test "a damaged draft gets no advice, and is called damaged only if it has the right teams" {
+  use_top_two()
+  expect run_with_keys("a\r") == 0
+  damaged = file_text("major.draft.json").replace(`"top_seeds":4`, `"top_seeds":3`)
+  Fs.files["major.draft.json"] = damaged.into_bytes()
+  (advance, problem) = each((2, "is damaged"), (3, "is for other teams"))
+  set_advance(advance)
+  expect main() == 1
+    and Log.lines == [
+      "seeder: ./major.draft.json {problem}. To start again, remove it or name another with --draft",
+    ]
+}
+
+test "tabs give the same export as commas, and 1.910 between them is less than 2" {
+  use_top_two()
+  expect run_with_keys("e") == 0
+  with_commas = file_text("major.bracket.txt")
+  Fs.files["major.bracket.txt"] = []
+  use_top_two([(",", "\t")])
+  expect run_with_keys("e") == 0 and file_text("major.bracket.txt") == with_commas
+
+  use_top_two([(",", "\t"), ("1910", "1.910")])
+  expect run_with_keys("e") == 0
+  expect file_text("major.bracket.txt").words().list().join(" ").contains("Night Owls (1) A 1.91 ")
+}

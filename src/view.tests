@@ -727,3 +727,18 @@ test "d is listed among the keys" {
   expect screen_after(8, "").contains(" d draw  l lock  u undo")
   expect screen_after(8, "?").contains("Draw lots for the selected team's finishing place")
 }
+
+test "Page Down and Page Up move eight lines, and stop at the end" {
+  (page_up, page_down) = ("\x1b[5~", "\x1b[6~")
+  expect major_screen(4, page_down).contains("Iron Wolves (2), rated")
+  expect major_screen(4, page_down + page_down).contains("Crit Happens (11), rated")
+  expect major_screen(4, page_down + page_down + page_up).contains("Pixel Storm (12), rated")
+}
+
+test "s goes through the suggestions, and then shows the first again" {
+  (presses, shown, partner) =
+    each((1, 1, "Lunar Foxes"), (5, 5, "Red Kraken"), (6, 1, "Lunar Foxes"))
+  (state, frame) = press(major(2), "s".repeat(presses))
+  expect frame.text().contains("Suggestion {shown} of 5")
+  expect state.preview is some(change) and change.title.starts_with("Neon Tigers (7) ↔ {partner} (")
+}
