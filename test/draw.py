@@ -1,50 +1,28 @@
 #!/usr/bin/env python3
 """Draws lots in the built program, $PROGRAM, whose random numbers are real."""
-import fcntl
 import json
-import os
-import pty
-import struct
-import subprocess
-import termios
+
+from standings import write_groups
+from window import run_with_keys
 
 
 def slots_after(name, team_count, group_count, keys):
-    with open(f"{name}.csv", "w") as file:
-        file.write("team,group,place,rating\n")
-        for seed in range(team_count):
-            file.write(f"Team{seed + 1},G{seed % group_count},{seed // group_count + 1},{2500 - seed}\n")
-
-    keyboard, terminal = pty.openpty()
-    fcntl.ioctl(terminal, termios.TIOCSWINSZ, struct.pack("4H", 24, 80, 0, 0))
-    program = subprocess.Popen([os.environ["PROGRAM"], f"{name}.csv"], stdin=terminal, stdout=terminal)
-    os.close(terminal)
-
-    screen = b""
-    while b"Team1" not in screen:
-        screen += os.read(keyboard, 4096)
+    write_groups(name, team_count, group_count)
 
     # The t changes a setting, so that there's a draft even if nobody moves.
-    os.write(keyboard, keys + b"tq")
-    try:
-        while os.read(keyboard, 4096):
-            pass
-    except OSError:
-        pass  # The program has closed the terminal.
-    assert program.wait() == 0
-
+    run_with_keys(keys + "t", f"{name}.csv", columns=80)
     with open(f"{name}.draft.json", encoding="utf-8") as file:
         return json.load(file)["draft"]["bracket"]["slots"]
 
 
 # Twenty fresh runs draw the runners-up of four groups. They'd all agree once in 10^26 times.
-first_draws = [slots_after(f"run{run}", 8, 4, b"\x1b[Bd") for run in range(20)]
+first_draws = [slots_after(f"run{run}", 8, 4, "\x1b[Bd") for run in range(20)]
 assert all(slots[::2] == [0, 3, 1, 2] and sorted(slots[1::2]) == [4, 5, 6, 7] for slots in first_draws)
 assert any(slots != first_draws[0] for slots in first_draws)
 
 # A thousand teams share one place. The first is locked, and the best 24 have byes.
-standard = slots_after("standard", 1000, 1000, b"")
-drawn = slots_after("drawn", 1000, 1000, b"ld")
+standard = slots_after("standard", 1000, 1000, "")
+drawn = slots_after("drawn", 1000, 1000, "ld")
 assert drawn[0] == 0 and sorted(team for team in drawn if team is not None) == list(range(1000))
 assert sorted(drawn[place ^ 1] for place, team in enumerate(drawn) if team is None) == list(range(24))
 assert sum(was != now for was, now in zip(standard, drawn)) > 950

@@ -3,7 +3,8 @@
 import itertools
 import time
 
-from window import Window, write_open_tournament
+from standings import write_open_tournament
+from window import Window
 
 
 def shown_lines(window):
@@ -13,7 +14,7 @@ def shown_lines(window):
 for team_count, key, ending in itertools.product([1024, 4096], "e4", ["close", "terminate"]):
     name = f"{team_count}_{key}_{ending}"
     write_open_tournament(name, team_count)
-    with Window(name) as window:
+    with Window(f"{name}.csv") as window:
         window.wait_for("Team1 (1), rated")
         window.press("d")
         window.wait_for("teams moved")
@@ -28,6 +29,6 @@ for team_count, key, ending in itertools.product([1024, 4096], "e4", ["close", "
         window.wait_for_exit()
         assert time.monotonic() - ended < 3, f"{name} kept its draft from the next run"
 
-    with Window(name) as window:
+    with Window(f"{name}.csv") as window:
         window.wait_for(", rated")
         assert shown_lines(window) == drawn, f"{name} lost the draw"

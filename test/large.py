@@ -1,39 +1,18 @@
 #!/usr/bin/env python3
 """Edits and exports a large open tournament in the built program, $PROGRAM."""
-import fcntl
-import os
-import pty
 import re
-import struct
-import subprocess
-import termios
+
+from standings import write_groups
+from window import run_with_keys
 
 TEAMS = 1000
 PLACES = 1024
 GROUPS = 125
 
-with open("open.csv", "w") as file:
-    file.write("team,group,place,rating\n")
-    for seed in range(TEAMS):
-        file.write(f"Team{seed + 1},G{seed % GROUPS},{seed // GROUPS + 1},{2500 - seed}\n")
+write_groups("open", TEAMS, GROUPS)
 
-keyboard, terminal = pty.openpty()
-fcntl.ioctl(terminal, termios.TIOCSWINSZ, struct.pack("4H", 40, 140, 0, 0))
-program = subprocess.Popen([os.environ["PROGRAM"], "open.csv"], stdin=terminal, stdout=terminal)
-os.close(terminal)
-
-screen = b""
-while b"Team1" not in screen:
-    screen += os.read(keyboard, 4096)
-
-# Take five suggestions, visit each page, export and quit.
-os.write(keyboard, b"s\r" * 5 + b"234eq")
-try:
-    while os.read(keyboard, 4096):
-        pass
-except OSError:
-    pass  # The program has closed the terminal.
-assert program.wait() == 0
+# Take five suggestions, visit each page and export.
+run_with_keys("s\r" * 5 + "234e", "open.csv", rows=40, columns=140)
 
 with open("open.bracket.txt", encoding="utf-8") as file:
     drawing, notes = file.read().split("Departures from standard seeding")

@@ -4,7 +4,8 @@ import hashlib
 import json
 import random
 
-from window import Window, write_open_tournament
+from standings import write_groups, write_open_tournament
+from window import Window, run_with_keys
 
 # The start of each export's SHA-256, as it was written before any of the work was made faster.
 DIGESTS = {
@@ -34,20 +35,13 @@ def write_draft(name, slots, early_rounds=5, top_seeds=4):
         json.dump({"seeding": [f"Team{team + 1}" for team in range(len(places))], "draft": draft}, file)
 
 
-def write_groups(name, team_count, group_count, ratings):
-    with open(f"{name}.csv", "w") as file:
-        file.write("team,group,place,rating\n")
-        for team in range(team_count):
-            file.write(f"Team{team + 1},G{team % group_count},{team // group_count + 1},{ratings[team]}\n")
-
-
 def random_ratings(team_count):
     return [rng.randint(1000, 2500) for _ in range(team_count)]
 
 
 def check(name, team_count, answers_about_byes=False):
     seconds = 5 if team_count <= 1024 else 30
-    with Window(name) as window:
+    with Window(f"{name}.csv") as window:
         if answers_about_byes:
             window.wait_for("override the byes?")
             window.press("y")
@@ -72,10 +66,7 @@ for team_count in [1024, 2048]:
 
 # A lock keeps the lines while every seed changes, which leaves the byes with the wrong teams.
 write_groups("rerated", 1000, 250, random_ratings(1000))
-with Window("rerated") as window:
-    window.wait_for("Space pick up")
-    window.press("lq")
-    assert window.wait_for_exit() == 0
+run_with_keys("l", "rerated.csv")
 write_groups("rerated", 1000, 250, random_ratings(1000))
 check("rerated", 1000, answers_about_byes=True)
 

@@ -1,4 +1,5 @@
 """Runs the built program, $PROGRAM, on a terminal of its own. The scripts beside this import it."""
+import errno
 import fcntl
 import os
 import pty
@@ -9,25 +10,22 @@ import subprocess
 import termios
 import time
 
-ROWS, COLUMNS = 24, 100
-
-
-def write_open_tournament(name, team_count):
-    """Writes standings with no groups, in which every team is in place 1."""
-    with open(f"{name}.csv", "w") as file:
-        file.write("team,group,place,rating\n")
-        for number in range(1, team_count + 1):
-            file.write(f"Team{number},,1,{2500 - number // 2}\n")
+# No wait lasts longer than this many seconds, so a program that hangs fails its script.
+PATIENCE = 60
 
 
 class Window:
-    def __init__(self, name):
+    """Use it in a `with`, which kills the program if it's still running at the end."""
+
+    def __init__(self, *arguments, rows=24, columns=100, pass_fds=()):
+        self.rows, self.columns = rows, columns
         self.keyboard, terminal = pty.openpty()
-        fcntl.ioctl(terminal, termios.TIOCSWINSZ, struct.pack("4H", ROWS, COLUMNS, 0, 0))
+        fcntl.ioctl(terminal, termios.TIOCSWINSZ, struct.pack("4H", rows, columns, 0, 0))
         self.program = subprocess.Popen(
-            [os.environ["PROGRAM"], f"{name}.csv"],
+            [os.environ["PROGRAM"], *arguments],
             stdin=terminal,
             stdout=terminal,
+            pass_fds=pass_fds,
             start_new_session=True,
             preexec_fn=lambda: fcntl.ioctl(0, termios.TIOCSCTTY, 0),
         )
@@ -58,22 +56,46 @@ class Window:
                 rows[row] = {at: kept for at, kept in rows.get(row, {}).items() if numbers != "2" and at < column}
             elif command == "J":
                 rows = {}
-        return "\n".join("".join(rows.get(row, {}).get(at, " ") for at in range(COLUMNS)) for row in range(ROWS))
+        return "\n".join(
+            "".join(rows.get(row, {}).get(at, " ") for at in range(self.columns)) for row in range(self.rows)
+        )
 
-    def wait_for(self, text, seconds=60):
+    def wait_for(self, text, seconds=PATIENCE):
         deadline = time.monotonic() + seconds
         while text not in self.screen():
-            is_ready, _, _ = select.select([self.keyboard], [], [], max(deadline - time.monotonic(), 0))
-            assert is_ready, f"it didn't show {text!r} within {seconds} s, but\n{self.screen()}"
-            self.output += os.read(self.keyboard, 65536)
+            assert self._read(deadline, f"show {text!r} within {seconds} s"), f"it ended before it showed {text!r}"
 
     def wait_for_exit(self):
-        try:
-            while os.read(self.keyboard, 65536):
-                pass
-        except OSError:
-            pass  # The terminal is closed.
-        return self.program.wait()
+        """Returns the exit code. It reads to the end, since a full terminal would hold the program up."""
+        deadline = time.monotonic() + PATIENCE
+        while self._read(deadline, f"end within {PATIENCE} s"):
+            pass
+        return self.program.wait(max(deadline - time.monotonic(), 0))
 
     def close(self):
+        """Closes the terminal, as closing a real window does."""
         os.close(self.keyboard)
+        self.keyboard = None
+
+    def _read(self, deadline, awaited):
+        """Takes in more of the output. Returns False once either side has closed the terminal."""
+        if self.keyboard is None:
+            return False
+        is_ready, _, _ = select.select([self.keyboard], [], [], max(deadline - time.monotonic(), 0))
+        assert is_ready, f"it didn't {awaited}, but showed\n{self.screen()}"
+        try:
+            more = os.read(self.keyboard, 65536)
+        except OSError as error:
+            if error.errno != errno.EIO:  # This is how Linux reports the end.
+                raise
+            return False
+        self.output += more
+        return bool(more)
+
+
+def run_with_keys(keys, *arguments, **options):
+    """Opens a window, types the keys once the bracket shows, quits, and expects success."""
+    with Window(*arguments, **options) as window:
+        window.wait_for("Space pick up")
+        window.press(keys + "q")
+        assert window.wait_for_exit() == 0
