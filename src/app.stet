@@ -216,8 +216,8 @@ pub fn App.propose_repair(edit self) {
   policy = @editor.draft.policy
   match find_repair(@teams(), policy, @bracket()) {
     :found(found) => @mode = :repairing(Proposal {
-      change: @editor.preview_repair(found.lines),
-      remaining_flags: all_flags(@teams(), policy, @bracket().rearranged(found.lines)),
+      change: @editor.preview_repair(found.holders),
+      remaining_flags: all_flags(@teams(), policy, @bracket().rearranged(found.holders)),
       repair: found,
     })
     :none_exists => @warn("No repair exists within finishing places, locks and byes.")
@@ -227,7 +227,7 @@ pub fn App.propose_repair(edit self) {
 }
 
 pub fn App.make_repair(edit self) {
-  if @mode is :repairing(proposal) { @editor.repair(proposal.repair.lines) }
+  if @mode is :repairing(proposal) { @editor.repair(proposal.repair.holders) }
   @cancel()
 }
 

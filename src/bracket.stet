@@ -12,6 +12,10 @@ pub type Place = Size
 // The first round is 1.
 pub type Round = Size
 
+// Says how a repair or a draw moves the teams. For each team it has its holder, which is the team
+// whose line it takes, or itself if it stays. That team is in turn the holder's taker.
+pub type Holders = List<Seed>
+
 pub type Bracket {
   // The team in each place, or none for a bye.
   pub readonly slots: List<Seed?>,
@@ -257,18 +261,18 @@ pub proof fn no_bye_is_added(before: Bracket, swap: Swap, after: Bracket) {
 
   // No two teams have the same former holder, so every team is one.
   team_count = before.places.size
-  holders = range_list(0, team_count).map(team => former_holder(before, swap, after, team))
-  prove every holder in holders { 0 <= holder < team_count }
-  prove every team, holder in holders {
-    if after.has_bye(team) { before.has_bye(holder) } else { holder == team }
+  owners = range_list(0, team_count).map(team => former_owner(before, swap, after, team))
+  prove every owner in owners { 0 <= owner < team_count }
+  prove every team, owner in owners {
+    if after.has_bye(team) { before.has_bye(owner) } else { owner == team }
   }
 
-  prove holders.all_distinct(holder => holder)
-  pigeonhole_in_range(holders, holder => holder, 0, team_count)
+  prove owners.all_distinct(owner => owner)
+  pigeonhole_in_range(owners, owner => owner, 0, team_count)
 }
 
 // Returns the team that had this team's bye before the swap, or the same team if it has no bye.
-spec fn former_holder(before: Bracket, swap: Swap, after: Bracket, team: Int) -> Int {
+spec fn former_owner(before: Bracket, swap: Swap, after: Bracket, team: Int) -> Int {
   opposite_place = opposite(after.places[team])
   if after.slots[opposite_place] is not none { return team }
   before.slots[opposite(swap.destination(opposite_place))] else team
@@ -279,49 +283,49 @@ pub fn Bracket.can_take_line(self, team: Seed, holder: Seed) -> Bool {
     or (@has_bye(team) == @has_bye(holder) and not @locked.has(team) and not @locked.has(holder))
 }
 
-// `lines` has, for each team, the team whose line it takes, which is itself if it stays.
-pub spec fn Bracket.is_rearrangement(self, lines: [Seed]) -> Bool {
-  lines.size == @places.size and every team, holder in lines {
-    holder < lines.size
+// Every line is taken once, no locked team moves, and nobody's bye changes.
+pub spec fn Bracket.is_rearrangement(self, holders: [Seed]) -> Bool {
+  holders.size == @places.size and every team, holder in holders {
+    holder < holders.size
       and @has_bye(holder) == @has_bye(team)
       and (if @locked.has(team) or @locked.has(holder) { holder == team })
-      and every other in 0..team { lines[other] != holder }
+      and every other in 0..team { holders[other] != holder }
   }
 }
 
-fn Bracket.can_rearrange(self, lines: [Seed]) -> Bool {
-  claim result == @is_rearrangement(lines)
+fn Bracket.can_rearrange(self, holders: [Seed]) -> Bool {
+  claim result == @is_rearrangement(holders)
 
-  lines.size == @places.size and lines.size.all_below(team => {
-    lines[team] < lines.size
-      and @can_take_line(team, lines[team])
-      and team.all_below(other => lines[other] != lines[team])
+  holders.size == @places.size and holders.size.all_below(team => {
+    holders[team] < holders.size
+      and @can_take_line(team, holders[team])
+      and team.all_below(other => holders[other] != holders[team])
   })
 }
 
 // Returns the bracket after the teams have all moved at once, in pairs or in longer circles.
-pub fn Bracket.rearranged(self, lines: [Seed]) -> Bracket {
-  require @can_rearrange(lines)
+pub fn Bracket.rearranged(self, holders: Holders) -> Bracket {
+  require @can_rearrange(holders)
   claim result.places.size == @places.size and result.slots.size == @slots.size
-  claim every team, holder in lines { result.places[team] == @places[holder] }
+  claim every team, holder in holders { result.places[team] == @places[holder] }
   claim keeps_locks(self, result)
   claim every team in 0..@places.size { result.has_bye(team) == @has_bye(team) }
   claim result.granted_byes == @granted_byes
 
   Bracket {
     ..self,
-    slots: @slots.map(slot => slot.map(holder => taker_of(lines, holder))),
-    places: lines.map(holder => @places[holder]),
+    slots: @slots.map(slot => slot.map(holder => taker_of(holders, holder))),
+    places: holders.map(holder => @places[holder]),
   }
 }
 
-pub fn moved_teams(lines: [Seed]) -> List<Seed> {
-  List.filled_by(lines.size, team => Seed(team)).filter(team => lines[team] != team)
+pub fn moved_teams(holders: Holders) -> List<Seed> {
+  List.filled_by(holders.size, team => Seed(team)).filter(team => holders[team] != team)
 }
 
 // Returns the team that takes this one's line.
-pub fn taker_of(lines: [Seed], holder: Seed) -> Seed {
-  lines.find(holder) else panic("every line is taken")
+pub fn taker_of(holders: [Seed], holder: Seed) -> Seed {
+  holders.find(holder) else panic("every line is taken")
 }
 
 // Returns standard seeding with the same locks, or fails if that would move a locked team.

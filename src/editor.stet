@@ -1,6 +1,6 @@
 // The bracket that's being edited, what follows from it, and its history.
 import json { Json }
-import ./bracket { Bracket, Seed, Swap, moved_teams }
+import ./bracket { Bracket, Holders, Seed, Swap, moved_teams }
 import ./chances { Chances, Comparison }
 import ./flags { Flag, Policy, all_flags, flag_for }
 import ./lots
@@ -108,18 +108,17 @@ pub fn Editor.swap(edit self, swap: Swap, overrides_byes: Bool = false) {
   @commit(@draft_after(swap, overrides_byes), @swap_title(swap))
 }
 
-// `lines` is as for Bracket.is_rearrangement.
-pub fn Editor.preview_repair(self, lines: [Seed]) -> Change {
-  @change_to(@draft_rearranged(lines), repair_title(lines))
+pub fn Editor.preview_repair(self, holders: Holders) -> Change {
+  @change_to(@draft_rearranged(holders), repair_title(holders))
 }
 
-pub fn Editor.repair(edit self, lines: [Seed]) {
-  claim @draft == Draft { ..old @draft, bracket: (old @draft.bracket).rearranged(lines) }
-  claim if (old self).preview_repair(lines) returns change {
+pub fn Editor.repair(edit self, holders: Holders) {
+  claim @draft == Draft { ..old @draft, bracket: (old @draft.bracket).rearranged(holders) }
+  claim if (old self).preview_repair(holders) returns change {
     @draft == old @draft or identical(@last_change, some(change))
   }
 
-  @commit(@draft_rearranged(lines), repair_title(lines))
+  @commit(@draft_rearranged(holders), repair_title(holders))
 }
 
 // Returns how many teams moved.
@@ -139,9 +138,9 @@ pub fn Editor.draw_lots(edit self, finishing_place: Int) -> Size {
   claim @draft.bracket.granted_byes == before.granted_byes
     and @draft.bracket.locked == before.locked
 
-  lines = lots.draw(@teams, @draft.bracket, finishing_place)
-  moved = moved_teams(lines).size
-  @commit(@draft_rearranged(lines), "A draw for place {finishing_place} that moved {moved} teams")
+  holders = lots.draw(@teams, @draft.bracket, finishing_place)
+  moved = moved_teams(holders).size
+  @commit(@draft_rearranged(holders), "A draw for place {finishing_place} that moved {moved} teams")
   moved
 }
 
@@ -196,11 +195,13 @@ fn Editor.swap_title(self, swap: Swap) -> Text {
   wording.swap_name(@teams, @draft.bracket.slots, swap)
 }
 
-fn Editor.draft_rearranged(self, lines: [Seed]) -> Draft {
-  Draft { ..@draft, bracket: @draft.bracket.rearranged(lines) }
+fn Editor.draft_rearranged(self, holders: Holders) -> Draft {
+  Draft { ..@draft, bracket: @draft.bracket.rearranged(holders) }
 }
 
-fn repair_title(lines: [Seed]) -> Text { "A repair that moves {moved_teams(lines).size} teams" }
+fn repair_title(holders: Holders) -> Text {
+  "A repair that moves {moved_teams(holders).size} teams"
+}
 
 fn Editor.commit(edit self, take next: Draft, title: Str) {
   require next.bracket.team_count() == @teams.size

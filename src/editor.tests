@@ -111,11 +111,11 @@ test "the last change says what was done, undone and redone" {
 
 test "a repair moves a circle of teams as one edit, and does what its preview said" {
   var editing = eight_teams()
-  lines: List<Seed> = [0, 1, 2, 3, 4, 6, 7, 5]
-  preview = editing.preview_repair(lines)
+  holders: Holders = [0, 1, 2, 3, 4, 6, 7, 5]
+  preview = editing.preview_repair(holders)
   expect preview.title == "A repair that moves 3 teams" and editing.draft == Draft.standard(8)
 
-  editing.repair(lines)
+  editing.repair(holders)
   repaired = editing.draft
   expect repaired.bracket.slots.filter_map(slot => slot) == [0, 6, 3, 4, 1, 5, 2, 7]
   expect editing.last_change == preview

@@ -1,9 +1,8 @@
 // Draws lots among the teams that finished in one place.
 part proofs/lots
 
-import ./bracket { Bracket, Seed }
-import ./repair_rules { keeps_places }
-import ./standings { Team }
+import ./bracket { Bracket, Holders, Seed }
+import ./standings { Team, keeps_finishing_places }
 
 // A draw mustn't move a locked team or give away a bye. So the locked teams are left out, and
 // those with byes draw apart from those without.
@@ -34,10 +33,9 @@ pub fn Pots.new(teams: [Team], bracket: Bracket, finishing_place: Int) -> Pots {
 
 pub fn Pots.can_move_anyone(self) -> Bool { @with_byes.size > 1 or @without_byes.size > 1 }
 
-// Returns lines as for Bracket.is_rearrangement.
-pub fn draw(teams: [Team], bracket: Bracket, finishing_place: Int) -> List<Seed> {
+pub fn draw(teams: [Team], bracket: Bracket, finishing_place: Int) -> Holders {
   require teams.size == bracket.team_count()
-  claim bracket.is_rearrangement(result) and keeps_places(teams, result)
+  claim bracket.is_rearrangement(result) and keeps_finishing_places(teams, result)
   claim every team, holder in result {
     if teams[team].finishing_place != finishing_place { holder == team }
   }
@@ -78,17 +76,17 @@ fn pick_from(pot: [Seed], edit picks: [Seed]) {
 }
 
 // This is the Fisher-Yates shuffle. Each team in turn trades lines with the one that it picked.
-fn deal(picks: [Seed]) -> List<Seed> {
+fn deal(picks: [Seed]) -> Holders {
   proved require are_picks(picks)
   claim result == dealt(picks, picks.size)
 
-  var lines = List<Seed>()
+  var holders = List<Seed>()
   for team, pick in picks {
-    lines.push(team)
-    lines.swap(team, pick)
+    holders.push(team)
+    holders.swap(team, pick)
   }
 
-  lines
+  holders
 }
 
 // Every series of picks is as likely as any other, so every result is too if no two series share
@@ -97,5 +95,5 @@ pub proof fn each_result_has_one_way(first: [Seed], second: [Seed]) {
   require are_picks(first) and are_picks(second) and first.size == second.size
   claim if deal(first) == deal(second) { first == second }
 
-  same_lines_have_same_picks(first, second, first.size)
+  same_holders_have_same_picks(first, second, first.size)
 }

@@ -1,7 +1,7 @@
 // Rearranges the whole bracket at once, to remove flags in a way that the teams will accept.
 part proofs/repair
 
-import ./bracket { Bracket, Seed }
+import ./bracket { Bracket, Holders, Seed }
 import ./flags { Policy, all_flags, flagged_until_clear_round, is_flagged }
 import ./repair_annealing { annealed }
 import ./repair_clearing { cleared }
@@ -10,18 +10,17 @@ import ./repair_problem {
 }
 import ./repair_rules {
   does_no_harm_to, flag_count, flag_counts, has_flag_in, has_no_repair, is_allowed, is_best,
-  is_rearranged, is_repair, keeps_places, rank, seed_gap, team_flag_count,
+  is_rearranged, is_repair, rank, seed_gap, team_flag_count,
 }
 import ./repair_search { Search, completes, is_as_good, is_unbeaten, search }
-import ./standings { Team }
+import ./standings { Team, keeps_finishing_places }
 
 // The search is limited by work and not by the clock, so that its answer never varies. A step takes
 // longer with more teams, so this is divided by their number. Sixteen teams with four in each place
 // have 24^4 arrangements, and get more than the 16 steps that each could take.
 const search_effort = 100_000_000
 
-// `lines` is as for Bracket.is_rearrangement.
-pub data Repair { lines: List<Seed>, is_best_possible: Bool }
+pub data Repair { holders: Holders, is_best_possible: Bool }
 
 pub type Outcome = found(Repair) | none_exists | none_found
 
@@ -32,9 +31,9 @@ pub fn find_repair(
   effort: Size = search_effort,
 ) -> Outcome {
   require teams.size == bracket.team_count()
-  claim if result is :found(found) { is_repair(teams, policy, bracket, found.lines) }
+  claim if result is :found(found) { is_repair(teams, policy, bracket, found.holders) }
   claim if result is :found(found) and found.is_best_possible {
-    is_best(teams, policy, bracket, found.lines)
+    is_best(teams, policy, bracket, found.holders)
   }
 
   claim if result is :none_exists { has_no_repair(teams, policy, bracket) }
@@ -44,7 +43,7 @@ pub fn find_repair(
   searched = search_with_head_start(problem, start, effort)
   proof outcome_is_true(problem, teams, policy, start, searched)
   if searched.best.cost.flags < start.cost.flags {
-    return :found(Repair { lines: searched.best.lines, is_best_possible: not searched.gave_up })
+    return :found(Repair { holders: searched.best.holders, is_best_possible: not searched.gave_up })
   }
 
   if searched.gave_up { :none_found } else { :none_exists }
@@ -59,7 +58,7 @@ pub proof fn repair_keeps_promises(
   after: Bracket,
 ) {
   require teams.size == before.team_count() and find_repair(teams, policy, before) == :found(found)
-  require before.rearranged(found.lines) == after
+  require before.rearranged(found.holders) == after
   claim every team, place in after.places {
     before.slots[place] is some(holder)
       and teams[holder].finishing_place == teams[team].finishing_place
@@ -75,7 +74,7 @@ pub proof fn repair_keeps_promises(
     }
   }
 
-  prove is_rearranged(before, found.lines, after)
+  prove is_rearranged(before, found.holders, after)
 
   fewer_flags_put_a_meeting_later(teams, policy, before, after)
   harmless_bracket_has_no_new_flag(teams, policy, before, after)

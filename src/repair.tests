@@ -80,9 +80,9 @@ fn random_pair(edit rng: random.Rng) -> (u8, u8) { (u8(rng.below(256)), u8(rng.b
 // Returns true if the answer claims to be sure, which it may only do if it's the model's.
 fn Event.check_answer(self, best: Bracket?, effort: Size) -> Bool {
   match find_repair(@teams, @policy, @bracket, effort) {
-    :found(Repair { lines, is_best_possible }) => {
+    :found(Repair { holders, is_best_possible }) => {
       expect best is some(expected)
-        and (not is_best_possible or @bracket.rearranged(lines) == expected)
+        and (not is_best_possible or @bracket.rearranged(holders) == expected)
       is_best_possible
     }
     :none_exists => {
@@ -125,7 +125,7 @@ test "three teams move in a circle where no swap would do" {
   (teams[5].played, teams[6].played, teams[7].played) = ([0, 2], [2], [1])
   drawn = Bracket.standard(8)
   expect find_repair(teams, Policy.usual(drawn), drawn)
-    == :found(Repair { lines: [0, 1, 2, 3, 4, 6, 7, 5], is_best_possible: true })
+    == :found(Repair { holders: [0, 1, 2, 3, 4, 6, 7, 5], is_best_possible: true })
   expect find_repair(teams, Policy.usual(drawn), drawn, effort: 0) is :none_found
 }
 
@@ -166,7 +166,7 @@ test "where some flags have to stay, the rest go and those are put as late as th
   teams = teams_in_places("ABCDEFGH ".repeat(4))
   (policy, drawn) = (Policy { early_rounds: 4, top_seeds: 4 }, Bracket.standard(32))
   expect find_repair(teams, policy, drawn, search_effort / 10) is :found(found)
-    and flags_by_round(all_flags(teams, policy, drawn.rearranged(found.lines)), drawn)
+    and flags_by_round(all_flags(teams, policy, drawn.rearranged(found.holders)), drawn)
       == [0, 0, 0, 16, 0]
 }
 
@@ -174,7 +174,7 @@ fn flags_left(places: Str, policy: Policy, effort: Size) -> Size {
   teams = teams_in_places(places)
   var drawn = Bracket.standard(teams.size)
   if find_repair(teams, policy, drawn, effort) is :found(found) {
-    drawn = drawn.rearranged(found.lines)
+    drawn = drawn.rearranged(found.holders)
   }
 
   all_flags(teams, policy, drawn).size

@@ -2,7 +2,7 @@
 // arrangements to try. It makes random swaps, and keeps ever fewer of those that make things worse.
 // Its penalties only steer it, since the problem's own rules judge where each pass ends up.
 import random
-import ./bracket { Seed }
+import ./bracket { Holders, Seed }
 import ./repair_problem { Arrangement, Problem }
 
 // The other penalties and the temperatures are relative to this one.
@@ -43,7 +43,7 @@ pub fn annealed(problem: Problem, take start: Arrangement, effort: Size) -> Arra
       walk.temperature = walk.temperature * 4 / 5
     }
 
-    if problem.arrangement(walk.lines) is some(found) and found < best { best = found }
+    if problem.arrangement(walk.holders) is some(found) and found < best { best = found }
   }
 
   best
@@ -58,7 +58,7 @@ fn sweeps_per_stage(problem: Problem, effort: Size) -> Int {
 }
 
 type Walk {
-  lines: List<Seed>,
+  holders: Holders,
   takers: List<Seed>,
   temperature: Int,
   // This has one for each round.
@@ -73,7 +73,7 @@ fn Walk.new(problem: Problem, start: Arrangement, pass: Pass) -> Walk {
   }
 
   Walk {
-    lines: start.lines,
+    holders: start.holders,
     takers: start.takers,
     temperature: pass.temperature,
     flag_penalties,
@@ -100,8 +100,8 @@ fn Walk.try_swap(edit self, problem: Problem, team: Seed, edit rng: random.Rng) 
 }
 
 fn Walk.exchange(edit self, team: Seed, other: Seed) {
-  @lines.swap(team, other)
-  @takers.swap(@lines[team], @lines[other])
+  @holders.swap(team, other)
+  @takers.swap(@holders[team], @holders[other])
 }
 
 fn Walk.standing_penalty(self, problem: Problem, team: Seed) -> Int {
@@ -110,14 +110,14 @@ fn Walk.standing_penalty(self, problem: Problem, team: Seed) -> Int {
 
 // Returns none if this pass forbids the team's line.
 fn Walk.penalty(self, problem: Problem, team: Seed) -> Int? {
-  holder = @lines[team]
+  holder = @holders[team]
   var total = 0
   if holder != team {
     total = move_penalty + widest_gap_penalty * (holder - team).abs() / problem.pool(team).size
   }
 
   for rival in problem.rivals[team] {
-    round = problem.bracket.meeting_round(holder, @lines[rival.team])
+    round = problem.bracket.meeting_round(holder, @holders[rival.team])
     if round < rival.clear_round { total += @flag_penalties[round] }
     if round < rival.earliest_round { total += try @harm_penalty }
   }

@@ -2,14 +2,14 @@
 // can leave so few of those that annealing gets stuck on a last flag. Here a flag weighs more the
 // longer it lasts, until it's worth trading for others, which may be easier to remove.
 import random
-import ./bracket { Seed }
+import ./bracket { Holders, Seed }
 import ./repair_problem { Arrangement, Problem, Rival }
 
 // The weights start again this often, so that old ones don't drown out the new.
 const sweeps_per_attempt = 100
 
 type Clearing {
-  lines: List<Seed>,
+  holders: Holders,
   // This has one for each of each team's rivals.
   weights: List<List<Int>> = [],
   effort_left: Int,
@@ -19,7 +19,7 @@ type Clearing {
 pub fn cleared(problem: Problem, start: Arrangement, effort: Size) -> Arrangement? {
   claim if result is some(found) { problem.accepts(found) }
 
-  var state = Clearing { lines: start.lines, effort_left: effort }
+  var state = Clearing { holders: start.holders, effort_left: effort }
   var rng = random.new(0)  // The seed is fixed, so that the answer is too.
   for sweep in 0..effort {
     if sweep % sweeps_per_attempt == 0 {
@@ -27,7 +27,7 @@ pub fn cleared(problem: Problem, start: Arrangement, effort: Size) -> Arrangemen
     }
 
     var flagged = state.add_weight(problem)
-    if flagged.is_empty() { return problem.arrangement(state.lines) }
+    if flagged.is_empty() { return problem.arrangement(state.holders) }
 
     // In a fixed order, the first of two flagged teams could keep the second from ever moving.
     rng.shuffle(edit flagged)
@@ -63,13 +63,13 @@ fn Clearing.make_best_swap(edit self, problem: Problem, team: Seed, edit rng: ra
   for other in problem.pool(team) {
     if other == team { continue }
     before = own_weight + @weigh(problem, other)
-    @lines.swap(team, other)
+    @holders.swap(team, other)
     rank = (@weigh(problem, team) + @weigh(problem, other) - before, rng.next())
-    @lines.swap(team, other)
+    @holders.swap(team, other)
     if rank < best { (partner, best) = (other, rank) }
   }
 
-  @lines.swap(team, partner)
+  @holders.swap(team, partner)
 }
 
 // Returns the weight of a team's flags.
@@ -84,5 +84,5 @@ fn Clearing.weigh(edit self, problem: Problem, team: Seed) -> Int {
 }
 
 fn Clearing.is_flagged(self, problem: Problem, team: Seed, rival: Rival) -> Bool {
-  problem.bracket.meeting_round(@lines[team], @lines[rival.team]) < rival.clear_round
+  problem.bracket.meeting_round(@holders[team], @holders[rival.team]) < rival.clear_round
 }

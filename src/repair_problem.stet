@@ -1,11 +1,10 @@
 // Which lines a repair may give the teams, and which arrangement is better, in a form that's quick
-// to search. An arrangement's `lines` have, for each team, the team whose line it takes. A search
-// builds them up from the first seed.
+// to search. A search builds up the holders from the first seed.
 part proofs/repair_problem, repair_problem_terms
 
-import ./bracket { Bracket, Seed, taker_of }
+import ./bracket { Bracket, Holders, Seed, taker_of }
 import ./flags { Policy, first_clear_round }
-import ./repair_rules { Rank, new_holders }
+import ./repair_rules { Rank, takers_in }
 import ./standings { Team }
 
 // Another team, whose meeting with this one is flagged if it comes before `clear_round`.
@@ -26,8 +25,8 @@ pub data Cost {
 
 Cost is Ordered
 
-// These are compared in order too. `takers` has, for each team, the team that takes its line.
-pub data Arrangement { cost: Cost, takers: List<Seed>, lines: List<Seed> }
+// These are compared in order too.
+pub data Arrangement { cost: Cost, takers: List<Seed>, holders: Holders }
 
 Arrangement is Ordered
 
@@ -112,12 +111,12 @@ pub fn Problem.no_cost(self) -> Cost { Cost { flags: List.filled(@bracket.round_
 
 // Returns the cost once the next team has taken the holder's line, or none if that would create a
 // flag or bring one earlier. No part of a cost ever falls as more teams get their lines.
-pub fn Problem.cost_after(self, lines: [Seed], cost: Cost, holder: Seed) -> Cost? {
-  proved require lines.size < @team_count() and @has_cost(lines, cost)
-  claim (result is not none) == @is_harmless(lines, holder)
-  claim if result is some(total) { @has_cost(lines + [holder], total) }
+pub fn Problem.cost_after(self, holders: [Seed], cost: Cost, holder: Seed) -> Cost? {
+  proved require holders.size < @team_count() and @has_cost(holders, cost)
+  claim (result is not none) == @is_harmless(holders, holder)
+  claim if result is some(total) { @has_cost(holders + [holder], total) }
 
-  team = lines.size
+  team = holders.size
   var next = copy cost
   for index, rival in @rivals[team] {
     invariant next.flags.size == cost.flags.size
@@ -126,45 +125,49 @@ pub fn Problem.cost_after(self, lines: [Seed], cost: Cost, holder: Seed) -> Cost
     invariant every round, count in next.flags {
       count
         == cost.flags[round]
-          + @rivals[team][..index].count(other => @is_flag_in(round, lines, holder, other))
+          + @rivals[team][..index].count(other => @is_flag_in(round, holders, holder, other))
     }
 
     if rival.team >= team { continue }
-    round = @bracket.meeting_round(holder, lines[rival.team])
+    round = @bracket.meeting_round(holder, holders[rival.team])
     if round < rival.earliest_round { return none }
     if round < rival.clear_round { next.flags[round] += 1 }
   }
 
   // A team counts as moved as soon as its line is taken, which lets a search give up sooner.
-  if holder != team and not lines.has(team) { next.moved += 1 }
+  if holder != team and not holders.has(team) { next.moved += 1 }
   if holder > team { next.moved += 1 }
   next.seed_gap += (holder - team).abs()
   next
 }
 
-// Returns none unless the lines keep all the rules of a repair.
-pub fn Problem.arrangement(self, lines: [Seed]) -> Arrangement? {
-  require lines.size == @team_count()
-  claim (result is not none) == @allows(lines)
-  claim if result is some(found) { found.lines == lines and @accepts(found) }
+// Returns none unless the holders keep all the rules of a repair.
+pub fn Problem.arrangement(self, holders: [Seed]) -> Arrangement? {
+  require holders.size == @team_count()
+  claim (result is not none) == @allows(holders)
+  claim if result is some(found) { found.holders == holders and @accepts(found) }
 
   var cost = @no_cost()
-  for team, holder in lines {
-    if lines[..team].has(holder) or not @pool(team).has(holder) { return none }
-    cost = try @cost_after(lines[..team], cost, holder)
+  for team, holder in holders {
+    if holders[..team].has(holder) or not @pool(team).has(holder) { return none }
+    cost = try @cost_after(holders[..team], cost, holder)
   }
 
-  Arrangement(lines, cost)
+  Arrangement(holders, cost)
 }
 
-pub fn Arrangement.new(lines: [Seed], cost: Cost) -> Arrangement {
-  claim result.lines == lines and result.cost == cost and is_inverse(result.takers, lines)
+pub fn Arrangement.new(holders: [Seed], cost: Cost) -> Arrangement {
+  claim result.holders == holders and result.cost == cost and is_inverse(result.takers, holders)
 
-  Arrangement { cost, takers: List.filled_by(lines.size, holder => taker_of(lines, holder)), lines }
+  Arrangement {
+    cost,
+    takers: List.filled_by(holders.size, holder => taker_of(holders, holder)),
+    holders,
+  }
 }
 
 pub fn Problem.as_it_stands(self) -> Arrangement {
-  claim @accepts(result) and every team, holder in result.lines { holder == team }
+  claim @accepts(result) and every team, holder in result.holders { holder == team }
 
   @arrangement(List.filled_by(@team_count(), team => Seed(team))) else panic("every team can stay")
 }

@@ -49,43 +49,43 @@ pub spec fn is_in_order(rivals: [Rival], count: Int) -> Bool {
 
 // The arrangement gives every team a line that it may take, and has the right cost.
 pub spec fn Problem.accepts(self, found: Arrangement) -> Bool {
-  found.lines.size == @team_count()
-    and @allows(found.lines)
-    and @has_cost(found.lines, found.cost)
-    and is_inverse(found.takers, found.lines)
+  found.holders.size == @team_count()
+    and @allows(found.holders)
+    and @has_cost(found.holders, found.cost)
+    and is_inverse(found.takers, found.holders)
 }
 
-pub spec fn is_inverse(takers: [Seed], lines: [Seed]) -> Bool {
-  takers.size == lines.size and every holder, team in takers { lines.get(team) == holder }
+pub spec fn is_inverse(takers: [Seed], holders: [Seed]) -> Bool {
+  takers.size == holders.size and every holder, team in takers { holders.get(team) == holder }
 }
 
-// From here on, `lines` may have just the first few teams, and `holder` is for the next.
-pub spec fn Problem.allows(self, lines: [Seed]) -> Bool {
-  every team, holder in lines { @allows_next(lines[..team], holder) }
+// From here on, `holders` may have just the first few teams, and `holder` is for the next.
+pub spec fn Problem.allows(self, holders: [Seed]) -> Bool {
+  every team, holder in holders { @allows_next(holders[..team], holder) }
 }
 
-pub spec fn Problem.allows_next(self, lines: [Seed], holder: Seed) -> Bool {
-  lines.size < @team_count()
-    and @pool(lines.size).has(holder)
-    and not lines.has(holder)
-    and @is_harmless(lines, holder)
+pub spec fn Problem.allows_next(self, holders: [Seed], holder: Seed) -> Bool {
+  holders.size < @team_count()
+    and @pool(holders.size).has(holder)
+    and not holders.has(holder)
+    and @is_harmless(holders, holder)
 }
 
-pub spec fn Problem.is_harmless(self, lines: [Seed], holder: Seed) -> Bool {
-  require lines.size < @team_count()
+pub spec fn Problem.is_harmless(self, holders: [Seed], holder: Seed) -> Bool {
+  require holders.size < @team_count()
 
-  every rival in @rivals[lines.size] {
-    if rival.team < lines.size {
-      @round_between(holder, lines[rival.team]) >= rival.earliest_round
+  every rival in @rivals[holders.size] {
+    if rival.team < holders.size {
+      @round_between(holder, holders[rival.team]) >= rival.earliest_round
     }
   }
 }
 
-pub spec fn Problem.has_cost(self, lines: [Seed], cost: Cost) -> Bool {
+pub spec fn Problem.has_cost(self, holders: [Seed], cost: Cost) -> Bool {
   cost.flags.size == @bracket.round_count() + 1
-    and (every round, count in cost.flags { count == @flags_in(round, lines) })
-    and cost.moved == moves_in(lines)
-    and cost.seed_gap == gap_in(lines)
+    and (every round, count in cost.flags { count == @flags_in(round, holders) })
+    and cost.moved == moves_in(holders)
+    and cost.seed_gap == gap_in(holders)
 }
 
 pub spec fn Problem.round_between(self, first: Seed, second: Seed) -> Int {
@@ -95,39 +95,41 @@ pub spec fn Problem.round_between(self, first: Seed, second: Seed) -> Int {
 pub spec fn Problem.is_flag_in(
   self,
   round: Int,
-  lines: [Seed],
+  holders: [Seed],
   holder: Seed,
   rival: Rival,
 ) -> Bool {
-  rival.team < lines.size
-    and round == @round_between(holder, lines[rival.team])
+  rival.team < holders.size
+    and round == @round_between(holder, holders[rival.team])
     and round < rival.clear_round
 }
 
-pub spec fn Problem.flags_in(self, round: Int, lines: [Seed]) -> Int {
-  team = lines.size - 1
+pub spec fn Problem.flags_in(self, round: Int, holders: [Seed]) -> Int {
+  team = holders.size - 1
   if not (0 <= team < @team_count()) { return 0 }
-  @flags_in(round, lines[..team])
-    + @rivals[team].count(rival => @is_flag_in(round, lines[..team], lines[team], rival))
+  @flags_in(round, holders[..team])
+    + @rivals[team].count(rival => @is_flag_in(round, holders[..team], holders[team], rival))
 }
 
-pub spec fn moves_in(lines: [Seed]) -> Int {
-  holder = lines.last() else return 0
-  team = lines.size - 1
-  moves_in(lines[..team]) + Int(holder != team and not lines[..team].has(team)) + Int(holder > team)
+pub spec fn moves_in(holders: [Seed]) -> Int {
+  holder = holders.last() else return 0
+  team = holders.size - 1
+  moves_in(holders[..team])
+    + Int(holder != team and not holders[..team].has(team))
+    + Int(holder > team)
 }
 
-pub spec fn gap_in(lines: [Seed]) -> Int {
-  holder = lines.last() else return 0
-  team = lines.size - 1
-  gap_in(lines[..team]) + (holder - team).abs()
+pub spec fn gap_in(holders: [Seed]) -> Int {
+  holder = holders.last() else return 0
+  team = holders.size - 1
+  gap_in(holders[..team]) + (holder - team).abs()
 }
 
-pub spec fn Problem.rank(self, lines: [Seed]) -> Rank {
+pub spec fn Problem.rank(self, holders: [Seed]) -> Rank {
   Rank {
-    flags: range_list(0, @bracket.round_count() + 1).map(round => @flags_in(round, lines)),
-    moved: moves_in(lines),
-    seed_gap: gap_in(lines),
-    holders: new_holders(lines),
+    flags: range_list(0, @bracket.round_count() + 1).map(round => @flags_in(round, holders)),
+    moved: moves_in(holders),
+    seed_gap: gap_in(holders),
+    takers: takers_in(holders),
   }
 }

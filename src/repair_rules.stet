@@ -1,26 +1,27 @@
-// The organizer's rules for a repair, in terms of whole brackets. Only claims use them. `lines` is
-// as for Bracket.is_rearrangement.
+// The organizer's rules for a repair, in terms of whole brackets. Only claims use them.
 import ./bracket { Bracket, Seed }
 import ./flags { Policy, is_flagged }
-import ./standings { Team }
+import ./standings { Team, keeps_finishing_places }
 
-// The lines are allowed, and leave fewer flags in the first round in which the numbers differ.
-pub spec fn is_repair(teams: [Team], policy: Policy, before: Bracket, lines: [Seed]) -> Bool {
-  before.is_rearrangement(lines) and keeps_places(teams, lines) and every after: Bracket {
-    if is_rearranged(before, lines, after) {
-      does_no_harm_to(teams, policy, before, after)
-        and flag_counts(teams, policy, after) < flag_counts(teams, policy, before)
+// The holders are allowed, and leave fewer flags in the first round in which the numbers differ.
+pub spec fn is_repair(teams: [Team], policy: Policy, before: Bracket, holders: [Seed]) -> Bool {
+  before.is_rearrangement(holders)
+    and keeps_finishing_places(teams, holders)
+    and every after: Bracket {
+      if is_rearranged(before, holders, after) {
+        does_no_harm_to(teams, policy, before, after)
+          and flag_counts(teams, policy, after) < flag_counts(teams, policy, before)
+      }
     }
-  }
 }
 
-pub spec fn is_best(teams: [Team], policy: Policy, before: Bracket, lines: [Seed]) -> Bool {
+pub spec fn is_best(teams: [Team], policy: Policy, before: Bracket, holders: [Seed]) -> Bool {
   every after: Bracket {
-    every other_lines: List<Seed> {
+    every other_holders: List<Seed> {
       every other: Bracket {
-        if is_rearranged(before, lines, after)
-            and is_allowed(teams, policy, before, other_lines, other) {
-          rank(teams, policy, lines, after).is_at_most(rank(teams, policy, other_lines, other))
+        if is_rearranged(before, holders, after)
+            and is_allowed(teams, policy, before, other_holders, other) {
+          rank(teams, policy, holders, after).is_at_most(rank(teams, policy, other_holders, other))
         }
       }
     }
@@ -28,9 +29,9 @@ pub spec fn is_best(teams: [Team], policy: Policy, before: Bracket, lines: [Seed
 }
 
 pub spec fn has_no_repair(teams: [Team], policy: Policy, before: Bracket) -> Bool {
-  every lines: List<Seed> {
+  every holders: List<Seed> {
     every after: Bracket {
-      if is_allowed(teams, policy, before, lines, after) {
+      if is_allowed(teams, policy, before, holders, after) {
         flag_counts(teams, policy, before) <= flag_counts(teams, policy, after)
       }
     }
@@ -42,23 +43,19 @@ pub spec fn is_allowed(
   teams: [Team],
   policy: Policy,
   before: Bracket,
-  lines: [Seed],
+  holders: [Seed],
   after: Bracket,
 ) -> Bool {
-  is_rearranged(before, lines, after)
-    and keeps_places(teams, lines)
+  is_rearranged(before, holders, after)
+    and keeps_finishing_places(teams, holders)
     and does_no_harm_to(teams, policy, before, after)
 }
 
-pub spec fn is_rearranged(before: Bracket, lines: [Seed], after: Bracket) -> Bool {
-  before.is_rearrangement(lines)
+pub spec fn is_rearranged(before: Bracket, holders: [Seed], after: Bracket) -> Bool {
+  before.is_rearrangement(holders)
     and after.size() == before.size()
-    and after.team_count() == lines.size
-    and every team, holder in lines { after.places[team] == before.places[holder] }
-}
-
-pub spec fn keeps_places(teams: [Team], lines: [Seed]) -> Bool {
-  every team, holder in lines { teams[team].finishing_place == teams[holder].finishing_place }
+    and after.team_count() == holders.size
+    and every team, holder in holders { after.places[team] == before.places[holder] }
 }
 
 // No new pair is flagged, and no flagged meeting comes earlier.
@@ -111,33 +108,36 @@ pub spec fn flag_counts(teams: [Team], policy: Policy, bracket: Bracket) -> [Int
   range_list(0, bracket.round_count() + 1).map(round => flag_count(teams, policy, bracket, round))
 }
 
-pub spec fn seed_gap(lines: [Seed], team: Int) -> Int { ((lines.get(team) else team) - team).abs() }
-
-pub spec fn moved_count(lines: [Seed]) -> Int {
-  range_list(0, lines.size).count(team => seed_gap(lines, team) > 0)
+pub spec fn seed_gap(holders: [Seed], team: Int) -> Int {
+  ((holders.get(team) else team) - team).abs()
 }
 
-pub spec fn total_seed_gap(lines: [Seed]) -> Int {
-  range_list(0, lines.size).sum(team => seed_gap(lines, team))
+pub spec fn moved_count(holders: [Seed]) -> Int {
+  range_list(0, holders.size).count(team => seed_gap(holders, team) > 0)
 }
 
-pub spec fn rank(teams: [Team], policy: Policy, lines: [Seed], after: Bracket) -> Rank {
+pub spec fn total_seed_gap(holders: [Seed]) -> Int {
+  range_list(0, holders.size).sum(team => seed_gap(holders, team))
+}
+
+pub spec fn rank(teams: [Team], policy: Policy, holders: [Seed], after: Bracket) -> Rank {
   Rank {
     flags: flag_counts(teams, policy, after),
-    moved: moved_count(lines),
-    seed_gap: total_seed_gap(lines),
-    holders: new_holders(lines),
+    moved: moved_count(holders),
+    seed_gap: total_seed_gap(holders),
+    takers: takers_in(holders),
   }
 }
 
 // The team on each line afterward, in the order of the seeds that are on them now.
-pub spec fn new_holders(lines: [Seed]) -> [Int] {
-  range_list(0, lines.size).map(holder => lines.find_where(taken => taken == holder) else holder)
+pub spec fn takers_in(holders: [Seed]) -> [Int] {
+  range_list(0, holders.size)
+    .map(holder => holders.find_where(taken => taken == holder) else holder)
 }
 
 // The four rules for the best repair, in order. Lower is better.
-pub spec data Rank { flags: List<Int>, moved: Int, seed_gap: Int, holders: List<Int> }
+pub spec data Rank { flags: List<Int>, moved: Int, seed_gap: Int, takers: List<Int> }
 
 pub spec fn Rank.is_at_most(self, other: Rank) -> Bool {
-  (@flags, @moved, @seed_gap, @holders) <= (other.flags, other.moved, other.seed_gap, other.holders)
+  (@flags, @moved, @seed_gap, @takers) <= (other.flags, other.moved, other.seed_gap, other.takers)
 }

@@ -18,69 +18,69 @@ pub fn search(problem: Problem, take start: Arrangement, max_steps: Size) -> Sea
   claim problem.accepts(result.best)
   claim result.gave_up or is_unbeaten(problem, result.best, [])
 
-  var state = Search { best: start, steps_left: max_steps }, lines = List<Seed>()
-  state.complete(problem, edit lines, problem.no_cost())
+  var state = Search { best: start, steps_left: max_steps }, holders = List<Seed>()
+  state.complete(problem, edit holders, problem.no_cost())
   state
 }
 
-// No arrangement that starts with these lines is better than `best`.
-pub spec fn is_unbeaten(problem: Problem, best: Arrangement, lines: [Seed]) -> Bool {
+// No arrangement that starts with these holders is better than `best`.
+pub spec fn is_unbeaten(problem: Problem, best: Arrangement, holders: [Seed]) -> Bool {
   opaque
 
   every other: List<Seed> {
-    if completes(problem, lines, other) { is_as_good(problem, best, other) }
+    if completes(problem, holders, other) { is_as_good(problem, best, other) }
   }
 }
 
-pub spec fn completes(problem: Problem, lines: [Seed], whole: [Seed]) -> Bool {
-  whole.size == problem.team_count() and problem.allows(whole) and lines.is_prefix_of(whole)
+pub spec fn completes(problem: Problem, holders: [Seed], whole: [Seed]) -> Bool {
+  whole.size == problem.team_count() and problem.allows(whole) and holders.is_prefix_of(whole)
 }
 
 pub spec fn is_as_good(problem: Problem, best: Arrangement, other: [Seed]) -> Bool {
-  problem.rank(best.lines).is_at_most(problem.rank(other))
+  problem.rank(best.holders).is_at_most(problem.rank(other))
 }
 
-// Tries each way to give the other teams their lines, and leaves `lines` as they were.
-fn Search.complete(edit self, problem: Problem, edit lines: List<Seed>, cost: Cost) {
-  proved require lines.size <= problem.team_count() and problem.allows(lines)
-  proved require problem.has_cost(lines, cost) and problem.accepts(@best)
-  claim lines == old lines and problem.accepts(@best) and @best <= old @best
+// Tries each way to give the other teams their lines, and leaves `holders` as they were.
+fn Search.complete(edit self, problem: Problem, edit holders: List<Seed>, cost: Cost) {
+  proved require holders.size <= problem.team_count() and problem.allows(holders)
+  proved require problem.has_cost(holders, cost) and problem.accepts(@best)
+  claim holders == old holders and problem.accepts(@best) and @best <= old @best
   claim if old @gave_up { @gave_up }
-  claim @gave_up or is_unbeaten(problem, @best, lines)
+  claim @gave_up or is_unbeaten(problem, @best, holders)
 
   if @best.cost < cost {
-    proof costly_start_loses(problem, @best, lines, cost)
+    proof costly_start_loses(problem, @best, holders, cost)
     return
   }
 
-  if lines.size == problem.team_count() {
-    found = Arrangement(lines, cost)
-    proof full_lines_have_one_arrangement(problem, @best, found)
+  if holders.size == problem.team_count() {
+    found = Arrangement(holders, cost)
+    proof full_holders_have_one_arrangement(problem, @best, found)
     if found < @best { @best = found }
     return
   }
 
-  pool = problem.pool(lines.size)
+  pool = problem.pool(holders.size)
   for index, holder in pool {
-    invariant lines == old lines and problem.accepts(@best) and @best <= old @best
-    invariant @gave_up or has_tried(problem, @best, lines, pool[..index])
+    invariant holders == old holders and problem.accepts(@best) and @best <= old @best
+    invariant @gave_up or has_tried(problem, @best, holders, pool[..index])
 
-    if lines.has(holder) { continue }
+    if holders.has(holder) { continue }
     if @steps_left == 0 {
       @gave_up = true
       return
     }
 
     @steps_left -= 1
-    next = problem.cost_after(lines, cost, holder) else continue
+    next = problem.cost_after(holders, cost, holder) else continue
     spec earlier = @best
-    lines.push(holder)
-    @complete(problem, edit lines, next)
-    _ = lines.pop()
+    holders.push(holder)
+    @complete(problem, edit holders, next)
+    _ = holders.pop()
 
-    // The lines that were tried before can't beat a new best either.
-    proof better_stays_unbeaten(problem, earlier, @best, lines, pool[..index])
+    // The holders that were tried before can't beat a new best either.
+    proof better_stays_unbeaten(problem, earlier, @best, holders, pool[..index])
   }
 
-  proof pool_has_every_choice(problem, @best, lines)
+  proof pool_has_every_choice(problem, @best, holders)
 }

@@ -34,6 +34,12 @@ pub fn have_played(teams: [Team], first: Seed, second: Seed) -> Bool {
     or teams[second].played.has(first)
 }
 
+// Each team takes the line of one that finished in the same place. Repairs and draws both keep
+// this.
+pub spec fn keeps_finishing_places(teams: [Team], holders: [Seed]) -> Bool {
+  every team, holder in holders { teams[team].finishing_place == teams[holder].finishing_place }
+}
+
 // Reads a table of standings, and returns the teams that go through, best seed first. With
 // `last_place`, a team that finished lower than that in its group is left out.
 pub fn seeded_teams(text: Str, last_place: Int? = none) -> List<Team> {

@@ -316,7 +316,7 @@ fn check_nothing_is_stale(state: App) {
   if state.mode is :repairing(proposal) {
     expect find_repair(state.teams(), policy, state.bracket()) == :found(proposal.repair)
     var repaired = copy state.editor
-    repaired.repair(proposal.repair.lines)
+    repaired.repair(proposal.repair.holders)
     expect repaired.last_change == proposal.change and repaired.flags == proposal.remaining_flags
   }
 

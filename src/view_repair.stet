@@ -8,13 +8,13 @@ fn repair_panel(app: App, proposal: Proposal) {
     "The best repair found"
   }
 
-  moved = moved_teams(proposal.repair.lines)
+  moved = moved_teams(proposal.repair.holders)
   remaining = proposal.remaining_flags
 
   ui.panel(title, border_style: held, () => {
     ui.scroll_list("repair", moved.size + 1 + remaining.size, index => {
       if moved.get(index) is some(team) {
-        holder = proposal.repair.lines[team]
+        holder = proposal.repair.holders[team]
         ui.text("{seeded_name(app.teams(), team)} → line of {seeded_name(app.teams(), holder)}")
       } else if index > moved.size {
         flag = remaining[index - moved.size - 1]
@@ -35,7 +35,7 @@ fn repair_summary(proposal: Proposal) -> Text {
     "This repair is only the best found."
   }
 
-  moved = moved_teams(proposal.repair.lines).size
+  moved = moved_teams(proposal.repair.holders).size
   removed = proposal.change.removed_flags.size.with_noun("flag", "flags")
   "{verdict}\nIt moves {moved} teams, removes {removed} and leaves {proposal.remaining_flags.size}."
 }

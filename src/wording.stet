@@ -50,8 +50,8 @@ pub fn name_list(teams: [Team], seeds: [Seed]) -> Text {
 pub fn branch_name(teams: [Team], slots: [Seed?], start: Place, width: Size) -> Text {
   seeds = slots[start..start + width].filter_map(slot => slot).sorted()
   if seeds.is_empty() {
-    holder = slots[opposite(start)] else panic("two byes never face each other")
-    return "the bye of {seeded_name(teams, holder)}"
+    owner = slots[opposite(start)] else panic("two byes never face each other")
+    return "the bye of {seeded_name(teams, owner)}"
   }
 
   named = name_list(teams, seeds.first_items(max_names_in_branch))

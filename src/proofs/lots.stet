@@ -40,7 +40,7 @@ spec fn are_picks(picks: [Seed]) -> Bool {
   every team, pick in picks { pick <= team }
 }
 
-// Returns the lines of the first `count` teams, once those have had their turns.
+// Returns the holders of the first `count` teams, once those have had their turns.
 spec fn dealt(picks: [Seed], count: Size) -> [Seed] {
   require are_picks(picks) and count <= picks.size
   decreases count
@@ -84,12 +84,12 @@ proof fn deal_stays_in_pots(
 }
 
 // The last team's pick is the one that ends up on its line, so the turns can be undone one by one.
-proof fn same_lines_have_same_picks(first: [Seed], second: [Seed], count: Size) {
+proof fn same_holders_have_same_picks(first: [Seed], second: [Seed], count: Size) {
   require are_picks(first) and are_picks(second) and count <= min(first.size, second.size)
   decreases count
   claim if dealt(first, count) == dealt(second, count) { first[..count] == second[..count] }
 
   if count > 0 and dealt(first, count) == dealt(second, count) {
-    same_lines_have_same_picks(first, second, count - 1)
+    same_holders_have_same_picks(first, second, count - 1)
   }
 }

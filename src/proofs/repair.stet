@@ -1,9 +1,16 @@
 // Why a Problem allows and ranks arrangements just as the rules for whole brackets do.
 part of repair
 
-proof fn allowed_lines_rearrange(problem: Problem, teams: [Team], policy: Policy, lines: [Seed]) {
-  require problem.describes(teams, policy) and problem.allows(lines) and lines.size == teams.size
-  claim problem.bracket.is_rearrangement(lines) and keeps_places(teams, lines)
+proof fn allowed_holders_rearrange(
+  problem: Problem,
+  teams: [Team],
+  policy: Policy,
+  holders: [Seed],
+) {
+  require problem.describes(teams, policy)
+    and problem.allows(holders)
+    and holders.size == teams.size
+  claim problem.bracket.is_rearrangement(holders) and keeps_finishing_places(teams, holders)
 }
 
 proof fn same_size_has_same_rounds(before: Bracket, after: Bracket) {
@@ -15,13 +22,13 @@ proof fn lone_team_stays(
   problem: Problem,
   teams: [Team],
   policy: Policy,
-  lines: [Seed],
+  holders: [Seed],
   team: Seed,
 ) {
   require problem.describes(teams, policy) and team < teams.size
-  require problem.bracket.is_rearrangement(lines) and keeps_places(teams, lines)
-  claim problem.pool(team).has(lines[team])
-  claim problem.movable()[team] or lines[team] == team
+  require problem.bracket.is_rearrangement(holders) and keeps_finishing_places(teams, holders)
+  claim problem.pool(team).has(holders[team])
+  claim problem.movable()[team] or holders[team] == team
 }
 
 // This says all that the other lemmas need to know about one pair.
@@ -29,14 +36,14 @@ proof fn pair_is_described(
   problem: Problem,
   teams: [Team],
   policy: Policy,
-  lines: [Seed],
+  holders: [Seed],
   after: Bracket,
   team: Seed,
   other: Seed,
 ) {
   require problem.describes(teams, policy) and other < team < teams.size
-  require is_rearranged(problem.bracket, lines, after) and keeps_places(teams, lines)
-  claim after.meeting_round(team, other) == problem.round_between(lines[team], lines[other])
+  require is_rearranged(problem.bracket, holders, after) and keeps_finishing_places(teams, holders)
+  claim after.meeting_round(team, other) == problem.round_between(holders[team], holders[other])
   claim every rival in problem.rivals[team] {
     if rival.team == other {
       is_flagged(teams, policy, after, team, other)
@@ -70,8 +77,8 @@ proof fn pair_is_described(
   same_size_has_same_rounds(problem.bracket, after)
   flagged_until_clear_round(teams, policy, problem.bracket, team, other)
   flagged_until_clear_round(teams, policy, after, team, other)
-  lone_team_stays(problem, teams, policy, lines, team)
-  lone_team_stays(problem, teams, policy, lines, other)
+  lone_team_stays(problem, teams, policy, holders, team)
+  lone_team_stays(problem, teams, policy, holders, other)
 }
 
 // Neither team can move, so a Problem leaves their meeting out.
@@ -79,39 +86,39 @@ spec fn is_fixed(problem: Problem, team: Int, other: Int) -> Bool {
   problem.movable().get(team) == false and problem.movable().get(other) == false
 }
 
-proof fn harmless_lines_are_allowed(
+proof fn harmless_holders_are_allowed(
   problem: Problem,
   teams: [Team],
   policy: Policy,
-  lines: [Seed],
+  holders: [Seed],
   after: Bracket,
 ) {
   require problem.describes(teams, policy)
-    and is_allowed(teams, policy, problem.bracket, lines, after)
-  claim problem.allows(lines)
+    and is_allowed(teams, policy, problem.bracket, holders, after)
+  claim problem.allows(holders)
 
-  prove every team, holder in lines { problem.allows_next(lines[..team], holder) } by {
-    lone_team_stays(problem, teams, policy, lines, team)
-    prove not lines[..team].has(holder)
+  prove every team, holder in holders { problem.allows_next(holders[..team], holder) } by {
+    lone_team_stays(problem, teams, policy, holders, team)
+    prove not holders[..team].has(holder)
     prove every rival in problem.rivals[team] {
       if rival.team < team {
-        problem.round_between(holder, lines[rival.team]) >= rival.earliest_round
+        problem.round_between(holder, holders[rival.team]) >= rival.earliest_round
       }
     } by {
-      pair_is_described(problem, teams, policy, lines, after, team, rival.team)
+      pair_is_described(problem, teams, policy, holders, after, team, rival.team)
     }
   }
 }
 
-proof fn allowed_lines_are_harmless(
+proof fn allowed_holders_are_harmless(
   problem: Problem,
   teams: [Team],
   policy: Policy,
-  lines: [Seed],
+  holders: [Seed],
   after: Bracket,
 ) {
-  require problem.describes(teams, policy) and problem.allows(lines)
-  require is_rearranged(problem.bracket, lines, after) and keeps_places(teams, lines)
+  require problem.describes(teams, policy) and problem.allows(holders)
+  require is_rearranged(problem.bracket, holders, after) and keeps_finishing_places(teams, holders)
   claim does_no_harm_to(teams, policy, problem.bracket, after)
 
   prove every team in 0..teams.size {
@@ -122,8 +129,8 @@ proof fn allowed_lines_are_harmless(
       }
     }
   } by {
-    pair_is_described(problem, teams, policy, lines, after, team, other)
-    prove problem.is_harmless(lines[..team], lines[team])
+    pair_is_described(problem, teams, policy, holders, after, team, other)
+    prove problem.is_harmless(holders[..team], holders[team])
   }
 }
 
@@ -186,16 +193,16 @@ proof fn team_flags_add_up(
   problem: Problem,
   teams: [Team],
   policy: Policy,
-  lines: [Seed],
+  holders: [Seed],
   after: Bracket,
   round: Int,
   team: Seed,
 ) {
   require problem.describes(teams, policy) and team < teams.size
-  require is_rearranged(problem.bracket, lines, after) and keeps_places(teams, lines)
+  require is_rearranged(problem.bracket, holders, after) and keeps_finishing_places(teams, holders)
   claim team_flag_count(teams, policy, after, round, team)
     == fixed_flag_count(problem, teams, policy, round, team) + problem.rivals[team].count(
-      rival => problem.is_flag_in(round, lines[..team], lines[team], rival)
+      rival => problem.is_flag_in(round, holders[..team], holders[team], rival)
     )
 
   rivals = problem.rivals[team]
@@ -209,17 +216,17 @@ proof fn team_flags_add_up(
     }
   } by {
     if other < team {
-      pair_is_described(problem, teams, policy, lines, after, team, other)
+      pair_is_described(problem, teams, policy, holders, after, team, other)
     }
   }
 
   prove every rival in rivals {
-    problem.is_flag_in(round, lines[..team], lines[team], rival)
+    problem.is_flag_in(round, holders[..team], holders[team], rival)
       == (not is_fixed(problem, team, rival.team)
         and has_flag_in(teams, policy, after, round, team, rival.team))
   } by {
     if rival.team < team {
-      pair_is_described(problem, teams, policy, lines, after, team, rival.team)
+      pair_is_described(problem, teams, policy, holders, after, team, rival.team)
     }
   }
 
@@ -230,7 +237,7 @@ proof fn team_flags_add_up(
   )
   count_same(
     rivals,
-    rival => problem.is_flag_in(round, lines[..team], lines[team], rival),
+    rival => problem.is_flag_in(round, holders[..team], holders[team], rival),
     rival => is_loose_flag(problem, teams, policy, after, round, team, rival.team),
   )
   count_splits(
@@ -246,60 +253,61 @@ proof fn flags_add_up(
   problem: Problem,
   teams: [Team],
   policy: Policy,
-  lines: [Seed],
+  holders: [Seed],
   after: Bracket,
   round: Int,
   count: Size,
 ) {
   require problem.describes(teams, policy) and count <= teams.size
-  require is_rearranged(problem.bracket, lines, after) and keeps_places(teams, lines)
+  require is_rearranged(problem.bracket, holders, after) and keeps_finishing_places(teams, holders)
   claim range_list(0, count).sum(team => team_flag_count(teams, policy, after, round, team))
     == range_list(0, count).sum(team => fixed_flag_count(problem, teams, policy, round, team))
-      + problem.flags_in(round, lines[..count])
+      + problem.flags_in(round, holders[..count])
 
   if count > 0 {
-    flags_add_up(problem, teams, policy, lines, after, round, count - 1)
-    team_flags_add_up(problem, teams, policy, lines, after, round, count - 1)
+    flags_add_up(problem, teams, policy, holders, after, round, count - 1)
+    team_flags_add_up(problem, teams, policy, holders, after, round, count - 1)
   }
 }
 
-// The first `count` teams' lines show that this team moves, since it has left or its line is taken.
-spec fn is_known_to_move(lines: [Seed], count: Int, team: Int) -> Bool {
+// The first `count` teams' holders show that this team moves, since it has left or its line is
+// taken.
+spec fn is_known_to_move(holders: [Seed], count: Int, team: Int) -> Bool {
   if team < count {
-    seed_gap(lines, team) > 0
+    seed_gap(holders, team) > 0
   } else {
-    any earlier, holder in lines { earlier < count and holder == team }
+    any earlier, holder in holders { earlier < count and holder == team }
   }
 }
 
-proof fn moves_add_up(before: Bracket, lines: [Seed], count: Size) {
-  require before.is_rearrangement(lines) and count <= lines.size
-  claim moves_in(lines[..count])
-    == range_list(0, lines.size).count(team => is_known_to_move(lines, count, team))
+proof fn moves_add_up(before: Bracket, holders: [Seed], count: Size) {
+  require before.is_rearrangement(holders) and count <= holders.size
+  claim moves_in(holders[..count])
+    == range_list(0, holders.size).count(team => is_known_to_move(holders, count, team))
 
   if count > 0 {
     last = count - 1
-    moves_add_up(before, lines, last)
+    moves_add_up(before, holders, last)
     count_differs_at(
-      range_list(0, lines.size),
+      range_list(0, holders.size),
       last,
-      team => is_known_to_move(lines, last, team),
-      team => is_known_to_move(lines, if team == last { count } else { last }, team),
+      team => is_known_to_move(holders, last, team),
+      team => is_known_to_move(holders, if team == last { count } else { last }, team),
     )
     count_differs_at(
-      range_list(0, lines.size),
-      lines[last],
-      team => is_known_to_move(lines, count, team),
-      team => is_known_to_move(lines, if team == last { count } else { last }, team),
+      range_list(0, holders.size),
+      holders[last],
+      team => is_known_to_move(holders, count, team),
+      team => is_known_to_move(holders, if team == last { count } else { last }, team),
     )
   }
 }
 
-proof fn gaps_add_up(lines: [Seed], count: Size) {
-  require count <= lines.size
-  claim gap_in(lines[..count]) == range_list(0, count).sum(team => seed_gap(lines, team))
+proof fn gaps_add_up(holders: [Seed], count: Size) {
+  require count <= holders.size
+  claim gap_in(holders[..count]) == range_list(0, count).sum(team => seed_gap(holders, team))
 
-  if count > 0 { gaps_add_up(lines, count - 1) }
+  if count > 0 { gaps_add_up(holders, count - 1) }
 }
 
 proof fn equal_differences_compare_alike(first: [Int], second: [Int], third: [Int], fourth: [Int]) {
@@ -321,51 +329,52 @@ proof fn ranks_agree(
   problem: Problem,
   teams: [Team],
   policy: Policy,
-  lines: [Seed],
+  holders: [Seed],
   after: Bracket,
 ) {
   require problem.describes(teams, policy)
-  require is_rearranged(problem.bracket, lines, after) and keeps_places(teams, lines)
+  require is_rearranged(problem.bracket, holders, after) and keeps_finishing_places(teams, holders)
 
-  spec whole = rank(teams, policy, lines, after)
-  spec quick = problem.rank(lines)
+  spec whole = rank(teams, policy, holders, after)
+  spec quick = problem.rank(holders)
   claim whole.moved == quick.moved
     and whole.seed_gap == quick.seed_gap
     and whole.flags.size == quick.flags.size
   claim every round, count in whole.flags {
     count == quick.flags[round] + fixed_flags(problem, teams, policy, round)
   } by {
-    flags_add_up(problem, teams, policy, lines, after, round, lines.size)
+    flags_add_up(problem, teams, policy, holders, after, round, holders.size)
   }
 
-  moves_add_up(problem.bracket, lines, lines.size)
-  gaps_add_up(lines, lines.size)
+  moves_add_up(problem.bracket, holders, holders.size)
+  gaps_add_up(holders, holders.size)
 }
 
 proof fn ranks_compare_alike(
   problem: Problem,
   teams: [Team],
   policy: Policy,
-  lines: [Seed],
+  holders: [Seed],
   after: Bracket,
-  other_lines: [Seed],
+  other_holders: [Seed],
   other: Bracket,
 ) {
   require problem.describes(teams, policy)
-  require is_rearranged(problem.bracket, lines, after) and keeps_places(teams, lines)
-  require is_rearranged(problem.bracket, other_lines, other) and keeps_places(teams, other_lines)
+  require is_rearranged(problem.bracket, holders, after) and keeps_finishing_places(teams, holders)
+  require is_rearranged(problem.bracket, other_holders, other)
+    and keeps_finishing_places(teams, other_holders)
   claim (flag_counts(teams, policy, after) < flag_counts(teams, policy, other))
-    == (problem.rank(lines).flags < problem.rank(other_lines).flags)
-  claim rank(teams, policy, lines, after).is_at_most(rank(teams, policy, other_lines, other))
-    == problem.rank(lines).is_at_most(problem.rank(other_lines))
+    == (problem.rank(holders).flags < problem.rank(other_holders).flags)
+  claim rank(teams, policy, holders, after).is_at_most(rank(teams, policy, other_holders, other))
+    == problem.rank(holders).is_at_most(problem.rank(other_holders))
 
-  ranks_agree(problem, teams, policy, lines, after)
-  ranks_agree(problem, teams, policy, other_lines, other)
+  ranks_agree(problem, teams, policy, holders, after)
+  ranks_agree(problem, teams, policy, other_holders, other)
   equal_differences_compare_alike(
     flag_counts(teams, policy, after),
     flag_counts(teams, policy, other),
-    problem.rank(lines).flags,
-    problem.rank(other_lines).flags,
+    problem.rank(holders).flags,
+    problem.rank(other_holders).flags,
   )
 }
 
@@ -380,15 +389,15 @@ proof fn outcome_is_true(
   require problem.describes(teams, policy)
     and problem.accepts(start)
     and problem.accepts(searched.best)
-  require every team, holder in start.lines { holder == team }
+  require every team, holder in start.holders { holder == team }
   require searched.gave_up or is_unbeaten(problem, searched.best, [])
   claim if searched.best.cost.flags < start.cost.flags {
-    is_repair(teams, policy, problem.bracket, searched.best.lines)
+    is_repair(teams, policy, problem.bracket, searched.best.holders)
   } else {
     searched.gave_up or has_no_repair(teams, policy, problem.bracket)
   }
 
-  claim searched.gave_up or is_best(teams, policy, problem.bracket, searched.best.lines)
+  claim searched.gave_up or is_best(teams, policy, problem.bracket, searched.best.holders)
 
   if searched.best.cost.flags < start.cost.flags {
     fewer_flags_make_a_repair(problem, teams, policy, start, searched.best)
@@ -408,19 +417,19 @@ proof fn fewer_flags_make_a_repair(
 ) {
   require problem.describes(teams, policy) and problem.accepts(start) and problem.accepts(best)
   require best.cost.flags < start.cost.flags
-    and every team, holder in start.lines { holder == team }
-  claim is_repair(teams, policy, problem.bracket, best.lines)
+    and every team, holder in start.holders { holder == team }
+  claim is_repair(teams, policy, problem.bracket, best.holders)
 
-  allowed_lines_rearrange(problem, teams, policy, best.lines)
+  allowed_holders_rearrange(problem, teams, policy, best.holders)
   rank_is_cost(problem, start)
   prove every after: Bracket {
-    if is_rearranged(problem.bracket, best.lines, after) {
+    if is_rearranged(problem.bracket, best.holders, after) {
       does_no_harm_to(teams, policy, problem.bracket, after)
         and flag_counts(teams, policy, after) < flag_counts(teams, policy, problem.bracket)
     }
   } by {
-    allowed_lines_are_harmless(problem, teams, policy, best.lines, after)
-    ranks_compare_alike(problem, teams, policy, best.lines, after, start.lines, problem.bracket)
+    allowed_holders_are_harmless(problem, teams, policy, best.holders, after)
+    ranks_compare_alike(problem, teams, policy, best.holders, after, start.holders, problem.bracket)
   }
 }
 
@@ -433,22 +442,22 @@ proof fn unbeaten_start_has_no_repair(
 ) {
   require problem.describes(teams, policy) and problem.accepts(start) and problem.accepts(best)
   require start.cost.flags <= best.cost.flags and is_unbeaten(problem, best, [])
-  require every team, holder in start.lines { holder == team }
+  require every team, holder in start.holders { holder == team }
   claim has_no_repair(teams, policy, problem.bracket)
 
   rank_is_cost(problem, start)
   rank_is_cost(problem, best)
-  prove every lines: List<Seed> {
+  prove every holders: List<Seed> {
     every after: Bracket {
-      if is_allowed(teams, policy, problem.bracket, lines, after) {
+      if is_allowed(teams, policy, problem.bracket, holders, after) {
         flag_counts(teams, policy, problem.bracket) <= flag_counts(teams, policy, after)
       }
     }
   } by {
-    harmless_lines_are_allowed(problem, teams, policy, lines, after)
-    prove completes(problem, [], lines)
-    prove is_as_good(problem, best, lines)
-    ranks_compare_alike(problem, teams, policy, lines, after, start.lines, problem.bracket)
+    harmless_holders_are_allowed(problem, teams, policy, holders, after)
+    prove completes(problem, [], holders)
+    prove is_as_good(problem, best, holders)
+    ranks_compare_alike(problem, teams, policy, holders, after, start.holders, problem.bracket)
   }
 }
 
@@ -456,22 +465,23 @@ proof fn unbeaten_is_best(problem: Problem, teams: [Team], policy: Policy, best:
   require problem.describes(teams, policy)
     and problem.accepts(best)
     and is_unbeaten(problem, best, [])
-  claim is_best(teams, policy, problem.bracket, best.lines)
+  claim is_best(teams, policy, problem.bracket, best.holders)
 
-  allowed_lines_rearrange(problem, teams, policy, best.lines)
+  allowed_holders_rearrange(problem, teams, policy, best.holders)
   prove every after: Bracket {
-    every other_lines: List<Seed> {
+    every other_holders: List<Seed> {
       every other: Bracket {
-        if is_rearranged(problem.bracket, best.lines, after)
-            and is_allowed(teams, policy, problem.bracket, other_lines, other) {
-          rank(teams, policy, best.lines, after).is_at_most(rank(teams, policy, other_lines, other))
+        if is_rearranged(problem.bracket, best.holders, after)
+            and is_allowed(teams, policy, problem.bracket, other_holders, other) {
+          rank(teams, policy, best.holders, after)
+            .is_at_most(rank(teams, policy, other_holders, other))
         }
       }
     }
   } by {
-    harmless_lines_are_allowed(problem, teams, policy, other_lines, other)
-    prove completes(problem, [], other_lines)
-    ranks_compare_alike(problem, teams, policy, best.lines, after, other_lines, other)
+    harmless_holders_are_allowed(problem, teams, policy, other_holders, other)
+    prove completes(problem, [], other_holders)
+    ranks_compare_alike(problem, teams, policy, best.holders, after, other_holders, other)
   }
 }
 
