@@ -57,7 +57,7 @@ pub data App {
   compares_last_change: Bool = false,
 
   // These are only kept up to date while their page is open, since they're slow to write.
-  note_lines: Frozen<List<Text>> = Frozen.of([]),
+  note_rows: Frozen<List<Text>> = Frozen.of([]),
 }
 
 pub fn App.new(take editor: Editor, take seed_changes: List<SeedChange>) -> App {
@@ -236,19 +236,21 @@ pub fn App.draw_lots(edit self) {
   selected = if @width == 1 { @team_at_cursor() } else { none }
   team = selected else return @warn("Select one team, to draw lots for its finishing place.")
 
-  place = @teams()[team].finishing_place
-  pots = Pots(@teams(), @bracket(), place)
+  finishing_place = @teams()[team].finishing_place
+  pots = Pots(@teams(), @bracket(), finishing_place)
   limits = draw_limits(pots)
   if not pots.can_move_anyone() {
     return @warn("{seeded_name(@teams(), team)} has nobody to draw lots with.{limits}")
   }
 
-  moved = @editor.draw_lots(place)
+  moved = @editor.draw_lots(finishing_place)
   if moved == 0 {
-    return @warn("Every team drew its own line in place {place}, so nothing changed.{limits}")
+    return @warn(
+      "Every team drew its own line in place {finishing_place}, so nothing changed.{limits}"
+    )
   }
 
-  @notice = :done("Drew lots for place {place}, and {moved} teams moved.{limits}")
+  @notice = :done("Drew lots for place {finishing_place}, and {moved} teams moved.{limits}")
 }
 
 // Returns sentences to add to a notice, if the place isn't all in one pot.
@@ -326,7 +328,7 @@ fn App.update_notes(edit self) {
 
   // Only a signal cancels this, and the program is then ending.
   text = cores.compute(() => report.notes(@teams(), @editor.draft.policy, @bracket())) else return
-  @note_lines = Frozen.of(text.lines().map(line => Text(line)))
+  @note_rows = Frozen.of(text.lines().map(row => Text(row)))
 }
 
 fn App.explain(edit self, refusal: Refusal) {

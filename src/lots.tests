@@ -92,8 +92,8 @@ test "every result that's allowed is exactly as likely as any other, and there a
     before.toggle_lock(Int(lock else continue) % team_count)
   }
 
-  for place in 1..=teams[team_count - 1].finishing_place {
-    _ = check_draw_is_fair(teams, before, place)
+  for finishing_place in 1..=teams[team_count - 1].finishing_place {
+    _ = check_draw_is_fair(teams, before, finishing_place)
   }
 }
 

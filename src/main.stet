@@ -13,15 +13,15 @@ import ./storage { Files }
 import ./view
 import ./waiting
 
-type GroupPlace = Int where it >= 1
+type Advance = Int where it >= 1
 
 // Turns group standings into a knockout bracket. STANDINGS is a CSV file with the columns team,
 // group, place and rating, and optionally points and played.
 data Options {
   standings: cli.File,
-  advance: GroupPlace?,  // take only the first N places of each group
-  out: cli.File?,        // export to FILE, and not to NAME.bracket.txt
-  draft: cli.File?,      // keep the work in FILE, and not in NAME.draft.json
+  advance: Advance?,  // take only the first N places of each group
+  out: cli.File?,     // export to FILE, and not to NAME.bracket.txt
+  draft: cli.File?,   // keep the work in FILE, and not in NAME.draft.json
 }
 
 Options is cli.Cli {

@@ -79,13 +79,13 @@ test "e exports the bracket as it stands" {
 
 test "--advance takes exactly that many places from each group" {
   Fs.files["cup.csv"] = concat([four_teams, "\nHares,A,3,1500\nMoles,B,3,1400"])
-  last_place = each(1..=4)
-  Env.arguments = ["cup.csv", "--advance", "{last_place}"]
+  advance = each(1..=4)
+  Env.arguments = ["cup.csv", "--advance", "{advance}"]
   expect run_with_keys("e") == 0
 
   names = ["Owls", "Foxes", "Bears", "Wolves", "Hares", "Moles"]
   expect names.filter(name => file_text("cup.bracket.txt").contains(name))
-    == names.first_items(2 * last_place)
+    == names.first_items(2 * advance)
 }
 
 const major_csv: [u8] = embed "../examples/major.csv"
@@ -402,9 +402,9 @@ test "a draft for other teams is refused, and left alone" {
   expect file_text("major.draft.json") == saved
 }
 
-fn set_advance(last_place: Int?) {
+fn set_advance(advance: Int?) {
   Env.arguments.truncate(1)
-  if last_place is some(last) { Env.arguments.append(["--advance", "{last}"]) }
+  if advance is some(last) { Env.arguments.append(["--advance", "{last}"]) }
 }
 
 test "the --advance that's named is one that a tie doesn't refuse" {
@@ -624,8 +624,8 @@ type GroupNumber = Int where 0 <= it <= 2
 type FinishingPlace = Int where 1 <= it <= 4
 type Limit = Int where 1 <= it <= 7
 
-fn refusal(files: Files, last_place: Int?) -> Text? {
-  _ = files.open(last_place) catch e { return e.message }
+fn refusal(files: Files, advance: Int?) -> Text? {
+  _ = files.open(advance) catch e { return e.message }
   none
 }
 
@@ -638,8 +638,8 @@ test "every refusal of a draft that some --advance opens names the first that do
   run_as_written()
   teams = teams_in_groups(6, 1)
   var table = "team,group,place,rating\n"
-  for row, (group, place) in rows {
-    table.add("T{row + 1},{if has_groups { "G{group}" } else { "" }},{place},0\n")
+  for row, (group, finishing_place) in rows {
+    table.add("T{row + 1},{if has_groups { "G{group}" } else { "" }},{finishing_place},0\n")
   }
 
   // The draft has the teams down to some place, or else any of them.

@@ -56,15 +56,16 @@ data Event { teams: List<Team>, policy: Policy, bracket: Bracket }
 
 // It may have tied places, other opponents, byes, overrides and locks.
 fn random_event(edit rng: random.Rng, team_count: Size, max_in_place: Int) -> Event {
-  var teams = teams_in_groups(team_count, 1), place = 0, room = 0
+  var teams = teams_in_groups(team_count, 1), finishing_place = 0, room = 0
   group_count = rng.between(team_count / 4 + 1, team_count / 2 + 1)
   for edit team in teams {
     if room == 0 {
-      (place, room) = (place + 1, min(rng.between(1, 2 * max_in_place), max_in_place))
+      (finishing_place, room) =
+        (finishing_place + 1, min(rng.between(1, 2 * max_in_place), max_in_place))
     }
 
     room -= 1
-    team.finishing_place = place
+    team.finishing_place = finishing_place
     team.group = "G{rng.below(group_count)}"
     if rng.chance(0.2) { team.played.push(rng.below(team_count)) }
   }
@@ -170,8 +171,8 @@ test "where some flags have to stay, the rest go and those are put as late as th
       == [0, 0, 0, 16, 0]
 }
 
-fn flags_left(places: Str, policy: Policy, effort: Size) -> Size {
-  teams = teams_in_places(places)
+fn flags_left(finishing_places: Str, policy: Policy, effort: Size) -> Size {
+  teams = teams_in_places(finishing_places)
   var drawn = Bracket.standard(teams.size)
   if find_repair(teams, policy, drawn, effort) is :found(found) {
     drawn = drawn.rearranged(found.holders)
@@ -185,17 +186,17 @@ test "five to eight groups of four are cleared, in whatever order they're seeded
   set_time_limit(120s)
   var rng = random.new(seed)
   group_count = rng.between(5, 8)
-  places = List.filled_by(4, _ => shuffled_groups(edit rng, group_count)).join(" ")
+  finishing_places = List.filled_by(4, _ => shuffled_groups(edit rng, group_count)).join(" ")
 
   // Three early rounds are the hardest, since each quarter then needs one team from each group.
   early_rounds = min(rng.between(1, 5), 3)
   top_seeds = 2 << rng.below(4)
-  expect flags_left(places, Policy { early_rounds, top_seeds }, search_effort / 20) == 0
+  expect flags_left(finishing_places, Policy { early_rounds, top_seeds }, search_effort / 20) == 0
 }
 
 test "groups are cleared where byes and top seeds leave very few ways" {
   set_time_limit(120s)
-  (places, early_rounds, top_seeds) = each(
+  (finishing_places, early_rounds, top_seeds) = each(
     ("ABCDEFG BACDEFG EBCDAFG AFCDEBG", 3, 16),
     ("ABEDCFG BACDEFG ABGDEFC ABCGEFD", 3, 16),
     ("EDBCA EBADC CBEAD DBCEA", 3, 16),
@@ -205,5 +206,5 @@ test "groups are cleared where byes and top seeds leave very few ways" {
     ("ABCDEFG ABGDEFC ABFDECG DBCAEFG", 2, 4),
     ("HDCFGABE BCHDFEGA BEDHAG BADHE", 3, 4),
   )
-  expect flags_left(places, Policy { early_rounds, top_seeds }, search_effort / 20) == 0
+  expect flags_left(finishing_places, Policy { early_rounds, top_seeds }, search_effort / 20) == 0
 }

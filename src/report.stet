@@ -43,14 +43,14 @@ fn drawing(teams: [Team], bracket: Bracket) -> Text {
 
   for row in 0..shape.row_count() {
     label = shape.place_at(row).map(place => labels[place]) else ""
-    var line = label + " ".repeat(label_width + 1 - tui.display_width(label))
+    var row_text = label + " ".repeat(label_width + 1 - tui.display_width(label))
     for round in 1..=round_count {
-      line.add(if shape.has_line(row, round) { "─────" } else { "     " })
-      line.add(shape.joint(row, round))
+      row_text.add(if shape.has_stroke(row, round) { "─────" } else { "     " })
+      row_text.add(shape.joint(row, round))
     }
 
-    if shape.has_line(row, round_count + 1) { line.add("── Champion") }
-    text.add("{line.trim_end()}\n")
+    if shape.has_stroke(row, round_count + 1) { row_text.add("── Champion") }
+    text.add("{row_text.trim_end()}\n")
   }
 
   text
@@ -80,7 +80,7 @@ fn departure_notes(teams: [Team], policy: Policy, bracket: Bracket) -> Text {
       text.add("   {flag_change_note(teams, change, round_count)}\n")
     }
 
-    for line in effect_note(teams, effect, round_count).lines() { text.add("   {line}\n") }
+    for row in effect_note(teams, effect, round_count).lines() { text.add("   {row}\n") }
 
     before = effect.after
   }

@@ -162,12 +162,12 @@ fn changes(before: Chances, after: Chances, team: Seed) -> List<F64> {
   })
 }
 
-fn departure_lines(text: Str, teams: [Team], index: Size, step: Departure) -> List<Text> {
+fn departure_rows(text: Str, teams: [Team], index: Size, step: Departure) -> List<Text> {
   heading = "\n{index + 1}. {wording.swap_name(teams, step.before, step.swap)}\n"
-  between(text, heading, "\n\n").lines().map(line => Text(line.trim()))
+  between(text, heading, "\n\n").lines().map(row => Text(row.trim()))
 }
 
-fn is_on_flags(line: Str) -> Bool { line.contains(" v ") or line == "It changes no flag." }
+fn is_on_flags(row: Str) -> Bool { row.contains(" v ") or row == "It changes no flag." }
 
 test "the export lists every departure, with all who gained or lost from it" (
   team_count: TeamCount,
@@ -181,8 +181,7 @@ test "the export lists every departure, with all who gained or lost from it" (
   expect not text.contains("\n{steps.size + 1}. ")
 
   for index, step in steps {
-    note =
-      departure_lines(text, teams, index, step).filter(line => not is_on_flags(line)).join("\n")
+    note = departure_rows(text, teams, index, step).filter(row => not is_on_flags(row)).join("\n")
     (before, after) = (Chances(teams, step.before), Chances(teams, step.after()))
     affected = all_seeds(drawn)
       .filter(team => changes(before, after, team).any(change => change.abs() >= 0.0005))
@@ -239,7 +238,7 @@ test "the export lists every early meeting" (
 fn pairs(found: [Flag]) -> List<List<Int>> { found.map(flag => [Int(flag.first), flag.second]) }
 
 fn pairs_listed(text: Str, label: Str) -> List<List<Int>> {
-  text.lines().filter(line => line.starts_with(label)).map(seeds_named)
+  text.lines().filter(row => row.starts_with(label)).map(seeds_named)
 }
 
 data BracketFields { slots: List<Seed?>, places: List<Size>, granted_byes: List<Seed> }
@@ -260,31 +259,31 @@ fn flag_of_pair(found: [Flag], flag: Flag) -> Flag? {
 }
 
 // A slow model, which compares the whole lists of flags.
-fn expected_flag_lines(teams: [Team], before: [Flag], after: [Flag], rounds: Round) -> List<Text> {
-  var lines = before
+fn expected_flag_rows(teams: [Team], before: [Flag], after: [Flag], rounds: Round) -> List<Text> {
+  var rows = before
     .filter(was => flag_of_pair(after, was) is none)
     .map(was => "Removes: {flag_note(teams, was, rounds)}")
   for was in before {
     if flag_of_pair(after, was) is some(now) and now.round > was.round {
-      lines.push("Puts later, still flagged: {wording.moved_flag_note(teams, was, now, rounds)}")
+      rows.push("Puts later, still flagged: {wording.moved_flag_note(teams, was, now, rounds)}")
     }
   }
 
   for now in after {
-    if flag_of_pair(before, now) is none { lines.push("Creates: {flag_note(teams, now, rounds)}") }
+    if flag_of_pair(before, now) is none { rows.push("Creates: {flag_note(teams, now, rounds)}") }
   }
 
   for now in after {
     if flag_of_pair(before, now) is some(was) and now.round < was.round {
-      lines.push("Brings earlier: {wording.moved_flag_note(teams, was, now, rounds)}")
+      rows.push("Brings earlier: {wording.moved_flag_note(teams, was, now, rounds)}")
     }
   }
 
-  if before == after { lines.push("It changes no flag.") }
-  lines
+  if before == after { rows.push("It changes no flag.") }
+  rows
 }
 
-fn check_flag_lines(team_count: Size, swaps: [(u8, u8)], settings: (u8, u8)) {
+fn check_flag_rows(team_count: Size, swaps: [(u8, u8)], settings: (u8, u8)) {
   teams = teams_in_groups(team_count, 3)
   drawn = shuffled_bracket(team_count, swaps)
   policy = some_policy(drawn, settings)
@@ -293,8 +292,8 @@ fn check_flag_lines(team_count: Size, swaps: [(u8, u8)], settings: (u8, u8)) {
   var before = all_flags(teams, policy, Bracket.standard(team_count))
   for index, step in departures(drawn) {
     after = all_flags(teams, policy, bracket_with(step.after(), team_count))
-    expect departure_lines(text, teams, index, step).filter(line => is_on_flags(line))
-      == expected_flag_lines(teams, before, after, drawn.round_count())
+    expect departure_rows(text, teams, index, step).filter(row => is_on_flags(row))
+      == expected_flag_rows(teams, before, after, drawn.round_count())
     before = after
   }
 
@@ -306,9 +305,9 @@ test "each departure names exactly the flags that it changes, after those above 
   swaps: List<(u8, u8)>,
   settings: (u8, u8),
 ) {
-  check_flag_lines(team_count, swaps, settings)
+  check_flag_rows(team_count, swaps, settings)
 }
 
 test "that holds when the byes have moved to other lines" {
-  check_flag_lines(14, [(37, 216), (50, 59), (20, 49)], (140, 199))
+  check_flag_rows(14, [(37, 216), (50, 59), (20, 49)], (140, 199))
 }

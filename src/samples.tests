@@ -15,17 +15,18 @@ pub fn teams_in_groups(team_count: Size, group_count: Size) -> List<Team> {
   })
 }
 
-// `places` has a word for each finishing place, with a letter for each team's group, in the order
-// of their seeds. So "AB BA" gives A1, B1, B2 and A2.
-pub fn teams_in_places(places: Str) -> List<Team> {
+// `finishing_places` has a word for each finishing place, with a letter for each team's group, in
+// the order of their seeds. So "AB BA" gives A1, B1, B2 and A2.
+pub fn teams_in_places(finishing_places: Str) -> List<Team> {
   var teams = List<Team>()
-  for place, groups in places.words().list() {
+  for word, groups in finishing_places.words().list() {
+    finishing_place = word + 1
     for index, group in groups.char_list() {
       teams.push(Team {
-        name: "{group}{place + 1}",
+        name: "{group}{finishing_place}",
         group: "{group}",
-        finishing_place: place + 1,
-        rating: F64(1900 - index - 100 * place),
+        finishing_place,
+        rating: F64(1900 - index - 100 * word),
       })
     }
   }

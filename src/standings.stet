@@ -7,7 +7,7 @@ pub data Team {
   name: Text,
   // Teams in one group have all played each other. It's empty if the teams had no groups.
   group: Text = "",
-  // Its `place` in the standings.
+  // Where it finished in its group, which is the column "place". The winner has 1.
   finishing_place: Int,
   rating: F64,
   // Earlier opponents that the group doesn't imply, as in a Swiss stage.
@@ -17,10 +17,10 @@ pub data Team {
 pub data InvalidStandings { message: Text }
 
 data Row {
-  line: Size,
+  line_number: Size,
   name: Text,
   group: Text,
-  place: Int,
+  finishing_place: Int,
   points: F64,
   rating: F64,
   played: List<Text>,
@@ -34,15 +34,14 @@ pub fn have_played(teams: [Team], first: Seed, second: Seed) -> Bool {
     or teams[second].played.has(first)
 }
 
-// Each team takes the line of one that finished in the same place. Repairs and draws both keep
-// this.
+// Repairs and draws both keep this rule: each team takes the line of one of its own place.
 pub spec fn keeps_finishing_places(teams: [Team], holders: [Seed]) -> Bool {
   every team, holder in holders { teams[team].finishing_place == teams[holder].finishing_place }
 }
 
-// Reads a table of standings, and returns the teams that go through, best seed first. With
-// `last_place`, a team that finished lower than that in its group is left out.
-pub fn seeded_teams(text: Str, last_place: Int? = none) -> List<Team> {
+// Reads a table of standings, and returns the teams that go through, best seed first. `advance` is
+// the N of --advance, and a team that finished lower than that in its group is left out.
+pub fn seeded_teams(text: Str, advance: Int? = none) -> List<Team> {
   claim if succeeds { result.size >= 2 }
 
   // A team is taken to have had no group only if none of them had one.
@@ -51,7 +50,7 @@ pub fn seeded_teams(text: Str, last_place: Int? = none) -> List<Team> {
   }
 
   // No group sends more teams than it has places, whatever the ties.
-  claim if succeeds and last_place is some(last) {
+  claim if succeeds and advance is some(last) {
     every team in result {
       team.group.is_empty() or result.count(other => other.group == team.group) <= last
     }
@@ -61,12 +60,12 @@ pub fn seeded_teams(text: Str, last_place: Int? = none) -> List<Team> {
   check_names(rows)
   check_groups(rows)
 
-  if last_place is some(last) { rows.retain(row => row.place <= last) }
+  if advance is some(last) { rows.retain(row => row.finishing_place <= last) }
   if rows.size < 2 {
     fail InvalidStandings { message: "a bracket needs at least two teams" }
   }
 
-  rows.sort_by(row => (row.place, -row.points, -row.rating))
+  rows.sort_by(row => (row.finishing_place, -row.points, -row.rating))
 
   var seeds = Map<Text, Seed>(), group_names = Map<Text, Text>()
   for seed, row in rows {
@@ -79,33 +78,33 @@ pub fn seeded_teams(text: Str, last_place: Int? = none) -> List<Team> {
   teams = rows.map(row => Team {
     name: row.name,
     group: group_names[unicode.name_key(row.group)],
-    finishing_place: row.place,
+    finishing_place: row.finishing_place,
     rating: row.rating,
     played: row.played.filter_map(name => seeds.get(unicode.name_key(name))),
   })
 
-  if last_place is some(last) { check_group_sizes(teams, last) }
+  if advance is some(last) { check_group_sizes(teams, last) }
   teams
 }
 
 // A tie for a place mustn't let an extra team through, since that would change the format.
-fn check_group_sizes(teams: [Team], last_place: Int) {
+fn check_group_sizes(teams: [Team], advance: Int) {
   for team in teams {
     if team.group.is_empty() { continue }
     count = teams.count(other => other.group == team.group)
-    if count > last_place {
+    if count > advance {
       names = teams.filter(other => other.group == team.group).map(other => other.name).join(", ")
       fail InvalidStandings {
-        message: "with --advance {last_place}, group {team.group} would send {count} teams: {names}",
+        message: "with --advance {advance}, group {team.group} would send {count} teams: {names}",
       }
     }
   }
 }
 
-// Returns the smallest `last_place` that lets all of these teams through. With ties, that can be
+// Returns the smallest `advance` that lets all of these teams through. With ties, that can be
 // more than any of their places.
-pub fn last_place_for(teams: [Team]) -> Int {
-  var last_place = 1
+pub fn smallest_advance_for(teams: [Team]) -> Int {
+  var advance = 1
   for team in teams {
     group_size = if team.group.is_empty() {
       1
@@ -113,14 +112,14 @@ pub fn last_place_for(teams: [Team]) -> Int {
       teams.count(other => other.group == team.group)
     }
 
-    last_place = max(last_place, max(team.finishing_place, group_size))
+    advance = max(advance, max(team.finishing_place, group_size))
   }
 
-  last_place
+  advance
 }
 
-fn invalid_line(line: Size, problem: Str) -> InvalidStandings {
-  InvalidStandings { message: "line {line}: {problem}" }
+fn invalid_line(line_number: Size, problem: Str) -> InvalidStandings {
+  InvalidStandings { message: "line {line_number}: {problem}" }
 }
 
 fn read_rows(text: Str) -> List<Row> {
@@ -148,10 +147,10 @@ fn read_row(reader: csv.Reader, separator: csv.Separator) -> Row {
   if name.is_empty() { fail invalid_line(reader.line, "the team has no name") }
 
   Row {
-    line: reader.line,
+    line_number: reader.line,
     name,
     group: single_spaced(cell(reader, "group")),
-    place: place(reader),
+    finishing_place: read_finishing_place(reader),
     points: if reader.names.has("points") { number(reader, "points", separator) } else { 0.0 },
     rating: number(reader, "rating", separator),
     played: cell(reader, "played")
@@ -179,7 +178,7 @@ fn single_spaced(text: Str) -> Text {
     .join(" ")
 }
 
-fn place(reader: csv.Reader) -> Int {
+fn read_finishing_place(reader: csv.Reader) -> Int {
   if cell(reader, "place").to_int() is some(found) and found >= 1 { return found }
   fail invalid_line(reader.line, "place must be a whole number, from 1 up")
 }
@@ -212,13 +211,13 @@ fn check_names(rows: [Row]) {
   var names = Set<Text>()
   for row in rows {
     if not names.add(unicode.name_key(row.name)) {
-      fail invalid_line(row.line, "{row.name} is listed twice")
+      fail invalid_line(row.line_number, "{row.name} is listed twice")
     }
   }
 
   for row in rows {
     if row.played.first_where(name => not names.has(unicode.name_key(name))) is some(unknown) {
-      fail invalid_line(row.line, "{row.name} played {unknown}, who isn't listed")
+      fail invalid_line(row.line_number, "{row.name} played {unknown}, who isn't listed")
     }
   }
 }
@@ -228,7 +227,7 @@ fn check_groups(rows: [Row]) {
   if rows.all(row => row.group.is_empty()) { return }
   if rows.first_where(row => row.group.is_empty()) is some(row) {
     fail invalid_line(
-      row.line,
+      row.line_number,
       "{row.name} has no group, though other teams have one. A team from no group, such as an invited one, can be given a group of its own",
     )
   }

@@ -2,8 +2,8 @@ const header = "team,group,place,rating\n"
 
 fn names(teams: [Team]) -> Text { teams.map(team => team.name).join(" ") }
 
-fn problem(text: Str, last_place: Int? = none) -> Text {
-  _ = seeded_teams(text, last_place) catch e { return e.message }
+fn problem(text: Str, advance: Int? = none) -> Text {
+  _ = seeded_teams(text, advance) catch e { return e.message }
   "accepted"
 }
 
@@ -18,14 +18,14 @@ test "teams are seeded by place, points, rating and then the file's order" {
     """
   expect names(seeded_teams(text)) == "A B C D E"
   expect seeded_teams(text).map(team => team.finishing_place) == [1, 1, 1, 1, 2]
-  expect names(seeded_teams(text, last_place: 1)) == "A B C D"
+  expect names(seeded_teams(text, advance: 1)) == "A B C D"
 }
 
 test "a tie is refused only if its group, however that's spelled, would send an extra team" {
   text = "{header}A,X,1,0\nB,x,1,0\nC,X,3,0\nD,Y,1,0\n"
-  expect names(seeded_teams(text, last_place: 2)) == "A B D"
-  expect names(seeded_teams("{header}D,,1,0\nE,,1,0\nF,,1,0\n", last_place: 2)) == "D E F"
-  expect seeded_teams(text, last_place: 1) fails InvalidStandings {
+  expect names(seeded_teams(text, advance: 2)) == "A B D"
+  expect names(seeded_teams("{header}D,,1,0\nE,,1,0\nF,,1,0\n", advance: 2)) == "D E F"
+  expect seeded_teams(text, advance: 1) fails InvalidStandings {
     message: "with --advance 1, group X would send 2 teams: A, B",
   }
 }
@@ -67,7 +67,7 @@ test "a number is refused only where its point may mark thousands" (
 
 test "teams with no group have played only if either names the other" {
   text = "team,group,place,rating,played\nA,,1,0,c; D\nB,,2,0,\nC,,3,0,\nD,,4,0,\n"
-  teams = seeded_teams(text, last_place: 3)
+  teams = seeded_teams(text, advance: 3)
   expect have_played(teams, 0, 2) and have_played(teams, 2, 0)
   expect not have_played(teams, 0, 1) and not have_played(teams, 1, 2)
 }
@@ -99,7 +99,7 @@ test "any rows are read or refused" (rows: Text) { _ = problem(header + rows) }
 
 // With so few values, ties are common.
 type Level = Int where 1 <= it <= 3
-data Entry { group: Level, place: Level, points: Level, rating: Level, opponent: u8? }
+data Entry { group: Level, finishing_place: Level, points: Level, rating: Level, opponent: u8? }
 
 fn opponent_row(entries: [Entry], row: Size) -> Int? {
   entries[row].opponent.map(number => Int(number) % entries.size)
@@ -111,7 +111,7 @@ fn table_of(entries: [Entry], groups: [Str]) -> Text {
   for row, entry in entries {
     played = opponent_row(entries, row).map(other => "{other}") else ""
     text.add(
-      "{row},{groups[entry.group - 1]},{entry.place},{entry.points},{entry.rating},{played}\n"
+      "{row},{groups[entry.group - 1]},{entry.finishing_place},{entry.points},{entry.rating},{played}\n"
     )
   }
 
@@ -120,7 +120,10 @@ fn table_of(entries: [Entry], groups: [Str]) -> Text {
 
 fn outranks(entries: [Entry], row: Size, other_row: Size) -> Bool {
   (entry, other) = (entries[row], entries[other_row])
-  if entry.place != other.place { return entry.place < other.place }
+  if entry.finishing_place != other.finishing_place {
+    return entry.finishing_place < other.finishing_place
+  }
+
   if entry.points != other.points { return entry.points > other.points }
   if entry.rating != other.rating { return entry.rating > other.rating }
   row < other_row
@@ -128,10 +131,10 @@ fn outranks(entries: [Entry], row: Size, other_row: Size) -> Bool {
 
 test "those who advance are seeded in order, and keep their ratings and past opponents" (
   entries: List<Entry>,
-  last_place: Level,
+  advance: Level,
 ) {
   // Long tables are mostly refused for their ties, so each is also seeded whole.
-  limit: Int? = each(some(last_place), none)
+  limit: Int? = each(some(advance), none)
   groups = each(["A", "B", "C"], ["", "", ""], ["", "A", "B"])
   table = table_of(entries, groups)
   if entries.find_where(entry => groups[entry.group - 1] == "") is some(row)
@@ -140,10 +143,10 @@ test "those who advance are seeded in order, and keep their ratings and past opp
     return
   }
 
-  advancing = entries.filter(entry => limit is none or entry.place <= last_place)
+  advancing = entries.filter(entry => limit is none or entry.finishing_place <= advance)
   has_extra_team = limit is not none
     and ["A", "B", "C"].any(
-      group => advancing.count(entry => groups[entry.group - 1] == group) > last_place
+      group => advancing.count(entry => groups[entry.group - 1] == group) > advance
     )
   teams = seeded_teams(table, limit) catch _ {
     expect advancing.size < 2 or has_extra_team

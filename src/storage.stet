@@ -7,7 +7,7 @@ import ./editor { Draft, Editor }
 import ./report
 import ./reseeding { Reseeding, SeedChange }
 import ./reservation { Reservation, have_same_target }
-import ./standings { Team, last_place_for, seeded_teams }
+import ./standings { Team, smallest_advance_for, seeded_teams }
 
 pub data Files { standings: Path, draft: Path, export: Path }
 pub data Failure { message: Text }
@@ -24,9 +24,9 @@ fn failure(error: io.Error) -> Failure { Failure { message: "{error.unquoted()}"
 fn names(teams: [Team]) -> List<Text> { teams.map(team => team.name) }
 
 // Reads the standings, and carries on from the draft if there is one.
-pub fn Files.open(self, last_place: Int?) -> Opened {
+pub fn Files.open(self, advance: Int?) -> Opened {
   text = io.read_text(@standings) catch e { fail failure(e) }
-  teams = seeded_teams(text, last_place) catch e {
+  teams = seeded_teams(text, advance) catch e {
     // Whatever is wrong with the draft can wait until the standings are mended.
     saved = @read_saved() catch _ { none }
     advice = saved?.advice(text).map(found => ". {found}") else ""
@@ -92,9 +92,9 @@ fn SavedDraft.advice(self, standings_text: Str) -> Text? {
   if @reseeding(everyone) is not none { return "The draft opens without --advance" }
 
   // Teams are seeded by place, so any --advance takes some number of the best seeds.
-  last_place = last_place_for(everyone.first_items(@seeding.size))
-  advancing = seeded_teams(standings_text, last_place) catch _ { return none }
-  @reseeding(advancing).map(_ => "The draft opens with --advance {last_place}")
+  advance = smallest_advance_for(everyone.first_items(@seeding.size))
+  advancing = seeded_teams(standings_text, advance) catch _ { return none }
+  @reseeding(advancing).map(_ => "The draft opens with --advance {advance}")
 }
 
 fn Files.unusable_draft(self, problem: Str) -> Failure {

@@ -1,7 +1,7 @@
-// Where a bracket's lines go when it's drawn in text, on the screen or in the export.
+// Where a bracket's labels and strokes go when it's drawn in text, on the screen or in the export.
 import ./bracket { Place, Round }
 
-// A roomy tree has a blank row between places, so that each winner's line starts midway.
+// A roomy tree has a blank row between places, so that each winner's stroke starts midway.
 pub data Tree { size: Size, is_roomy: Bool }
 
 fn Tree.spacing(self) -> Size {
@@ -21,8 +21,8 @@ pub fn Tree.row_after(self, place: Place, rounds: Size) -> Size {
   if @is_roomy { 2 * start + width - 1 } else { start }
 }
 
-// Returns true if a line runs along this row into the round.
-pub fn Tree.has_line(self, row: Size, round: Round) -> Bool {
+// Returns true if a stroke runs along this row into the round.
+pub fn Tree.has_stroke(self, row: Size, round: Round) -> Bool {
   row == @row_after(row / @spacing(), round - 1)
 }
 

@@ -64,7 +64,7 @@ fn page_tabs(edit app: App) {
 
 fn notes_page(app: App) {
   ui.panel("Notes for the export", padding: (1, 0), () => {
-    ui.scroll_list("notes", app.note_lines.size, line => ui.text(app.note_lines[line]))
+    ui.scroll_list("notes", app.note_rows.size, row => ui.text(app.note_rows[row]))
   })
 
   footer(app, "", [("↑↓", "scroll")])
@@ -79,8 +79,8 @@ fn footer(app: App, summary: Str, keys: [(Str, Str)]) {
       none => {}
     }
 
-    changes = seed_change_lines(app, columns, rows)
-    for line in changes { ui.label(line, style: held) }
+    changes = seed_change_rows(app, columns, rows)
+    for row in changes { ui.label(row, style: held) }
     if changes.size < rows { ui.text(summary) }
   }))
 

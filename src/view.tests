@@ -41,8 +41,8 @@ test "sixteen teams fit on a small screen, with the chances of the one at the cu
 }
 
 test "a tree with no blank rows still joins the right places" {
-  joints = screen_after(16, "").lines()[3..12].map(line => {
-    after_label = line.cut('%').1 else panic("{line} has no chance")
+  joints = screen_after(16, "").lines()[3..12].map(row => {
+    after_label = row.cut('%').1 else panic("{row} has no chance")
     Text(after_label.char_list()[1..18].map(char => "{char}").join("").trim())
   })
 
@@ -244,8 +244,8 @@ fn table_after(drawn: bracket.Bracket, keys: Str) -> (App, List<List<Text>>) {
   rows = render(edit session, edit state)
     .text()
     .lines()
-    .filter(line => line.starts_with("│"))
-    .map(line => line.replace("│", "").replace("!", "! ").words().map(word => Text(word)))
+    .filter(row => row.starts_with("│"))
+    .map(row => row.replace("│", "").replace("!", "! ").words().map(word => Text(word)))
   (state, rows.filter(row => not row.is_empty()))
 }
 
@@ -321,8 +321,7 @@ fn check_nothing_is_stale(state: App) {
   }
 
   if state.page is :notes {
-    expect state.note_lines.join("\n") + "\n"
-      == report.notes(state.teams(), policy, state.bracket())
+    expect state.note_rows.join("\n") + "\n" == report.notes(state.teams(), policy, state.bracket())
   }
 }
 
@@ -487,9 +486,9 @@ test "a repair works around locks, and names the flag that remains" {
   expect major_layout(3, locks + "a\rau") == major_layout(3, "")
 }
 
-// Returns the left panel's words, however its lines are wrapped.
+// Returns the left panel's words, however its rows are wrapped.
 fn repair_words(screen: Str) -> Text {
-  screen.lines().filter_map(line => line.split_text("│").get(1)).join(" ").words().list().join(" ")
+  screen.lines().filter_map(row => row.split_text("│").get(1)).join(" ").words().list().join(" ")
 }
 
 test "a repair leaves an override standing" {
@@ -678,8 +677,8 @@ test "a draw that moves nobody leaves what there was to redo" {
 
 test "teams with no group draw with those that they tied with, if any" {
   var standings_text = "team,group,place,rating\n"
-  for seed, place in [1, 2, 3, 3, 3, 6, 6, 8] {
-    standings_text.add("T{seed + 1},,{place},{1800 - 10 * seed}\n")
+  for seed, finishing_place in [1, 2, 3, 3, 3, 6, 6, 8] {
+    standings_text.add("T{seed + 1},,{finishing_place},{1800 - 10 * seed}\n")
   }
 
   start = app_for(seeded_teams(standings_text))
@@ -713,8 +712,9 @@ test "a draw changes nobody's bye, whether it was earned or an override" {
 }
 
 test "if a lock or a bye leaves nobody to draw with, it says so" {
-  (places, keys, reason) = each(("AB AB", "ld", "Locked teams"), ("AB A", "d", "Teams with byes"))
-  screen = press(app_for(teams_in_places(places)), keys).1.text()
+  (finishing_places, keys, reason) =
+    each(("AB AB", "ld", "Locked teams"), ("AB A", "d", "Teams with byes"))
+  screen = press(app_for(teams_in_places(finishing_places)), keys).1.text()
   expect screen.contains("A1 (1) has nobody to draw lots with. {reason}")
 }
 

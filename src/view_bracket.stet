@@ -153,26 +153,26 @@ fn draw_bracket(edit frame: Frame, app: App) {
   if end < shape.row_count() { frame.put(1, 0, "↓", accent) }
 
   for row in first..end {
-    line = row - first + 1
-    if shape.place_at(row) is some(place) { draw_label(edit frame, line, app, place, widths) }
+    frame_row = row - first + 1
+    if shape.place_at(row) is some(place) { draw_label(edit frame, frame_row, app, place, widths) }
 
     var runs = List<Run>()
     for round in 1..=round_count { runs.append(stroke(app, shape, row, round, widths.round)) }
-    if shape.has_line(row, round_count + 1) { runs.push(Run { text: "─", style: accent }) }
-    frame.put_row(widths.label(), line, runs)
+    if shape.has_stroke(row, round_count + 1) { runs.push(Run { text: "─", style: accent }) }
+    frame.put_row(widths.label(), frame_row, runs)
   }
 }
 
-fn draw_label(edit frame: Frame, line: Int, app: App, place: Place, widths: ColumnWidths) {
+fn draw_label(edit frame: Frame, row: Int, app: App, place: Place, widths: ColumnWidths) {
   style = Style {
     ..(if app.is_held(place) { held } else { plain }),
     reverse: app.is_selected(place),
   }
 
   if app.is_held(place) {
-    frame.put(0, line, "*", held)
+    frame.put(0, row, "*", held)
   } else {
-    frame.put(0, line, if app.is_selected(place) { ">" } else { " " }, accent)
+    frame.put(0, row, if app.is_selected(place) { ">" } else { " " }, accent)
   }
 
   seed = app.bracket().slots[place] else {
@@ -197,11 +197,11 @@ fn draw_label(edit frame: Frame, line: Int, app: App, place: Place, widths: Colu
 // Returns one round's part of one row of the tree. The paths of the selection and of what's held
 // are lit, so they join where those would meet. A match that may be an early meeting is red.
 fn stroke(app: App, shape: Tree, row: Size, round: Round, width: Size) -> List<Run> {
-  var line_style = muted, joint_style = muted
+  var lead_style = muted, joint_style = muted
   for (start, style) in [(app.held_place(), held), (some(app.cursor), accent)] {
     place = start else continue
     (from, to) = (shape.row_after(place, round - 1), shape.row_after(place, round))
-    if row == from { line_style = style }
+    if row == from { lead_style = style }
     if min(from, to) <= row <= max(from, to) { joint_style = style }
   }
 
@@ -211,9 +211,9 @@ fn stroke(app: App, shape: Tree, row: Size, round: Round, width: Size) -> List<R
     joint_style = Style { ..bad, reverse: true }
   }
 
-  lead = if shape.has_line(row, round) { "─" } else { " " }
+  lead = if shape.has_stroke(row, round) { "─" } else { " " }
   [
-    Run { text: lead.repeat(width - 1), style: line_style },
+    Run { text: lead.repeat(width - 1), style: lead_style },
     Run { text: shape.joint(row, round), style: joint_style },
   ]
 }

@@ -66,18 +66,18 @@ fn draw_effect(edit frame: Frame, app: App, effect: Comparison, affected: [Seed]
   put_right(edit frame, frame.columns, 0, "Change", muted)
 
   for index, team in shown {
-    line = index + 1
+    row = index + 1
     round = effect.most_changed_round(team)
     change = effect.change(team, round)
     frame.put(
       0,
-      line,
+      row,
       tui.truncate(app.teams()[team].name, max(round_end - round_heading_width, 0)),
       plain,
     )
-    put_right(edit frame, round_end, line, round_heading(round, app.bracket().round_count()), muted)
-    put_right(edit frame, chance_end, line, percent(effect.after.of_reaching(team, round)), plain)
-    put_right(edit frame, frame.columns, line, points(change), change_style(change))
+    put_right(edit frame, round_end, row, round_heading(round, app.bracket().round_count()), muted)
+    put_right(edit frame, chance_end, row, percent(effect.after.of_reaching(team, round)), plain)
+    put_right(edit frame, frame.columns, row, points(change), change_style(change))
   }
 }
 

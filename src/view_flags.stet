@@ -22,10 +22,10 @@ fn flags_panel(app: App, max_rows: Size) {
 
 fn draw_flags(edit frame: Frame, app: App) {
   first = scroll_start(app.flag_index(), app.editor.flags.size, frame.rows)
-  for line, flag in app.editor.flags[first..].first_items(frame.rows) {
-    style = Style { reverse: first + line == app.flag_index() }
+  for row, flag in app.editor.flags[first..].first_items(frame.rows) {
+    style = Style { reverse: first + row == app.flag_index() }
     round = round_heading(flag.round, app.bracket().round_count())
     text = "{round} {wording.pair_name(app.teams(), flag)}, {wording.flag_kind(flag)}"
-    frame.put(0, line, fitted(text, frame.columns), style)
+    frame.put(0, row, fitted(text, frame.columns), style)
   }
 }

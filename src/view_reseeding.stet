@@ -29,20 +29,20 @@ fn bye_problem(app: App, team: Seed) -> Text {
   }
 }
 
-// Counts the changes, and lists as many as fit, each whole on one line.
-fn seed_change_lines(app: App, columns: Size, rows: Int) -> List<Text> {
+// Counts the changes, and lists as many as fit, each whole on one row.
+fn seed_change_rows(app: App, columns: Size, max_rows: Int) -> List<Text> {
   if app.seed_changes.is_empty() { return [] }
 
-  var lines = List<Text>(), line = "{app.seed_changes.size.with_noun("team", "teams")} changed seed"
+  var rows = List<Text>(), row = "{app.seed_changes.size.with_noun("team", "teams")} changed seed"
   var separator = ":", ending = "."
   for change in app.seed_changes {
     entry = "{app.teams()[change.now].name} from {change.was + 1} to {change.now + 1}"
-    longer = "{line}{separator} {entry}"
+    longer = "{row}{separator} {entry}"
     if tui.display_width(longer) < columns {
-      line = longer
-    } else if lines.size + 1 < rows and tui.display_width(entry) < columns {
-      lines.push(line + separator)
-      line = entry
+      row = longer
+    } else if rows.size + 1 < max_rows and tui.display_width(entry) < columns {
+      rows.push(row + separator)
+      row = entry
     } else {
       ending = "…"
       continue
@@ -51,5 +51,5 @@ fn seed_change_lines(app: App, columns: Size, rows: Int) -> List<Text> {
     separator = ","
   }
 
-  lines + [line + ending]
+  rows + [row + ending]
 }
