@@ -1,6 +1,6 @@
 // The state of the interface, and what the organizer can do to it. It knows nothing of the screen.
 import cores
-import ./bracket { Bracket, Place, Refusal, Seed, Swap }
+import ./bracket { Bracket, Line, Refusal, Seed, Swap }
 import ./chances { Comparison }
 import ./editor { Change, Editor }
 import ./flags { Flag, Policy, all_flags }
@@ -21,7 +21,7 @@ pub table Page | key: Char | title: Str {
 
 pub type Mode =
   | browsing
-  | holding(Place)  // The branch around this place has been picked up.
+  | holding(Line)  // The branch around this line has been picked up.
   | confirming_bye(Swap)
   | suggesting(swaps: List<Swap>, shown: Size)
   | repairing(Proposal)
@@ -42,8 +42,8 @@ pub data App {
   // Those changes have left these teams with a bye, or without one, that takes an override.
   unconfirmed_byes: List<Seed> = [],
 
-  cursor: Place = 0,
-  // The selection is the branch of this many places around the cursor.
+  cursor: Line = 0,
+  // The selection is the branch of this many lines around the cursor.
   width: Size = 1,
   mode: Mode = :browsing,
   chosen_flag: Size = 0,
@@ -75,23 +75,23 @@ pub fn App.awaits_answer(self) -> Bool { not @unconfirmed_byes.is_empty() }
 pub fn App.bracket(self) -> read Bracket { @editor.draft.bracket }
 pub fn App.teams(self) -> [Team] { @editor.teams }
 pub fn App.team_at_cursor(self) -> Seed? { @bracket().slots[@cursor] }
-pub fn App.is_selected(self, place: Place) -> Bool { place / @width == @cursor / @width }
+pub fn App.is_selected(self, line: Line) -> Bool { line / @width == @cursor / @width }
 
-// Returns a place on the side of the proposed swap that the cursor isn't on.
-pub fn App.held_place(self) -> Place? {
-  if @mode is :holding(place) { place } else { @proposed_swap()?.first }
+// Returns a line on the side of the proposed swap that the cursor isn't on.
+pub fn App.held_line(self) -> Line? {
+  if @mode is :holding(line) { line } else { @proposed_swap()?.first }
 }
 
-pub fn App.is_held(self, place: Place) -> Bool {
-  @held_place() is some(held) and place / @width == held / @width
+pub fn App.is_held(self, line: Line) -> Bool {
+  @held_line() is some(held) and line / @width == held / @width
 }
 
 pub fn App.proposed_swap(self) -> Swap? {
   match @mode {
     :browsing | :repairing(_) => none
-    :holding(place) if @is_selected(place) => none
-    :holding(place) => Swap {
-      first: place.round_down(@width),
+    :holding(line) if @is_selected(line) => none
+    :holding(line) => Swap {
+      first: line.round_down(@width),
       second: @cursor.round_down(@width),
       width: @width,
     }
@@ -182,7 +182,7 @@ pub fn App.step_flag(edit self, steps: Int) {
 
   @chosen_flag = (@flag_index() + steps).floor_mod(@editor.flags.size)
   flag = @editor.flags[@chosen_flag]
-  (@cursor, @width) = (@bracket().places[flag.second], 1)
+  (@cursor, @width) = (@bracket().line_of(flag.second), 1)
   @warn(wording.flag_note(@teams(), flag, @bracket().round_count()))
 }
 

@@ -17,15 +17,14 @@ fn win_chance(rating: F64, opponent_rating: F64) -> F64 {
   1.0 / (1.0 + 10.0.pow((opponent_rating - rating) / elo_scale))
 }
 
-// `slots` are a bracket's places from the top, with none for a bye.
 pub fn Chances.new(teams: [Team], slots: [Seed?]) -> Chances {
   var by_round: List<List<F64>> = [List.filled(teams.size, 1.0)], width = 1
   while width < slots.size {
     reached = by_round[by_round.size - 1]
     var advanced = List.filled(teams.size, 0.0)
-    for place, slot in slots {
+    for line, slot in slots {
       team = slot else continue
-      start = ((place / width) ^ 1) * width
+      start = ((line / width) ^ 1) * width
       advanced[team] =
         reached[team] * chance_against(teams, team, slots[start..start + width], reached)
     }
@@ -56,7 +55,7 @@ fn chance_against(teams: [Team], team: Seed, branch: [Seed?], reached: [F64]) ->
 pub type Matchups {
   teams: [Team],
   slots: List<Seed?>,
-  // For each place, the chance that each other place beats it.
+  // For each line, the chance that each other line beats it.
   losses: List<List<F64>>,
 }
 
@@ -75,20 +74,20 @@ fn slot_win_chance(teams: [Team], slot: Seed?, opposing_slot: Seed?) -> F64 {
 pub fn Matchups.chances_in(edit self, slots: [Seed?]) -> Chances {
   @rearrange(slots)
 
-  // These chances are by place, so that each branch's are side by side.
+  // These chances are by line, so that each branch's are side by side.
   var reached = List.filled(slots.size, 1.0), width = 1
   var by_round: List<List<F64>> = [List.filled(@teams.size, 1.0)]
   while width < slots.size {
     var wins = List.filled(slots.size, 0.0)
-    for place, losses in @losses {
-      start = ((place / width) ^ 1) * width
-      add_scaled(edit wins[start..start + width], reached[place], losses[start..start + width])
+    for line, losses in @losses {
+      start = ((line / width) ^ 1) * width
+      add_scaled(edit wins[start..start + width], reached[line], losses[start..start + width])
     }
 
     var advanced = List.filled(@teams.size, 0.0)
-    for place, slot in slots {
-      reached[place] *= wins[place]
-      if slot is some(team) { advanced[team] = reached[place] }
+    for line, slot in slots {
+      reached[line] *= wins[line]
+      if slot is some(team) { advanced[team] = reached[line] }
     }
 
     by_round.push(advanced)
@@ -101,12 +100,12 @@ pub fn Matchups.chances_in(edit self, slots: [Seed?]) -> Chances {
 fn Matchups.rearrange(edit self, slots: [Seed?]) {
   require slots.size == @slots.size
 
-  for place, slot in slots {
-    if slot == @slots[place] { continue }
-    @slots[place] = slot
-    for other_place, other in slots {
-      @losses[place][other_place] = slot_win_chance(@teams, other, slot)
-      @losses[other_place][place] = slot_win_chance(@teams, slot, other)
+  for line, slot in slots {
+    if slot == @slots[line] { continue }
+    @slots[line] = slot
+    for other_line, other in slots {
+      @losses[line][other_line] = slot_win_chance(@teams, other, slot)
+      @losses[other_line][line] = slot_win_chance(@teams, slot, other)
     }
   }
 }

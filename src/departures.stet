@@ -2,9 +2,9 @@
 // bracket, so the organizer's trials and errors leave no trace.
 part proofs/departures
 
-import ./bracket { Bracket, Place, Seed, Swap, joining_round, opposite }
+import ./bracket { Bracket, Line, Seed, Swap, joining_round, opposite }
 
-// `before` has the places as the earlier departures left them.
+// `before` has the slots as the earlier departures left them.
 pub data Departure { before: List<Seed?>, swap: Swap }
 
 pub fn Departure.after(self) -> List<Seed?> { @swap.applied_to(@before) }
@@ -29,15 +29,15 @@ fn steps_to(bracket: Bracket) -> List<Departure> {
 
   var slots = Bracket.standard(bracket.team_count()).slots, found = List<Departure>()
   target = aligned(bracket.slots, slots)
-  var target_places = List.filled(bracket.team_count(), Place(0))
-  for place, slot in target {
-    if slot is some(team) { target_places[team] = place }
+  var target_lines = List.filled(bracket.team_count(), Line(0))
+  for line, slot in target {
+    if slot is some(team) { target_lines[team] = line }
   }
 
   while slots != target {
     invariant slots == slots_after(standard, found)
 
-    swap = best_swap(slots, bracket, target_places)
+    swap = best_swap(slots, bracket, target_lines)
     found.push(Departure { before: slots, swap })
     slots = swap.applied_to(slots)
   }
@@ -96,7 +96,7 @@ fn changes_pairings(slots: [Seed?], swap: Swap) -> Bool {
 }
 
 // Flips the matches of a branch, which changes nobody's opponents, so that as many teams and byes
-// as possible are in their standard places.
+// as possible are on their standard lines.
 fn aligned(branch: [Seed?], standard: [Seed?]) -> List<Seed?> {
   claim result.size == branch.size and differ_by_flips(result, branch)
 
@@ -117,7 +117,7 @@ fn aligned(branch: [Seed?], standard: [Seed?]) -> List<Seed?> {
   aligned(top, standard[..half]) + aligned(bottom, standard[half..])
 }
 
-// Returns the most teams and byes that flips can bring to their standard places.
+// Returns the most teams and byes that flips can bring to their standard lines.
 fn kept(branch: [Seed?], standard: [Seed?]) -> Int {
   if branch is [slot] {
     return if slot == standard[0] { 1 } else { 0 }
@@ -139,64 +139,64 @@ fn has_better_seed(branch: [Seed?], other: [Seed?]) -> Bool {
 // Returns the swap that brings the teams nearest to their targets, and moves no bye wrongly. Once
 // the right teams have the byes, there's always one that helps. A team with a bye can take its
 // whole match to the target, and when those are done, any other can go straight there.
-fn best_swap(slots: [Seed?], bracket: Bracket, target_places: [Place]) -> Swap {
+fn best_swap(slots: [Seed?], bracket: Bracket, target_lines: [Line]) -> Swap {
   claim exchanges_branches(result, slots.size)
 
   var swaps = List<Swap>()
-  for place, slot in slots {
+  for line, slot in slots {
     invariant every swap in swaps {
       swap.width.is_power_of_two() and swap.first % swap.width == 0
     }
 
-    goal = target_places[slot else continue]
-    if goal == place { continue }
+    goal = target_lines[slot else continue]
+    if goal == line { continue }
 
-    swaps.push(Swap { first: place, second: opposite(place) })
+    swaps.push(Swap { first: line, second: opposite(line) })
 
     // These take the team to its goal, or else take its match there upside down.
     var width = 1
-    while place % width == goal % width or (width == 2 and goal != opposite(place)) {
+    while line % width == goal % width or (width == 2 and goal != opposite(line)) {
       invariant width.is_power_of_two()
 
-      swaps.push(Swap { first: place.round_down(width), second: goal.round_down(width), width })
+      swaps.push(Swap { first: line.round_down(width), second: goal.round_down(width), width })
       width *= 2
     }
   }
 
   swaps
-      .map(swap => (swap, progress(slots, target_places, swap)))
+      .map(swap => (swap, progress(slots, target_lines, swap)))
       .filter(((swap, gain)) => gain > 0 and respects_byes(slots, swap, bracket))
       .min_by(((swap, gain)) => (-gain, swap.width))?.0
     else bye_handover(slots, bracket)
 }
 
 // Returns how much nearer the teams are to their targets after the swap.
-fn progress(slots: [Seed?], target_places: [Place], swap: Swap) -> Int {
+fn progress(slots: [Seed?], target_lines: [Line], swap: Swap) -> Int {
   var gain = 0
   for start in [swap.first, swap.second] {
-    for place in start..start + swap.width {
-      goal = target_places[slots[place] else continue]
-      gain += distance(place, goal) - distance(swap.destination(place), goal)
+    for line in start..start + swap.width {
+      goal = target_lines[slots[line] else continue]
+      gain += distance(line, goal) - distance(swap.destination(line), goal)
     }
   }
 
   gain
 }
 
-// Returns 0 for the same place, 1 for the other side of its match, and 2 for any other.
-fn distance(place: Place, goal: Place) -> Int { min(joining_round(place, goal), 2) }
+// Returns 0 for the same line, 1 for the other side of its match, and 2 for any other.
+fn distance(line: Line, goal: Line) -> Int { min(joining_round(line, goal), 2) }
 
-fn faces_bye(slots: [Seed?], place: Place) -> Bool { slots[opposite(place)] is none }
+fn faces_bye(slots: [Seed?], line: Line) -> Bool { slots[opposite(line)] is none }
 
 // A swap on the way to the bracket may give or take a team's bye only if the bracket does.
 fn respects_byes(slots: [Seed?], swap: Swap, bracket: Bracket) -> Bool {
   require swap.fits(slots.size)
 
-  // A swap of branches moves whole matches, so at most these four places get a new opponent.
-  [swap.first, opposite(swap.first), swap.second, opposite(swap.second)].all(place => {
-    has_bye = slots[swap.destination(opposite(swap.destination(place)))] is none
-    team = slots[place] else return not has_bye
-    has_bye == faces_bye(slots, place) or has_bye == bracket.has_bye(team)
+  // A swap of branches moves whole matches, so at most these four lines get a new opponent.
+  [swap.first, opposite(swap.first), swap.second, opposite(swap.second)].all(line => {
+    has_bye = slots[swap.destination(opposite(swap.destination(line)))] is none
+    team = slots[line] else return not has_bye
+    has_bye == faces_bye(slots, line) or has_bye == bracket.has_bye(team)
   })
 }
 
@@ -204,11 +204,11 @@ fn respects_byes(slots: [Seed?], swap: Swap, bracket: Bracket) -> Bool {
 fn bye_handover(slots: [Seed?], bracket: Bracket) -> Swap {
   claim exchanges_branches(result, slots.size)
 
-  var loser: Place? = none, gainer: Place? = none
-  for place, slot in slots {
+  var loser: Line? = none, gainer: Line? = none
+  for line, slot in slots {
     team = slot else continue
-    if faces_bye(slots, place) == bracket.has_bye(team) { continue }
-    if bracket.has_bye(team) { gainer = place } else { loser = place }
+    if faces_bye(slots, line) == bracket.has_bye(team) { continue }
+    if bracket.has_bye(team) { gainer = line } else { loser = line }
   }
 
   (some(first), some(second)) = (loser, gainer) else panic("only a wrong bye can stop progress")

@@ -4,9 +4,8 @@ import ./samples { every_swap, shuffled_bracket }
 // Returns the round in which each pair of teams meets, which is all that a bracket decides.
 fn meetings(slots: [Seed?]) -> List<Int> {
   team_count = slots.count(slot => slot is not none)
-  places =
-    List.filled_by(team_count, team => slots.find(Seed(team)) else panic("a team is missing"))
-  places.flat_map(first => places.map(second => Int(joining_round(first, second))))
+  lines = List.filled_by(team_count, team => slots.find(Seed(team)) else panic("a team is missing"))
+  lines.flat_map(first => lines.map(second => Int(joining_round(first, second))))
 }
 
 expect departures(Bracket.standard(each(2..20))).is_empty()
@@ -99,7 +98,7 @@ test "a swap respects the byes just if no two meet, and each that changes hands 
   }
 }
 
-test "a bye is handed over even if that brings no team nearer its place" {
+test "a bye is handed over even if that brings no team nearer its line" {
   check_departures(shuffled_bracket(13, [
     (9, 10),
     (3, 15),

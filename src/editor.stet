@@ -53,8 +53,8 @@ pub type Editor {
   claim leads_to(@past, @draft) and leads_to(@future, @draft)
 
 spec fn holds_locked_teams(before: Bracket, after: Bracket) -> Bool {
-  every team, place in before.places {
-    if before.locked.has(team) { after.places.get(team) == place }
+  every team, line in before.lines() {
+    if before.locked.has(team) { after.lines().get(team) == line }
   }
 }
 
@@ -125,11 +125,11 @@ pub fn Editor.repair(edit self, holders: Holders) {
 pub fn Editor.draw_lots(edit self, finishing_place: Int) -> Size {
   // A team of that place ends on a line that its place held, and every other team stays.
   spec before = (old @draft).bracket
-  claim every team, line in @draft.bracket.places {
+  claim every team, line in @draft.bracket.lines() {
     if @teams[team].finishing_place == finishing_place {
       before.slots[line] is some(holder) and @teams[holder].finishing_place == finishing_place
     } else {
-      line == before.places[team]
+      line == before.line_of(team)
     }
   }
 

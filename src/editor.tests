@@ -48,7 +48,7 @@ test "a reset keeps the locks, is refused if it would move a locked team, and ca
 }
 
 test "a preview warns of a flagged meeting that moves earlier, and doesn't call a later one removed" {
-  // Only 1 and 4 have played. They meet in the semifinals, until 4 takes the place of 8.
+  // Only 1 and 4 have played. They meet in the semifinals, until 4 takes the line of 8.
   var teams = teams_in_groups(8, 8)
   teams[0].played = [3]
   var editing = Editor(teams, Draft.standard(8))

@@ -1,5 +1,5 @@
 // What a departure does to the flagged meetings.
-import ./bracket { Place, Round, joining_round }
+import ./bracket { Line, Round, joining_round }
 import ./departures { Departure }
 import ./flags { Flag, Policy, flag_in_round }
 import ./standings { Team }
@@ -18,21 +18,21 @@ pub fn flag_changes(
   step: Departure,
 ) -> List<FlagChange> {
   var found = List<FlagChange>()
-  for place, slot in step.before {
+  for line, slot in step.before {
     team = slot else continue
-    destination = step.swap.destination(place)
-    if destination == place { continue }
+    destination = step.swap.destination(line)
+    if destination == line { continue }
 
-    for other_place in 0..step.before.size {
-      // Two teams that both move are looked at once, from the later place.
-      other_destination = step.swap.destination(other_place)
-      if other_destination != other_place and other_place >= place { continue }
+    for other_line in 0..step.before.size {
+      // Two teams that both move are looked at once, from the later line.
+      other_destination = step.swap.destination(other_line)
+      if other_destination != other_line and other_line >= line { continue }
 
-      old_round = joining_round(place, other_place)
+      old_round = joining_round(line, other_line)
       new_round = joining_round(destination, other_destination)
       if new_round == old_round { continue }
 
-      other = step.before[other_place] else continue
+      other = step.before[other_line] else continue
       was = flag_in_round(teams, policy, round_count, team, other, old_round)
       now = flag_in_round(teams, policy, round_count, team, other, new_round)
       if change_between(was, now) is some(change) { found.push(change) }

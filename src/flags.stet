@@ -207,7 +207,7 @@ pub proof fn unflagged_bracket_is_fair(
   require first < second < teams.size and teams.size == bracket.team_count()
   require all_flags(teams, policy, bracket).is_empty()
   require round <= bracket.round_count()
-    and share_branch(bracket.places[first], bracket.places[second], round)
+    and share_branch(bracket.line_of(first), bracket.line_of(second), round)
   claim if second < policy.top_seeds { second >= bracket.size() >> round }
   claim if have_played(teams, first, second) { round > policy.early_rounds }
 }

@@ -39,7 +39,7 @@ test "a half with more than its share of the top seeds is always flagged" (
   drawn = shuffled_bracket(team_count, swaps)
   for top_seeds in [2, 4, 8] {
     if top_seeds > team_count { return }
-    in_upper_half = drawn.places[..top_seeds].count(place => place < drawn.size() / 2)
+    in_upper_half = drawn.lines()[..top_seeds].count(line => line < drawn.size() / 2)
     if in_upper_half != top_seeds / 2 { expect not crowding(drawn, top_seeds).is_empty() }
   }
 }

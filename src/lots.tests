@@ -45,7 +45,7 @@ fn every_draw(teams: [Team], before: Bracket, finishing_place: Int) -> List<(Lis
 // team or change who has a bye.
 fn allowed_results(teams: [Team], before: Bracket, finishing_place: Int) -> List<List<Seed?>> {
   var results: List<List<Seed?>> = [[]]
-  for place, slot in before.slots {
+  for line, slot in before.slots {
     candidates = if slot is some(holder) and teams[holder].finishing_place == finishing_place {
       before.slots.filter(
         other => other.map(team => teams[team].finishing_place) == finishing_place
@@ -57,7 +57,7 @@ fn allowed_results(teams: [Team], before: Bracket, finishing_place: Int) -> List
     results = results.flat_map(
       above => candidates
         .filter(candidate => candidate is none or not above.has(candidate))
-        .filter(candidate => keeps_lock_and_bye(before, candidate else return true, place))
+        .filter(candidate => keeps_lock_and_bye(before, candidate else return true, line))
         .map(candidate => above + [candidate])
     )
   }
@@ -65,10 +65,10 @@ fn allowed_results(teams: [Team], before: Bracket, finishing_place: Int) -> List
   results
 }
 
-fn keeps_lock_and_bye(before: Bracket, team: Seed, place: Size) -> Bool {
-  was = before.places[team]
-  (was == place or not before.locked.has(team))
-    and (before.slots[was ^ 1] is none) == (before.slots[place ^ 1] is none)
+fn keeps_lock_and_bye(before: Bracket, team: Seed, line: Size) -> Bool {
+  was = before.line_of(team)
+  (was == line or not before.locked.has(team))
+    and (before.slots[was ^ 1] is none) == (before.slots[line ^ 1] is none)
 }
 
 fn check_draw_is_fair(teams: [Team], before: Bracket, finishing_place: Int) -> Size {

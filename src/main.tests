@@ -282,6 +282,22 @@ test "a draft that breaks a rule is refused, and left alone" {
   expect file_text("cup.draft.json") == damaged
 }
 
+test "the refusal of a bracket that breaks a rule names the draft's own keys" {
+  (bracket, keys) = each(
+    (`"slots":[0,null,1],"places":[0,2,3]`, `"slots" and "places"`),
+    (`"slots":[0,1,2,3,4,5],"places":[0,1,2,3,4,5]`, `"slots"`),
+    (`"slots":[0,null,1,2],"places":[0,3,2]`, `"slots" and "places"`),
+    (`"slots":[0,0,1,2],"places":[0,2,3]`, `"slots" and "places"`),
+    (`"slots":[0,1,2,3,4,null,null,null],"places":[0,1,2,3,4]`, `"slots"`),
+    (`"slots":[2,null,1,0],"places":[3,2,0]`, `"slots", "places" and "granted_byes"`),
+    (`"slots":[0,1],"places":[0,1],"granted_byes":[0]`, `"slots", "places" and "granted_byes"`),
+    (`"slots":[0,1],"places":[0,1],"locked":[2]`, `"places" and "locked"`),
+  )
+  Fs.files["cup.draft.json"] = concat([`{"seeding":[],"draft":{"bracket":{`, bracket, `}}}`])
+  expect main() == 1
+    and Log.lines[0].contains("is damaged (\"draft.bracket\": breaks a rule on {keys}). ")
+}
+
 test "a draft that can't be read isn't taken for a missing one" {
   Fs.files["cup.draft.json/notes"] = []
   expect run_with_keys("") == 1 and Log.lines[0].contains("cup.draft.json")
@@ -315,7 +331,7 @@ fn screen_after(keys: Str) -> Text {
   pane.frame(0).text()
 }
 
-fn go_to(place: Size) -> Text { "\x1b[H" + "\x1b[B".repeat(place) }
+fn go_to(line: Size) -> Text { "\x1b[H" + "\x1b[B".repeat(line) }
 
 // Swaps Pixel Storm with Glass Cannon, and locks Glass Cannon.
 fn arrange_major() {
@@ -323,17 +339,18 @@ fn arrange_major() {
   expect run_with_keys("{go_to(11)} {go_to(7)} l") == 0
 }
 
-// Returns the line that shows this place of a bracket of sixteen.
-fn line_at(screen: Str, place: Size) -> Text { screen.lines()[3 + place] }
+// Returns the row that shows this line of a bracket of sixteen.
+fn row_of_line(screen: Str, line: Size) -> Text { screen.lines()[3 + line] }
 
 test "a corrected rating keeps the bracket, and the new seeds are told once" {
   arrange_major()
   use_major([("1605", "1665")])
   screen = screen_after("")
   expect screen.contains("2 teams changed seed: Glass Cannon from 10 to 9, Rush Hour from 9 to 10.")
-  expect line_at(screen, 6).contains("Red Kraken")
-    and line_at(screen, 7).contains(" 9 Glass Cannon #")
-  expect line_at(screen, 2).contains("Lunar Foxes") and line_at(screen, 3).contains("10 Rush Hour")
+  expect row_of_line(screen, 6).contains("Red Kraken")
+    and row_of_line(screen, 7).contains(" 9 Glass Cannon #")
+  expect row_of_line(screen, 2).contains("Lunar Foxes")
+    and row_of_line(screen, 3).contains("10 Rush Hour")
   expect screen.count("#") == 1
 
   expect not screen_after("").contains("changed seed")
@@ -470,7 +487,7 @@ test "y keeps the bracket as an override, which she can give back" {
   expect text.contains("Lost to that override: Lunar Foxes (4)") and text.count("↔") == 2
 
   screen = screen_after("{go_to(2)} {go_to(4)} ")
-  expect line_at(screen, 4).contains("Lunar Foxes") and line_at(screen, 5).contains("bye")
+  expect row_of_line(screen, 4).contains("Lunar Foxes") and row_of_line(screen, 5).contains("bye")
 }
 
 test "a draft that places nobody takes the new standard seeding, and keeps its settings" {
@@ -478,8 +495,9 @@ test "a draft that places nobody takes the new standard seeding, and keeps its s
   expect run_with_keys("-") == 0
   correct_group_d()
   screen = screen_after("e")
-  expect line_at(screen, 2).contains("Polar Bytes") and line_at(screen, 3).contains("Rush Hour")
-  expect line_at(screen, 4).contains("Lunar Foxes") and line_at(screen, 5).contains("bye")
+  expect row_of_line(screen, 2).contains("Polar Bytes")
+    and row_of_line(screen, 3).contains("Rush Hour")
+  expect row_of_line(screen, 4).contains("Lunar Foxes") and row_of_line(screen, 5).contains("bye")
   expect file_text("major.bracket.txt").contains("None. Every team")
   expect file_text("major.bracket.txt").contains("rematches before the quarterfinals")
 }
@@ -496,7 +514,7 @@ test "a draw is there in the next run" {
   for _ in 0..4 { Random.below.answer_next(0) }
   expect screen_after("{go_to(7)}dur").contains("A draw for place 3 that moved")
   expect saved_order(none) == [1, 16, 8, 10, 4, 13, 5, 9, 2, 15, 7, 11, 3, 14, 6, 12]
-  expect line_at(screen_after(""), 15).contains("12 Pixel Storm")
+  expect row_of_line(screen_after(""), 15).contains("12 Pixel Storm")
 }
 
 test "a draw goes by the places in today's standings" {
@@ -533,7 +551,7 @@ fn repair_and_miscorrect() {
 
 // A bracket of eight has a blank row between its lines, which are counted from 1.
 fn shows_on_line(screen: Str, line: Size, name: Str) -> Bool {
-  line_at(screen, 2 * (line - 1)).cut('%').0.contains(name)
+  row_of_line(screen, 2 * (line - 1)).cut('%').0.contains(name)
 }
 
 test "a repair outlasts a correction that's taken back, unless R is pressed and not undone" {

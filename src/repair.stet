@@ -59,12 +59,12 @@ pub proof fn repair_keeps_promises(
 ) {
   require teams.size == before.team_count() and find_repair(teams, policy, before) == :found(found)
   require before.rearranged(found.holders) == after
-  claim every team, place in after.places {
-    before.slots[place] is some(holder)
+  claim every team, line in after.lines() {
+    before.slots[line] is some(holder)
       and teams[holder].finishing_place == teams[team].finishing_place
   }
 
-  claim every team in before.locked { after.places[team] == before.places[team] }
+  claim every team in before.locked { after.line_of(team) == before.line_of(team) }
   claim every team in 0..teams.size { after.has_bye(team) == before.has_bye(team) }
   claim every flag in all_flags(teams, policy, after) { not flag.is_new_to(teams, policy, before) }
   claim any team in 0..teams.size {

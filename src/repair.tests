@@ -12,7 +12,7 @@ fn every_arrangement(teams: [Team], before: Bracket) -> List<Bracket> {
       for other in 0..team {
         if teams[other].finishing_place != teams[team].finishing_place { continue }
         if before.has_bye(other) != before.has_bye(team) { continue }
-        swap = Swap { first: drawn.places[team], second: drawn.places[other] }
+        swap = Swap { first: drawn.line_of(team), second: drawn.line_of(other) }
         found.push(drawn.after(swap) catch :moves_locked_team(_) { continue })
       }
     }
@@ -33,7 +33,7 @@ fn flags_by_round(found: [Flag], drawn: Bracket) -> List<Int> {
 
 // Returns the numbers that rules 2, 3 and 4 compare, in that order.
 fn disturbance(before: Bracket, after: Bracket) -> List<Int> {
-  takers = before.places.map(place => Int(after.slots[place] else panic("no bye moves")))
+  takers = before.lines().map(line => Int(after.slots[line] else panic("no bye moves")))
   gaps = List.filled_by(takers.size, holder => (takers[holder] - holder).abs())
   [Int(gaps.count(gap => gap > 0)), gaps.sum()] + takers
 }

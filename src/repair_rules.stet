@@ -55,7 +55,7 @@ pub spec fn is_rearranged(before: Bracket, holders: [Seed], after: Bracket) -> B
   before.is_rearrangement(holders)
     and after.size() == before.size()
     and after.team_count() == holders.size
-    and every team, holder in holders { after.places[team] == before.places[holder] }
+    and every team, holder in holders { after.line_of(team) == before.line_of(holder) }
 }
 
 // No new pair is flagged, and no flagged meeting comes earlier.

@@ -33,7 +33,7 @@ fn section(title: Str, body: Str) -> Text { "{title}\n{"=".repeat(title.size)}\n
 fn drawing(teams: [Team], bracket: Bracket) -> Text {
   labels = bracket.slots.map(slot => slot.map(team => seeded_name(teams, team)) else "bye")
   label_width =
-    labels.map(label => tui.display_width(label)).max() else panic("a bracket has places")
+    labels.map(label => tui.display_width(label)).max() else panic("a bracket has lines")
   shape = Tree { size: bracket.size(), is_roomy: true }
   round_count = bracket.round_count()
 
@@ -42,7 +42,7 @@ fn drawing(teams: [Team], bracket: Bracket) -> Text {
   text.add("\n")
 
   for row in 0..shape.row_count() {
-    label = shape.place_at(row).map(place => labels[place]) else ""
+    label = shape.line_at(row).map(line => labels[line]) else ""
     var row_text = label + " ".repeat(label_width + 1 - tui.display_width(label))
     for round in 1..=round_count {
       row_text.add(if shape.has_stroke(row, round) { "─────" } else { "     " })

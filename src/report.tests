@@ -126,7 +126,7 @@ fn seeds_named(text: Str) -> List<Int> {
 
 fn all_seeds(drawn: Bracket) -> List<Int> { List.filled_by(drawn.team_count(), team => team) }
 
-test "the export draws every place, and accounts for every bye" (
+test "the export draws every line, and accounts for every bye" (
   team_count: TeamCount,
   swaps: List<(u8, u8)>,
 ) {
@@ -245,13 +245,13 @@ data BracketFields { slots: List<Seed?>, places: List<Size>, granted_byes: List<
 
 BracketFields is Json
 
-// Makes a bracket with these places by reading it as a draft is read, which tests its rules.
+// Makes a bracket with these slots by reading it as a draft is read, which tests its rules.
 fn bracket_with(slots: [Seed?], team_count: Size) -> Bracket {
   seeds = List.filled_by(team_count, team => Seed(team))
-  places: List<Size> = seeds.map(team => slots.find(team) else panic("T{team + 1} has no place"))
+  lines: List<Size> = seeds.map(team => slots.find(team) else panic("T{team + 1} has no line"))
   granted_byes =
-    seeds[slots.size - team_count..].filter(team => slots[opposite(places[team])] is none)
-  json.decode<Bracket>(json.encode(BracketFields { slots, places, granted_byes }))
+    seeds[slots.size - team_count..].filter(team => slots[opposite(lines[team])] is none)
+  json.decode<Bracket>(json.encode(BracketFields { slots, places: lines, granted_byes }))
 }
 
 fn flag_of_pair(found: [Flag], flag: Flag) -> Flag? {

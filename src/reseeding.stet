@@ -61,33 +61,33 @@ pub fn Reseeding.applied_to(self, draft: Draft) -> Draft {
   claim result.bracket
     == if draft.bracket.locked.is_empty()
         and not draft.keeps_lines
-        and draft.bracket.places == Bracket.standard(@new_seeds.size).places {
+        and draft.bracket.lines() == Bracket.standard(@new_seeds.size).lines() {
           Bracket.standard(@new_seeds.size)
         } else {
           draft.bracket.reseeded(self)
         }
 
   // Lines that a correction makes standard are still hers, through any later corrections.
-  spec standard_places = Bracket.standard(@new_seeds.size).places
+  spec standard_lines = Bracket.standard(@new_seeds.size).lines()
   claim result.keeps_lines
     == (draft.keeps_lines
-      or (draft.bracket.places != standard_places and result.bracket.places == standard_places))
+      or (draft.bracket.lines() != standard_lines and result.bracket.lines() == standard_lines))
 
   // No locked team moves, and no lock passes to another team.
   claim every was, now in @new_seeds {
     result.bracket.locked.has(now) == draft.bracket.locked.has(was)
       and (not draft.bracket.locked.has(was)
-        or result.bracket.places[now] == draft.bracket.places[was])
+        or result.bracket.line_of(now) == draft.bracket.line_of(was))
   }
 
   standard = Bracket.standard(@new_seeds.size)
-  was_standard = draft.bracket.places == standard.places
+  was_standard = draft.bracket.lines() == standard.lines()
   if was_standard and draft.bracket.locked.is_empty() and not draft.keeps_lines {
     return Draft { ..draft, bracket: standard }
   }
 
   corrected = draft.bracket.reseeded(self)
-  becomes_standard = not was_standard and corrected.places == standard.places
+  becomes_standard = not was_standard and corrected.lines() == standard.lines()
   Draft { ..draft, bracket: corrected, keeps_lines: draft.keeps_lines or becomes_standard }
 }
 
@@ -129,7 +129,7 @@ pub proof fn taking_back_moves_nobody(there: Reseeding, back: Reseeding, draft: 
   require there.new_seeds.size == draft.bracket.team_count() and back.new_seeds == there.old_seeds
   claim if there.applied_to(draft) returns corrected {
     if back.applied_to(corrected) returns restored {
-      restored.bracket.places == draft.bracket.places
+      restored.bracket.lines() == draft.bracket.lines()
     }
   }
 }

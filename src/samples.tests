@@ -34,7 +34,7 @@ pub fn teams_in_places(finishing_places: Str) -> List<Team> {
   teams
 }
 
-// Starts from standard seeding, and swaps each pair of places unless two byes would meet.
+// Starts from standard seeding, and swaps each pair of lines unless two byes would meet.
 pub fn shuffled_bracket(team_count: Size, pairs: [(u8, u8)]) -> Bracket {
   var shuffled = Bracket.standard(team_count)
   for (first, second) in pairs {
@@ -54,7 +54,7 @@ pub fn some_policy(drawn: Bracket, settings: (u8, u8)) -> Policy {
   }
 }
 
-// Returns every swap of two places, or of two branches of one size.
+// Returns every swap of two lines, or of two branches of one size.
 pub fn every_swap(drawn: Bracket) -> List<Swap> {
   var swaps = List<Swap>()
   for level in 0..drawn.round_count() {

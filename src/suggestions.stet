@@ -1,10 +1,10 @@
 // Finds the swaps that remove a flag and do no harm.
-import ./bracket { Bracket, Place, Seed, Swap, no_bye_is_added }
+import ./bracket { Bracket, Line, Seed, Swap, no_bye_is_added }
 import ./flags { Flag, Policy, flag_for }
 import ./standings { Team }
 
 // Returns every swap of two teams or branches that can be suggested for a flag. Those that move the
-// fewest places come first, and among them those that exchange the closest seeds.
+// fewest lines come first, and among them those that exchange the closest seeds.
 pub fn suggestions(teams: [Team], policy: Policy, bracket: Bracket, flag: Flag) -> List<Swap> {
   require teams.size == bracket.team_count()
   claim every swap in result { can_suggest(teams, policy, bracket, flag, swap) }
@@ -26,8 +26,8 @@ pub proof fn suggestion_keeps_promises(
   require flag_for(teams, policy, before, flag.first, flag.second) == flag
   require suggestions(teams, policy, before, flag).has(swap)
   claim before.after(swap).meeting_round(flag.first, flag.second) > flag.round
-  claim every team, place in before.places {
-    if before.locked.has(team) { before.after(swap).places[team] == place }
+  claim every team, line in before.lines() {
+    if before.locked.has(team) { before.after(swap).line_of(team) == line }
   }
 
   claim every team in 0..teams.size { before.after(swap).has_bye(team) == before.has_bye(team) }
@@ -75,7 +75,7 @@ fn is_harmless(teams: [Team], policy: Policy, before: Bracket, after: Bracket) -
 
   // Two teams that both stay where they are still meet in the same round.
   teams.size.all_below(
-    team => after.places[team] == before.places[team] or teams.size.all_below(other => {
+    team => after.line_of(team) == before.line_of(team) or teams.size.all_below(other => {
       before.meeting_round(team, other) <= after.meeting_round(team, other)
         or flag_for(teams, policy, after, team, other) is none
     })
@@ -87,13 +87,13 @@ fn candidates(bracket: Bracket, flag: Flag) -> List<Swap> {
   shared_width = 1 << flag.round
   var swaps = List<Swap>()
   for team in [flag.first, flag.second] {
-    place = bracket.places[team]
+    line = bracket.line_of(team)
     for level in 0..flag.round {
       width = 1 << level
       for branch in 0..bracket.size() / width {
         second = branch * width
-        if second / shared_width == place / shared_width { continue }
-        swaps.push(Swap { first: place.round_down(width), second, width })
+        if second / shared_width == line / shared_width { continue }
+        swaps.push(Swap { first: line.round_down(width), second, width })
       }
     }
   }
@@ -109,6 +109,6 @@ fn disturbance(bracket: Bracket, swap: Swap) -> (Int, Int, Int) {
 }
 
 // A bye ranks below every team.
-fn best_seed(bracket: Bracket, start: Place, width: Size) -> Seed {
+fn best_seed(bracket: Bracket, start: Line, width: Size) -> Seed {
   bracket.slots[start..start + width].filter_map(slot => slot).min() else bracket.team_count()
 }

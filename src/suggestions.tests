@@ -31,7 +31,7 @@ fn is_acceptable(teams: [Team], policy: Policy, before: Bracket, flag: Flag, swa
   after = unlocked.after(swap, overrides_byes: true) catch _ { return false }
   others = all_flags(teams, policy, before).filter(other => other != flag)
 
-  before.locked.all(team => after.places[team] == before.places[team])
+  before.locked.all(team => after.line_of(team) == before.line_of(team))
     and teams.size.all_below(team => after.has_bye(team) == before.has_bye(team))
     and all_flags(teams, policy, after).all(left => others.any(other => {
       other.first == left.first and other.second == left.second and other.round <= left.round
@@ -42,7 +42,7 @@ fn is_acceptable(teams: [Team], policy: Policy, before: Bracket, flag: Flag, swa
 fn rank(drawn: Bracket, swap: Swap) -> (Int, Int, Int) {
   [better, worse] = [swap.first, swap.second]
       .map(
-        start => drawn.places.find_where(place => start <= place < start + swap.width)
+        start => drawn.lines().find_where(line => start <= line < start + swap.width)
           else drawn.team_count()
       )
       .sorted()

@@ -1,7 +1,7 @@
 // Where a bracket's labels and strokes go when it's drawn in text, on the screen or in the export.
-import ./bracket { Place, Round }
+import ./bracket { Line, Round }
 
-// A roomy tree has a blank row between places, so that each winner's stroke starts midway.
+// A roomy tree has a blank row between lines, so that each winner's stroke starts midway.
 pub data Tree { size: Size, is_roomy: Bool }
 
 fn Tree.spacing(self) -> Size {
@@ -10,14 +10,14 @@ fn Tree.spacing(self) -> Size {
 
 pub fn Tree.row_count(self) -> Size { (@size - 1) * @spacing() + 1 }
 
-pub fn Tree.place_at(self, row: Size) -> Place? {
+pub fn Tree.line_at(self, row: Size) -> Line? {
   if row % @spacing() == 0 { row / @spacing() } else { none }
 }
 
-// Returns the row that the team in `place` is on after it has won this many rounds.
-pub fn Tree.row_after(self, place: Place, rounds: Size) -> Size {
+// Returns the row that the team on `line` is on after it has won this many rounds.
+pub fn Tree.row_after(self, line: Line, rounds: Size) -> Size {
   width = 1 << rounds
-  start = place.round_down(width)
+  start = line.round_down(width)
   if @is_roomy { 2 * start + width - 1 } else { start }
 }
 

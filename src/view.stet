@@ -4,7 +4,7 @@ part view_bracket, view_change, view_flags, view_help, view_repair, view_reseedi
 import extra/term_ui as ui
 import extra/tui { Frame, Run, Style }
 import ./app { App, Mode, Page, Proposal }
-import ./bracket { Place, Round, Seed, moved_teams }
+import ./bracket { Line, Round, Seed, moved_teams }
 import ./chances { Comparison }
 import ./editor { Change }
 import ./flags { Flag }

@@ -40,7 +40,7 @@ test "sixteen teams fit on a small screen, with the chances of the one at the cu
   expect screen.contains("T16 (16), rated 1250: QF 1.3%")
 }
 
-test "a tree with no blank rows still joins the right places" {
+test "a tree with no blank rows still joins the right lines" {
   joints = screen_after(16, "").lines()[3..12].map(row => {
     after_label = row.cut('%').1 else panic("{row} has no chance")
     Text(after_label.char_list()[1..18].map(char => "{char}").join("").trim())
@@ -363,7 +363,7 @@ test "no keys, on a screen of any size, move a locked team or give away a bye un
     _ = render(edit session, edit state)
 
     after = state.bracket()
-    expect before.locked.all(team => after.places[team] == before.places[team])
+    expect before.locked.all(team => after.line_of(team) == before.line_of(team))
     if key is not "l" | "u" | "r" { expect after.locked == before.locked }
     if key is not "u" | "r" and not (was_asked and key == "y") {
       expect after.granted_byes.all(team => before.has_bye(team))
@@ -531,8 +531,8 @@ test "eight groups of four lose all 48 flags, and every move can be read on a sm
   expect repaired.editor.flags.is_empty() and words.contains("No flag would remain.")
 
   var moves = 0
-  for holder, place in proposing.bracket().places {
-    team = repaired.bracket().slots[place] else panic("there are no byes")
+  for holder, line in proposing.bracket().lines() {
+    team = repaired.bracket().slots[line] else panic("there are no byes")
     move = "{seeded_name(repaired.teams(), team)} → line of {seeded_name(repaired.teams(), holder)}"
     expect words.contains(move) == (team != holder)
     if team != holder { moves += 1 }
@@ -603,7 +603,8 @@ test "a draw says what it did, and is one edit, which redo brings back" {
   (drawn, screen) = draw_until_moved(start)
   expect masked(layout(drawn), [9, 10, 11, 12]) == "1 16 8 x 4 13 5 x 2 15 7 x 3 14 6 x"
 
-  moved = [8, 9, 10, 11].count(team => drawn.bracket().places[team] != start.bracket().places[team])
+  moved =
+    [8, 9, 10, 11].count(team => drawn.bracket().line_of(team) != start.bracket().line_of(team))
   expect screen.lines().has(" Drew lots for place 3, and {moved} teams moved.")
   expect screen.contains("Last change") and screen.contains("A draw for place 3 that moved")
   expect screen.contains("Reach Chance Change")

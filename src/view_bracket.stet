@@ -84,8 +84,8 @@ fn cursor_summary(app: App) -> Text {
     return "This swap removes {meeting}, and creates no other early meeting."
   }
 
-  if app.held_place() is some(place)
-      and app.bracket().slots[place] is some(first)
+  if app.held_line() is some(line)
+      and app.bracket().slots[line] is some(first)
       and app.team_at_cursor() is some(second)
       and first != second {
     return meeting_summary(app, first, second)
@@ -154,7 +154,7 @@ fn draw_bracket(edit frame: Frame, app: App) {
 
   for row in first..end {
     frame_row = row - first + 1
-    if shape.place_at(row) is some(place) { draw_label(edit frame, frame_row, app, place, widths) }
+    if shape.line_at(row) is some(line) { draw_label(edit frame, frame_row, app, line, widths) }
 
     var runs = List<Run>()
     for round in 1..=round_count { runs.append(stroke(app, shape, row, round, widths.round)) }
@@ -163,19 +163,16 @@ fn draw_bracket(edit frame: Frame, app: App) {
   }
 }
 
-fn draw_label(edit frame: Frame, row: Int, app: App, place: Place, widths: ColumnWidths) {
-  style = Style {
-    ..(if app.is_held(place) { held } else { plain }),
-    reverse: app.is_selected(place),
-  }
+fn draw_label(edit frame: Frame, row: Int, app: App, line: Line, widths: ColumnWidths) {
+  style = Style { ..(if app.is_held(line) { held } else { plain }), reverse: app.is_selected(line) }
 
-  if app.is_held(place) {
+  if app.is_held(line) {
     frame.put(0, row, "*", held)
   } else {
-    frame.put(0, row, if app.is_selected(place) { ">" } else { " " }, accent)
+    frame.put(0, row, if app.is_selected(line) { ">" } else { " " }, accent)
   }
 
-  seed = app.bracket().slots[place] else {
+  seed = app.bracket().slots[line] else {
     label = fitted(" ".repeat(widths.seed + 1) + "bye", widths.label() - 2)
     return frame.append(label, Style { ..style, dim: true })
   }
@@ -198,15 +195,15 @@ fn draw_label(edit frame: Frame, row: Int, app: App, place: Place, widths: Colum
 // are lit, so they join where those would meet. A match that may be an early meeting is red.
 fn stroke(app: App, shape: Tree, row: Size, round: Round, width: Size) -> List<Run> {
   var lead_style = muted, joint_style = muted
-  for (start, style) in [(app.held_place(), held), (some(app.cursor), accent)] {
-    place = start else continue
-    (from, to) = (shape.row_after(place, round - 1), shape.row_after(place, round))
+  for (start, style) in [(app.held_line(), held), (some(app.cursor), accent)] {
+    line = start else continue
+    (from, to) = (shape.row_after(line, round - 1), shape.row_after(line, round))
     if row == from { lead_style = style }
     if min(from, to) <= row <= max(from, to) { joint_style = style }
   }
 
   if app.editor.flags.any(
-    flag => flag.round == round and shape.row_after(app.bracket().places[flag.first], round) == row
+    flag => flag.round == round and shape.row_after(app.bracket().line_of(flag.first), round) == row
   ) {
     joint_style = Style { ..bad, reverse: true }
   }

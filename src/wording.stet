@@ -1,5 +1,5 @@
 // The words and numbers that the screen and the export share.
-import ./bracket { Place, Round, Seed, Swap, opposite }
+import ./bracket { Line, Round, Seed, Swap, opposite }
 import ./chances { smallest_shown_change }
 import ./flags { Flag, Policy }
 import ./standings { Team }
@@ -47,7 +47,7 @@ pub fn name_list(teams: [Team], seeds: [Seed]) -> Text {
   seeds.map(team => seeded_name(teams, team)).join(", ")
 }
 
-pub fn branch_name(teams: [Team], slots: [Seed?], start: Place, width: Size) -> Text {
+pub fn branch_name(teams: [Team], slots: [Seed?], start: Line, width: Size) -> Text {
   seeds = slots[start..start + width].filter_map(slot => slot).sorted()
   if seeds.is_empty() {
     owner = slots[opposite(start)] else panic("two byes never face each other")
@@ -60,7 +60,7 @@ pub fn branch_name(teams: [Team], slots: [Seed?], start: Place, width: Size) -> 
   "[{named} and {seeds.size - max_names_in_branch} more]"
 }
 
-// `slots` are the places before the swap.
+// `slots` are as they were before the swap.
 pub fn swap_name(teams: [Team], slots: [Seed?], swap: Swap) -> Text {
   [swap.first, swap.second].map(start => branch_name(teams, slots, start, swap.width)).join(" ↔ ")
 }

@@ -24,5 +24,5 @@ assert any(slots != first_draws[0] for slots in first_draws)
 standard = slots_after("standard", 1000, 1000, "")
 drawn = slots_after("drawn", 1000, 1000, "ld")
 assert drawn[0] == 0 and sorted(team for team in drawn if team is not None) == list(range(1000))
-assert sorted(drawn[place ^ 1] for place, team in enumerate(drawn) if team is None) == list(range(24))
+assert sorted(drawn[line ^ 1] for line, team in enumerate(drawn) if team is None) == list(range(24))
 assert sum(was != now for was, now in zip(standard, drawn)) > 950

@@ -72,15 +72,15 @@ def drawn_slots(rng, team_count, overrides_byes):
 
 def write_draft(name, slots, early_rounds=5, top_seeds=4):
     """The teams must be seeded in the order of their numbers."""
-    places = [place for _, place in sorted((team, place) for place, team in enumerate(slots) if team is not None)]
-    bye_count = len(slots) - len(places)
-    granted = [team for team, place in enumerate(places) if team >= bye_count and slots[place ^ 1] is None]
+    lines = [line for _, line in sorted((team, line) for line, team in enumerate(slots) if team is not None)]
+    bye_count = len(slots) - len(lines)
+    granted = [team for team, line in enumerate(lines) if team >= bye_count and slots[line ^ 1] is None]
     draft = {
-        "bracket": {"slots": slots, "places": places, "granted_byes": granted},
+        "bracket": {"slots": slots, "places": lines, "granted_byes": granted},
         "policy": {"early_rounds": early_rounds, "top_seeds": top_seeds},
     }
     with open(f"{name}.draft.json", "w") as file:
-        json.dump({"seeding": [f"Team{team + 1}" for team in range(len(places))], "draft": draft}, file)
+        json.dump({"seeding": [f"Team{team + 1}" for team in range(len(lines))], "draft": draft}, file)
 
 
 def check_notes(name, team_count, answers_about_byes=False):

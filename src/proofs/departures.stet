@@ -1,24 +1,24 @@
 // Why the swaps that aren't listed as departures change nobody's meetings.
 part of departures
 
-// A flip changes one bit of each place in its match.
-spec fn flipped(place: Place, start: Place, width: Size) -> Int {
-  if (place ^ start) < 2 * width { place ^ width } else { place }
+// A flip changes one bit of each line in its match.
+spec fn flipped(line: Line, start: Line, width: Size) -> Int {
+  if (line ^ start) < 2 * width { line ^ width } else { line }
 }
 
-proof fn flip_changes_one_bit(swap: Swap, place: Place) {
+proof fn flip_changes_one_bit(swap: Swap, line: Line) {
   require swap.is_flip() and swap.width.is_power_of_two() and swap.first % swap.width == 0
-  claim swap.destination(place) == flipped(place, swap.first, swap.width)
+  claim swap.destination(line) == flipped(line, swap.first, swap.width)
 
   Swap { first, second, width } = swap
   prove first & (width - 1) == 0 and width & (width - 1) == 0
-  prove (first <= place < first + width or second <= place < second + width)
-    == ((place ^ first) < 2 * width) by bits
-  prove if first <= place < first + width { place - first + second == place ^ width } by bits
-  prove if second <= place < second + width { place - second + first == place ^ width } by bits
+  prove (first <= line < first + width or second <= line < second + width)
+    == ((line ^ first) < 2 * width) by bits
+  prove if first <= line < first + width { line - first + second == line ^ width } by bits
+  prove if second <= line < second + width { line - second + first == line ^ width } by bits
 }
 
-proof fn flip_keeps_meeting(start: Place, width: Size, first: Place, second: Place) {
+proof fn flip_keeps_meeting(start: Line, width: Size, first: Line, second: Line) {
   require width.is_power_of_two()
   claim (flipped(first, start, width) ^ flipped(second, start, width)).bit_width()
     == (first ^ second).bit_width()
@@ -41,10 +41,10 @@ proof fn flip_keeps_meetings(slots: [Seed?], swap: Swap) {
   require exchanges_branches(swap, slots.size) and swap.is_flip()
   claim keeps_meetings(slots, swap)
 
-  prove every place in 0..slots.size {
-    swap.destination(place) == flipped(place, swap.first, swap.width)
+  prove every line in 0..slots.size {
+    swap.destination(line) == flipped(line, swap.first, swap.width)
   } by {
-    flip_changes_one_bit(swap, place)
+    flip_changes_one_bit(swap, line)
   }
 
   prove every first in 0..slots.size {
@@ -57,8 +57,8 @@ proof fn flip_keeps_meetings(slots: [Seed?], swap: Swap) {
   }
 }
 
-// The rest of the bracket meets all four places of a second-round match in the same round.
-proof fn outsider_meets_both(first: Place, second: Place, other: Place) {
+// The rest of the bracket meets all four lines of a second-round match in the same round.
+proof fn outsider_meets_both(first: Line, second: Line, other: Line) {
   require joining_round(first, second) == 2
   claim other / 2 == first / 2
     or other / 2 == second / 2
@@ -75,12 +75,12 @@ proof fn swap_after_byes_keeps_meetings(slots: [Seed?], swap: Swap) {
     and slots.get(opposite(swap.second)) is some(none)
   claim keeps_meetings(slots, swap)
 
-  prove every place, slot in slots {
+  prove every line, slot in slots {
     slot is none
-      or place == swap.first
-      or place == swap.second
-      or joining_round(swap.first, place) == joining_round(swap.second, place)
+      or line == swap.first
+      or line == swap.second
+      or joining_round(swap.first, line) == joining_round(swap.second, line)
   } by {
-    outsider_meets_both(swap.first, swap.second, place)
+    outsider_meets_both(swap.first, swap.second, line)
   }
 }
