@@ -90,8 +90,7 @@ pub fn seeded_teams(text: Str, advance: Int? = none) -> List<Team> {
 // A tie for a place mustn't let an extra team through, since that would change the format.
 fn check_group_sizes(teams: [Team], advance: Int) {
   for team in teams {
-    if team.group.is_empty() { continue }
-    count = teams.count(other => other.group == team.group)
+    count = group_size(teams, team)
     if count > advance {
       names = teams.filter(other => other.group == team.group).map(other => other.name).join(", ")
       fail InvalidStandings {
@@ -104,18 +103,12 @@ fn check_group_sizes(teams: [Team], advance: Int) {
 // Returns the smallest `advance` that lets all of these teams through. With ties, that can be
 // more than any of their places.
 pub fn smallest_advance_for(teams: [Team]) -> Int {
-  var advance = 1
-  for team in teams {
-    group_size = if team.group.is_empty() {
-      1
-    } else {
-      teams.count(other => other.group == team.group)
-    }
+  teams.map(team => max(team.finishing_place, group_size(teams, team))).max() else 1
+}
 
-    advance = max(advance, max(team.finishing_place, group_size))
-  }
-
-  advance
+// A team with no group counts as a group of one.
+fn group_size(teams: [Team], team: Team) -> Int {
+  if team.group.is_empty() { 1 } else { teams.count(other => other.group == team.group) }
 }
 
 fn invalid_line(line_number: Size, problem: Str) -> InvalidStandings {

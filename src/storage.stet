@@ -20,45 +20,57 @@ data SavedDraft { seeding: List<Text>, draft: Draft }
 
 SavedDraft is Json { is_saved = true }
 
+// Why a run can't start from these standings and this draft.
+type Problem = invalid_standings(Text) | other_teams | damaged
+
 fn failure(error: io.Error) -> Failure { Failure { message: "{error.unquoted()}" } }
 fn names(teams: [Team]) -> List<Text> { teams.map(team => team.name) }
 
-// Reads the standings, and carries on from the draft if there is one.
+// Reads the standings, and carries on from the draft if there is one. Refusals come in this order:
+// a mistake in the standings, and then a draft that's in use, can't be read, is for other teams or
+// is damaged.
 pub fn Files.open(self, advance: Int?) -> Opened {
   text = io.read_text(@standings) catch e { fail failure(e) }
   teams = seeded_teams(text, advance) catch e {
-    // Whatever is wrong with the draft can wait until the standings are mended.
-    saved = @read_saved() catch _ { none }
-    advice = saved?.advice(text).map(found => ". {found}") else ""
-    fail Failure { message: "{@standings.display()}: {e.message}{advice}" }
+    // The draft is only wanted for advice. Anything wrong with it can wait for sound standings.
+    fail @refusal(:invalid_standings(e.message), text, @read_saved() catch _ { none })
   }
 
-  // This comes first, or another run could save and quit after the draft had been read.
-  reserved = reserve(@draft, shared: false)
-  (draft, seed_changes) = @read_draft(teams, text)
-  Opened { editor: Editor(teams, draft), seed_changes, reservation: reserved }
+  // This comes before the reading, or another run could save and quit in between.
+  reservation = reserve(@draft, shared: false)
+  saved = @read_saved() else return Opened {
+    editor: Editor(teams, Draft.standard(teams.size)),
+    seed_changes: [],
+    reservation,
+  }
+
+  seeds = saved.reseeding(teams) catch problem { fail @refusal(problem, text, saved) }
+  Opened {
+    editor: Editor(teams, seeds.applied_to(saved.draft)),
+    seed_changes: seeds.changes(),
+    reservation,
+  }
 }
 
-fn reserve(file: Path, shared: Bool) -> Reservation {
-  Reservation(file, shared) catch e {
-    if e.reason is :busy {
-      fail Failure { message: "{file.display()} is in use by another run" }
+// Words the problem, and says which --advance opens the draft if any does.
+fn Files.refusal(self, problem: Problem, standings_text: Str, saved: SavedDraft?) -> Failure {
+  match (problem, saved?.advice(standings_text)) {
+    (:invalid_standings(mistake), none) => Failure { message: "{@standings.display()}: {mistake}" }
+    (:invalid_standings(mistake), some(advice)) => Failure {
+      message: "{@standings.display()}: {mistake}. {advice}",
     }
-
-    fail failure(e)
+    (:other_teams, none) => @unusable_draft("is for other teams")
+    (:other_teams, some(advice)) => Failure {
+      message: "{@draft.display()} has a different number of teams. {advice}",
+    }
+    (:damaged, _) => @unusable_draft("is damaged")
   }
 }
 
-// Returns the draft under today's seeds, and how those differ from the ones that were saved.
-fn Files.read_draft(self, teams: [Team], standings_text: Str) -> (Draft, List<SeedChange>) {
-  saved = @read_saved() else return (Draft.standard(teams.size), [])
-  seeds = saved.reseeding(teams) else {
-    advice = saved.advice(standings_text) else fail @unusable_draft("is for other teams")
-    fail Failure { message: "{@draft.display()} has a different number of teams. {advice}" }
+fn Files.unusable_draft(self, problem: Str) -> Failure {
+  Failure {
+    message: "{@draft.display()} {problem}. To start again, remove it or name another with --draft",
   }
-
-  if saved.is_damaged() { fail @unusable_draft("is damaged") }
-  (seeds.applied_to(saved.draft), seeds.changes())
 }
 
 // Returns none if there's no draft yet.
@@ -77,29 +89,40 @@ fn Files.read_saved(self) -> SavedDraft? {
   json.decode_strict<SavedDraft>(bytes) catch e { fail @unusable_draft("is damaged ({e})") }
 }
 
-fn SavedDraft.reseeding(self, teams: [Team]) -> Reseeding? {
-  Reseeding.between(@seeding.map(unicode.name_key), names(teams).map(unicode.name_key))
-}
+// Returns how the saved seeds become today's, or fails with the Problem that keeps the draft shut.
+fn SavedDraft.reseeding(self, teams: [Team]) -> Reseeding {
+  seeds = Reseeding.between(@seeding.map(unicode.name_key), names(teams).map(unicode.name_key))
+    else fail Problem.other_teams
+  if @draft.bracket.team_count() != @seeding.size or not @draft.policy.fits(@draft.bracket) {
+    fail Problem.damaged
+  }
 
-fn SavedDraft.is_damaged(self) -> Bool {
-  @draft.bracket.team_count() != @seeding.size or not @draft.policy.fits(@draft.bracket)
+  seeds
 }
 
 // Says how to open the draft with these standings, or returns none if no --advance would.
 fn SavedDraft.advice(self, standings_text: Str) -> Text? {
   everyone = seeded_teams(standings_text) catch _ { return none }
-  if @is_damaged() { return none }
-  if @reseeding(everyone) is not none { return "The draft opens without --advance" }
+  if @opens_with(everyone) { return "The draft opens without --advance" }
 
   // Teams are seeded by place, so any --advance takes some number of the best seeds.
   advance = smallest_advance_for(everyone.first_items(@seeding.size))
   advancing = seeded_teams(standings_text, advance) catch _ { return none }
-  @reseeding(advancing).map(_ => "The draft opens with --advance {advance}")
+  if @opens_with(advancing) { "The draft opens with --advance {advance}" } else { none }
 }
 
-fn Files.unusable_draft(self, problem: Str) -> Failure {
-  Failure {
-    message: "{@draft.display()} {problem}. To start again, remove it or name another with --draft",
+fn SavedDraft.opens_with(self, teams: [Team]) -> Bool {
+  _ = @reseeding(teams) catch _ { return false }
+  true
+}
+
+fn reserve(file: Path, shared: Bool) -> Reservation {
+  Reservation(file, shared) catch e {
+    if e.reason is :busy {
+      fail Failure { message: "{file.display()} is in use by another run" }
+    }
+
+    fail failure(e)
   }
 }
 
