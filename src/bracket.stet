@@ -1,6 +1,5 @@
 // A knockout bracket, and the rules that no edit may break. It knows teams only by their seeds.
 import json { Json }
-import ./reseeding { Reseeding }
 
 // A team's rank, counted from 0. People see it counted from 1.
 pub type Seed = Size
@@ -352,24 +351,27 @@ pub fn Bracket.after_reset(self) -> Bracket {
 }
 
 // Returns the same bracket under other seeds. A bye that isn't earned under those is an override.
-pub fn Bracket.reseeded(self, seeds: Reseeding) -> Bracket {
-  require seeds.new_seeds.size == @team_count()
+// Each list is indexed by the other kind of seed.
+pub fn Bracket.reseeded(self, new_seeds: [Seed], old_seeds: [Seed]) -> Bracket {
+  require new_seeds.size == @team_count() and old_seeds.size == @team_count()
+  proved require every was, now in new_seeds { now < old_seeds.size and old_seeds[now] == was }
+  proved require every now, was in old_seeds { was < new_seeds.size and new_seeds[was] == now }
   claim result.team_count() == @team_count() and result.slots.size == @slots.size
-  claim every was, now in seeds.new_seeds {
+  claim every was, now in new_seeds {
     result.line_of(now) == @line_of(was)
       and result.has_bye(now) == @has_bye(was)
       and result.locked.has(now) == @locked.has(was)
   }
 
-  slots = @slots.map(slot => slot.map(team => seeds.new_seeds[team]))
-  lines = seeds.old_seeds.map(team => @line_of(team))
+  slots = @slots.map(slot => slot.map(team => new_seeds[team]))
+  lines = old_seeds.map(team => @line_of(team))
 
   var granted_byes = List<Seed>()
   for team in @bye_count()..lines.size {
     if slots[opposite(lines[team])] is none { granted_byes.push(team) }
   }
 
-  Bracket { slots, places: lines, locked: @locked.map(team => seeds.new_seeds[team]), granted_byes }
+  Bracket { slots, places: lines, locked: @locked.map(team => new_seeds[team]), granted_byes }
 }
 
 // A locked team stays where it is, and stays locked.

@@ -1,21 +1,11 @@
 // The bracket that's being edited, what follows from it, and its history.
-import json { Json }
 import ./bracket { Bracket, Holders, Seed, Swap, moved_teams }
 import ./chances { Chances, Comparison }
+import ./draft { Draft }
 import ./flags { Flag, Policy, all_flags, flag_for }
 import ./lots
 import ./standings { Team }
 import ./wording
-
-// All that the organizer has decided.
-pub data Draft {
-  bracket: Bracket,
-  // A correction has made her lines match standard seeding. They stay hers until she resets them.
-  keeps_lines: Bool = false,
-  policy: Policy,
-}
-
-pub Draft is Json { omits_defaults = true }
 
 // What one edit does.
 pub data Change {
@@ -69,11 +59,6 @@ spec fn leads_to(steps: [Step], draft: Draft) -> Bool {
     and every index in 1..steps.size {
       can_step_between(steps[index - 1].draft.value, steps[index].draft.value)
     }
-}
-
-pub fn Draft.standard(team_count: Size) -> Draft {
-  standard = Bracket.standard(team_count)
-  Draft { bracket: standard, policy: Policy.usual(standard) }
 }
 
 pub fn Editor.new(take teams: List<Team>, take draft: Draft) -> Editor {
@@ -274,13 +259,8 @@ fn Editor.change_to(self, next: Draft, title: Str) -> Change {
   Change {
     title,
     effect: Comparison { before: @chances, after: Chances(@teams, next.bracket.slots) },
-    removed_flags: @flags.filter(flag => next.flag_like(flag, @teams) is none),
+    removed_flags: @flags.filter(flag => flag.is_gone_from(@teams, next.policy, next.bracket)),
     added_flags: all_flags(@teams, next.policy, next.bracket)
       .filter(flag => flag.is_new_to(@teams, @draft.policy, @draft.bracket)),
   }
-}
-
-// Returns this draft's flag for the same two teams.
-fn Draft.flag_like(self, flag: Flag, teams: [Team]) -> Flag? {
-  flag_for(teams, @policy, @bracket, flag.first, flag.second)
 }

@@ -133,6 +133,12 @@ pub proof fn flagged_until_clear_round(
   )
 }
 
+// This and `is_new_to` say which flags went and which came between two brackets, for the screen and
+// the export alike. A flag that has only moved to another round hasn't gone.
+pub fn Flag.is_gone_from(self, teams: [Team], policy: Policy, bracket: Bracket) -> Bool {
+  flag_for(teams, policy, bracket, @first, @second) is none
+}
+
 // Returns true unless this other bracket flags the same two teams, in that round or an earlier one.
 pub fn Flag.is_new_to(self, teams: [Team], policy: Policy, bracket: Bracket) -> Bool {
   not (flag_for(teams, policy, bracket, @first, @second) is some(existing)

@@ -8,7 +8,7 @@ import system
 import terminal
 import extra/term_ui as ui
 import ./app { App }
-import ./editor { Draft }
+import ./draft { Draft }
 import ./storage { Files }
 import ./view
 import ./waiting

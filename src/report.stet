@@ -5,7 +5,7 @@ import ./bracket { Bracket, Round, Seed }
 import ./chances { Chances, Comparison, Matchups }
 import ./departures { departures }
 import ./flag_changes { FlagChange, flag_changes }
-import ./flags { Policy, all_flags, flag_for }
+import ./flags { Policy, all_flags }
 import ./standings { Team }
 import ./tree { Tree }
 import ./wording { flag_note, name_list, percent, points, round_heading, round_name, seeded_name }
@@ -118,7 +118,7 @@ fn meeting_notes(teams: [Team], policy: Policy, bracket: Bracket) -> Text {
   round_count = bracket.round_count()
   var text = "Checked for {wording.policy_summary(policy, round_count)}.\n"
   for flag in all_flags(teams, policy, standard) {
-    if flag_for(teams, policy, bracket, flag.first, flag.second) is none {
+    if flag.is_gone_from(teams, policy, bracket) {
       text.add("Avoided: {flag_note(teams, flag, round_count)}\n")
     }
   }

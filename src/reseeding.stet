@@ -1,6 +1,6 @@
 // Carries a draft over to corrected standings, in which the same teams have other seeds.
 import ./bracket { Bracket, Seed }
-import ./editor { Draft }
+import ./draft { Draft }
 
 // Each list is indexed by the other kind of seed.
 pub type Reseeding { pub readonly new_seeds: List<Seed>, pub readonly old_seeds: List<Seed> }
@@ -64,7 +64,7 @@ pub fn Reseeding.applied_to(self, draft: Draft) -> Draft {
         and draft.bracket.lines() == Bracket.standard(@new_seeds.size).lines() {
           Bracket.standard(@new_seeds.size)
         } else {
-          draft.bracket.reseeded(self)
+          draft.bracket.reseeded(@new_seeds, @old_seeds)
         }
 
   // Lines that a correction makes standard are still hers, through any later corrections.
@@ -86,7 +86,7 @@ pub fn Reseeding.applied_to(self, draft: Draft) -> Draft {
     return Draft { ..draft, bracket: standard }
   }
 
-  corrected = draft.bracket.reseeded(self)
+  corrected = draft.bracket.reseeded(@new_seeds, @old_seeds)
   becomes_standard = not was_standard and corrected.lines() == standard.lines()
   Draft { ..draft, bracket: corrected, keeps_lines: draft.keeps_lines or becomes_standard }
 }

@@ -3,7 +3,8 @@ import cores
 import io
 import json { Json }
 import unicode
-import ./editor { Draft, Editor }
+import ./draft { Draft }
+import ./editor { Editor }
 import ./report
 import ./reseeding { Reseeding, SeedChange }
 import ./reservation { Reservation, have_same_target }

@@ -1,5 +1,6 @@
 // A Session runs the view with no terminal.
-import ./editor { Draft, Editor }
+import ./draft { Draft }
+import ./editor { Editor }
 import ./repair { find_repair }
 import ./report
 import ./reseeding { Reseeding }
