@@ -1,7 +1,7 @@
 // The state of the interface, and what the organizer can do to it. It knows nothing of the screen.
-import cores
 import ./bracket { Bracket, Line, Refusal, Seed, Swap }
 import ./chances { Comparison }
+import ./draft { Draft }
 import ./editor { Change, Editor }
 import ./flags { Flag, Policy, all_flags }
 import ./lots { Pots }
@@ -10,6 +10,7 @@ import ./report
 import ./reseeding { SeedChange }
 import ./standings { Team }
 import ./suggestions { suggestions }
+import ./waiting
 import ./wording { seeded_name }
 
 pub table Page | key: Char | title: Str {
@@ -29,8 +30,14 @@ pub type Mode =
 // Its change isn't kept as the app's preview, since only the bracket's page may show it.
 pub data Proposal { repair: Repair, change: Change, remaining_flags: List<Flag> }
 
+// The text of page 4, and the draft that it was written for.
+pub data Notes { draft: Draft, rows: List<Text> }
+
 pub type Notice = done(Text) | warning(Text)
 
+// The view runs several times for each key, so whatever takes time to work out is kept here. The
+// preview, the suggestions and a proposed repair are for the bracket as it stands, so every edit
+// calls `cancel` to drop them. The notes know their own draft, so no edit has to think of them.
 pub data App {
   editor: Editor,
   page: Page = :bracket,
@@ -47,7 +54,7 @@ pub data App {
   width: Size = 1,
   mode: Mode = :browsing,
   chosen_flag: Size = 0,
-  // What the proposed swap would do. It's kept because the view runs several times for each key.
+  // What the proposed swap would do.
   preview: Change? = none,
 
   // These are for the pages of chances and meetings.
@@ -56,8 +63,8 @@ pub data App {
   round_column: Size = 0,
   compares_last_change: Bool = false,
 
-  // These are only kept up to date while their page is open, since they're slow to write.
-  note_rows: Frozen<List<Text>> = Frozen.of([]),
+  // These are only written while their page is open, since that's slow.
+  notes: Frozen<Notes>? = none,
 }
 
 pub fn App.new(take editor: Editor, take seed_changes: List<SeedChange>) -> App {
@@ -119,9 +126,19 @@ pub fn App.comparison(self) -> Comparison {
   Comparison { before, after: @editor.chances }
 }
 
-pub fn App.open(edit self, page: Page) {
-  @page = page
-  @update_notes()
+// The view calls this after every key, whatever that did to the draft or the page.
+pub fn App.update_notes(edit self) {
+  if @page is not :notes {
+    @notes = none
+  } else if @notes?.draft != @editor.draft {
+    text =
+      waiting.compute(() => report.notes(@teams(), @editor.draft.policy, @bracket())) else return
+    @notes = Frozen.of(Notes { draft: @editor.draft, rows: text.lines().map(row => Text(row)) })
+  }
+}
+
+pub fn App.note_rows(self) -> [Text] {
+  if @notes is some(notes) { notes.rows } else { [] }
 }
 
 pub fn App.move_row(edit self, steps: Int) {
@@ -283,13 +300,11 @@ pub fn App.cycle_top_seeds(edit self) {
 pub fn App.undo(edit self) {
   @cancel()
   if not @editor.undo() { @warn("There's nothing to undo.") }
-  @update_notes()
 }
 
 pub fn App.redo(edit self) {
   @cancel()
   if not @editor.redo() { @warn("There's nothing to redo.") }
-  @update_notes()
 }
 
 pub fn App.reset(edit self) {
@@ -300,7 +315,6 @@ pub fn App.reset(edit self) {
   // A reset that changes nothing isn't in the history, so u would undo some other edit.
   if @editor.draft == before { return @warn("The bracket already has standard seeding.") }
   @notice = :done("Back to standard seeding. Press u to undo that and bring your work back.")
-  @update_notes()
 }
 
 pub fn App.warn(edit self, message: Str) { @notice = :warning(message) }
@@ -321,14 +335,6 @@ fn App.update_preview(edit self) {
   swap = @proposed_swap() else return
   _ = @bracket().after(swap) catch refusal { @explain(refusal) }
   @preview = @editor.preview(swap, overrides_byes: true) catch _ { return }
-}
-
-fn App.update_notes(edit self) {
-  if @page is not :notes { return }
-
-  // Only a signal cancels this, and the program is then ending.
-  text = cores.compute(() => report.notes(@teams(), @editor.draft.policy, @bracket())) else return
-  @note_rows = Frozen.of(text.lines().map(row => Text(row)))
 }
 
 fn App.explain(edit self, refusal: Refusal) {

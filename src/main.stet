@@ -77,9 +77,9 @@ fn run_on_screen(edit state: State, files: Files) -> ui.Ending {
   (ending, received) = terminal.full_screen(time_to_stop, screen => with ScreenIo = screen.io() {
     ui.run(edit state, (edit current, edit provider) => with ui.View = edit provider {
       waiting.with_notice_if_slow(() => {
-        view.show(edit current.app)
+        request = view.show(edit current.app)
         autosave(edit current, files)
-        if ui.is_pressed(:char('e')) { export(edit current.app, files) }
+        if request is some(:export) { export(edit current.app, files) }
       })
     })
   })

@@ -1,5 +1,4 @@
 // The files that the program reads and writes.
-import cores
 import io
 import json { Json }
 import unicode
@@ -8,7 +7,8 @@ import ./editor { Editor }
 import ./report
 import ./reseeding { Reseeding, SeedChange }
 import ./reservation { Reservation, have_same_target }
-import ./standings { Team, smallest_advance_for, seeded_teams }
+import ./standings { Team, seeded_teams, smallest_advance_for }
+import ./waiting
 
 pub data Files { standings: Path, draft: Path, export: Path }
 pub data Failure { message: Text }
@@ -140,7 +140,7 @@ pub fn Files.write_export(self, editor: Editor) {
 
   // The file may be another run's draft.
   _reserved = reserve(@export, shared: true)
-  text = cores.compute(
+  text = waiting.compute(
     () => report.export_text(editor.teams, editor.draft.policy, editor.draft.bracket)
   ) else fail Failure { message: "it was interrupted" }
   io.save(@export, text) catch e { fail failure(e) }

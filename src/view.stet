@@ -21,8 +21,14 @@ const bad = Style { color: :red }
 // Page Up and Page Down move this many steps.
 const page_step = 8
 
-pub fn show(edit app: App) {
-  if app.awaits_answer() { return bye_question_page(edit app) }
+// What a key asks of the caller, since the view has no files.
+pub type Request = export
+
+pub fn show(edit app: App) -> Request? {
+  if app.awaits_answer() {
+    bye_question_page(edit app)
+    return none
+  }
 
   // A notice lasts until the next key, as does the news of changed seeds.
   ui.intercept_keys(event => {
@@ -45,6 +51,9 @@ pub fn show(edit app: App) {
   if ui.is_pressed(:char('q')) { ui.quit() }
   if ui.is_pressed(:char('?')) { app.shows_help = true }
   if app.shows_help { help_dialog(edit app) }
+
+  app.update_notes()
+  if ui.is_pressed(:char('e')) { :export } else { none }
 }
 
 fn page_tabs(edit app: App) {
@@ -52,19 +61,20 @@ fn page_tabs(edit app: App) {
     for page in Page.all {
       style = if page == app.page { Style { ..accent, reverse: true } } else { plain }
       ui.label(" {page.key} {page.title} ", style: style)
-      if ui.is_pressed(:char(page.key)) { app.open(page) }
+      if ui.is_pressed(:char(page.key)) { app.page = page }
     }
 
     ui.spacer()
     key_hints([("e", "export"), ("?", "keys"), ("q", "quit")])
   })
 
-  if ui.is_pressed(:tab) { app.open(Page.all[(Int(app.page) + 1) % Page.all.size]) }
+  if ui.is_pressed(:tab) { app.page = Page.all[(Int(app.page) + 1) % Page.all.size] }
 }
 
 fn notes_page(app: App) {
+  rows = app.note_rows()
   ui.panel("Notes for the export", padding: (1, 0), () => {
-    ui.scroll_list("notes", app.note_rows.size, row => ui.text(app.note_rows[row]))
+    ui.scroll_list("notes", rows.size, row => ui.text(rows[row]))
   })
 
   footer(app, "", [("↑↓", "scroll")])

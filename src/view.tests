@@ -21,7 +21,7 @@ fn new_app(team_count: Size) -> App {
 }
 
 fn render(edit session: ui.Session, edit state: App) -> Frame {
-  session.render((edit provider) => with ui.View = edit provider { show(edit state) })
+  session.render((edit provider) => with ui.View = edit provider { _ = show(edit state) })
 }
 
 fn after_keys(team_count: Size, keys: Str) -> (App, Frame) { press(new_app(team_count), keys) }
@@ -322,7 +322,8 @@ fn check_nothing_is_stale(state: App) {
   }
 
   if state.page is :notes {
-    expect state.note_rows.join("\n") + "\n" == report.notes(state.teams(), policy, state.bracket())
+    expect state.note_rows().join("\n") + "\n"
+      == report.notes(state.teams(), policy, state.bracket())
   }
 }
 

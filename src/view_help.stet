@@ -1,7 +1,8 @@
-// The dialog that lists every key.
+// The dialog that lists the main keys. It leaves out c, y and n, which the last row of the screen
+// offers wherever they work.
 part of view
 
-const all_keys = [
+const listed_keys = [
   ("1 2 3 4 Tab", "Go to a page"),
   ("↑ ↓", "Move, as do Page Up, Page Down, Home and End"),
   ("→ ←", "Widen the selection to a branch, or narrow it"),
@@ -22,7 +23,7 @@ const all_keys = [
 
 fn help_dialog(edit app: App) {
   ui.dialog("help", "Keys (Esc closes this)", width: :fixed(66), () => {
-    for (key, action) in all_keys {
+    for (key, action) in listed_keys {
       ui.styled_text([Run { text: fitted(key, 13), style: accent }, Run { text: action }])
     }
 

@@ -1,4 +1,5 @@
-// Tells the organizer that the program is working, when a key keeps her waiting.
+// Runs slow work, and tells the organizer that the program is working while it keeps her waiting.
+import cores
 import screen_io { ScreenIo }
 import tasks
 import extra/term_ui as ui
@@ -6,9 +7,14 @@ import extra/term_ui as ui
 // Anything quicker would only flicker.
 const notice_delay = 250ms
 
+// Work that can take seconds has to go through this, as the export and page 4 do. It runs on
+// another core, which leaves the view's own free to draw the notice and to take a signal. Returns
+// none only if a signal has stopped the work, and the program is then ending.
+pub fn compute(work: pure fn() -> Text) -> Text? { cores.compute(() => work()) }
+
 // Runs a pass of the view. No frame is painted until that ends, and keys that are typed meanwhile
 // wait their turn, so the notice is written straight to the terminal. That can only happen while
-// the pass leaves this core free, as `cores.compute` does.
+// the pass is waiting, as it is in `compute`.
 pub fn with_notice_if_slow(pass: fn()) {
   (_, was_shown) = tasks.race(() => pass(), () => show_notice_until_canceled())
   if was_shown { ui.repaint() }
