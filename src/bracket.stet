@@ -276,7 +276,7 @@ pub proof fn no_bye_is_added(before: Bracket, swap: Swap, after: Bracket) {
 
 // Returns the team that had this team's bye before the swap, or the same team if it has no bye.
 spec fn former_owner(before: Bracket, swap: Swap, after: Bracket, team: Int) -> Int {
-  opposite_line = opposite(after.line_of(team))
+  opposite_line = opposite(after.lines()[team])
   if after.slots[opposite_line] is not none { return team }
   before.slots[opposite(swap.destination(opposite_line))] else team
 }
