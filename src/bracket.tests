@@ -1,7 +1,4 @@
-// Lists the seeds from the top, counted from 1, with a dash for a bye.
-fn layout(bracket: Bracket) -> Text {
-  bracket.slots.map(slot => if slot is some(team) { "{team + 1}" } else { "-" }).join(" ")
-}
+import ./samples { layout }
 
 expect layout(Bracket.standard(2)) == "1 2"
 expect layout(Bracket.standard(3)) == "1 - 2 3"

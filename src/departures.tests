@@ -1,6 +1,9 @@
 import ./bracket { joining_round, pairs_two_byes }
 import ./samples { every_swap, shuffled_bracket }
 
+type UpTo40Teams = Size where 2 <= it <= 40
+type UpTo12Teams = Size where 2 <= it <= 12
+
 // Returns the round in which each pair of teams meets, which is all that a bracket decides.
 fn meetings(slots: [Seed?]) -> List<Int> {
   team_count = slots.count(slot => slot is not none)
@@ -35,8 +38,6 @@ test "swapping two teams that meet after their byes isn't a departure" {
   expect departures(drawn).all(step => meetings(step.after()) != meetings(step.before))
 }
 
-type TeamCount = Size where 2 <= it <= 40
-
 fn has_bye(slots: [Seed?], team: Seed) -> Bool {
   slots.chunks(2).any(pair => pair.has(team) and pair.has(none))
 }
@@ -62,14 +63,14 @@ fn check_departures(drawn: Bracket) {
 }
 
 test "the departures lead from standard seeding to the bracket, by legal steps" (
-  team_count: TeamCount,
+  team_count: UpTo40Teams,
   swaps: List<(u8, u8)>,
 ) {
   check_departures(shuffled_bracket(team_count, swaps))
 }
 
 test "there are departures for any mix of swaps of teams and of branches" (
-  team_count: TeamCount,
+  team_count: UpTo40Teams,
   choices: [u16; 6],
   overrides_byes: Bool,
 ) {
@@ -81,10 +82,8 @@ test "there are departures for any mix of swaps of teams and of branches" (
   }
 }
 
-type FewTeams = Size where 2 <= it <= 12
-
 test "a swap respects the byes just if no two meet, and each that changes hands stays there" (
-  team_count: FewTeams,
+  team_count: UpTo12Teams,
   so_far: List<(u8, u8)>,
   in_the_end: List<(u8, u8)>,
 ) {

@@ -6,15 +6,9 @@ import unix { FakeMachine, FakeTerminal }
 import extra/tui
 import ./bracket { Bracket }
 import ./editor { Editor }
-import ./samples { TeamCount, shuffled_bracket, some_policy, teams_in_groups }
-
-const four_teams = """
-  team,group,place,rating
-  Owls,A,1,1900
-  Foxes,B,1,1800
-  Bears,B,2,1700
-  Wolves,A,2,1600
-  """
+import ./samples {
+  TeamCount, four_teams, major_csv, shuffled_bracket, some_policy, teams_in_groups,
+}
 
 fn disk_with_standings() -> FakeDisk {
   var disk = FakeDisk.new()
@@ -87,8 +81,6 @@ test "--advance takes exactly that many places from each group" {
   expect names.filter(name => file_text("cup.bracket.txt").contains(name))
     == names.first_items(2 * advance)
 }
-
-const major_csv: [u8] = embed "../examples/major.csv"
 
 // Makes the example the standings, after replacing each first text with its second.
 fn use_major(corrections: [(Str, Str)] = []) {

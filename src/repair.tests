@@ -3,8 +3,8 @@ import ./bracket { Swap }
 import ./flags { Flag, all_flags }
 import ./samples { shuffled_bracket, some_policy, teams_in_groups, teams_in_places }
 
-// A slow model, written from the ticket. It makes every arrangement by plain swaps, and compares
-// whole lists of flags.
+// A slow model, written from the four rules under "Repairs" in README.md. It makes every
+// arrangement by plain swaps, and compares whole lists of flags.
 fn every_arrangement(teams: [Team], before: Bracket) -> List<Bracket> {
   var found: List<Bracket> = [before]
   for team in 0..teams.size {

@@ -5,6 +5,17 @@ import ./standings { Team }
 
 pub type TeamCount = Size where 2 <= it <= 16
 
+pub const major_csv: [u8] = embed "../examples/major.csv"
+
+// Both first matches of its standard bracket are rematches.
+pub const four_teams = """
+  team,group,place,rating
+  Owls,A,1,1900
+  Foxes,B,1,1800
+  Bears,B,2,1700
+  Wolves,A,2,1600
+  """
+
 // Teams named T1, T2 and so on, each 50 points weaker than the last, and dealt into groups in turn.
 pub fn teams_in_groups(team_count: Size, group_count: Size) -> List<Team> {
   List.filled_by(team_count, seed => Team {
@@ -67,4 +78,9 @@ pub fn every_swap(drawn: Bracket) -> List<Swap> {
   }
 
   swaps
+}
+
+// Lists the seeds from the top, counted from 1, with a dash for a bye.
+pub fn layout(drawn: Bracket) -> Text {
+  drawn.slots.map(slot => slot.map(team => "{team + 1}") else "-").join(" ")
 }

@@ -3,8 +3,7 @@ import file_details
 import extra/tui
 import server/scenarios { power_loss, read_file, set_disk_fault, start_command, wait, write_file }
 import ./main as program
-
-const four_teams = "team,group,place,rating\nOwls,A,1,9\nFoxes,B,1,8\nBears,B,2,7\nWolves,A,2,6"
+import ./samples { four_teams }
 
 fn open_window(arguments: Str) -> scenarios.HostProcess {
   window = start_command(arguments, has_terminal: true)
@@ -98,13 +97,13 @@ test "of several runs that start together, one opens each draft" with scenarios 
 
 test "new seeds are saved soon after the opening, but not before she has answered" with scenarios {
   scenarios.run(program.main, autostart: false, () => {
-    three_teams = four_teams.replace("\nWolves,A,2,6", "")
+    three_teams = four_teams.replace("\nWolves,A,2,1600", "")
     write_file("cup.csv", three_teams)
     open_window("cup.csv").type_text("lq")
     wait(1s)
     saved = read_file("cup.draft.json")
 
-    write_file("cup.csv", three_teams.replace("Foxes,B,1,8", "Foxes,B,1,10"))
+    write_file("cup.csv", three_teams.replace("Foxes,B,1,1800", "Foxes,B,1,2000"))
     window = open_window("cup.csv")
     agrees = each(false, true)
     if agrees { window.type_text("y") }

@@ -4,45 +4,63 @@ import ./editor { Editor }
 import ./repair { find_repair }
 import ./report
 import ./reseeding { Reseeding }
-import ./samples { shuffled_bracket, teams_in_groups, teams_in_places }
-import ./standings { seeded_teams }
+import ./samples { layout, major_csv, shuffled_bracket, teams_in_groups, teams_in_places }
+import ./standings { Team, seeded_teams }
 import ./suggestions { suggestions }
 
 const up = "\x1b[A"
 const down = "\x1b[B"
+const left = "\x1b[D"
 const right = "\x1b[C"
 const escape = "\x1b"
 const home_key = "\x1b[H"
 const end_key = "\x1b[F"
+const page_up = "\x1b[5~"
+const page_down = "\x1b[6~"
 
-// The teams are in three groups. With eight, the bracket is 1 8 4 5 2 7 3 6, and 3 has played 6.
-fn new_app(team_count: Size) -> App {
-  App { editor: Editor(teams_in_groups(team_count, 3), Draft.standard(team_count)) }
+// An app on a screen, with no terminal.
+type Window { app: App, session: ui.Session }
+
+fn Window.new(take app: App, size: (Int, Int) = (80, 24)) -> Window {
+  Window { app, session: ui.Session.new(size) }
 }
 
-fn render(edit session: ui.Session, edit state: App) -> Frame {
-  session.render((edit provider) => with ui.View = edit provider { _ = show(edit state) })
+// Types the keys, and returns the screen that they leave.
+fn Window.press(edit self, keys: Str) -> Text {
+  @session.send_keys(keys, uses_alt: false)
+  @session.render((edit provider) => with ui.View = edit provider { _ = show(edit @app) }).text()
 }
 
-fn after_keys(team_count: Size, keys: Str) -> (App, Frame) { press(new_app(team_count), keys) }
-
-fn press(take start: App, keys: Str) -> (App, Frame) {
-  var state = start, session = ui.Session.new((80, 24))
-  session.send_keys(keys, uses_alt: false)
-  frame = render(edit session, edit state)
-  (state, frame)
+// Types the keys into a new window, and returns the app and the screen that they leave.
+fn press(take start: App, keys: Str, size: (Int, Int) = (80, 24)) -> (App, Text) {
+  var window = Window(start, size)
+  screen = window.press(keys)
+  (window.app, screen)
 }
 
-fn screen_after(team_count: Size, keys: Str) -> Text { after_keys(team_count, keys).1.text() }
+fn app_after(take start: App, keys: Str) -> App { press(start, keys).0 }
+fn screen_after(take start: App, keys: Str) -> Text { press(start, keys).1 }
+fn layout_after(take start: App, keys: Str) -> Text { layout(app_after(start, keys).bracket()) }
+
+// This and the next two start from standard seeding.
+fn app_for(take teams: List<Team>) -> App {
+  draft = Draft.standard(teams.size)
+  App { editor: Editor(teams, draft) }
+}
+
+// With eight teams, the bracket is 1 8 4 5 2 7 3 6, and 3 has played 6.
+fn in_three_groups(team_count: Size) -> App { app_for(teams_in_groups(team_count, 3)) }
+
+fn major(advance: Int?) -> App { app_for(seeded_teams(major_csv.utf8_lossy(), advance)) }
 
 test "sixteen teams fit on a small screen, with the chances of the one at the cursor" {
-  screen = screen_after(16, down)
+  screen = screen_after(in_three_groups(16), down)
   for seed in 1..=16 { expect screen.contains("{seed} T{seed} ") }
   expect screen.contains("T16 (16), rated 1250: QF 1.3%")
 }
 
 test "a tree with no blank rows still joins the right lines" {
-  joints = screen_after(16, "").lines()[3..12].map(row => {
+  joints = screen_after(in_three_groups(16), "").lines()[3..12].map(row => {
     after_label = row.cut('%').1 else panic("{row} has no chance")
     Text(after_label.char_list()[1..18].map(char => "{char}").join("").trim())
   })
@@ -61,153 +79,154 @@ test "a tree with no blank rows still joins the right lines" {
 }
 
 test "a larger bracket scrolls to the cursor, which stops at the ends" {
-  expect screen_after(64, up).contains("> 1 T1 ")
-  expect screen_after(64, end_key + down).contains(">43 T43 ")
+  expect screen_after(in_three_groups(64), up).contains("> 1 T1 ")
+  expect screen_after(in_three_groups(64), end_key + down).contains(">43 T43 ")
 }
 
 test "the tree narrows, so that a small screen still shows the final" {
-  expect screen_after(each(32, 64, 200), "").lines()[2].contains(" F ")
+  expect screen_after(in_three_groups(each(32, 64, 200)), "").lines()[2].contains(" F ")
 }
 
 test "the selection widens to a branch, and moves by branches" {
-  expect screen_after(8, right + down).contains("Selected: [T4 (4), T5 (5)]")
-  expect screen_after(6, down).contains("Selected: the bye of T1 (1)")
+  expect screen_after(in_three_groups(8), right + down).contains("Selected: [T4 (4), T5 (5)]")
+  expect screen_after(in_three_groups(6), down).contains("Selected: the bye of T1 (1)")
 }
-
-// Lists the seeds from the top, with a dash for a bye.
-fn layout(state: App) -> Text {
-  state.bracket().slots.map(slot => slot.map(team => "{team + 1}") else "-").join(" ")
-}
-
-fn layout_after(team_count: Size, keys: Str) -> Text { layout(after_keys(team_count, keys).0) }
 
 test "holding a team shows where it meets another, and what a swap would do" {
   keys = down + " " + down.repeat(6)
-  screen = screen_after(8, keys)
+  screen = screen_after(in_three_groups(8), keys)
   expect screen.contains("T8 (8) and T6 (6) can first meet in the final.")
   expect screen.contains("If you swap") and screen.contains("Removes T3 v T6")
 
   // T1's lead in its first match would fall from 350 to 250.
   expect screen.contains("SF  80.8%   -7.4")
 
-  expect layout_after(8, keys + escape + " ") == "1 8 4 5 2 7 3 6"
-  expect layout_after(8, keys + " ") == "1 6 4 5 2 7 3 8"
-  expect screen_after(8, keys + " ").contains("SF  80.8%   -7.4")
+  expect layout_after(in_three_groups(8), keys + escape + " ") == "1 8 4 5 2 7 3 6"
+  expect layout_after(in_three_groups(8), keys + " ") == "1 6 4 5 2 7 3 8"
+  expect screen_after(in_three_groups(8), keys + " ").contains("SF  80.8%   -7.4")
 }
 
 test "branches are swapped whole, and that can be undone and redone" {
   keys = right + down + " " + end_key + "\r"
-  expect layout_after(8, keys) == "1 8 3 6 2 7 4 5"
-  expect layout_after(8, keys + each("u", "R")) == "1 8 4 5 2 7 3 6"
-  expect layout_after(8, keys + "ur") == "1 8 3 6 2 7 4 5"
+  expect layout_after(in_three_groups(8), keys) == "1 8 3 6 2 7 4 5"
+  expect layout_after(in_three_groups(8), keys + each("u", "R")) == "1 8 4 5 2 7 3 6"
+  expect layout_after(in_three_groups(8), keys + "ur") == "1 8 3 6 2 7 4 5"
 }
 
 test "a refused swap says why" {
-  expect screen_after(8, "l " + down + down + " ").contains("T1 (1) is locked.")
-  expect screen_after(6, " " + down.repeat(5) + " ").contains("Two byes can't face each other.")
+  expect screen_after(in_three_groups(8), "l " + down + down + " ").contains("T1 (1) is locked.")
+  expect screen_after(in_three_groups(6), " " + down.repeat(5) + " ")
+    .contains("Two byes can't face each other.")
 }
 
 test "a refused reset or lock says why" {
-  expect screen_after(8, "s\rlR").contains("T6 (6) is locked.")
-  expect screen_after(8, right + "l").contains("Narrow the selection to one team")
+  expect screen_after(in_three_groups(8), "s\rlR").contains("T6 (6) is locked.")
+  expect screen_after(in_three_groups(8), right + "l").contains("Narrow the selection to one team")
 }
 
 test "a reset says so on every page, and that u undoes it" {
   keys = "s\r{each(Page.all).key}R"
-  expect screen_after(8, keys).contains("Back to standard seeding. Press u to undo that")
-  expect layout_after(8, keys + "u") == "1 8 4 5 2 6 3 7"
+  expect screen_after(in_three_groups(8), keys)
+    .contains("Back to standard seeding. Press u to undo that")
+  expect layout_after(in_three_groups(8), keys + "u") == "1 8 4 5 2 6 3 7"
 }
 
 test "a reset that's refused or changes nothing doesn't offer u" {
-  expect not screen_after(8, each("s\rlR", "lR")).contains("Press u")
-  expect screen_after(8, "lR").contains("The bracket already has standard seeding.")
+  expect not screen_after(in_three_groups(8), each("s\rlR", "lR")).contains("Press u")
+  expect screen_after(in_three_groups(8), "lR")
+    .contains("The bracket already has standard seeding.")
 }
 
 test "a preview counts the early meetings that it would create" {
-  expect screen_after(8, down + down + " " + down + down).contains("Creates 3 early meetings")
+  expect screen_after(in_three_groups(8), down + down + " " + down + down)
+    .contains("Creates 3 early meetings")
 }
 
 test "only y gives a bye to a lower seed" {
   keys = " " + down + down + " "
-  expect screen_after(6, keys).contains("T4 (4) isn't seeded high enough for a bye")
-  expect layout_after(6, keys + each(" ", "\r", "ny", escape + "y")) == "1 - 4 5 2 - 3 6"
-  expect layout_after(6, keys + "y") == "4 - 1 5 2 - 3 6"
+  expect screen_after(in_three_groups(6), keys)
+    .contains("T4 (4) isn't seeded high enough for a bye")
+  expect layout_after(in_three_groups(6), keys + each(" ", "\r", "ny", escape + "y"))
+    == "1 - 4 5 2 - 3 6"
+  expect layout_after(in_three_groups(6), keys + "y") == "4 - 1 5 2 - 3 6"
 }
 
 test "y does nothing until the question is asked" {
-  expect layout_after(6, " " + down + down + "y") == "1 - 4 5 2 - 3 6"
+  expect layout_after(in_three_groups(6), " " + down + down + "y") == "1 - 4 5 2 - 3 6"
 }
 
 test "taking a second top seed's bye needs a second y" {
   keys = " " + down + down + " y " + down + down + " "
-  expect screen_after(6, keys).contains("T2 (2) would lose the bye that it earned")
-  expect layout_after(6, keys) == "4 - 1 5 2 - 3 6"
-  expect layout_after(6, keys + "y") == "4 - 2 5 1 - 3 6"
+  expect screen_after(in_three_groups(6), keys).contains("T2 (2) would lose the bye that it earned")
+  expect layout_after(in_three_groups(6), keys) == "4 - 1 5 2 - 3 6"
+  expect layout_after(in_three_groups(6), keys + "y") == "4 - 2 5 1 - 3 6"
 }
 
 test "a suggestion is only proposed, until Enter makes it" {
-  expect screen_after(8, "").contains("QF T3 v T6, rematch")
-  expect screen_after(8, "s").contains("T6 (6) ↔ T7 (7)")
-  expect screen_after(8, "ss").contains("T6 (6) ↔ T5 (5)")
-  expect layout_after(8, "s") == "1 8 4 5 2 7 3 6"
-  expect layout_after(8, "s\r") == "1 8 4 5 2 6 3 7"
-  expect screen_after(8, "s\r").contains("No early meetings")
+  expect screen_after(in_three_groups(8), "").contains("QF T3 v T6, rematch")
+  expect screen_after(in_three_groups(8), "s").contains("T6 (6) ↔ T7 (7)")
+  expect screen_after(in_three_groups(8), "ss").contains("T6 (6) ↔ T5 (5)")
+  expect layout_after(in_three_groups(8), "s") == "1 8 4 5 2 7 3 6"
+  expect layout_after(in_three_groups(8), "s\r") == "1 8 4 5 2 6 3 7"
+  expect screen_after(in_three_groups(8), "s\r").contains("No early meetings")
 }
 
 test "a lock or a new policy withdraws the suggestion that's showing" {
-  expect layout_after(8, "s{each("l", "+", "t")}\r") == "1 8 4 5 2 7 3 6"
-  expect layout_after(8, "sls\r") == "1 8 4 6 2 7 3 5"
+  expect layout_after(in_three_groups(8), "s{each("l", "+", "t")}\r") == "1 8 4 5 2 7 3 6"
+  expect layout_after(in_three_groups(8), "sls\r") == "1 8 4 6 2 7 3 5"
 }
 
 test "it says so if no swap will do" {
-  expect screen_after(8, end_key + "l" + up + "ls").contains("No one swap removes T3 v T6")
+  expect screen_after(in_three_groups(8), end_key + "l" + up + "ls")
+    .contains("No one swap removes T3 v T6")
 }
 
 test "the organizer chooses how early is early, and which flag to work on" {
-  expect screen_after(8, "--").contains("No early meetings")
-  expect screen_after(8, "+++f").contains("Early meeting 2 of 3")
-  expect screen_after(8, "+F").contains("T5 v T8 in the semifinals (rematch)")
+  expect screen_after(in_three_groups(8), "--").contains("No early meetings")
+  expect screen_after(in_three_groups(8), "+++f").contains("Early meeting 2 of 3")
+  expect screen_after(in_three_groups(8), "+F").contains("T5 v T8 in the semifinals (rematch)")
 }
 
 test "the list of flags and the cursor follow the chosen flag" {
-  screen = screen_after(16, "F")
+  screen = screen_after(in_three_groups(16), "F")
   expect screen.contains("QF T11 v T14, rematch") and screen.contains(">14 T14 ")
-  expect screen_after(8, "f").contains(">6 T6 ")
+  expect screen_after(in_three_groups(8), "f").contains(">6 T6 ")
 }
 
 test "t goes through each number of top seeds" {
-  expect ["t", "tt", "ttt"].map(keys => after_keys(16, keys).0.editor.draft.policy.top_seeds)
-    == [8, 2, 4]
+  expect ["t", "tt", "ttt"].map(
+    keys => app_after(in_three_groups(16), keys).editor.draft.policy.top_seeds
+  ) == [8, 2, 4]
 }
 
 test "the page of chances compares with a proposed swap, standard seeding or the last edit" {
   holding = down + " " + end_key
-  expect screen_after(8, "2").contains("1 T1   88.2% · ")
-  expect screen_after(8, holding + "2").contains("1 T1   80.8% -7.4 ")
-  expect screen_after(8, holding + " l\t").contains("1 T1   80.8% -7.4 ")
-  expect screen_after(8, holding + " u2c").contains("1 T1   88.2% +7.4 ")
+  expect screen_after(in_three_groups(8), "2").contains("1 T1   88.2% · ")
+  expect screen_after(in_three_groups(8), holding + "2").contains("1 T1   80.8% -7.4 ")
+  expect screen_after(in_three_groups(8), holding + " l\t").contains("1 T1   80.8% -7.4 ")
+  expect screen_after(in_three_groups(8), holding + " u2c").contains("1 T1   88.2% +7.4 ")
 }
 
 test "the page of meetings has every pair" {
-  screen = screen_after(8, "3" + down + down + right.repeat(4))
+  screen = screen_after(in_three_groups(8), "3" + down + down + right.repeat(4))
   expect screen.contains("3 T3   F  SF   ·   F   F  QF! SF   F")
   expect screen.contains("T3 (3) and T6 (6) can first meet in the quarterfinals.")
 }
 
 test "the notes follow the bracket, even while they're open" {
-  expect screen_after(8, "s\r4").contains("1. T7 (7) ↔ T6 (6)")
-  expect screen_after(8, "s\r4u").contains("None. Every team")
-  expect after_keys(8, "4\t").0.page == :bracket
+  expect screen_after(in_three_groups(8), "s\r4").contains("1. T7 (7) ↔ T6 (6)")
+  expect screen_after(in_three_groups(8), "s\r4u").contains("None. Every team")
+  expect app_after(in_three_groups(8), "4\t").page == :bracket
 }
 
 test "the list of keys takes the keys while it's open" {
-  expect screen_after(8, "?").contains("Undo and redo")
-  expect layout_after(8, "?s\r") == "1 8 4 5 2 7 3 6"
-  expect layout_after(8, "??s\r") == "1 8 4 5 2 6 3 7"
+  expect screen_after(in_three_groups(8), "?").contains("Undo and redo")
+  expect layout_after(in_three_groups(8), "?s\r") == "1 8 4 5 2 7 3 6"
+  expect layout_after(in_three_groups(8), "??s\r") == "1 8 4 5 2 6 3 7"
 }
 
 test "the whole screen while a swap is previewed" {
-  expect screen_after(6, "l" + down + down + " " + end_key).trim_end() == """
+  expect screen_after(in_three_groups(6), "l" + down + down + " " + end_key).trim_end() == """
      1 Bracket  2 Chances  3 Meetings  4 Notes             e export  ? keys  q quit
     ╭ Bracket ────────────────────────────────────╮╭ Early meeting 1 of 1 ─────────╮
     │                    Title   QF  SF   F       ││QF T3 v T6, rematch            │
@@ -239,12 +258,9 @@ test "the whole screen while a swap is previewed" {
 // word, since it can fill the gap before the next cell, as in QF!R16.
 fn table_after(drawn: bracket.Bracket, keys: Str) -> (App, List<List<Text>>) {
   draft = Draft { bracket: drawn, policy: flags.Policy.usual(drawn) }
-  var state = App { editor: Editor(teams_in_groups(drawn.team_count(), 3), draft) }
-  var session = ui.Session.new((50, 14))  // It's small, so that the table has to scroll.
-  session.send_keys(keys)
-  rows = render(edit session, edit state)
-    .text()
-    .lines()
+  start = App { editor: Editor(teams_in_groups(drawn.team_count(), 3), draft) }
+  (state, screen) = press(start, keys, size: (50, 14))  // It's small, so the table has to scroll.
+  rows = screen.lines()
     .filter(row => row.starts_with("│"))
     .map(row => row.replace("│", "").replace("!", "! ").words().map(word => Text(word)))
   (state, rows.filter(row => not row.is_empty()))
@@ -330,19 +346,16 @@ fn check_nothing_is_stale(state: App) {
 test "no two keys leave anything stale, whatever swap or repair is proposed" {
   // This leaves a swap to undo or reset, and another to redo.
   history = " " + down.repeat(4) + " s\ru" + home_key
-  (start, _) =
-    after_keys(6, history + each("s", "+s", "+a", " " + down + down, " " + down + down + " "))
+  start = app_after(
+    in_three_groups(6),
+    history + each("s", "+s", "+a", " " + down + down, " " + down + down + " "),
+  )
   expect start.preview is not none or start.mode is :repairing(_)
 
-  keys = [down, right, "\x1b[D", escape].map(key => Text(key))
+  keys = [down, right, left, escape].map(key => Text(key))
     + " 14lsadfFyn+-turR".chars.map(key => "{key}")
   for first in keys {
-    for second in keys {
-      var state = copy start, session = ui.Session.new((80, 24))
-      session.send_keys(first + second, uses_alt: false)
-      _ = render(edit session, edit state)
-      check_nothing_is_stale(state)
-    }
+    for second in keys { check_nothing_is_stale(app_after(start, first + second)) }
   }
 }
 
@@ -352,18 +365,17 @@ test "no keys, on a screen of any size, move a locked team or give away a bye un
   rows: u8,
   choices: [u8; 40],
 ) {
-  keys = [up, down, down, right, "\x1b[D", end_key, escape, " ", " ", "\r", "\t"].map(
-    key => Text(key)
-  ) + "11lsadfFyn+-tcurR?".chars.map(key => "{key}")
-  var state = new_app(team_count), session = ui.Session.new((Int(columns) / 2, Int(rows) / 6))
+  keys = [up, down, down, right, left, end_key, escape, " ", " ", "\r", "\t"].map(key => Text(key))
+    + "11lsadfFyn+-tcurR?".chars.map(key => "{key}")
+  var window = Window(in_three_groups(team_count), (Int(columns) / 2, Int(rows) / 6))
   for index, choice in choices {
     // Generated numbers lean toward 0, so the index spreads them over the keys.
     key = keys[(Int(choice) + 7 * index) % keys.size]
-    before = copy state.bracket()
-    was_asked = state.mode is :confirming_bye(_)
-    session.send_keys(key)
-    _ = render(edit session, edit state)
+    before = copy window.app.bracket()
+    was_asked = window.app.mode is :confirming_bye(_)
+    _ = window.press(key)
 
+    state = window.app
     after = state.bracket()
     expect before.locked.all(team => after.line_of(team) == before.line_of(team))
     if key is not "l" | "u" | "r" { expect after.locked == before.locked }
@@ -386,10 +398,7 @@ fn reversed_screen(team_count: Size, keys: Str, columns: Size = 80) -> Text {
   var draft = Draft.standard(team_count)
   draft.bracket.toggle_lock(0)
 
-  var state = App(Editor(teams, seeds.applied_to(draft)), seeds.changes())
-  var session = ui.Session.new((columns, 24))
-  session.send_keys(keys)
-  render(edit session, edit state).text()
+  press(App(Editor(teams, seeds.applied_to(draft)), seeds.changes()), keys, size: (columns, 24)).1
 }
 
 test "changes of seed are all counted, and named for as long as there's room" {
@@ -411,27 +420,17 @@ test "a question about many byes scrolls to its last team" {
   expect reversed_screen(48, end_key).contains("T48 (48) keeps a bye")
 }
 
-const major_csv: [u8] = embed "../examples/major.csv"
-
-fn app_for(take teams: List<standings.Team>) -> App {
-  draft = Draft.standard(teams.size)
-  App { editor: Editor(teams, draft) }
-}
-
-fn major(advance: Int) -> App { app_for(seeded_teams(major_csv.utf8_lossy(), advance)) }
-fn major_screen(advance: Int, keys: Str) -> Text { press(major(advance), keys).1.text() }
-fn major_layout(advance: Int, keys: Str) -> Text { layout(press(major(advance), keys).0) }
-
 test "a repairs the whole example, as one edit" {
-  expect major_screen(4, "a").contains("This repair is the best possible.")
-  expect major_screen(4, "a").contains("It moves 8 teams, removes 12 flags and leaves 0.")
-  expect major_layout(4, each("a\r", "aa\r", "a\rur")) == "1 16 8 11 4 14 5 10 2 15 6 9 3 13 7 12"
-  expect major_screen(4, "a\ra").contains("Nothing is flagged.")
-  expect major_layout(4, "a\rau") == major_layout(4, "")
+  expect screen_after(major(4), "a").contains("This repair is the best possible.")
+  expect screen_after(major(4), "a").contains("It moves 8 teams, removes 12 flags and leaves 0.")
+  expect layout_after(major(4), each("a\r", "aa\r", "a\rur"))
+    == "1 16 8 11 4 14 5 10 2 15 6 9 3 13 7 12"
+  expect screen_after(major(4), "a\ra").contains("Nothing is flagged.")
+  expect layout_after(major(4), "a\rau") == layout_after(major(4), "")
 }
 
 test "the whole screen while a repair is proposed" {
-  expect major_screen(2, "a").trim_end() == """
+  expect screen_after(major(2), "a").trim_end() == """
      1 Bracket  2 Chances  3 Meetings  4 Notes             e export  ? keys  q quit
     ╭ The best possible repair ───────────────────╮╭ Early meeting 1 of 2 ─────────╮
     │Void Runners (6) → line of Neon Tigers (7)   ││QF Iron Wolves v Neon Tigers, …│
@@ -461,31 +460,31 @@ test "the whole screen while a repair is proposed" {
 
 test "until Enter, the draft and the other pages have the bracket as it stands" {
   page = each("2", "2c", "3", "4", "\t")
-  expect major_screen(2, "a" + page) == major_screen(2, page)
-  expect major_layout(2, "a" + page + "\r") == "1 8 4 5 2 7 3 6"
-  expect major_layout(2, "a" + page + "1\r") == "1 8 4 5 2 6 3 7"
+  expect screen_after(major(2), "a" + page) == screen_after(major(2), page)
+  expect layout_after(major(2), "a" + page + "\r") == "1 8 4 5 2 7 3 6"
+  expect layout_after(major(2), "a" + page + "1\r") == "1 8 4 5 2 6 3 7"
 }
 
 test "Esc or any other edit drops a repair, and Space doesn't make it" {
   keys = "a" + each(escape, "l", "+", "-", "t", "u", "r", "R", "f", " ")
-  expect not major_screen(2, keys).contains("This repair")
-  expect major_layout(2, keys + "\r") == "1 8 4 5 2 7 3 6"
+  expect not screen_after(major(2), keys).contains("This repair")
+  expect layout_after(major(2), keys + "\r") == "1 8 4 5 2 7 3 6"
 }
 
 test "a repair follows the settings for flags" {
-  expect major_screen(2, "a+a").contains("removes 4 flags")
-  expect major_layout(2, "a+a\r") == "1 7 4 6 2 8 3 5"
+  expect screen_after(major(2), "a+a").contains("removes 4 flags")
+  expect layout_after(major(2), "a+a\r") == "1 7 4 6 2 8 3 5"
 }
 
 test "a repair works around locks, and names the flag that remains" {
   locks = down.repeat(6) + "l" + down + "l"
-  screen = major_screen(3, locks + "a")
+  screen = screen_after(major(3), locks + "a")
   expect screen.contains("It moves 6 teams, removes 7 flags and leaves 1.")
   expect repair_words(screen)
     .contains("Remains: Red Kraken v Pixel Storm in the round of 16 (rematch)")
-  expect major_layout(3, locks + "a\r") == "1 - 7 9 3 - 5 12 2 - 8 11 4 - 6 10"
-  expect major_screen(3, locks + "a\ra").contains("No repair exists")
-  expect major_layout(3, locks + "a\rau") == major_layout(3, "")
+  expect layout_after(major(3), locks + "a\r") == "1 - 7 9 3 - 5 12 2 - 8 11 4 - 6 10"
+  expect screen_after(major(3), locks + "a\ra").contains("No repair exists")
+  expect layout_after(major(3), locks + "a\rau") == layout_after(major(3), "")
 }
 
 // Returns the left panel's words, however its rows are wrapped.
@@ -495,41 +494,42 @@ fn repair_words(screen: Str) -> Text {
 
 test "a repair leaves an override standing" {
   keys = down.repeat(4) + " " + up + up + " ya"
-  expect repair_words(major_screen(3, keys))
+  expect repair_words(screen_after(major(3), keys))
     .contains("Remains: Night Owls v Polar Bytes in the quarterfinals (top seeds)")
-  expect major_layout(3, keys + "\r") == "1 - 4 10 8 - 5 11 2 - 6 9 3 - 7 12"
-  expect press(major(3), keys + "\r").0.bracket().granted_byes == [7]
+  expect layout_after(major(3), keys + "\r") == "1 - 4 10 8 - 5 11 2 - 6 9 3 - 7 12"
+  expect app_after(major(3), keys + "\r").bracket().granted_byes == [7]
 }
 
 test "no repair exists if each team has its own place, but s still suggests a swap" {
   var teams = seeded_teams(major_csv.utf8_lossy())
   for seed, edit team in teams { team.finishing_place = seed + 1 }
-  screen = press(app_for(teams), "a").1.text()
+  screen = screen_after(app_for(teams), "a")
   expect screen.contains("1 of 12") and screen.contains("No repair exists within finishing places")
-  expect press(app_for(teams), "as").1.text().contains("Suggestion 1 of")
+  expect screen_after(app_for(teams), "as").contains("Suggestion 1 of")
 }
 
 test "a is listed among the keys" {
-  expect screen_after(8, "").contains(" a repair ")
-  expect screen_after(8, "?").contains("Repair the whole bracket, within finishing places")
+  expect screen_after(in_three_groups(8), "").contains(" a repair ")
+  expect screen_after(in_three_groups(8), "?")
+    .contains("Repair the whole bracket, within finishing places")
 }
 
 test "a departure that's made by hand is explained too, under the present settings" {
   keys = down + " " + down + down + " "
-  screen = major_screen(2, keys + "4")
+  screen = screen_after(major(2), keys + "4")
   expect screen.contains("Creates: Night Owls v Red Kraken in the quarterfinals (rematch)")
   expect screen.contains("Creates: Polar Bytes v Lunar Foxes in the quarterfinals (rematch)")
-  expect major_screen(2, keys + "-4").contains("It changes no flag.")
+  expect screen_after(major(2), keys + "-4").contains("It changes no flag.")
 }
 
 test "eight groups of four lose all 48 flags, and every move can be read on a small screen" {
   set_time_limit(120s)
-  (proposing, frame) = press(app_for(teams_in_places("ABCDEFGH ".repeat(4))), "+a")
-  expect frame.text().contains("removes 48 flags and leaves 0.")
-  expect frame.text().contains("only the best found") and not frame.text().contains("best possible")
+  (proposing, screen) = press(app_for(teams_in_places("ABCDEFGH ".repeat(4))), "+a")
+  expect screen.contains("removes 48 flags and leaves 0.")
+  expect screen.contains("only the best found") and not screen.contains("best possible")
 
-  words = repair_words(frame.text() + press(proposing, down.repeat(16)).1.text())
-  (repaired, _) = press(proposing, end_key + "\r")
+  words = repair_words(screen + screen_after(proposing, down.repeat(16)))
+  repaired = app_after(proposing, end_key + "\r")
   expect repaired.editor.flags.is_empty() and words.contains("No flag would remain.")
 
   var moves = 0
@@ -545,11 +545,11 @@ test "eight groups of four lose all 48 flags, and every move can be read on a sm
 
 test "a long list of remaining flags scrolls to its end" {
   set_time_limit(120s)
-  (proposing, _) = press(app_for(teams_in_places("ABCDEFGH ".repeat(4))), "++a")
+  proposing = app_after(app_for(teams_in_places("ABCDEFGH ".repeat(4))), "++a")
   words = repair_words(
-    List.filled_by(4, page => press(proposing, down.repeat(16 * page)).1.text()).join("\n")
+    List.filled_by(4, page => screen_after(proposing, down.repeat(16 * page))).join("\n")
   )
-  remaining = press(proposing, "\r").0.editor.flags
+  remaining = app_after(proposing, "\r").editor.flags
   expect remaining.size == 16 and words.contains("16 flags would remain.")
   for flag in remaining {
     expect words.contains("Remains: {wording.flag_note(proposing.teams(), flag, 5)}")
@@ -558,7 +558,7 @@ test "a long list of remaining flags scrolls to its end" {
 
 test "a search that gives up says only that it found none" {
   set_time_limit(120s)
-  screen = press(app_for(teams_in_places("ABCDEFGH ".repeat(4))), "++a\ra").1.text()
+  screen = screen_after(app_for(teams_in_places("ABCDEFGH ".repeat(4))), "++a\ra")
   expect screen.contains("No repair was found") and not screen.contains("exists")
 }
 
@@ -568,7 +568,7 @@ fn tally_draws(start: App, draw_count: Size) -> Map<Text, Int> {
   for _ in 0..draw_count {
     var state = copy start
     state.draw_lots()
-    counts.increment(layout(state))
+    counts.increment(layout(state.bracket()))
   }
 
   counts
@@ -577,8 +577,8 @@ fn tally_draws(start: App, draw_count: Size) -> Map<Text, Int> {
 // Presses d until the bracket changes.
 fn draw_until_moved(start: App) -> (App, Text) {
   for _ in 0..100 {
-    (state, frame) = press(start, "d")
-    if layout(state) != layout(start) { return (state, frame.text()) }
+    (state, screen) = press(start, "d")
+    if layout(state.bracket()) != layout(start.bracket()) { return (state, screen) }
   }
 
   panic("nobody ever moved")
@@ -592,7 +592,7 @@ fn masked(order: Str, seeds: [Int]) -> Text {
 }
 
 test "the runners-up are drawn against the winners, and each order comes up about as often" {
-  counts = tally_draws(press(major(2), down).0, 2400)
+  counts = tally_draws(app_after(major(2), down), 2400)
   expect counts.size == 24
   for order, count in counts {
     expect masked(order, [5, 6, 7, 8]) == "1 x 4 x 2 x 3 x" and 50 <= count <= 150
@@ -600,26 +600,27 @@ test "the runners-up are drawn against the winners, and each order comes up abou
 }
 
 test "a draw says what it did, and is one edit, which redo brings back" {
-  (start, _) = press(major(4), down.repeat(7))
+  start = app_after(major(4), down.repeat(7))
   expect start.teams()[start.team_at_cursor() else panic("there are no byes")].name == "Pixel Storm"
   (drawn, screen) = draw_until_moved(start)
-  expect masked(layout(drawn), [9, 10, 11, 12]) == "1 16 8 x 4 13 5 x 2 15 7 x 3 14 6 x"
+  expect masked(layout(drawn.bracket()), [9, 10, 11, 12]) == "1 16 8 x 4 13 5 x 2 15 7 x 3 14 6 x"
 
   moved =
     [8, 9, 10, 11].count(team => drawn.bracket().line_of(team) != start.bracket().line_of(team))
   expect screen.lines().has(" Drew lots for place 3, and {moved} teams moved.")
   expect screen.contains("Last change") and screen.contains("A draw for place 3 that moved")
   expect screen.contains("Reach Chance Change")
-  expect layout(press(drawn, "u").0) == layout(start)
-  expect press(drawn, "uu").1.text().contains("There's nothing to undo.")
-  expect layout(press(drawn, "ur").0) == layout(drawn)
+  expect layout_after(drawn, "u") == layout(start.bracket())
+  expect screen_after(drawn, "uu").contains("There's nothing to undo.")
+  expect layout_after(drawn, "ur") == layout(drawn.bracket())
 }
 
 test "a draw takes no notice of flags, and is exported like any other bracket" {
   // These answers have seed 8 trade lines with seed 5.
   for answer in [0, 1, 2, 0] { Random.below.answer_next(answer) }
-  (drawn, frame) = press(major(2), down + "d")
-  expect layout(drawn) == "1 5 4 8 2 7 3 6" and frame.text().contains("Creates 2 early meetings")
+  (drawn, screen) = press(major(2), down + "d")
+  expect layout(drawn.bracket()) == "1 5 4 8 2 7 3 6"
+    and screen.contains("Creates 2 early meetings")
   expect drawn.editor.flags.map(flag => (flag.round, flag.is_rematch)) == List.filled(4, (1, true))
 
   text = report.export_text(drawn.teams(), drawn.editor.draft.policy, drawn.bracket())
@@ -631,8 +632,8 @@ test "a draw takes no notice of flags, and is exported like any other bracket" {
 }
 
 test "a draw uses the lines that the teams hold now" {
-  (start, _) = press(major(2), "{down} {down} {down}")
-  expect layout(start) == "1 4 8 5 2 7 3 6" and start.team_at_cursor() == 4
+  start = app_after(major(2), "{down} {down} {down}")
+  expect layout(start.bracket()) == "1 4 8 5 2 7 3 6" and start.team_at_cursor() == 4
   counts = tally_draws(start, 600)
   expect counts.size == 24
   for order, _ in counts { expect masked(order, [5, 6, 7, 8]) == "1 4 x x 2 x 3 x" }
@@ -643,30 +644,31 @@ test "d drops whatever is picked up, suggested or proposed, even if nobody moves
     for answer in 0..4 { Random.below.answer_next(answer) }
   }
 
-  (drawn, _) = press(major(2), down + each("a", "s", " " + down + down) + "d")
+  drawn = app_after(major(2), down + each("a", "s", " " + down + down) + "d")
   expect drawn.mode is :browsing and drawn.preview is none
-  (picking, _) = press(drawn, "\r")
-  expect picking.mode is :holding(_) and layout(picking) == layout(drawn)
+  picking = app_after(drawn, "\r")
+  expect picking.mode is :holding(_) and layout(picking.bracket()) == layout(drawn.bracket())
 }
 
 test "d asks for one team, if a match or a bye is selected" {
   (advance, keys) = each((2, right), (2, right + "a"), (3, right), (3, down))
-  (refused, frame) = press(major(advance), keys + "d")
-  expect frame.text().contains("Select one team") and refused.mode is :browsing
-  expect press(refused, "u").1.text().contains("There's nothing to undo.")
+  (refused, screen) = press(major(advance), keys + "d")
+  expect screen.contains("Select one team") and refused.mode is :browsing
+  expect screen_after(refused, "u").contains("There's nothing to undo.")
 }
 
 test "two runners-up are exchanged about half the time, and otherwise there's nothing to undo" {
-  (start, _) = press(app_for(teams_in_places("AB AB")), down)
+  start = app_after(app_for(teams_in_places("AB AB")), down)
   var exchanges = 0
   for _ in 0..200 {
-    (drawn, frame) = press(start, "d")
-    if layout(drawn) == "1 3 2 4" {
+    (drawn, screen) = press(start, "d")
+    if layout(drawn.bracket()) == "1 3 2 4" {
       exchanges += 1
-      expect frame.text().contains("place 2, and 2 teams moved.")
+      expect screen.contains("place 2, and 2 teams moved.")
     } else {
-      expect layout(drawn) == "1 4 2 3" and frame.text().contains("Every team drew its own line")
-      expect press(drawn, "u").1.text().contains("There's nothing to undo.")
+      expect layout(drawn.bracket()) == "1 4 2 3"
+        and screen.contains("Every team drew its own line")
+      expect screen_after(drawn, "u").contains("There's nothing to undo.")
     }
   }
 
@@ -675,7 +677,7 @@ test "two runners-up are exchanged about half the time, and otherwise there's no
 
 test "a draw that moves nobody leaves what there was to redo" {
   for answer in 0..4 { Random.below.answer_next(answer) }
-  expect major_layout(2, "a\rudr") == "1 8 4 5 2 6 3 7"
+  expect layout_after(major(2), "a\rudr") == "1 8 4 5 2 6 3 7"
 }
 
 test "teams with no group draw with those that they tied with, if any" {
@@ -685,16 +687,16 @@ test "teams with no group draw with those that they tied with, if any" {
   }
 
   start = app_for(seeded_teams(standings_text))
-  counts = tally_draws(press(start, down + down).0, 200)
+  counts = tally_draws(app_after(start, down + down), 200)
   expect counts.size == 6
   for order, _ in counts { expect masked(order, [3, 4, 5]) == "1 8 x x 2 7 x 6" }
 
-  expect press(start, "d").1.text().contains("T1 (1) has nobody to draw lots with.")
-  expect press(start, "du").1.text().contains("There's nothing to undo.")
+  expect screen_after(start, "d").contains("T1 (1) has nobody to draw lots with.")
+  expect screen_after(start, "du").contains("There's nothing to undo.")
 }
 
 test "a locked team stays out of the draw, even if it's the one selected" {
-  (start, _) = press(major(2), down + "l" + each("", down + down))
+  start = app_after(major(2), down + "l" + each("", down + down))
   counts = tally_draws(start, 200)
   expect counts.size == 6
   for order, _ in counts { expect masked(order, [5, 6, 7]) == "1 8 4 x 2 x 3 x" }
@@ -703,13 +705,16 @@ test "a locked team stays out of the draw, even if it's the one selected" {
 
 test "a draw changes nobody's bye, whether it was earned or an override" {
   // Lunar Foxes (8) is given the bye of Polar Bytes (4).
-  (overridden, _) = press(major(3), down.repeat(4) + " " + up + up + " y")
-  expect layout(overridden) == "1 - 4 9 8 - 5 12 2 - 7 10 3 - 6 11"
+  overridden = app_after(major(3), down.repeat(4) + " " + up + up + " y")
+  expect layout(overridden.bracket()) == "1 - 4 9 8 - 5 12 2 - 7 10 3 - 6 11"
   for (keys, seeds) in [("", [1, 2, 3]), (down + down, [5, 6, 7])] {
-    (start, _) = press(overridden, keys)
+    start = app_after(overridden, keys)
     counts = tally_draws(start, 200)
     expect counts.size == 6
-    for order, _ in counts { expect masked(order, seeds) == masked(layout(start), seeds) }
+    for order, _ in counts {
+      expect masked(order, seeds) == masked(layout(start.bracket()), seeds)
+    }
+
     expect draw_until_moved(start).1.contains("moved. Teams with byes draw only among")
   }
 }
@@ -717,31 +722,32 @@ test "a draw changes nobody's bye, whether it was earned or an override" {
 test "if a lock or a bye leaves nobody to draw with, it says so" {
   (finishing_places, keys, reason) =
     each(("AB AB", "ld", "Locked teams"), ("AB A", "d", "Teams with byes"))
-  screen = press(app_for(teams_in_places(finishing_places)), keys).1.text()
+  screen = screen_after(app_for(teams_in_places(finishing_places)), keys)
   expect screen.contains("A1 (1) has nobody to draw lots with. {reason}")
 }
 
 test "d does nothing on the other pages, or while she's asked about a bye" {
-  _ = after_keys(6, each("2", "3", "4", "?", " " + down + down + " ") + "d")
+  _ = press(in_three_groups(6), each("2", "3", "4", "?", " " + down + down + " ") + "d")
   expect Random.below never called
 }
 
 test "d is listed among the keys" {
-  expect screen_after(8, "").contains(" d draw  l lock  u undo")
-  expect screen_after(8, "?").contains("Draw lots for the selected team's finishing place")
+  expect screen_after(in_three_groups(8), "").contains(" d draw  l lock  u undo")
+  expect screen_after(in_three_groups(8), "?")
+    .contains("Draw lots for the selected team's finishing place")
 }
 
 test "Page Down and Page Up move eight lines, and stop at the end" {
-  (page_up, page_down) = ("\x1b[5~", "\x1b[6~")
-  expect major_screen(4, page_down).contains("Iron Wolves (2), rated")
-  expect major_screen(4, page_down + page_down).contains("Crit Happens (11), rated")
-  expect major_screen(4, page_down + page_down + page_up).contains("Pixel Storm (12), rated")
+  expect screen_after(major(none), page_down).contains("Iron Wolves (2), rated")
+  expect screen_after(major(none), page_down + page_down).contains("Crit Happens (11), rated")
+  expect screen_after(major(none), page_down + page_down + page_up)
+    .contains("Pixel Storm (12), rated")
 }
 
 test "s goes through the suggestions, and then shows the first again" {
   (presses, shown, partner) =
     each((1, 1, "Lunar Foxes"), (5, 5, "Red Kraken"), (6, 1, "Lunar Foxes"))
-  (state, frame) = press(major(2), "s".repeat(presses))
-  expect frame.text().contains("Suggestion {shown} of 5")
+  (state, screen) = press(major(2), "s".repeat(presses))
+  expect screen.contains("Suggestion {shown} of 5")
   expect state.preview is some(change) and change.title.starts_with("Neon Tigers (7) ↔ {partner} (")
 }
