@@ -82,17 +82,18 @@ test "--advance takes exactly that many places from each group" {
     == names.first_items(2 * advance)
 }
 
-// Makes the example the standings, after replacing each first text with its second.
-fn use_major(corrections: [(Str, Str)] = []) {
+// Makes the example the standings of the next runs, after replacing each first text with its
+// second.
+fn use_major(advance: Int?, corrections: [(Str, Str)] = []) {
   var text = major_csv.utf8_lossy()
   for (was, now) in corrections { text = text.replace(was, now) }
   Fs.files["major.csv"] = text.into_bytes()
-  Env.arguments = ["major.csv", "--advance", "3"]
+  Env.arguments = ["major.csv"]
+  if advance is some(count) { Env.arguments.append(["--advance", "{count}"]) }
 }
 
 test "a repair is saved and exported only after Enter, and its departure says why" {
-  use_major()
-  Env.arguments = ["major.csv", "--advance", "2"]
+  use_major(advance: 2)
   expect run_with_keys("ae") == 0 and not Fs.files.has("major.draft.json")
   expect file_text("major.bracket.txt").contains("None. Every team")
 
@@ -106,14 +107,15 @@ test "a repair is saved and exported only after Enter, and its departure says wh
 }
 
 test "a tie for second place is refused by --advance 2, and only by that" {
-  use_major([("Glass Cannon,B,3,4", "Glass Cannon,B,2,5")])
+  tie = [("Glass Cannon,B,3,4", "Glass Cannon,B,2,5")]
+  use_major(advance: 3, tie)
   expect run_with_keys("e") == 0
   expect file_text("major.bracket.txt").contains("(12)")
   expect not file_text("major.bracket.txt").contains("(13)")
-  Env.arguments = ["major.csv"]
+  use_major(advance: none, tie)
   expect run_with_keys("e") == 0 and file_text("major.bracket.txt").contains("(16)")
 
-  Env.arguments = ["major.csv", "--advance", "2"]
+  use_major(advance: 2, tie)
   expect run_with_keys("") == 1
   expect Log.lines == [
     "seeder: major.csv: with --advance 2, group B would send 3 teams: Iron Wolves, Neon Tigers, Glass Cannon",
@@ -327,7 +329,7 @@ fn go_to(line: Size) -> Text { "\x1b[H" + "\x1b[B".repeat(line) }
 
 // Swaps Pixel Storm with Glass Cannon, and locks Glass Cannon.
 fn arrange_major() {
-  use_major()
+  use_major(advance: 3)
   expect run_with_keys("{go_to(11)} {go_to(7)} l") == 0
 }
 
@@ -336,7 +338,7 @@ fn row_of_line(screen: Str, line: Size) -> Text { screen.lines()[3 + line] }
 
 test "a corrected rating keeps the bracket, and the new seeds are told once" {
   arrange_major()
-  use_major([("1605", "1665")])
+  use_major(advance: 3, [("1605", "1665")])
   screen = screen_after("")
   expect screen.contains("2 teams changed seed: Glass Cannon from 10 to 9, Rush Hour from 9 to 10.")
   expect row_of_line(screen, 6).contains("Red Kraken")
@@ -402,8 +404,9 @@ test "any draft outlasts any new order of its teams, and a wrong bye needs a y" 
 test "a draft for other teams is refused, and left alone" {
   arrange_major()
   saved = file_text("major.draft.json")
-  use_major([each(("Rush Hour", "Rush Minute"), ("Night Owls", "Day Owls"))])
-  Env.arguments = ["major.csv", "--advance", each("2", "3", "4")]
+  use_major(advance: each(2, 3, 4), [
+    each(("Rush Hour", "Rush Minute"), ("Night Owls", "Day Owls")),
+  ])
   expect run_with_keys("") == 1
     and Log.lines == [
       "seeder: ./major.draft.json is for other teams. To start again, remove it or name another with --draft",
@@ -411,19 +414,15 @@ test "a draft for other teams is refused, and left alone" {
   expect file_text("major.draft.json") == saved
 }
 
-fn set_advance(advance: Int?) {
-  Env.arguments.truncate(1)
-  if advance is some(last) { Env.arguments.append(["--advance", "{last}"]) }
-}
-
 test "the --advance that's named is one that a tie doesn't refuse" {
-  use_major([
+  tie = [
     ("Glass Cannon,B,3", "Glass Cannon,B,2"),
     (",3,3,", ",4,3,"),
     ("Rush Hour,D,3", "Rush Hour,D,4"),
-  ])
+  ]
+  use_major(advance: 3, tie)
   expect run_with_keys("l") == 0
-  set_advance(each(none, 2))
+  use_major(advance: each(none, 2), tie)
   expect run_with_keys("") == 1 and Log.lines[0].ends_with(". The draft opens with --advance 3")
 }
 
@@ -437,29 +436,27 @@ test "a draft that's run with the wrong --advance says which opens it, and is le
     (4, 2, "without --advance"),
   ]
   (made_with, run_with, advice) = cases[each(0..6)]
-  use_major()
-  set_advance(made_with)
+  use_major(advance: made_with)
   expect run_with_keys("a\r") == 0
   saved = file_text("major.draft.json")
 
-  set_advance(run_with)
+  use_major(advance: run_with)
   expect run_with_keys("") == 1
     and Log.lines
       == ["seeder: ./major.draft.json has a different number of teams. The draft opens {advice}"]
   expect file_text("major.draft.json") == saved
 }
 
-fn correct_group_d() {
-  use_major([
-    ("Polar Bytes,D,1,6", "Polar Bytes,D,2,5"),
-    ("Lunar Foxes,D,2,5", "Lunar Foxes,D,1,6"),
-  ])
-}
+// These make Lunar Foxes the winner of group D, in place of Polar Bytes.
+const new_winner_of_d = [
+  ("Polar Bytes,D,1,6", "Polar Bytes,D,2,5"),
+  ("Lunar Foxes,D,2,5", "Lunar Foxes,D,1,6"),
+]
 
 test "a correction that changes who earns a bye asks first, and nothing is written without a y" {
   arrange_major()
   saved = file_text("major.draft.json")
-  correct_group_d()
+  use_major(advance: 3, new_winner_of_d)
   screen = screen_after("eR")
   expect screen.contains("Polar Bytes (8) keeps a bye that it no longer earns.")
   expect screen.contains("Lunar Foxes (4) now earns a bye, but doesn't get one.")
@@ -472,7 +469,7 @@ test "a correction that changes who earns a bye asks first, and nothing is writt
 
 test "y keeps the bracket as an override, which she can give back" {
   arrange_major()
-  correct_group_d()
+  use_major(advance: 3, new_winner_of_d)
   expect run_with_keys("ye") == 0
   text = file_text("major.bracket.txt")
   expect text.contains("Given by the organizer's override: Polar Bytes (8)")
@@ -483,9 +480,9 @@ test "y keeps the bracket as an override, which she can give back" {
 }
 
 test "a draft that places nobody takes the new standard seeding, and keeps its settings" {
-  use_major()
+  use_major(advance: 3)
   expect run_with_keys("-") == 0
-  correct_group_d()
+  use_major(advance: 3, new_winner_of_d)
   screen = screen_after("e")
   expect row_of_line(screen, 2).contains("Polar Bytes")
     and row_of_line(screen, 3).contains("Rush Hour")
@@ -501,8 +498,7 @@ fn saved_order(advance: Int?) -> List<Int> {
 }
 
 test "a draw is there in the next run" {
-  use_major()
-  Env.arguments = ["major.csv"]
+  use_major(advance: none)
   for _ in 0..4 { Random.below.answer_next(0) }
   expect screen_after("{go_to(7)}dur").contains("A draw for place 3 that moved")
   expect saved_order(none) == [1, 16, 8, 10, 4, 13, 5, 9, 2, 15, 7, 11, 3, 14, 6, 12]
@@ -510,11 +506,9 @@ test "a draw is there in the next run" {
 }
 
 test "a draw goes by the places in today's standings" {
-  use_major()
-  Env.arguments = ["major.csv", "--advance", "2"]
+  use_major(advance: 2)
   expect run_with_keys("a\r") == 0
-  correct_group_d()
-  Env.arguments = ["major.csv", "--advance", "2"]
+  use_major(advance: 2, new_winner_of_d)
   expect saved_order(2) == [1, 4, 8, 5, 2, 6, 3, 7]
 
   // Polar Bytes is now a runner-up, and Lunar Foxes a winner.
@@ -529,16 +523,11 @@ const wrong_points = [
   ("Neon Tigers,B,2,5", "Neon Tigers,B,2,6"),
 ]
 
-fn use_top_two(corrections: [(Str, Str)] = []) {
-  use_major(corrections)
-  Env.arguments = ["major.csv", "--advance", "2"]
-}
-
 // Repairs the example, and then enters the points that make the repair look like standard seeding.
 fn repair_and_miscorrect() {
-  use_top_two()
+  use_major(advance: 2)
   expect run_with_keys("a\r") == 0 and saved_order(2) == [1, 8, 4, 5, 2, 6, 3, 7]
-  use_top_two(wrong_points)
+  use_major(advance: 2, wrong_points)
 }
 
 // A bracket of eight has a blank row between its lines, which are counted from 1.
@@ -552,7 +541,7 @@ test "a repair outlasts a correction that's taken back, unless R is pressed and 
   expect saved_order(2) == [1, 8, 4, 5, 2, 7, 3, 6]
   expect shows_on_line(screen, 6, "Void Runners") and shows_on_line(screen, 8, "Neon Tigers")
 
-  use_top_two()
+  use_major(advance: 2)
   restored = screen_after("")
   expect saved_order(2) == [1, 8, 4, 5, 2, 6, 3, 7]
   expect shows_on_line(restored, 6, "Void Runners") and restored.contains("No early meetings")
@@ -564,7 +553,7 @@ test "R gives up lines that a correction has made standard, and is an edit" {
   expect saved_order(2) == [1, 8, 4, 5, 2, 7, 3, 6]
   expect screen_after("R").contains("already has standard seeding")
 
-  use_top_two()
+  use_major(advance: 2)
   expect shows_on_line(screen_after("e"), 6, "Neon Tigers")
   expect saved_order(2) == [1, 8, 4, 5, 2, 7, 3, 6]
   expect file_text("major.bracket.txt").count("(rematch)") == 2
@@ -579,11 +568,11 @@ test "a draft that doesn't say whether its lines are kept opens as one whose lin
 }
 
 test "a draft that only has settings follows standard seeding through a correction and back" {
-  use_top_two()
+  use_major(advance: 2)
   expect run_with_keys("t") == 0
-  use_top_two(wrong_points)
+  use_major(advance: 2, wrong_points)
   expect run_with_keys("") == 0 and saved_order(2) == [1, 8, 4, 5, 2, 7, 3, 6]
-  use_top_two()
+  use_major(advance: 2)
   expect run_with_keys("") == 0 and saved_order(2) == [1, 8, 4, 5, 2, 7, 3, 6]
 }
 
@@ -595,7 +584,7 @@ test "standings in which only some teams have a group are refused, even if the r
     ),
     (["D,4"], "line 17: Spawn Point"),
   )
-  use_top_two(blanked.map(cells => (cells, cells[1..])))
+  use_major(advance: 2, blanked.map(cells => (cells, cells[1..])))
   expect run_with_keys("l") == 1 and not Fs.files.has("major.draft.json")
   expect Log.lines == [
     "seeder: major.csv: {line} has no group, though other teams have one. A team from no group, such as an invited one, can be given a group of its own",
@@ -603,18 +592,18 @@ test "standings in which only some teams have a group are refused, even if the r
 }
 
 test "an invited team can have a group of its own" {
-  use_top_two([("Spawn Point,", "Guest Stars,Invited,1,0,1900\nSpawn Point,")])
+  use_major(advance: 2, [("Spawn Point,", "Guest Stars,Invited,1,0,1900\nSpawn Point,")])
   expect run_with_keys("le") == 0 and saved_order(2).size == 9
   expect file_text("major.bracket.txt").contains("Guest Stars (5)")
 }
 
 test "standings with no groups at all open with no flags" {
-  use_top_two([(",A,", ",,"), (",B,", ",,"), (",C,", ",,"), (",D,", ",,")])
+  use_major(advance: 2, [(",A,", ",,"), (",B,", ",,"), (",C,", ",,"), (",D,", ",,")])
   expect screen_after("l").contains("No early meetings") and saved_order(2).size == 8
 }
 
 test "a stray space in a group's name doesn't hide a rematch" {
-  use_top_two([
+  use_major(advance: 2, [
     ("Neon Tigers,B", "Neon Tigers,Group\u{a0}B"),
     ("Void Runners,C", "Void Runners,Group  C"),
     (",A,", ",Group A,"),
@@ -678,7 +667,7 @@ test "every refusal of a draft that some --advance opens names the first that do
 }
 
 test "keys that change nothing say why and write no draft, and q closes the list of keys first" {
-  use_major()
+  use_major(advance: 3)
   expect screen_after("\x1b[Bl").contains("A bye can't be locked.")
   expect screen_after("\x1b[Blr").contains("There's nothing to redo.")
 
@@ -694,22 +683,22 @@ test "her own swaps don't give up lines that a correction has made standard" {
   expect shows_on_line(screen, 2, "Red Kraken") and saved_order(2) == [1, 5, 4, 8, 2, 7, 3, 6]
   expect run_with_keys(swap) == 0 and saved_order(2) == [1, 8, 4, 5, 2, 7, 3, 6]
 
-  use_top_two()
+  use_major(advance: 2)
   expect run_with_keys("") == 0 and saved_order(2) == [1, 8, 4, 5, 2, 6, 3, 7]
 }
 
 test "a draft in use, or a mistake in the standings, is refused with no advice on --advance" {
-  use_top_two()
+  use_major(advance: 2)
   expect run_with_keys("a\r") == 0
   first_run = Files { standings: "major.csv", draft: "major.draft.json", export: "final" }.open(2)
-  use_major()
+  use_major(advance: 3)
   expect main() == 1
   _ = take first_run
 
-  use_major([("1910", "high")])
+  use_major(advance: 3, [("1910", "high")])
   expect main() == 1
 
-  use_top_two([("Glass Cannon,B,3", "Glass Cannon,B,2")])
+  use_major(advance: 2, [("Glass Cannon,B,3", "Glass Cannon,B,2")])
   Fs.files["major.draft.json"].truncate(50)
   expect main() == 1
   expect Log.lines == [
@@ -720,12 +709,12 @@ test "a draft in use, or a mistake in the standings, is refused with no advice o
 }
 
 test "a damaged draft gets no advice, and is called damaged only if it has the right teams" {
-  use_top_two()
+  use_major(advance: 2)
   expect run_with_keys("a\r") == 0
   damaged = file_text("major.draft.json").replace(`"top_seeds":4`, `"top_seeds":3`)
   Fs.files["major.draft.json"] = damaged.into_bytes()
   (advance, problem) = each((2, "is damaged"), (3, "is for other teams"))
-  set_advance(advance)
+  use_major(advance: advance)
   expect main() == 1
     and Log.lines == [
       "seeder: ./major.draft.json {problem}. To start again, remove it or name another with --draft",
@@ -733,14 +722,14 @@ test "a damaged draft gets no advice, and is called damaged only if it has the r
 }
 
 test "tabs give the same export as commas, and 1.910 between them is less than 2" {
-  use_top_two()
+  use_major(advance: 2)
   expect run_with_keys("e") == 0
   with_commas = file_text("major.bracket.txt")
   Fs.files["major.bracket.txt"] = []
-  use_top_two([(",", "\t")])
+  use_major(advance: 2, [(",", "\t")])
   expect run_with_keys("e") == 0 and file_text("major.bracket.txt") == with_commas
 
-  use_top_two([(",", "\t"), ("1910", "1.910")])
+  use_major(advance: 2, [(",", "\t"), ("1910", "1.910")])
   expect run_with_keys("e") == 0
   expect file_text("major.bracket.txt").words().list().join(" ").contains("Night Owls (1) A 1.91 ")
 }
