@@ -1,8 +1,8 @@
 // The news of changed seeds, and the question about byes.
-import ./reseeding { Reseeding }
-import ./samples { teams_in_groups }
 import ./draft { Draft }
 import ./editor { Editor }
+import ./reseeding { Reseeding }
+import ./samples { teams_in_groups }
 
 // Opens a draft with one lock, after a correction that has reversed the seeds.
 fn reversed_screen(team_count: Size, keys: Str, columns: Size = 80) -> Text {

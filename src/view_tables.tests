@@ -1,7 +1,7 @@
 // The pages of chances and of meetings.
-import ./samples { TeamCount, shuffled_bracket, teams_in_groups }
 import ./draft { Draft }
 import ./editor { Editor }
+import ./samples { TeamCount, shuffled_bracket, teams_in_groups }
 
 // Returns the words in each row of a page's table, starting with the headings. A flag's mark ends a
 // word, since it can fill the gap before the next cell, as in QF!R16.
