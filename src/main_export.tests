@@ -7,6 +7,21 @@ import ./storage { Files }
 
 with main
 
+const readme: [u8] = embed "../README.md"
+
+// Returns what README.md has between these two marks.
+fn in_readme(start: Str, end: Str) -> Text {
+  text = readme.utf8_lossy()
+  rest = text.cut_text(start).1 else panic("README.md has no {start}")
+  rest.cut_text(end).0
+}
+
+test "the example in README.md gives the export that it shows" {
+  Fs.files["cup.csv"] = in_readme("<<END\n", "END").into_bytes()
+  expect run_with_keys("a\re") == 0
+  expect file_text("cup.bracket.txt").starts_with(in_readme("```text\n", "```"))
+}
+
 test "e exports the bracket as it stands" {
   expect run_with_keys("s\re") == 0 and Stdout.out.contains("Exported")
   expect file_text("cup.bracket.txt").contains("1. Wolves (4) ↔ Bears (3)")
