@@ -7,9 +7,11 @@ import extra/term_ui as ui
 // Anything quicker would only flicker.
 const notice_delay = 250ms
 
-// Work that can take seconds has to go through this, as the export and page 4 do. It runs on
-// another core, which leaves the view's own free to draw the notice and to take a signal. Returns
-// none only if a signal has stopped the work, and the program is then ending.
+// Runs the work on another core, which leaves the view's own free to draw the notice and to take a
+// signal. The export and page 4 go through this, since they can take many seconds. Work that
+// doesn't, such as a repair, shows no notice however long it takes.
+//
+// Returns none only if a signal has stopped the work, and the program is then ending.
 pub fn compute(work: pure fn() -> Text) -> Text? { cores.compute(() => work()) }
 
 // Runs a pass of the view. No frame is painted until that ends, and keys that are typed meanwhile
